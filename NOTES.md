@@ -1,0 +1,56 @@
+# Notes
+
+## Open questions
+The brief doesn't settle these. Each says what the app does until the owner decides.
+
+- **Should a feature that nobody has ranked yet be cut?** It is, but its turn comes after every ranked one, oldest first, and the plan says that it isn't ranked. Leaving it on could overload the servers.
+- **What if a feature that fans value needs one that they could do without?** It goes off early, with the one that it needs. The ranking screen points that out to the product lead.
+- **Do matches that overlap share their servers?** Each match is planned alone, so enter a busy afternoon as one match, with the whole crowd. A switch says so if another match has it off too.
+- **What's load measured in?** Requests a second, for both features and capacity.
+
+## Rules that must always hold
+### Who may do what
+| Person | May |
+|-|-|
+| A visitor | See nothing. People join only by invitation |
+| A viewer | See every feature, the ranking, every plan and the history, and change none of them |
+| An engineer | Also enter features and matches, and go on duty for a match |
+| The engineer on duty | Also tick that match's switches, count its crowd and call full time |
+| A product lead | See what a viewer does, rank the features and mark them as essential |
+| An admin | Do what an engineer does, invite people, give roles and see email addresses |
+
+- Only a product lead can change the ranking, or what's essential. Not even an admin can.
+- Only an engineer can enter a feature's load and what it needs, or change a match.
+- Only a product lead can remove a ranked feature, since that changes the ranking. Nobody can remove an essential one.
+- Only the engineer on duty can tick a switch, and the tick is in their own name.
+- Nobody is put on duty by someone else.
+
+### The plan
+- It never switches off an essential feature, or anything that one needs, however indirectly.
+- It never leaves a feature on while something that it needs is off.
+- It follows the ranking. A feature goes before its turn only because it needs one that's going.
+- It stops as soon as the load fits. A load that equals the capacity fits.
+- The crowd that it gives for a cut is the smallest that doesn't fit without that cut.
+- It reports a shortfall exactly when the load doesn't fit with every possible cut made.
+
+### The records
+- Nobody can tick off an essential feature, or anything that one needs.
+- A feature can't be removed while another needs it, or while it's switched off.
+- A match can't be deleted while it has a feature switched off.
+- After full time a match's figures and plan stay as they were, and its switches can only go back on.
+- Every change to a feature, the ranking, a match or a switch is in the history, which nobody can rewrite.
+
+## Other rules
+- There can be up to 200 features, each with its own name, and each needing up to 10 others.
+- A load is from 0.01 to 100,000 requests a second per 1,000 fans. A crowd or a capacity is at most a billion.
+- Loads are worked out exactly, and shown rounded up to a whole request.
+- Features may need each other in a circle, and then go off together. None may need itself.
+- A feature that stops being essential goes back to its old place in the ranking, if it had one.
+- Until full time, a plan follows each change to the features and the ranking at once.
+- A plan is for the expected crowd, or for the latest count if that's larger.
+- A tick records what someone did, and doesn't work the real switch. So ticks may come in any order and go beyond the plan, and the screen warns of a feature that's on without something that it needs.
+- If a feature becomes essential while it's off, its tick stays, and the screen asks for it to be switched back on.
+- Any engineer may take over duty, so a match is never stuck with someone who has left.
+- A match stays open past its kick-off until full time is called, and the engineer on duty can reopen it. A kick-off may be in the past.
+- A match that has finished can't be deleted.
+- Several people may be product leads.
