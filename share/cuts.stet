@@ -1,0 +1,70 @@
+// The order in which features go off. It's the same for every match.
+import ./dependencies { Feature, fallout, is_protected }
+
+// The features that go off together. `turn` is the position in the ranking that it's made for.
+pub data Cut { turn: Size, ids: List<Text> }
+
+pub fn is_cut(cuts: [Cut], id: Text) -> Bool { cuts.any(cut => cut.ids.has(id)) }
+
+// Nothing essential is off, and nothing is on without all that it needs.
+pub spec fn is_safe(features: [Feature], cuts: [Cut]) -> Bool {
+  every feature in features {
+    if is_cut(cuts, feature.id) {
+      not feature.is_essential
+    } else {
+      every need in feature.needs { not is_cut(cuts, need) }
+    }
+  }
+}
+
+// Each feature that's ranked ahead of `turn` is off, unless it has to stay on.
+pub spec fn is_settled_before(features: [Feature], cuts: [Cut], turn: Int) -> Bool {
+  every at in 0..min(turn, features.size) {
+    is_cut(cuts, features[at].id) or is_protected(features, features[at].id)
+  }
+}
+
+// The cut is for the first feature that can still go, and has just that and what depends on it.
+pub spec fn is_next(features: [Feature], earlier: [Cut], cut: Cut) -> Bool {
+  features.get(cut.turn) is some(first)
+    and is_settled_before(features, earlier, cut.turn)
+    and cut.ids.has(first.id)
+    and every id in cut.ids {
+      fallout(features, first.id).has(id) and not is_cut(earlier, id)
+    }
+}
+
+// Returns every cut that could be made, in order. `features` starts with the first to go.
+pub fn all_cuts(features: [Feature]) -> List<Cut> {
+  claim every count in 0..=result.size { is_safe(features, result[..count]) }
+  claim every at in 0..result.size { is_next(features, result[..at], result[at]) }
+  claim is_settled_before(features, result, features.size)
+
+  var cuts = List<Cut>()
+  for turn, feature in features {
+    invariant is_safe(features, cuts)
+    invariant every count in 0..=cuts.size { is_safe(features, cuts[..count]) }
+
+    if is_cut(cuts, feature.id) or is_protected(features, feature.id) { continue }
+    broken = fallout(features, feature.id)
+    spec earlier = cuts
+    cuts.push(Cut { turn, ids: broken.filter(id => not is_cut(cuts, id)) })
+    prove every id: Text { is_cut(cuts, id) == (is_cut(earlier, id) or broken.has(id)) }
+    prove is_safe(features, cuts)
+  }
+
+  cuts
+}
+
+// The harm that must never happen, in terms that share no code with `all_cuts`' search. Start at an
+// essential feature and follow its needs as far as you like: nothing on the way is ever cut.
+pub proof fn essentials_keep_working(features: [Feature], chain: [Feature]) {
+  require chain.size > 0 and chain[0].is_essential
+  require every link in chain { features.has(link) }
+  require every at in 1..chain.size { chain[at - 1].needs.has(chain[at].id) }
+  claim not is_cut(all_cuts(features), chain[chain.size - 1].id)
+
+  cuts = all_cuts(features)
+  prove is_safe(features, cuts[..cuts.size])
+  if chain.size > 1 { essentials_keep_working(features, chain[..chain.size - 1]) }
+}

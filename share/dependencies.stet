@@ -1,0 +1,50 @@
+// Features, and what has to go off with each.
+import ./units { Rate }
+
+// `needs` has the ids of the features that this one can't work without.
+pub data Feature {
+  key id: Text,
+  name: Text,
+  rate: Rate,
+  needs: List<Text> = [],
+  instructions: Text = "",
+  is_essential: Bool = false,
+  is_ranked: Bool = true,
+}
+
+pub fn Feature.needs_any(self, ids: [Text]) -> Bool { @needs.any(need => ids.has(need)) }
+
+// Returns `id`, and then each feature that would break without it, however indirectly.
+pub fn fallout(features: [Feature], id: Text) -> List<Text> {
+  claim result.size > 0 and result[0] == id
+
+  // It misses nothing.
+  claim every feature in features {
+    if feature.needs_any(result) { result.has(feature.id) }
+  }
+
+  // It has nothing extra, since each of the others needs one that's listed before it.
+  claim every at in 1..result.size {
+    any feature in features { feature.id == result[at] and feature.needs_any(result[..at]) }
+  }
+
+  var broken: List<Text> = [id], done = 0
+  while done < broken.size {
+    invariant every feature in features {
+      if feature.needs_any(broken[..done]) { broken.has(feature.id) }
+    }
+
+    broken += features
+      .filter(feature => feature.needs.has(broken[done]) and not broken.has(feature.id))
+      .map(feature => feature.id)
+    done += 1
+  }
+
+  broken
+}
+
+// Whether this feature is essential, or an essential one would break without it.
+pub fn is_protected(features: [Feature], id: Text) -> Bool {
+  broken = fallout(features, id)
+  features.any(feature => feature.is_essential and broken.has(feature.id))
+}
