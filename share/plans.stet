@@ -1,0 +1,98 @@
+// Which cuts a match needs, and at what crowd. All of its arithmetic is in whole numbers.
+import ./cuts { Cut, all_cuts, is_cut }
+import ./dependencies { Feature }
+import ./units { Capacity, Crowd }
+
+// The summed rates of the features that are on, in hundredths.
+pub type Demand = Int where it >= 0
+
+// A demand times a crowd is this many times the requests a second.
+const scale = 100 * 1_000
+
+pub fn demand_after(features: [Feature], made: [Cut]) -> Demand {
+  features.sum(feature => if is_cut(made, feature.id) { 0 } else { feature.rate.units })
+}
+
+// The brief's rule, which spells out its own numbers so that it can't share a slip with the code.
+spec fn fits(demand: Int, crowd: Int, capacity: Int) -> Bool {
+  demand * crowd <= capacity * 100_000
+}
+
+// Returns requests a second. They're rounded up, so that a load never looks as if it fits when it
+// doesn't.
+pub fn load(demand: Demand, crowd: Size) -> Int {
+  claim fits(demand, crowd, result) and not fits(demand, crowd, result - 1)
+
+  (demand * crowd).ceil_div(scale)
+}
+
+// Returns the smallest crowd that doesn't fit, or none if nothing is on.
+pub fn overload_crowd(demand: Demand, capacity: Capacity) -> Int? {
+  claim (result is none) == (demand == 0)
+  claim if result is some(crowd) {
+    fits(demand, crowd - 1, capacity) and not fits(demand, crowd, capacity)
+  }
+
+  if demand == 0 { none } else { capacity * scale / demand + 1 }
+}
+
+// A cut, and the crowd from which it's necessary.
+pub data Step { cut: Cut, from_crowd: Int, demand_before: Demand, demand_after: Demand }
+
+// `steps` has every possible cut. The first `cut_count` are to be made, and the rest are in
+// reserve. `load` is what's left after them, of which `shortfall` doesn't fit.
+pub data Plan { steps: List<Step>, cut_count: Size, load: Int, shortfall: Int }
+
+fn steps_for(features: [Feature], order: [Cut], capacity: Capacity) -> List<Step> {
+  claim result.size == order.size
+  claim every at in 0..order.size {
+    result[at].cut == order[at]
+      and result[at].demand_before == demand_after(features, order[..at])
+      and overload_crowd(result[at].demand_before, capacity) == result[at].from_crowd
+  }
+
+  var steps = List<Step>(), demand = demand_after(features, order[..0])
+  for at, cut in order {
+    from_crowd = overload_crowd(demand, capacity) else panic("what's about to be cut has a load")
+    left = demand_after(features, order[..at + 1])
+    steps.push(Step { cut, from_crowd, demand_before: demand, demand_after: left })
+    demand = left
+  }
+
+  steps
+}
+
+// `features` is in the order of the ranking, starting with the first to go.
+pub fn Plan.new(features: [Feature], crowd: Crowd, capacity: Capacity) -> Plan {
+  spec all = all_cuts(features)
+  spec left = demand_after(features, all[..result.cut_count])
+  claim result.cut_count <= all.size and result.steps.size == all.size
+  claim every at in 0..all.size { result.steps[at].cut == all[at] }
+
+  // No cut is made once the load fits, and none is held back while it doesn't.
+  claim every count in 0..result.cut_count {
+    not fits(demand_after(features, all[..count]), crowd, capacity)
+  }
+
+  claim fits(left, crowd, capacity) or result.cut_count == all.size
+
+  // Without a cut, its crowd doesn't fit, and one fan fewer does.
+  claim every at in 0..all.size {
+    fits(demand_after(features, all[..at]), result.steps[at].from_crowd - 1, capacity)
+      and not fits(demand_after(features, all[..at]), result.steps[at].from_crowd, capacity)
+  }
+
+  // The shortfall is the least extra capacity with which the load would fit.
+  claim result.shortfall >= 0 and fits(left, crowd, capacity + result.shortfall)
+  claim result.shortfall == 0 or not fits(left, crowd, capacity + result.shortfall - 1)
+  claim result.load == load(left, crowd)
+
+  order = all_cuts(features)
+  steps = steps_for(features, order, capacity)
+  cut_count = steps.find_where(step => load(step.demand_before, crowd) <= capacity) else steps.size
+  planned = load(demand_after(features, order[..cut_count]), crowd)
+  Plan { steps, cut_count, load: planned, shortfall: max(0, planned - capacity) }
+}
+
+// The features that the plan switches off.
+pub fn Plan.ids(self) -> List<Text> { @steps[..@cut_count].flat_map(step => step.cut.ids) }

@@ -1,0 +1,82 @@
+import ./cuts { feature }
+import ./units { Hundredths, Rate }
+
+// With a capacity of 1,000, everything fits up to 50,000 fans, and the scores alone up to 200,000.
+fn small_app() -> List<Feature> {
+  [
+    feature("polls", rate: 4),
+    feature("chat", rate: 8.5),
+    feature("scores", rate: 5, is_essential: true),
+    feature("reactions", rate: 2.5, needs: ["chat"]),
+  ]
+}
+
+test "a load that equals the capacity fits, and one more fan brings a cut" {
+  expect Plan(small_app(), each(0, 50_000), 1_000).ids().is_empty()
+  expect Plan(small_app(), each(50_001, 62_500), 1_000).ids() == ["polls"]
+  expect Plan(small_app(), 62_501, 1_000).ids() == ["polls", "chat", "reactions"]
+  expect Plan(small_app(), 0, 1_000).steps.map(step => step.from_crowd) == [50_001, 62_501]
+}
+
+test "a shortfall is reported, however small" {
+  expect Plan(small_app(), 200_000, 1_000).shortfall == 0
+  expect Plan(small_app(), 200_001, 1_000).shortfall == 1
+  expect Plan(small_app(), 300_000, 1_000).shortfall == 500
+}
+
+test "with nothing essential everything can go, and with no features nothing has to" {
+  expect Plan([feature("chat")], 5_000, 1) is Plan { cut_count: 1, load: 0, shortfall: 0, .. }
+  expect Plan([], 5_000, 1) == Plan { steps: [], cut_count: 0, load: 0, shortfall: 0 }
+}
+
+test "the largest numbers that can be entered don't overflow" {
+  features =
+    List.filled_by(units.max_features, at => feature("{at}", rate: 100_000, is_essential: true))
+  expect Plan(features, 1_000_000_000, 1_000_000_000).shortfall == 19_999_000_000_000
+}
+
+type Position = Int where 0 <= it < 8
+type SmallRate = Int where 1 <= it <= 2_000
+type SmallCrowd = Int where 0 <= it <= 100_000
+data Drawn { hundredths: SmallRate, needs: (Position?, Position?), luck: Position }
+
+// Works the plan out as a person would, one feature at a time, and returns what's still on.
+fn left_on_by_hand(features: [Feature], crowd: Int, capacity: Int) -> List<Text> {
+  var kept = Set.of(features.filter(it => it.is_essential).map(it => it.id))
+  for _ in features {
+    for it in features {
+      if kept.has(it.id) {
+        for need in it.needs { kept.add(need) }
+      }
+    }
+  }
+
+  var running: List<Feature> = features
+  for next in features {
+    if running.sum(it => it.rate.units) * crowd <= capacity * 100_000 { break }
+    if kept.has(next.id) { continue }
+    running.retain(it => it.id != next.id)
+    for _ in features {
+      ids = running.map(it => it.id)
+      running.retain(it => it.needs.all(need => ids.has(need)))
+    }
+  }
+
+  running.map(it => it.id)
+}
+
+test "the plan matches one that's worked out by hand" (drawn: [Drawn; 8], crowd: SmallCrowd) {
+  features = List.filled_by(
+    8,
+    at => feature(
+      "{at}",
+      rate: Rate.of(Hundredths.units(drawn[at].hundredths)) else never,
+      needs: [drawn[at].needs.0, drawn[at].needs.1].filter_map(need => need.map(it => "{it}")),
+      is_essential: drawn[at].luck == 5,
+    ),
+  )
+
+  off = Plan(features, crowd, 500).ids()
+  expect features.map(it => it.id).filter(id => not off.has(id))
+    == left_on_by_hand(features, crowd, 500)
+}
