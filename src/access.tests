@@ -14,6 +14,7 @@ test "each route keeps users apart" with scenarios {
     :shared("/_calls/account/join"),
     :shared("/_calls/reset/*"),
     :shared("/_calls/features/*"),
+    :shared("/_calls/history/*"),
   ])
 }
 
@@ -37,6 +38,7 @@ test "only an admin can tell what a member's email address is" with scenarios {
 // too.
 const not_for_viewers = """
   /_calls/* except /_calls/account/* /_calls/reset/* /_calls/session /_calls/sign_out
+  /_calls/history/latest
   """
 
 // This is called for each of two engineers, on one server. If the test can't make an export work,

@@ -3,6 +3,7 @@ import calls
 import server/backend { Tx, User }
 import ../share/units { Rate }
 import ./access
+import ./history
 import ./records { Instructions, Name, SavedFeature }
 import ./state { State }
 
@@ -18,6 +19,7 @@ export mutation add(user: User, edit db: State, edit tx: Tx, details: Details) -
   id = tx.new_id()
   check_name(db, id, details.name)
   db.features.insert(id, details.saved())
+  history.record(edit db, edit tx, "added {details.name}, with a load of {details.rate}")
   id
 }
 

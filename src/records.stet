@@ -12,3 +12,6 @@ pub type Instructions = Text where it.char_count() <= 300, "Keep this to 300 cha
 
 // What the engineers know about a feature.
 pub data SavedFeature { name: Name, rate: Rate, instructions: Instructions = "" }
+
+// One line of the history. It's saved in words, so it still reads after a feature has been removed.
+pub data SavedEntry { user_id: Text, at: Moment, deed: Text }

@@ -3,7 +3,7 @@
 import server/members
 import server/saved_state
 import server/store
-import ./records { SavedFeature }
+import ./records { SavedEntry, SavedFeature }
 import ./roles { Role }
 
 // A form shows the message that follows each `where`.
@@ -23,6 +23,7 @@ pub type State {
   // By user id. Show these to others, and not email addresses.
   pub names: store.Table<Text, UserName> = store.Table(),
   pub features: store.Table<Text, SavedFeature, store.InMemory, FeatureIndexes> = store.Table(),
+  pub history: store.Table<Text, SavedEntry> = store.Table(),
 }
 
 pub State is store.Tables
@@ -48,7 +49,7 @@ pub State is saved_state.Stored {
   // nothing is saved. To add a rule, copy one of these, and test it in state.tests.
   fn rules(before: State, after: State, edit tx: saved_state.Tx) {
     // A new table won't compile until it's listed here. Give it a rule, or write `name: _`.
-    State { names, features } = after
+    State { names, features, history } = after
 
     only_own_name = names.all_changes(before.names, (member_id, _, _) => member_id == tx.user_id)
     tx.guard_rule(
@@ -60,5 +61,18 @@ pub State is saved_state.Stored {
     by_engineer = features.all_changes(before.features, (_, _, _) => is_engineer)
     kept_features = tx.keeps_rule("only an engineer can enter a feature", by_engineer)
     proved require kept_features
+
+    is_honest = history.all_old_rows(before.history, _ => false)
+      and history.all_new_values(before.history, entry => entry.user_id, id => id == tx.user_id)
+    kept_history = tx.keeps_rule("the history is only added to, in one's own name", is_honest)
+    proved require kept_history
+
+    is_recorded = history.size() > before.history.size() or after.has_same_plans(before)
+    kept_record = tx.keeps_rule("every change is in the history", is_recorded)
+    proved require kept_record
   }
+}
+
+fn State.has_same_plans(self, before: State) -> Bool {
+  @features.all_changes(before.features, (_, _, _) => false)
 }

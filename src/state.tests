@@ -1,12 +1,29 @@
 // These tests break each rule in `State.rules` on purpose. The mutations never do, so nothing else
 // would notice if a rule were weakened or removed. The same works for a rule that you add.
 
-fn is_allowed(user_id: Str, role: Role, make_edit: fn(edit State)) -> Bool {
-  before = State {}
-  var after = copy before, tx = saved_state.fake_tx(user_id, Moment.epoch(), role.rank())
-  make_edit(edit after)
+fn sample() -> State {
+  var db = State {}
+  db.history.insert("old", entry_by("eve"))
+  db
+}
+
+fn entry_by(user_id: Str) -> SavedEntry {
+  SavedEntry { user_id, at: Moment.epoch(), deed: "did something" }
+}
+
+fn passes(before: State, after: State, user_id: Str, role: Role) -> Bool {
+  var tx = saved_state.fake_tx(user_id, Moment.epoch(), role.rank())
   saved_state.run_rules(before, after, edit tx)
   tx.broken_rule is none
+}
+
+// Whether the rules let someone make this edit to the sample, if they put it in the history.
+fn is_allowed(user_id: Str, role: Role, make_edit: fn(edit State)) -> Bool {
+  before = sample()
+  var after = copy before
+  make_edit(edit after)
+  after.history.insert("new", entry_by(user_id))
+  passes(before, after, user_id, role)
 }
 
 test "only an admin can set someone else's name" {
@@ -19,4 +36,17 @@ test "only an engineer can enter a feature" (role: Role) {
   chat = SavedFeature { name: "Chat", rate: 4 }
   expect is_allowed("ann", role, db => db.features.put("chat", chat))
     == (role is :engineer | :admin)
+}
+
+test "the history is only added to, in one's own name" {
+  expect not is_allowed("eve", :admin, db => db.history.remove("old"))
+  expect not is_allowed("ann", :admin, db => db.history.put("old", entry_by("ann")))
+  expect not is_allowed("ann", :admin, db => db.history.put("forged", entry_by("eve")))
+}
+
+test "every change is in the history" {
+  before = sample()
+  var after = copy before
+  after.features.put("quiz", SavedFeature { name: "Quiz", rate: 1 })
+  expect not passes(before, after, "eve", :engineer)
 }
