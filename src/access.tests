@@ -38,7 +38,7 @@ test "only an admin can tell what a member's email address is" with scenarios {
 // too.
 const not_for_viewers = """
   /_calls/* except /_calls/account/* /_calls/reset/* /_calls/session /_calls/sign_out
-  /_calls/history/latest
+  /_calls/history/latest /_calls/features/list
   """
 
 // This is called for each of two engineers, on one server. If the test can't make an export work,

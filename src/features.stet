@@ -1,32 +1,105 @@
 // The features that engineers enter.
-import calls
+import calls { Edit, Seen }
+import unicode
 import server/backend { Tx, User }
-import ../share/units { Rate }
+import ../share/dependencies { Feature }
+import ../share/units { Rate, max_features, max_needs }
 import ./access
 import ./history
 import ./records { Instructions, Name, SavedFeature }
 import ./state { State }
 
 // What an engineer types.
-pub data Details { name: Name, rate: Rate, instructions: Instructions = "" }
+pub data Details { name: Name, rate: Rate, needs: List<Text> = [], instructions: Instructions = "" }
 
-fn Details.saved(self) -> SavedFeature {
-  SavedFeature { name: @name, rate: @rate, instructions: @instructions }
+fn Details.new(saved: SavedFeature) -> Details {
+  SavedFeature { name, rate, needs, instructions } = saved
+  Details { name, rate, needs, instructions }
 }
+
+export query list(_: User, db: State) -> List<Feature> { db.catalog().in_order() }
 
 export mutation add(user: User, edit db: State, edit tx: Tx, details: Details) -> Text {
   access.permit(user, :engineering)
+  if db.features.size() >= max_features {
+    fail calls.invalid("There's only room for {max_features} features. Remove one first.")
+  }
+
   id = tx.new_id()
-  check_name(db, id, details.name)
-  db.features.insert(id, details.saved())
-  history.record(edit db, edit tx, "added {details.name}, with a load of {details.rate}")
+  feature = checked(db, id, details)
+  db.features.insert(id, feature)
+  history.record(edit db, edit tx, "added {feature.name}, with a load of {feature.rate}")
   id
+}
+
+export mutation update(
+  user: User,
+  edit db: State,
+  edit tx: Tx,
+  id: Text,
+  change: Edit<Details>,
+) -> Details {
+  access.permit(user, :engineering)
+  saved = access.feature(db, id)
+  edited = checked(db, id, change.over(Details(saved)))
+  if edited != saved {
+    db.features.put(id, edited)
+    history.record(edit db, edit tx, "changed {saved.name}: {differences(db, saved, edited)}")
+  }
+
+  Details(edited)
+}
+
+export mutation remove(user: User, edit db: State, edit tx: Tx, seen: Seen<Feature>) {
+  id = seen.value.id
+  saved = access.feature_to_remove(db, user, id)
+  seen.check_unchanged(db.catalog().shown(id, saved))
+  if db.features.all_with_key(it => it.need, id).values().first() is some(dependent) {
+    fail calls.invalid("{saved.name} can't be removed while {dependent.name} needs it.")
+  }
+
+  db.features.remove(id)
+  history.record(edit db, edit tx, "removed {saved.name}")
+}
+
+// Returns the row to save, or refuses details that don't agree with the other features.
+fn checked(db: State, id: Str, details: Details) -> SavedFeature {
+  Details { name, rate, needs, instructions } = details
+  check_name(db, id, name)
+  check_needs(db, id, needs)
+  SavedFeature { name: unicode.trim(name), rate, needs, instructions }
 }
 
 // Two features with one name could get the wrong switch thrown.
 fn check_name(db: State, id: Str, name: Str) {
-  if db.features.find(it => it.name, records.name_key(name)) is some((other_id, other))
-      and other_id != id {
+  (other_id, other) = db.features.find(it => it.name, records.name_key(name)) else return
+  if other_id != id {
     fail calls.invalid("There's already a feature called {other.name}.", field: "name")
   }
+}
+
+fn check_needs(db: State, id: Str, needs: [Text]) {
+  if needs.size > max_needs {
+    fail calls.invalid("A feature can need up to {max_needs} others.")
+  }
+
+  if Set.of(needs).size < needs.size { fail calls.invalid("List each needed feature just once.") }
+  if needs.has(id) { fail calls.invalid("A feature can't need itself.") }
+  if not needs.all(need => db.features.has(need)) {
+    fail calls.invalid("One of the features that this needs has been removed.")
+  }
+}
+
+fn differences(db: State, was: SavedFeature, now: SavedFeature) -> Text {
+  var parts = List<Text>()
+  if now.name != was.name { parts.push("renamed {now.name}") }
+  if now.rate != was.rate { parts.push("load from {was.rate} to {now.rate}") }
+  if now.needs != was.needs { parts.push("now needs {names(db, now.needs)}") }
+  if now.instructions != was.instructions { parts.push("new instructions") }
+  parts.join("; ")
+}
+
+fn names(db: State, ids: [Text]) -> Text {
+  if ids.is_empty() { return "nothing" }
+  ids.filter_map(id => db.features.get(id)?.name).join(", ")
 }

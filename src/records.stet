@@ -3,15 +3,21 @@ import unicode
 import ../share/units { Rate }
 
 pub type Name = Text
-  where not it.is_blank() and it.char_count() <= 80, "Enter a name of up to 80 characters."
+  where not unicode.trim(it).is_empty() and it.char_count() <= 80,
+    "Enter a name of up to 80 characters."
 
 // Names that differ only by capitals or spaces read the same on a screen, so they share a key.
 pub fn name_key(name: Str) -> Text { unicode.name_key(name.words().list().join(" ")) }
 
 pub type Instructions = Text where it.char_count() <= 300, "Keep this to 300 characters."
 
-// What the engineers know about a feature.
-pub data SavedFeature { name: Name, rate: Rate, instructions: Instructions = "" }
+// What the engineers know about a feature. `needs` has other features' ids.
+pub data SavedFeature {
+  name: Name,
+  rate: Rate,
+  needs: List<Text> = [],
+  instructions: Instructions = "",
+}
 
 // One line of the history. It's saved in words, so it still reads after a feature has been removed.
 pub data SavedEntry { user_id: Text, at: Moment, deed: Text }

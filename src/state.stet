@@ -3,6 +3,7 @@
 import server/members
 import server/saved_state
 import server/store
+import ./catalog { Catalog }
 import ./records { SavedEntry, SavedFeature }
 import ./roles { Role }
 
@@ -10,11 +11,12 @@ import ./roles { Role }
 pub type UserName = Text
   where not it.is_blank() and it.char_count() <= 100, "Enter a name of up to 100 characters."
 
-pub data FeatureIndexes { name: store.Index<Text> }
+pub data FeatureIndexes { name: store.Index<Text>, need: store.Index<Text> }
 
 pub FeatureIndexes is store.Indexes<Text, SavedFeature> {
   fn add_keys(edit self, _id: Text, feature: SavedFeature) {
     @name.add_unique(records.name_key(feature.name))
+    for id in feature.needs { @need.add(id) }
   }
 }
 
@@ -27,6 +29,8 @@ pub type State {
 }
 
 pub State is store.Tables
+
+pub fn State.catalog(self) -> Catalog { Catalog { features: @features.all().to_map() } }
 
 pub const database = saved_state.Database<State>.new()
 
@@ -70,6 +74,17 @@ pub State is saved_state.Stored {
     is_recorded = history.size() > before.history.size() or after.has_same_plans(before)
     kept_record = tx.keeps_rule("every change is in the history", is_recorded)
     proved require kept_record
+  }
+
+  // These say how rows agree with one another. A release also tests them on the rows that it finds.
+  fn invariants(before: State, after: State, edit checks: saved_state.Checks) {
+    State { features, .. } = after
+    needs_exist = features.all_changes(before.features, (id, _, feature) => match feature {
+      some(saved) => saved.needs.all(need => need != id and features.has(need))
+      none => features.count_by(it => it.need, id) == 0
+    })
+
+    checks.guard_rule("a feature only needs other features that exist", needs_exist)
   }
 }
 

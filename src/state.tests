@@ -1,10 +1,18 @@
 // These tests break each rule in `State.rules` on purpose. The mutations never do, so nothing else
 // would notice if a rule were weakened or removed. The same works for a rule that you add.
 
+// Reactions needs chat, and scores needs the feed.
 fn sample() -> State {
   var db = State {}
+  for id in ["polls", "chat", "feed"] { put_feature(edit db, id) }
+  put_feature(edit db, "reactions", needs: ["chat"])
+  put_feature(edit db, "scores", needs: ["feed"])
   db.history.insert("old", entry_by("eve"))
   db
+}
+
+fn put_feature(edit db: State, id: Str, needs: List<Text> = []) {
+  db.features.put(id, SavedFeature { name: id, rate: 1, needs })
 }
 
 fn entry_by(user_id: Str) -> SavedEntry {
@@ -49,4 +57,11 @@ test "every change is in the history" {
   var after = copy before
   after.features.put("quiz", SavedFeature { name: "Quiz", rate: 1 })
   expect not passes(before, after, "eve", :engineer)
+}
+
+test "a feature only needs other features that exist" {
+  expect is_allowed("eve", :engineer, db => put_feature(edit db, "polls", needs: ["chat"]))
+  need = each("polls", "gone")
+  expect not is_allowed("eve", :engineer, db => put_feature(edit db, "polls", needs: [need]))
+  expect not is_allowed("eve", :engineer, db => db.features.remove("feed"))
 }

@@ -1,0 +1,41 @@
+// The people and the app that most scenes start from.
+import calls { Edit }
+import server/scenarios { TestClient }
+import ../share/dependencies { Feature }
+import ../share/units { Rate }
+import ./features { Details }
+import ./people { invited }
+
+// Eve is an engineer, and Pat is the product lead.
+pub data Team { eve: TestClient, pat: TestClient }
+
+// The loads add up to 20. Scores and the feed that it needs make up 5 of that.
+pub fn Team.new() -> Team {
+  team = Team { eve: invited("eve", :engineer).0, pat: invited("pat", :product_lead).0 }
+  team.add("Feed", 2)
+  team.add("Scores", 3, needs: ["Feed"])
+  team.add("Chat", 8.5)
+  team.add("Reactions", 2.5, needs: ["Chat"])
+  team.add("Polls", 4)
+  team
+}
+
+pub fn Team.features(self) -> List<Feature> { @eve.send(Server.features.list()) }
+
+pub fn Team.feature(self, name: Str) -> Feature {
+  @features().first_where(it => it.name == name) else panic("no such feature")
+}
+
+pub fn Team.id(self, name: Str) -> Text { @feature(name).id }
+
+pub fn Team.add(self, name: Str, rate: Rate, needs: List<Text> = []) {
+  _ = @eve.send(Server.features.add(Details { name, rate, needs: needs.map(need => @id(need)) }))
+}
+
+pub fn Team.change(self, name: Str, make_edit: fn(edit Details)) {
+  Feature { id, rate, needs, instructions, .. } = @feature(name)
+  was = Details { name, rate, needs, instructions }
+  var now = copy was
+  make_edit(edit now)
+  _ = @eve.send(Server.features.update(id, Edit.of(was, now)))
+}
