@@ -3,7 +3,7 @@
 import calls
 import server/backend { User }
 import ./records { SavedFeature }
-import ./roles { Job }
+import ./roles { Job, Role }
 import ./state { State }
 
 pub fn may(user: User, job: Job) -> Bool { roles.with_rank(user.role).may(job) }
@@ -22,7 +22,25 @@ pub fn feature(db: State, id: Str) -> SavedFeature {
   db.features.get(id) else fail calls.not_found("That feature has been removed.")
 }
 
-pub fn feature_to_remove(db: State, user: User, id: Str) -> SavedFeature {
-  permit(user, :engineering)
+// Returns why `user` may not remove this feature, or none if they may. An engineer who could remove
+// a ranked one could add it again, and so send it to the end of the ranking.
+pub fn removal_refusal(db: State, user: User, id: Text) -> Str? {
+  removal_rules(
+    roles.with_rank(user.role),
+    is_essential: db.ranking.essential.has(id),
+    is_ranked: db.ranking.order.has(id),
+  )
+}
+
+table removal_rules(role: Role, is_essential: Bool, is_ranked: Bool) -> Str? {
+  _                   | true | _    => "An essential feature can't be removed."
+  :product_lead       | _    | _    => none
+  _                   | _    | true => "Only the product lead can remove a feature that's in the ranking."
+  :engineer or :admin | _    | _    => none
+  :viewer             | _    | _    => "Only an engineer or the product lead can remove a feature."
+}
+
+pub fn feature_to_remove(db: State, user: User, id: Text) -> SavedFeature {
+  if removal_refusal(db, user, id) is some(reason) { fail calls.forbidden(reason) }
   feature(db, id)
 }

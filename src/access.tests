@@ -15,6 +15,7 @@ test "each route keeps users apart" with scenarios {
     :shared("/_calls/reset/*"),
     :shared("/_calls/features/*"),
     :shared("/_calls/history/*"),
+    :shared("/_calls/ranking/*"),
   ])
 }
 
@@ -38,22 +39,30 @@ test "only an admin can tell what a member's email address is" with scenarios {
 // too.
 const not_for_viewers = """
   /_calls/* except /_calls/account/* /_calls/reset/* /_calls/session /_calls/sign_out
-  /_calls/history/latest /_calls/features/list
+  /_calls/history/latest /_calls/features/list /_calls/features/removable
   """
 
-// This is called for each of two engineers, on one server. If the test can't make an export work,
-// it prints a line to add here.
+const not_for_leads = "{not_for_viewers} /_calls/ranking/* /_calls/features/remove"
+
+// This is called for each of two groups of people, on one server. If the test can't make an export
+// work, it prints a line to add here.
 fn set_up_users(name: Str) -> Customer {
   (signed_out, admin) = (joined("old-{name}"), signed_in("admin"))
   expect signed_out.post("/_calls/sign_out", "").status() == 204
   (engineer, _) = invited(name, :engineer)
+  (lead, _) = invited("lead-{name}", :product_lead)
   (viewer, _) = invited("viewer-{name}")
   (leaver, leaver_id) = invited("left-{name}", :engineer)
   Customer {
-    people: [engineer],
+    people: [copy engineer, copy lead],
     staff: [copy admin],
     staff_only: ["/_calls/people/*"],
-    refused: [(signed_out, "/_calls/account/me"), (viewer, not_for_viewers)],
+    refused: [
+      (signed_out, "/_calls/account/me"),
+      (viewer, not_for_viewers),
+      (lead, not_for_leads),
+      (engineer, "/_calls/ranking/*"),
+    ],
     leavers: [(leaver, admin.new_call(Server.people.set_disabled(leaver_id, true)))],
   }
 }

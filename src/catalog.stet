@@ -1,13 +1,38 @@
-// All that a plan needs to know about the features.
+// Joins what the engineers know about the features with what the product lead has decided.
 import ../share/dependencies { Feature }
-import ./records { SavedFeature }
+import ./records { Ranking, SavedFeature }
 
 // `features` is by id, with the oldest first.
-pub data Catalog { features: Map<Text, SavedFeature> }
+pub data Catalog { features: Map<Text, SavedFeature>, ranking: Ranking }
 
-pub fn Catalog.shown(self, id: Str, saved: SavedFeature) -> Feature {
+pub fn Catalog.shown(self, id: Text, saved: SavedFeature) -> Feature {
   SavedFeature { name, rate, needs, instructions } = saved
-  Feature { id, name, rate, needs, instructions }
+  (is_essential, is_ranked) = (@ranking.essential.has(id), @ranking.order.has(id))
+  Feature { id, name, rate, needs, instructions, is_essential, is_ranked }
 }
 
-pub fn Catalog.in_order(self) -> List<Feature> { @features.map((id, saved) => @shown(id, saved)) }
+// A feature that isn't ranked comes after all those that are.
+fn Catalog.place(self, id: Text) -> Int { @ranking.order.find(id) else @ranking.order.size }
+
+// Returns the features as a plan takes them, starting with the first to go.
+pub fn Catalog.in_order(self) -> List<Feature> {
+  // Every feature is there, with its saved load and needs, and is essential if it's marked so.
+  claim result.size == @features.size
+  claim every id, saved in @features {
+    any feature in result {
+      feature.id == id
+        and feature.rate == saved.rate
+        and feature.needs == saved.needs
+        and feature.is_essential == @ranking.essential.has(id)
+    }
+  }
+
+  // Only what's ranked ahead of a ranked feature comes before it.
+  claim every at in 1..result.size {
+    if @ranking.order.find(result[at].id) is some(later) {
+      @ranking.order.find(result[at - 1].id) is some(earlier) and earlier <= later
+    }
+  }
+
+  @features.map((id, saved) => @shown(id, saved)).sorted_by(feature => @place(feature.id))
+}

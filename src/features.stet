@@ -19,6 +19,11 @@ fn Details.new(saved: SavedFeature) -> Details {
 
 export query list(_: User, db: State) -> List<Feature> { db.catalog().in_order() }
 
+// The ids of the features that this user is allowed to remove.
+export query removable(user: User, db: State) -> List<Text> {
+  db.features.all().keys().filter(id => access.removal_refusal(db, user, id) is none)
+}
+
 export mutation add(user: User, edit db: State, edit tx: Tx, details: Details) -> Text {
   access.permit(user, :engineering)
   if db.features.size() >= max_features {
@@ -59,6 +64,7 @@ export mutation remove(user: User, edit db: State, edit tx: Tx, seen: Seen<Featu
   }
 
   db.features.remove(id)
+  if db.ranking.order.find(id) is some(place) { _ = db.ranking.order.remove(place) }
   history.record(edit db, edit tx, "removed {saved.name}")
 }
 

@@ -60,13 +60,25 @@ test "a feature can't be removed while another needs it, or from a screen that's
   play(() => {
     team = Team()
     (chat, reactions) = (team.feature("Chat"), team.feature("Reactions"))
-    expect team.eve.send(Server.features.remove(Seen.of(chat))) fails e
+    expect team.pat.send(Server.features.remove(Seen.of(chat))) fails e
       and e.message == "Chat can't be removed while Reactions needs it."
 
     team.change("Reactions", it => { it.needs = [] })
-    expect team.eve.send(Server.features.remove(Seen.of(reactions))) fails e
+    expect team.pat.send(Server.features.remove(Seen.of(reactions))) fails e
       and e.code == "changed_elsewhere"
-    team.eve.send(Server.features.remove(Seen.of(chat)))
-    expect team.features().map(it => it.name) == ["Feed", "Scores", "Reactions", "Polls"]
+    team.pat.send(Server.features.remove(Seen.of(chat)))
+    expect team.order() == ["Polls", "Feed", "Reactions", "Scores"]
+  })
+}
+
+test "an engineer can remove a feature that isn't ranked yet, but a viewer can't" {
+  play(() => {
+    team = Team()
+    team.add("Quiz", 1)
+    expect team.eve.send(Server.features.removable()) == [team.id("Quiz")]
+    removing = Server.features.remove(Seen.of(team.feature("Quiz")))
+    expect invited("vic").0.send(removing) fails e and e.kind is :forbidden
+    team.eve.send(removing)
+    expect not team.order().has("Quiz")
   })
 }

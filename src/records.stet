@@ -19,5 +19,9 @@ pub data SavedFeature {
   instructions: Instructions = "",
 }
 
+// What the product lead has decided, as features' ids. `order` starts with the one that fans could
+// best do without. An essential feature keeps its place there, in case it stops being essential.
+pub data Ranking { order: List<Text> = [], essential: List<Text> = [] }
+
 // One line of the history. It's saved in words, so it still reads after a feature has been removed.
 pub data SavedEntry { user_id: Text, at: Moment, deed: Text }

@@ -4,7 +4,7 @@ import server/members
 import server/saved_state
 import server/store
 import ./catalog { Catalog }
-import ./records { SavedEntry, SavedFeature }
+import ./records { Ranking, SavedEntry, SavedFeature }
 import ./roles { Role }
 
 // A form shows the message that follows each `where`.
@@ -25,12 +25,15 @@ pub type State {
   // By user id. Show these to others, and not email addresses.
   pub names: store.Table<Text, UserName> = store.Table(),
   pub features: store.Table<Text, SavedFeature, store.InMemory, FeatureIndexes> = store.Table(),
+  pub ranking: Ranking = Ranking {},
   pub history: store.Table<Text, SavedEntry> = store.Table(),
 }
 
 pub State is store.Tables
 
-pub fn State.catalog(self) -> Catalog { Catalog { features: @features.all().to_map() } }
+pub fn State.catalog(self) -> Catalog {
+  Catalog { features: @features.all().to_map(), ranking: @ranking }
+}
 
 pub const database = saved_state.Database<State>.new()
 
@@ -53,7 +56,7 @@ pub State is saved_state.Stored {
   // nothing is saved. To add a rule, copy one of these, and test it in state.tests.
   fn rules(before: State, after: State, edit tx: saved_state.Tx) {
     // A new table won't compile until it's listed here. Give it a rule, or write `name: _`.
-    State { names, features, history } = after
+    State { names, features, ranking, history } = after
 
     only_own_name = names.all_changes(before.names, (member_id, _, _) => member_id == tx.user_id)
     tx.guard_rule(
@@ -61,10 +64,24 @@ pub State is saved_state.Stored {
       only_own_name or tx.role >= Role.admin.rank(),
     )
 
-    is_engineer = roles.with_rank(tx.role).may(:engineering)
-    by_engineer = features.all_changes(before.features, (_, _, _) => is_engineer)
+    role = roles.with_rank(tx.role)
+    by_lead = role is :product_lead or ranking == before.ranking
+    kept_ranking = tx.keeps_rule("only the product lead can change the ranking", by_lead)
+    proved require kept_ranking
+
+    by_engineer = features.all_changes(before.features, (_, _, feature) => {
+      role.may(:engineering) or (feature is none and role is :product_lead)
+    })
+
     kept_features = tx.keeps_rule("only an engineer can enter a feature", by_engineer)
     proved require kept_features
+
+    essentials_stay = features.all_changes(before.features, (id, _, feature) => {
+      feature is not none or not before.ranking.essential.has(id)
+    })
+
+    kept_essentials = tx.keeps_rule("an essential feature isn't removed", essentials_stay)
+    proved require kept_essentials
 
     is_honest = history.all_old_rows(before.history, _ => false)
       and history.all_new_values(before.history, entry => entry.user_id, id => id == tx.user_id)
@@ -78,16 +95,19 @@ pub State is saved_state.Stored {
 
   // These say how rows agree with one another. A release also tests them on the rows that it finds.
   fn invariants(before: State, after: State, edit checks: saved_state.Checks) {
-    State { features, .. } = after
+    State { features, ranking, .. } = after
     needs_exist = features.all_changes(before.features, (id, _, feature) => match feature {
       some(saved) => saved.needs.all(need => need != id and features.has(need))
       none => features.count_by(it => it.need, id) == 0
     })
 
     checks.guard_rule("a feature only needs other features that exist", needs_exist)
+
+    ranked_exist = (ranking.order + ranking.essential).all(id => features.has(id))
+    checks.guard_rule("the ranking only has features that exist", ranked_exist)
   }
 }
 
 fn State.has_same_plans(self, before: State) -> Bool {
-  @features.all_changes(before.features, (_, _, _) => false)
+  @ranking == before.ranking and @features.all_changes(before.features, (_, _, _) => false)
 }

@@ -1,12 +1,13 @@
 // These tests break each rule in `State.rules` on purpose. The mutations never do, so nothing else
 // would notice if a rule were weakened or removed. The same works for a rule that you add.
 
-// Reactions needs chat, and scores needs the feed.
+// Reactions needs chat, and scores, which is essential, needs the feed.
 fn sample() -> State {
   var db = State {}
   for id in ["polls", "chat", "feed"] { put_feature(edit db, id) }
   put_feature(edit db, "reactions", needs: ["chat"])
   put_feature(edit db, "scores", needs: ["feed"])
+  db.ranking = Ranking { order: ["polls", "chat"], essential: ["scores"] }
   db.history.insert("old", entry_by("eve"))
   db
 }
@@ -64,4 +65,23 @@ test "a feature only needs other features that exist" {
   need = each("polls", "gone")
   expect not is_allowed("eve", :engineer, db => put_feature(edit db, "polls", needs: [need]))
   expect not is_allowed("eve", :engineer, db => db.features.remove("feed"))
+}
+
+test "only the product lead can change the ranking" (role: Role) {
+  is_lead = role is :product_lead
+  expect is_allowed("ann", role, db => db.ranking.order.reverse()) == is_lead
+  expect is_allowed("ann", role, db => db.ranking.essential.clear()) == is_lead
+}
+
+test "an essential feature isn't removed" {
+  expect not is_allowed("pat", :product_lead, db => {
+    db.ranking.essential.clear()
+    db.features.remove("scores")
+  })
+}
+
+test "the ranking only has features that exist" {
+  expect is_allowed("eve", :engineer, db => db.features.remove("reactions"))
+  expect not is_allowed("eve", :engineer, db => db.features.remove("polls"))
+  expect not is_allowed("pat", :product_lead, db => db.ranking.essential.push("gone"))
 }

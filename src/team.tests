@@ -5,6 +5,7 @@ import ../share/dependencies { Feature }
 import ../share/units { Rate }
 import ./features { Details }
 import ./people { invited }
+import ./ranking
 
 // Eve is an engineer, and Pat is the product lead.
 pub data Team { eve: TestClient, pat: TestClient }
@@ -17,10 +18,17 @@ pub fn Team.new() -> Team {
   team.add("Chat", 8.5)
   team.add("Reactions", 2.5, needs: ["Chat"])
   team.add("Polls", 4)
+  for name in ["Polls", "Feed", "Chat", "Reactions"] {
+    team.pat.send(Server.ranking.move(team.id(name), none))
+  }
+
+  team.set_essential("Scores", true)
   team
 }
 
 pub fn Team.features(self) -> List<Feature> { @eve.send(Server.features.list()) }
+
+pub fn Team.order(self) -> List<Text> { @features().map(it => it.name) }
 
 pub fn Team.feature(self, name: Str) -> Feature {
   @features().first_where(it => it.name == name) else panic("no such feature")
@@ -38,4 +46,8 @@ pub fn Team.change(self, name: Str, make_edit: fn(edit Details)) {
   var now = copy was
   make_edit(edit now)
   _ = @eve.send(Server.features.update(id, Edit.of(was, now)))
+}
+
+pub fn Team.set_essential(self, name: Str, is_essential: Bool) {
+  @pat.send(Server.ranking.set_essential(@id(name), is_essential))
 }

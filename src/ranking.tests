@@ -1,0 +1,68 @@
+import calls { Seen }
+import tasks
+import server/scenarios
+import ./history { deeds }
+import ./main { play }
+import ./people { invited }
+import ./team { Team }
+import ./features
+
+with scenarios
+
+test "nobody but the product lead can change the ranking, not even an admin" {
+  play(() => {
+    (team, (other, _)) = (Team(), invited("vic", each(:viewer, :engineer, :admin)))
+    for call in [
+      Server.ranking.move(team.id("Polls"), none),
+      Server.ranking.set_essential(team.id("Polls"), true),
+      Server.ranking.set_essential(team.id("Scores"), false),
+      Server.features.remove(Seen.of(team.feature("Polls"))),
+    ] {
+      expect other.send(call) fails e and e.message.starts_with("Only the product lead can")
+    }
+  })
+}
+
+test "new features come last, oldest first, until they're ranked" {
+  play(() => {
+    team = Team()
+    for name in ["Video", "Quiz"] { team.add(name, 1) }
+    expect team.order() == ["Polls", "Feed", "Chat", "Reactions", "Scores", "Video", "Quiz"]
+    team.pat.send(Server.ranking.move(team.id("Quiz"), team.id("Feed")))
+    expect team.order() == ["Polls", "Quiz", "Feed", "Chat", "Reactions", "Scores", "Video"]
+    expect deeds(team.eve)[0] == "pat ranked Quiz to go just before Feed"
+  })
+}
+
+test "when two product leads move features at once, both moves are kept" {
+  play(() => {
+    team = Team()
+    leads = [copy team.pat, invited("lee", :product_lead).0]
+    moves = [
+      Server.ranking.move(team.id("Polls"), none),
+      Server.ranking.move(team.id("Reactions"), team.id("Chat")),
+    ]
+    _ = tasks.map_index(2, at => leads[at].post_call(moves[at]))
+    expect team.order() == ["Feed", "Reactions", "Chat", "Polls", "Scores"]
+  })
+}
+
+test "a move next to a feature that has been removed is refused" {
+  play(() => {
+    team = Team()
+    polls = team.feature("Polls")
+    team.pat.send(Server.features.remove(Seen.of(polls)))
+    expect team.pat.send(Server.ranking.move(team.id("Chat"), polls.id)) fails e
+      and e.message.starts_with("The ranking has changed")
+  })
+}
+
+test "nobody can remove an essential feature" {
+  play(() => {
+    team = Team()
+    for person in [copy team.eve, copy team.pat] {
+      expect person.send(Server.features.remove(Seen.of(team.feature("Scores")))) fails e
+        and e.message == "An essential feature can't be removed."
+    }
+  })
+}
