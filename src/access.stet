@@ -3,7 +3,7 @@
 import calls
 import server/backend { User }
 import ./records { SavedFeature }
-import ./roles { Job, Role }
+import ../share/roles { Job, Role }
 import ./state { State }
 
 pub fn may(user: User, job: Job) -> Bool { roles.with_rank(user.role).may(job) }

@@ -4,7 +4,7 @@ import server/backend { Password, Session, User }
 import ../share/joining { anyone_may_join }
 import ./access
 import ./account_mail
-import ./roles { Role }
+import ../share/roles { Role }
 import ./state { database, State }
 
 pub type UserName = state.UserName

@@ -1,3 +1,4 @@
+import test_tabs { css }
 import server/scenarios { TestClient }
 import ./features { Details }
 import ./main { play }
@@ -8,16 +9,18 @@ pub fn deeds(person: TestClient) -> List<Text> {
   person.send(Server.history.latest(none)).items.map(entry => "{entry.person} {entry.deed}")
 }
 
-test "the second page starts where the first one ends" with scenarios {
+test "the second page starts where the first one ends" with scenarios, test_tabs {
   play(() => {
     (eve, _) = invited("eve", :engineer)
     for number in 1..=52 {
       _ = eve.send(Server.features.add(Details { name: "F{number}", rate: 1 }))
     }
 
-    first = eve.send(Server.history.latest(none))
-    expect first.items.size == 50 and first.items[49].deed.starts_with("added F3,")
-    second = eve.send(Server.history.latest(first.next))
-    expect second.items.size == 2 and second.items[0].deed.starts_with("added F2,")
+    tab = eve.open_tab("/history")
+    first = tab.texts(css(".entries p"))
+    expect first.size == 50 and first[49] == "eve added F3, with a load of 1.00"
+    tab.click("Older")
+    expect tab.texts(css(".entries p"))
+      == ["eve added F2, with a load of 1.00", "eve added F1, with a load of 1.00"]
   })
 }

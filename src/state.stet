@@ -5,7 +5,7 @@ import server/saved_state
 import server/store
 import ./catalog { Catalog }
 import ./records { Ranking, SavedEntry, SavedFeature }
-import ./roles { Role }
+import ../share/roles { Role }
 
 // A form shows the message that follows each `where`.
 pub type UserName = Text

@@ -1,10 +1,4 @@
 // The first screen.
-import ../../src/account
-import ./layout { Layout }
+import ./layout { Shell }
 
-view MatchesScreen() at "/" in Layout {
-  live me = await Server.account.me()
-
-  <h1>"Hello, {@me.name}"</h1>
-  <button on.click={Server.sign_out("/")}>"Sign out"</button>
-}
+view MatchesScreen() at "/" in Shell { <h1>"Matches"</h1> }

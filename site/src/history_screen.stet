@@ -1,0 +1,36 @@
+// Everything that anyone has changed, with the newest first.
+import avatar { Avatar }
+import locale
+import ../../src/history { Entry }
+import ./layout { Shell }
+
+view HistoryScreen(before: Text? = none) at "/history" in Shell {
+  live page = await Server.history.latest(before)
+
+  <title>"History"</title>
+  <header>
+    <hgroup>
+      <h1>"History"</h1><p>"Every change to a feature, the ranking, a match or a switch."</p>
+    </hgroup>
+  </header>
+  if @page.items.is_empty() { <p class="empty">"Nothing has happened yet."</p> }
+  <EntryList entries={@page.items}/>
+  <nav class="row" aria-label="Pages">
+    if before is not none { <a href="/history">"Newest"</a> }
+    if @page.next is some(next) { <a href="/history?before={next}" class="end">"Older"</a> }
+  </nav>
+}
+
+pub view EntryList(entries: [Entry]) {
+  <ul class="list entries">
+    for entry in entries {
+      <li>
+        <Avatar name={entry.person}/>
+        <div>
+          <p><strong>{entry.person}</strong>" {entry.deed}"</p>
+          <small>{locale.date_time(entry.at)}</small>
+        </div>
+      </li>
+    }
+  </ul>
+}
