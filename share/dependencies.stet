@@ -48,3 +48,7 @@ pub fn is_protected(features: [Feature], id: Text) -> Bool {
   broken = fallout(features, id)
   features.any(feature => feature.is_essential and broken.has(feature.id))
 }
+
+pub fn names_of(features: [Feature], ids: [Text]) -> List<Text> {
+  features.filter(feature => ids.has(feature.id)).map(feature => feature.name)
+}

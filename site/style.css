@@ -4,6 +4,10 @@
 @palette { color: #15803d }
 
 .field { display: grid; gap: 0.25rem; align-content: start }
+.titled { display: grid; min-width: 0; overflow-wrap: anywhere }
+.titled strong { font-weight: 600 }
+.titled small { color: var(--muted-foreground); font-weight: 400 }
+.row-buttons { display: flex; justify-content: end; gap: 0.25rem }
 .entries li { flex-wrap: nowrap; align-items: start; overflow-wrap: anywhere }
 
 /* Signing in */

@@ -31,7 +31,6 @@ pub view Lobby(children: view()) in Layout {
 // Goes around the screens that need an account.
 pub view Shell(children: view()) in Layout {
   live me = await Server.account.me()
-  live section = router.segments().first() else "matches"
 
   task live { await Server.follow_changes() }
 
@@ -39,16 +38,15 @@ pub view Shell(children: view()) in Layout {
     <header>
       <a class="brand" href="/"><Icon name={icons.toggle_left}/>"Switch-Off Plan"</a>
       <nav>
-        <a href="/" aria-current={if @section == "matches" { "page" }}>
-          <Icon name={icons.trophy}/>"Matches"
+        <a href="/" aria-current={current("matches")}><Icon name={icons.trophy}/>"Matches"</a>
+        <a href="/features" aria-current={current("features")}>
+          <Icon name={icons.blocks}/>"Features"
         </a>
-        <a href="/history" aria-current={if @section == "history" { "page" }}>
+        <a href="/history" aria-current={current("history")}>
           <Icon name={icons.scroll_text}/>"History"
         </a>
         if @me.is_admin {
-          <a href="/people" aria-current={if @section == "people" { "page" }}>
-            <Icon name={icons.users}/>"People"
-          </a>
+          <a href="/people" aria-current={current("people")}><Icon name={icons.users}/>"People"</a>
         }
       </nav>
       <div class="row"><AccountMenu me={@me}/></div>
@@ -57,6 +55,11 @@ pub view Shell(children: view()) in Layout {
   </div>
   <dialog.ConfirmDialog/>
   <toasts.ToastList/>
+}
+
+// A link's `aria-current`, which marks the section that's open.
+fn current(section: Str) -> Literal? {
+  if (router.segments().first() else "matches") == section { "page" } else { none }
 }
 
 view AccountMenu(me: Me) {
