@@ -1,5 +1,6 @@
 import calls { Seen }
 import tasks
+import test_tabs { css, wait }
 import server/scenarios
 import ./history { deeds }
 import ./main { play }
@@ -63,6 +64,35 @@ test "nobody can remove an essential feature" {
     for person in [copy team.eve, copy team.pat] {
       expect person.send(Server.features.remove(Seen.of(team.feature("Scores")))) fails e
         and e.message == "An essential feature can't be removed."
+    }
+  })
+}
+
+// ## Through the page
+
+test "the product lead ranks features, and an engineer's open screen follows" with test_tabs {
+  play(() => {
+    team = Team()
+    team.add("Quiz", 1)
+    (lead, engineer) = (team.pat.open_tab("/ranking"), team.eve.open_tab("/ranking"))
+    expect engineer.count(css("main button")) == 0
+    expect engineer.texts(css(".waiting strong")) == ["Quiz"]
+    expect engineer.texts(css(".fate"))
+      == ["Stays on for Scores", "Goes early with Chat, which it needs"]
+
+    lead.click("Rank Quiz")
+    lead.click("Mark Polls essential")
+    lead.click("Unmark Scores")
+    lead.press_in("Move Reactions", "space")
+    lead.press("arrowup")
+    lead.press("space")
+    wait(15s)
+    for tab in [lead, engineer] {
+      expect tab.texts(css(".ranked strong")) == ["Feed", "Reactions", "Chat", "Quiz"]
+      expect tab.texts(css(".place")) == ["1", "2", "3", "4"]
+      expect tab.texts(css(".essential strong")) == ["Polls"]
+      expect tab.texts(css(".waiting strong")) == ["Scores"]
+      expect tab.texts(css(".fate")) == ["Goes early with Feed, which it needs"]  // That is Scores.
     }
   })
 }

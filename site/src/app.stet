@@ -8,6 +8,7 @@ import ./features_screen
 import ./history_screen
 import ./matches_screen
 import ./people_screen
+import ./ranking_screen
 import ./reset_screens
 import ./sign_in { SignInForm }
 
