@@ -43,43 +43,46 @@ pub data Step { cut: Cut, from_crowd: Int, demand_before: Demand, demand_after: 
 // reserve. `load` is what's left after them, of which `shortfall` doesn't fit.
 pub data Plan { steps: List<Step>, cut_count: Size, load: Int, shortfall: Int }
 
-fn steps_for(features: [Feature], order: [Cut], capacity: Capacity) -> List<Step> {
-  claim result.size == order.size
-  claim every at in 0..order.size {
-    result[at].cut == order[at]
-      and result[at].demand_before == demand_after(features, order[..at])
-      and overload_crowd(result[at].demand_before, capacity) == result[at].from_crowd
+// What's the same for every match, and slow to work out: the cuts, and the demand after each number
+// of them, starting with none.
+pub type Planner { features: List<Feature>, order: List<Cut>, demands: List<Demand> }
+  claim @order == all_cuts(@features)
+  claim @demands.size == @order.size + 1
+  claim every count in 0..=@order.size {
+    @demands[count] == demand_after(@features, @order[..count])
   }
-
-  var steps = List<Step>(), demand = demand_after(features, order[..0])
-  for at, cut in order {
-    from_crowd = overload_crowd(demand, capacity) else panic("what's about to be cut has a load")
-    left = demand_after(features, order[..at + 1])
-    steps.push(Step { cut, from_crowd, demand_before: demand, demand_after: left })
-    demand = left
-  }
-
-  steps
-}
 
 // `features` is in the order of the ranking, starting with the first to go.
-pub fn Plan.new(features: [Feature], crowd: Crowd, capacity: Capacity) -> Plan {
-  spec all = all_cuts(features)
-  spec left = demand_after(features, all[..result.cut_count])
+pub fn Planner.new(features: [Feature]) -> Planner {
+  claim result.features == features
+
+  order = all_cuts(features)
+  demands = List.filled_by(order.size + 1, count => demand_after(features, order[..count]))
+  Planner { features, order, demands }
+}
+
+fn Planner.step(self, at: Size, capacity: Capacity) -> Step {
+  from_crowd = overload_crowd(@demands[at], capacity) else panic("what's being cut has a load")
+  Step { cut: @order[at], from_crowd, demand_before: @demands[at], demand_after: @demands[at + 1] }
+}
+
+pub fn Planner.plan(self, crowd: Crowd, capacity: Capacity) -> Plan {
+  spec all = all_cuts(@features)
+  spec left = demand_after(@features, all[..result.cut_count])
   claim result.cut_count <= all.size and result.steps.size == all.size
   claim every at in 0..all.size { result.steps[at].cut == all[at] }
 
   // No cut is made once the load fits, and none is held back while it doesn't.
   claim every count in 0..result.cut_count {
-    not fits(demand_after(features, all[..count]), crowd, capacity)
+    not fits(demand_after(@features, all[..count]), crowd, capacity)
   }
 
   claim fits(left, crowd, capacity) or result.cut_count == all.size
 
   // Without a cut, its crowd doesn't fit, and one fan fewer does.
   claim every at in 0..all.size {
-    fits(demand_after(features, all[..at]), result.steps[at].from_crowd - 1, capacity)
-      and not fits(demand_after(features, all[..at]), result.steps[at].from_crowd, capacity)
+    fits(demand_after(@features, all[..at]), result.steps[at].from_crowd - 1, capacity)
+      and not fits(demand_after(@features, all[..at]), result.steps[at].from_crowd, capacity)
   }
 
   // The shortfall is the least extra capacity with which the load would fit.
@@ -87,10 +90,9 @@ pub fn Plan.new(features: [Feature], crowd: Crowd, capacity: Capacity) -> Plan {
   claim result.shortfall == 0 or not fits(left, crowd, capacity + result.shortfall - 1)
   claim result.load == load(left, crowd)
 
-  order = all_cuts(features)
-  steps = steps_for(features, order, capacity)
-  cut_count = steps.find_where(step => load(step.demand_before, crowd) <= capacity) else steps.size
-  planned = load(demand_after(features, order[..cut_count]), crowd)
+  steps = List.filled_by(@order.size, at => @step(at, capacity))
+  cut_count = @demands.find_where(demand => load(demand, crowd) <= capacity) else steps.size
+  planned = load(@demands[cut_count], crowd)
   Plan { steps, cut_count, load: planned, shortfall: max(0, planned - capacity) }
 }
 

@@ -11,28 +11,32 @@ fn small_app() -> List<Feature> {
   ]
 }
 
+fn plan(features: [Feature], crowd: Crowd, capacity: Capacity) -> Plan {
+  Planner(features).plan(crowd, capacity)
+}
+
 test "a load that equals the capacity fits, and one more fan brings a cut" {
-  expect Plan(small_app(), each(0, 50_000), 1_000).ids().is_empty()
-  expect Plan(small_app(), each(50_001, 62_500), 1_000).ids() == ["polls"]
-  expect Plan(small_app(), 62_501, 1_000).ids() == ["polls", "chat", "reactions"]
-  expect Plan(small_app(), 0, 1_000).steps.map(step => step.from_crowd) == [50_001, 62_501]
+  expect plan(small_app(), each(0, 50_000), 1_000).ids().is_empty()
+  expect plan(small_app(), each(50_001, 62_500), 1_000).ids() == ["polls"]
+  expect plan(small_app(), 62_501, 1_000).ids() == ["polls", "chat", "reactions"]
+  expect plan(small_app(), 0, 1_000).steps.map(step => step.from_crowd) == [50_001, 62_501]
 }
 
 test "a shortfall is reported, however small" {
-  expect Plan(small_app(), 200_000, 1_000).shortfall == 0
-  expect Plan(small_app(), 200_001, 1_000).shortfall == 1
-  expect Plan(small_app(), 300_000, 1_000).shortfall == 500
+  expect plan(small_app(), 200_000, 1_000).shortfall == 0
+  expect plan(small_app(), 200_001, 1_000).shortfall == 1
+  expect plan(small_app(), 300_000, 1_000).shortfall == 500
 }
 
 test "with nothing essential everything can go, and with no features nothing has to" {
-  expect Plan([feature("chat")], 5_000, 1) is Plan { cut_count: 1, load: 0, shortfall: 0, .. }
-  expect Plan([], 5_000, 1) == Plan { steps: [], cut_count: 0, load: 0, shortfall: 0 }
+  expect plan([feature("chat")], 5_000, 1) is Plan { cut_count: 1, load: 0, shortfall: 0, .. }
+  expect plan([], 5_000, 1) == Plan { steps: [], cut_count: 0, load: 0, shortfall: 0 }
 }
 
 test "the largest numbers that can be entered don't overflow" {
   features =
     List.filled_by(units.max_features, at => feature("{at}", rate: 100_000, is_essential: true))
-  expect Plan(features, 1_000_000_000, 1_000_000_000).shortfall == 19_999_000_000_000
+  expect plan(features, 1_000_000_000, 1_000_000_000).shortfall == 19_999_000_000_000
 }
 
 type Position = Int where 0 <= it < 8
@@ -76,7 +80,7 @@ test "the plan matches one that's worked out by hand" (drawn: [Drawn; 8], crowd:
     ),
   )
 
-  off = Plan(features, crowd, 500).ids()
+  off = plan(features, crowd, 500).ids()
   expect features.map(it => it.id).filter(id => not off.has(id))
     == left_on_by_hand(features, crowd, 500)
 }
