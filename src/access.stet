@@ -2,7 +2,7 @@
 // these functions are about changes. Mutations ask them, and don't test the user themselves.
 import calls
 import server/backend { User }
-import ./records { SavedFeature }
+import ./records { SavedFeature, SavedMatch }
 import ../share/roles { Job, Role }
 import ./state { State }
 
@@ -43,4 +43,13 @@ table removal_rules(role: Role, is_essential: Bool, is_ranked: Bool) -> Str? {
 pub fn feature_to_remove(db: State, user: User, id: Text) -> SavedFeature {
   if removal_refusal(db, user, id) is some(reason) { fail calls.forbidden(reason) }
   feature(db, id)
+}
+
+pub fn any_match(db: State, id: Str) -> SavedMatch {
+  db.matches.get(id) else fail calls.not_found("There's no such match. It may have been deleted.")
+}
+
+pub fn match_to_edit(db: State, user: User, id: Str) -> SavedMatch {
+  permit(user, :engineering)
+  any_match(db, id)
 }

@@ -15,6 +15,7 @@ test "each route keeps users apart" with scenarios {
     :shared("/_calls/reset/*"),
     :shared("/_calls/features/*"),
     :shared("/_calls/history/*"),
+    :shared("/_calls/matches/*"),
     :shared("/_calls/ranking/*"),
   ])
 }
@@ -40,6 +41,7 @@ test "only an admin can tell what a member's email address is" with scenarios {
 const not_for_viewers = """
   /_calls/* except /_calls/account/* /_calls/reset/* /_calls/session /_calls/sign_out
   /_calls/history/latest /_calls/features/list /_calls/features/removable
+  /_calls/matches/list /_calls/matches/one
   """
 
 const not_for_leads = "{not_for_viewers} /_calls/ranking/* /_calls/features/remove"

@@ -1,6 +1,6 @@
 // The rows that the server saves. A form shows the message that follows each `where`.
 import unicode
-import ../share/units { Rate }
+import ../share/units { Capacity, Crowd, Rate }
 
 pub type Name = Text
   where not unicode.trim(it).is_empty() and it.char_count() <= 80,
@@ -23,5 +23,14 @@ pub data SavedFeature {
 // best do without. An essential feature keeps its place there, in case it stops being essential.
 pub data Ranking { order: List<Text> = [], essential: List<Text> = [] }
 
-// One line of the history. It's saved in words, so it still reads after a feature has been removed.
-pub data SavedEntry { user_id: Text, at: Moment, deed: Text }
+pub data SavedMatch { name: Name, kickoff: Moment, expected_crowd: Crowd, capacity: Capacity }
+
+// One line of the history. It's saved in words, so it outlasts the feature or match that it's
+// about.
+pub data SavedEntry {
+  user_id: Text,
+  at: Moment,
+  deed: Text,
+  match_id: Text? = none,
+  match_name: Text? = none,
+}

@@ -5,6 +5,7 @@ import ./account
 import ./account_mail
 import ./features
 import ./history
+import ./matches
 import ./people
 import ./ranking
 import ./reset
@@ -22,6 +23,7 @@ pub fn add(edit router: backend.Router) {
   account.add_routes(edit router)
   features.add_routes(edit router)
   history.add_routes(edit router)
+  matches.add_routes(edit router)
   people.add_routes(edit router)
   ranking.add_routes(edit router)
   reset.add_routes(edit router)

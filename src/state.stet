@@ -4,7 +4,7 @@ import server/members
 import server/saved_state
 import server/store
 import ./catalog { Catalog }
-import ./records { Ranking, SavedEntry, SavedFeature }
+import ./records { Ranking, SavedEntry, SavedFeature, SavedMatch }
 import ../share/roles { Role }
 
 // A form shows the message that follows each `where`.
@@ -20,13 +20,22 @@ pub FeatureIndexes is store.Indexes<Text, SavedFeature> {
   }
 }
 
+pub data EntryIndexes { match_id: store.Index<Text> }
+
+pub EntryIndexes is store.Indexes<Text, SavedEntry> {
+  fn add_keys(edit self, _id: Text, entry: SavedEntry) {
+    if entry.match_id is some(id) { @match_id.add(id) }
+  }
+}
+
 // Everyone on the team may see all of these rows, so none is private.
 pub type State {
   // By user id. Show these to others, and not email addresses.
   pub names: store.Table<Text, UserName> = store.Table(),
   pub features: store.Table<Text, SavedFeature, store.InMemory, FeatureIndexes> = store.Table(),
   pub ranking: Ranking = Ranking {},
-  pub history: store.Table<Text, SavedEntry> = store.Table(),
+  pub matches: store.Table<Text, SavedMatch> = store.Table(),
+  pub history: store.Table<Text, SavedEntry, store.InMemory, EntryIndexes> = store.Table(),
 }
 
 pub State is store.Tables
@@ -56,7 +65,7 @@ pub State is saved_state.Stored {
   // nothing is saved. To add a rule, copy one of these, and test it in state.tests.
   fn rules(before: State, after: State, edit tx: saved_state.Tx) {
     // A new table won't compile until it's listed here. Give it a rule, or write `name: _`.
-    State { names, features, ranking, history } = after
+    State { names, features, ranking, matches, history } = after
 
     only_own_name = names.all_changes(before.names, (member_id, _, _) => member_id == tx.user_id)
     tx.guard_rule(
@@ -82,6 +91,10 @@ pub State is saved_state.Stored {
 
     kept_essentials = tx.keeps_rule("an essential feature isn't removed", essentials_stay)
     proved require kept_essentials
+
+    matches_by_engineer = matches.all_changes(before.matches, (_, _, _) => role.may(:engineering))
+    kept_matches = tx.keeps_rule("only an engineer can change a match", matches_by_engineer)
+    proved require kept_matches
 
     is_honest = history.all_old_rows(before.history, _ => false)
       and history.all_new_values(before.history, entry => entry.user_id, id => id == tx.user_id)
@@ -109,5 +122,7 @@ pub State is saved_state.Stored {
 }
 
 fn State.has_same_plans(self, before: State) -> Bool {
-  @ranking == before.ranking and @features.all_changes(before.features, (_, _, _) => false)
+  @ranking == before.ranking
+    and @features.all_changes(before.features, (_, _, _) => false)
+    and @matches.all_changes(before.matches, (_, _, _) => false)
 }

@@ -8,12 +8,17 @@ fn sample() -> State {
   put_feature(edit db, "reactions", needs: ["chat"])
   put_feature(edit db, "scores", needs: ["feed"])
   db.ranking = Ranking { order: ["polls", "chat"], essential: ["scores"] }
+  db.matches.put("friendly", a_match())
   db.history.insert("old", entry_by("eve"))
   db
 }
 
 fn put_feature(edit db: State, id: Str, needs: List<Text> = []) {
   db.features.put(id, SavedFeature { name: id, rate: 1, needs })
+}
+
+fn a_match() -> SavedMatch {
+  SavedMatch { name: "A match", kickoff: Moment.epoch(), expected_crowd: 100, capacity: 100 }
 }
 
 fn entry_by(user_id: Str) -> SavedEntry {
@@ -84,4 +89,10 @@ test "the ranking only has features that exist" {
   expect is_allowed("eve", :engineer, db => db.features.remove("reactions"))
   expect not is_allowed("eve", :engineer, db => db.features.remove("polls"))
   expect not is_allowed("pat", :product_lead, db => db.ranking.essential.push("gone"))
+}
+
+test "only an engineer can change a match" (role: Role) {
+  is_engineer = role is :engineer | :admin
+  expect is_allowed("ann", role, db => db.matches.put("cup", a_match())) == is_engineer
+  expect is_allowed("ann", role, db => db.matches.remove("friendly")) == is_engineer
 }

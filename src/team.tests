@@ -1,9 +1,11 @@
 // The people and the app that most scenes start from.
 import calls { Edit }
+import time
 import server/scenarios { TestClient }
 import ../share/dependencies { Feature }
 import ../share/units { Rate }
 import ./features { Details }
+import ./matches { Fixture }
 import ./people { invited }
 import ./ranking
 
@@ -50,4 +52,14 @@ pub fn Team.change(self, name: Str, make_edit: fn(edit Details)) {
 
 pub fn Team.set_essential(self, name: Str, is_essential: Bool) {
   @pat.send(Server.ranking.set_essential(@id(name), is_essential))
+}
+
+// At this capacity, Polls goes from 50,001 fans, and Chat and Reactions from 62,501. What's left
+// fits up to 200,000.
+pub fn fixture(name: Str, expected_crowd: Int, kickoff: Str = "2027-03-06T15:00:00Z") -> Fixture {
+  Fixture { name, kickoff: time.parse(kickoff) else never, expected_crowd, capacity: 1_000 }
+}
+
+pub fn Team.add_match(self, name: Str, expected_crowd: Int) -> Text {
+  @eve.send(Server.matches.add(fixture(name, expected_crowd)))
 }

@@ -42,7 +42,9 @@ pub view Shell(children: view()) in Layout {
         <a href="/features" aria-current={current("features")}>
           <Icon name={icons.blocks}/>"Features"
         </a>
-        <a href="/ranking" aria-current={current("ranking")}><Icon name={icons.list_ordered}/>"Ranking"</a>
+        <a href="/ranking" aria-current={current("ranking")}>
+          <Icon name={icons.list_ordered}/>"Ranking"
+        </a>
         <a href="/history" aria-current={current("history")}>
           <Icon name={icons.scroll_text}/>"History"
         </a>

@@ -40,13 +40,19 @@ view RankingScreen() at "/ranking" in Shell {
     <aside class="stack">
       if not @waiting.is_empty() {
         <section class="card stack waiting">
-          <hgroup><h2>"Not ranked yet"</h2><p>"Until they're ranked, their turn comes last."</p></hgroup>
+          <hgroup>
+            <h2>"Not ranked yet"</h2><p>"Until they're ranked, their turn comes last."</p>
+          </hgroup>
           <SideList rows={@waiting} may_change={@me.is_product_lead}/>
         </section>
       }
       <section class="card stack essential">
-        <hgroup><h2>"Essential"</h2><p>"No plan cuts these, or anything that they need."</p></hgroup>
-        if @essential.is_empty() { <p class="empty">"Nothing is essential, so a plan may cut everything."</p> }
+        <hgroup>
+          <h2>"Essential"</h2><p>"No plan cuts these, or anything that they need."</p>
+        </hgroup>
+        if @essential.is_empty() {
+          <p class="empty">"Nothing is essential, so a plan may cut everything."</p>
+        }
         <SideList rows={@essential} may_change={@me.is_product_lead}/>
       </section>
     </aside>
@@ -92,8 +98,12 @@ view Summary(standing: Standing) {
     <strong>{standing.feature.name}</strong>
     <small>"Load {locale.number(standing.feature.rate)}"</small>
     match standing.fate {
-      :kept_for(essentials) => <small class="fate success">"Stays on for {locale.list(essentials)}"</small>
-      :goes_early(_, other) => <small class="fate warning">"Goes early with {other}, which it needs"</small>
+      :kept_for(essentials) => <small class="fate success">
+        "Stays on for {locale.list(essentials)}"
+      </small>
+      :goes_early(_, other) => <small class="fate warning">
+        "Goes early with {other}, which it needs"
+      </small>
       else => {}
     }
   </div>
@@ -107,7 +117,13 @@ view SideList(rows: [Standing], may_change: Bool) {
         <Summary standing={standing}/>
         if may_change {
           if not feature.is_essential {
-            <button class="small" aria-label="Rank {feature.name}" on.click={await Server.ranking.move(feature.id, none)}>"Rank"</button>
+            <button
+              class="small"
+              aria-label="Rank {feature.name}"
+              on.click={await Server.ranking.move(feature.id, none)}
+            >
+              "Rank"
+            </button>
           }
           <EssentialButton feature={standing.feature}/>
         }
@@ -118,9 +134,19 @@ view SideList(rows: [Standing], may_change: Bool) {
 
 view EssentialButton(feature: Feature) {
   if feature.is_essential {
-    <button class="ghost small" aria-label="Unmark {feature.name}" on.click={await Server.ranking.set_essential(feature.id, false)}>"Unmark"</button>
+    <button
+      class="ghost small"
+      aria-label="Unmark {feature.name}"
+      on.click={await Server.ranking.set_essential(feature.id, false)}
+    >
+      "Unmark"
+    </button>
   } else {
-    <button class="ghost small" aria-label="Mark {feature.name} essential" on.click={await Server.ranking.set_essential(feature.id, true)}>
+    <button
+      class="ghost small"
+      aria-label="Mark {feature.name} essential"
+      on.click={await Server.ranking.set_essential(feature.id, true)}
+    >
       <Icon name={icons.shield}/>
       <span class="wide-only">"Mark essential"</span>
     </button>
