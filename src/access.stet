@@ -53,3 +53,20 @@ pub fn match_to_edit(db: State, user: User, id: Str) -> SavedMatch {
   permit(user, :engineering)
   any_match(db, id)
 }
+
+// Someone who has stopped being an engineer isn't on duty, even if their name is still there.
+pub fn is_on_duty(user: User, saved: SavedMatch) -> Bool {
+  saved.on_duty == user.id and may(user, :engineering)
+}
+
+pub fn match_on_duty(db: State, user: User, id: Str) -> SavedMatch {
+  saved = any_match(db, id)
+  holder = saved.on_duty else fail calls.forbidden("An engineer has to go on duty first.")
+  if holder != user.id {
+    name = db.names.get(holder) else "someone else"
+    fail calls.forbidden("Only the engineer on duty can do that, and that's {name}.")
+  }
+
+  permit(user, :engineering)
+  saved
+}

@@ -1,18 +1,24 @@
+import calls { Seen }
 import server/access_test { Customer }
-import server/scenarios { anonymous }
+import server/scenarios { TestClient, anonymous }
 import server/two_worlds
 import ./account { joined, signed_in }
+import ./features { Details }
 import ./main { play }
 import ./people { invited }
+import ./team { fixture }
+import ./ranking
+import ./matches
+import ./duty
 
-// This fails if a user can see or change what's another's, or use what's only for staff. It finds
-// each export by itself, so keep it when you replace the example. If the app is meant to share
-// something, list that here.
-test "each route keeps users apart" with scenarios {
+// This finds each export by itself, and fails if a visitor, a leaver or the wrong role can use it.
+// The whole team works on the same plans, so those are listed as shared.
+test "each route refuses the people that it should" with scenarios {
   set_time_limit(5m)
   access_test.run(play, set_up_users, [
     :shared("/_calls/account/join"),
     :shared("/_calls/reset/*"),
+    :shared("/_calls/duty/*"),
     :shared("/_calls/features/*"),
     :shared("/_calls/history/*"),
     :shared("/_calls/matches/*"),
@@ -21,8 +27,7 @@ test "each route keeps users apart" with scenarios {
 }
 
 // The test above lets a `:shared` route send anything. This one plays a scene twice, changing only
-// a secret, and fails if any route then sends an outsider something different. Copy it for each
-// thing that your app hides, such as a private title or a bid.
+// a secret, and fails if any route then sends an outsider something different.
 test "only an admin can tell what a member's email address is" with scenarios {
   set_time_limit(5m)
   two_worlds.run(play, worlds => {
@@ -55,6 +60,7 @@ fn set_up_users(name: Str) -> Customer {
   (lead, _) = invited("lead-{name}", :product_lead)
   (viewer, _) = invited("viewer-{name}")
   (leaver, leaver_id) = invited("left-{name}", :engineer)
+  use_the_app(name, engineer, lead, leaver)
   Customer {
     people: [copy engineer, copy lead],
     staff: [copy admin],
@@ -67,4 +73,25 @@ fn set_up_users(name: Str) -> Customer {
     ],
     leavers: [(leaver, admin.new_call(Server.people.set_disabled(leaver_id, true)))],
   }
+}
+
+// Shows the test a request that works, for the routes that it couldn't work out by itself.
+fn use_the_app(name: Str, engineer: TestClient, lead: TestClient, leaver: TestClient) {
+  feed = leaver.send(Server.features.add(Details { name: "{name} feed", rate: 1 }))
+  chat = engineer.send(Server.features.add(Details { name: "{name} chat", rate: 1 }))
+  quiz = engineer.send(Server.features.add(Details {
+    name: "{name} quiz",
+    rate: 1,
+    needs: [feed, chat],
+  }))
+
+  lead.send(Server.ranking.move(chat, none))
+  lead.send(Server.ranking.move(quiz, chat))
+
+  id = engineer.send(Server.matches.add(fixture("{name} derby", 60_000)))
+  engineer.send(Server.duty.start(id, Seen.of(none)))
+  engineer.send(Server.duty.step_down(id))
+  engineer.send(Server.duty.start(id, Seen.of(none)))
+  engineer.send(Server.duty.count_crowd(id, 55_000))
+  engineer.send(Server.duty.tick(id, quiz, true))
 }

@@ -63,6 +63,10 @@ export mutation remove(user: User, edit db: State, edit tx: Tx, seen: Seen<Featu
     fail calls.invalid("{saved.name} can't be removed while {dependent.name} needs it.")
   }
 
+  if db.ticks.all().keys().any(key => key.1 == id) {
+    fail calls.invalid("{saved.name} can't be removed while it's switched off for a match.")
+  }
+
   db.features.remove(id)
   if db.ranking.order.find(id) is some(place) { _ = db.ranking.order.remove(place) }
   history.record(edit db, edit tx, "removed {saved.name}")

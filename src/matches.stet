@@ -1,8 +1,10 @@
 // The matches that engineers enter.
 import calls { Edit, Seen }
 import server/backend { Tx, User }
+import ../share/dependencies { Feature }
 import ../share/units { Capacity, Crowd }
 import ./access
+import ./account
 import ./history
 import ./records { Name, SavedMatch }
 import ./state { State }
@@ -15,17 +17,58 @@ fn Fixture.new(saved: SavedMatch) -> Fixture {
   Fixture { name, kickoff, expected_crowd, capacity }
 }
 
-pub data Match { key id: Text, fixture: Fixture }
+pub data Engineer { id: Text, name: Text }
+pub data Count { crowd: Crowd, at: Moment }
+pub data Tick { feature_id: Text, person: Text, at: Moment }
 
-fn shown(id: Text, saved: SavedMatch) -> Match { Match { id, fixture: Fixture(saved) } }
+// `planned_crowd` is the expected crowd, or the latest count if that's larger.
+pub data Match {
+  key id: Text,
+  fixture: Fixture,
+  planned_crowd: Crowd,
+  count: Count?,
+  on_duty: Engineer?,
+  is_my_duty: Bool,
+  ticks: List<Tick>,
+}
+
+fn shown(db: State, user: User, id: Text, saved: SavedMatch) -> Match {
+  Match {
+    id,
+    fixture: Fixture(saved),
+    planned_crowd: max(saved.expected_crowd, saved.count?.crowd else 0),
+    count: saved.count.map(it => Count { crowd: it.crowd, at: it.at }),
+    on_duty: saved.on_duty.map(it => Engineer { id: it, name: account.name_of(db, it) }),
+    is_my_duty: access.is_on_duty(user, saved),
+    ticks: db.ticks.all().under(id).map(row => {
+      tick = row.value()
+      Tick { feature_id: row.key().1, person: account.name_of(db, tick.user_id), at: tick.at }
+    }),
+  }
+}
 
 // The earliest kick-off comes first.
-export query list(_: User, db: State) -> List<Match> {
-  all = db.matches.all().map(row => shown(row.key(), row.value()))
+export query list(user: User, db: State) -> List<Match> {
+  all = db.matches.all().map(row => shown(db, user, row.key(), row.value()))
   all.sorted_by(it => it.fixture.kickoff)
 }
 
-export query one(_: User, db: State, id: Text) -> Match { shown(id, access.any_match(db, id)) }
+// A feature that another match has switched off. There's only one real switch for both.
+pub data OtherTick { feature_id: Text, match_name: Text }
+
+// All that a match's screen needs, from one moment.
+pub data MatchDay { game: Match, features: List<Feature>, other_ticks: List<OtherTick> }
+
+export query one(user: User, db: State, id: Text) -> MatchDay {
+  MatchDay {
+    game: shown(db, user, id, access.any_match(db, id)),
+    features: db.catalog().in_order(),
+    other_ticks: db.ticks.all()
+      .keys()
+      .filter(key => key.0 != id)
+      .map(key => OtherTick { feature_id: key.1, match_name: access.any_match(db, key.0).name }),
+  }
+}
 
 export mutation add(user: User, edit db: State, edit tx: Tx, fixture: Fixture) -> Text {
   access.permit(user, :engineering)
@@ -47,7 +90,7 @@ export mutation update(
   fixture = change.over(Fixture(saved))
   if fixture != Fixture(saved) {
     Fixture { name, kickoff, expected_crowd, capacity } = fixture
-    db.matches.put(id, SavedMatch { name, kickoff, expected_crowd, capacity })
+    db.matches.put(id, SavedMatch { ..saved, name, kickoff, expected_crowd, capacity })
     history.record(edit db, edit tx, "changed the match, now {figures(fixture)}", match_id: id)
   }
 
@@ -56,6 +99,10 @@ export mutation update(
 
 export mutation delete(user: User, edit db: State, edit tx: Tx, id: Text, seen: Seen<Fixture>) {
   seen.check_unchanged(Fixture(access.match_to_edit(db, user, id)))
+  if db.ticks.count_under(id) > 0 {
+    fail calls.invalid("Switch everything back on before you delete this match.")
+  }
+
   history.record(edit db, edit tx, "deleted the match", match_id: id)
   db.matches.remove(id)
 }

@@ -23,7 +23,20 @@ pub data SavedFeature {
 // best do without. An essential feature keeps its place there, in case it stops being essential.
 pub data Ranking { order: List<Text> = [], essential: List<Text> = [] }
 
-pub data SavedMatch { name: Name, kickoff: Moment, expected_crowd: Crowd, capacity: Capacity }
+// `on_duty` is an engineer's id, and `count` is the latest count of the real crowd.
+pub data SavedMatch {
+  name: Name,
+  kickoff: Moment,
+  expected_crowd: Crowd,
+  capacity: Capacity,
+  on_duty: Text? = none,
+  count: SavedCount? = none,
+}
+
+pub data SavedCount { crowd: Crowd, at: Moment }
+
+// A feature that's switched off. Switching it back on removes the row.
+pub data SavedTick { user_id: Text, at: Moment }
 
 // One line of the history. It's saved in words, so it outlasts the feature or match that it's
 // about.

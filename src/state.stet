@@ -4,7 +4,7 @@ import server/members
 import server/saved_state
 import server/store
 import ./catalog { Catalog }
-import ./records { Ranking, SavedEntry, SavedFeature, SavedMatch }
+import ./records { Ranking, SavedEntry, SavedFeature, SavedMatch, SavedTick }
 import ../share/roles { Role }
 
 // A form shows the message that follows each `where`.
@@ -35,6 +35,7 @@ pub type State {
   pub features: store.Table<Text, SavedFeature, store.InMemory, FeatureIndexes> = store.Table(),
   pub ranking: Ranking = Ranking {},
   pub matches: store.Table<Text, SavedMatch> = store.Table(),
+  pub ticks: store.Table<(Text, Text), SavedTick> = store.Table(),  // by match and then feature
   pub history: store.Table<Text, SavedEntry, store.InMemory, EntryIndexes> = store.Table(),
 }
 
@@ -65,7 +66,7 @@ pub State is saved_state.Stored {
   // nothing is saved. To add a rule, copy one of these, and test it in state.tests.
   fn rules(before: State, after: State, edit tx: saved_state.Tx) {
     // A new table won't compile until it's listed here. Give it a rule, or write `name: _`.
-    State { names, features, ranking, matches, history } = after
+    State { names, features, ranking, matches, ticks, history } = after
 
     only_own_name = names.all_changes(before.names, (member_id, _, _) => member_id == tx.user_id)
     tx.guard_rule(
@@ -96,6 +97,30 @@ pub State is saved_state.Stored {
     kept_matches = tx.keeps_rule("only an engineer can change a match", matches_by_engineer)
     proved require kept_matches
 
+    is_volunteer = matches.all_new_values(
+      before.matches,
+      saved => saved.on_duty,
+      id => id is none or id == tx.user_id,
+    )
+    kept_duty = tx.keeps_rule("nobody is put on duty by someone else", is_volunteer)
+    proved require kept_duty
+
+    by_duty = ticks.all_changes(before.ticks, (key, _, tick) => {
+      role.may(:engineering)
+        and before.matches.get(key.0)?.on_duty == tx.user_id
+        and (tick is none or tick?.user_id == tx.user_id)
+    })
+
+    kept_ticks = tx.keeps_rule("only the engineer on duty ticks, in their own name", by_duty)
+    proved require kept_ticks
+
+    may_go_off = ticks.all_changes(
+      before.ticks,
+      (key, _, tick) => tick is none or not before.catalog().protects(key.1),
+    )
+    kept_protection = tx.keeps_rule("nothing that has to stay on is ticked off", may_go_off)
+    proved require kept_protection
+
     is_honest = history.all_old_rows(before.history, _ => false)
       and history.all_new_values(before.history, entry => entry.user_id, id => id == tx.user_id)
     kept_history = tx.keeps_rule("the history is only added to, in one's own name", is_honest)
@@ -108,7 +133,7 @@ pub State is saved_state.Stored {
 
   // These say how rows agree with one another. A release also tests them on the rows that it finds.
   fn invariants(before: State, after: State, edit checks: saved_state.Checks) {
-    State { features, ranking, .. } = after
+    State { features, ranking, matches, ticks, .. } = after
     needs_exist = features.all_changes(before.features, (id, _, feature) => match feature {
       some(saved) => saved.needs.all(need => need != id and features.has(need))
       none => features.count_by(it => it.need, id) == 0
@@ -118,6 +143,10 @@ pub State is saved_state.Stored {
 
     ranked_exist = (ranking.order + ranking.essential).all(id => features.has(id))
     checks.guard_rule("the ranking only has features that exist", ranked_exist)
+
+    // This reads every tick, but there are only as many as there are switches off right now.
+    ticked_exist = ticks.all().keys().all(key => matches.has(key.0) and features.has(key.1))
+    checks.guard_rule("a tick's match and feature exist", ticked_exist)
   }
 }
 
@@ -125,4 +154,5 @@ fn State.has_same_plans(self, before: State) -> Bool {
   @ranking == before.ranking
     and @features.all_changes(before.features, (_, _, _) => false)
     and @matches.all_changes(before.matches, (_, _, _) => false)
+    and @ticks.all_changes(before.ticks, (_, _, _) => false)
 }

@@ -1,14 +1,17 @@
 // These tests break each rule in `State.rules` on purpose. The mutations never do, so nothing else
 // would notice if a rule were weakened or removed. The same works for a rule that you add.
 
-// Reactions needs chat, and scores, which is essential, needs the feed.
+// Reactions needs chat, and scores, which is essential, needs the feed. Eve is on duty for the
+// derby, and has switched off the quiz.
 fn sample() -> State {
   var db = State {}
-  for id in ["polls", "chat", "feed"] { put_feature(edit db, id) }
+  for id in ["polls", "chat", "feed", "quiz"] { put_feature(edit db, id) }
   put_feature(edit db, "reactions", needs: ["chat"])
   put_feature(edit db, "scores", needs: ["feed"])
   db.ranking = Ranking { order: ["polls", "chat"], essential: ["scores"] }
   db.matches.put("friendly", a_match())
+  db.matches.put("derby", SavedMatch { ..a_match(), on_duty: "eve" })
+  tick(edit db, "quiz", "eve")
   db.history.insert("old", entry_by("eve"))
   db
 }
@@ -19,6 +22,10 @@ fn put_feature(edit db: State, id: Str, needs: List<Text> = []) {
 
 fn a_match() -> SavedMatch {
   SavedMatch { name: "A match", kickoff: Moment.epoch(), expected_crowd: 100, capacity: 100 }
+}
+
+fn tick(edit db: State, feature_id: Str, user_id: Str, match_id: Str = "derby") {
+  db.ticks.put((match_id, feature_id), SavedTick { user_id, at: Moment.epoch() })
 }
 
 fn entry_by(user_id: Str) -> SavedEntry {
@@ -61,8 +68,18 @@ test "the history is only added to, in one's own name" {
 test "every change is in the history" {
   before = sample()
   var after = copy before
-  after.features.put("quiz", SavedFeature { name: "Quiz", rate: 1 })
-  expect not passes(before, after, "eve", :engineer)
+  part = each("features", "ranking", "matches", "ticks")
+  match part {
+    "features" => put_feature(edit after, "video")
+    "ranking" => after.ranking.order.reverse()
+    "matches" => after.matches.put("cup", a_match())
+    else => tick(edit after, "polls", "eve")
+  }
+
+  role: Role = if part == "ranking" { :product_lead } else { :engineer }
+  expect not passes(before, after, "eve", role)
+  after.history.insert("new", entry_by("eve"))
+  expect passes(before, after, "eve", role)
 }
 
 test "a feature only needs other features that exist" {
@@ -95,4 +112,27 @@ test "only an engineer can change a match" (role: Role) {
   is_engineer = role is :engineer | :admin
   expect is_allowed("ann", role, db => db.matches.put("cup", a_match())) == is_engineer
   expect is_allowed("ann", role, db => db.matches.remove("friendly")) == is_engineer
+}
+
+test "nobody is put on duty by someone else" {
+  with_ed = SavedMatch { ..a_match(), on_duty: "ed" }
+  expect is_allowed("ed", :engineer, db => db.matches.put("derby", with_ed))
+  expect not is_allowed("eve", :admin, db => db.matches.put("derby", with_ed))
+}
+
+test "only the engineer on duty ticks, in their own name" {
+  expect is_allowed("eve", :engineer, db => tick(edit db, "polls", "eve"))
+  expect not is_allowed("eve", :viewer, db => tick(edit db, "polls", "eve"))
+  expect not is_allowed("eve", :engineer, db => tick(edit db, "polls", "ed"))
+  expect not is_allowed("ed", :admin, db => tick(edit db, "polls", "ed"))
+  expect not is_allowed("ed", :admin, db => db.ticks.remove(("derby", "quiz")))
+}
+
+test "nothing that has to stay on is ticked off" {
+  expect not is_allowed("eve", :engineer, db => tick(edit db, each("scores", "feed"), "eve"))
+}
+
+test "a tick's match and feature exist" {
+  expect not is_allowed("eve", :engineer, db => db.matches.remove("derby"))
+  expect not is_allowed("eve", :engineer, db => db.features.remove("quiz"))
 }

@@ -1,5 +1,5 @@
 // The people and the app that most scenes start from.
-import calls { Edit }
+import calls { Edit, Seen }
 import time
 import server/scenarios { TestClient }
 import ../share/dependencies { Feature }
@@ -8,6 +8,7 @@ import ./features { Details }
 import ./matches { Fixture }
 import ./people { invited }
 import ./ranking
+import ./duty
 
 // Eve is an engineer, and Pat is the product lead.
 pub data Team { eve: TestClient, pat: TestClient }
@@ -62,4 +63,15 @@ pub fn fixture(name: Str, expected_crowd: Int, kickoff: Str = "2027-03-06T15:00:
 
 pub fn Team.add_match(self, name: Str, expected_crowd: Int) -> Text {
   @eve.send(Server.matches.add(fixture(name, expected_crowd)))
+}
+
+// Adds the derby, with Eve on duty.
+pub fn Team.start_match(self, expected_crowd: Int) -> Text {
+  id = @add_match("Derby", expected_crowd)
+  @eve.send(Server.duty.start(id, Seen.of(none)))
+  id
+}
+
+pub fn Team.tick(self, match_id: Str, name: Str, is_off: Bool = true) {
+  @eve.send(Server.duty.tick(match_id, @id(name), is_off))
 }

@@ -1,0 +1,63 @@
+// What the engineer on duty does during a match.
+import calls { Seen }
+import server/backend { Tx, User }
+import ../share/units { Crowd }
+import ./access
+import ./account
+import ./history
+import ./records { SavedCount, SavedMatch, SavedTick }
+import ./state { State }
+
+// `seen` is the id of whoever was shown as on duty, so that nobody takes over without knowing it.
+export mutation start(user: User, edit db: State, edit tx: Tx, id: Text, seen: Seen<Text?>) {
+  access.permit(user, :engineering)
+  saved = access.any_match(db, id)
+  if saved.on_duty == user.id { return }
+  seen.check_unchanged(saved.on_duty, "Someone has just gone on or off duty. Look again first.")
+  deed = match saved.on_duty {
+    some(other) => "took over duty from {account.name_of(db, other)}"
+    none => "went on duty"
+  }
+
+  db.matches.put(id, SavedMatch { ..saved, on_duty: tx.user_id })
+  history.record(edit db, edit tx, deed, match_id: id)
+}
+
+export mutation step_down(user: User, edit db: State, edit tx: Tx, id: Text) {
+  saved = access.match_on_duty(db, user, id)
+  db.matches.put(id, SavedMatch { ..saved, on_duty: none })
+  history.record(edit db, edit tx, "went off duty", match_id: id)
+}
+
+export mutation count_crowd(user: User, edit db: State, edit tx: Tx, id: Text, crowd: Crowd) {
+  saved = access.match_on_duty(db, user, id)
+  db.matches.put(id, SavedMatch { ..saved, count: SavedCount { crowd, at: tx.now } })
+  history.record(edit db, edit tx, "counted {crowd.with_commas()} fans", match_id: id)
+}
+
+// Records a switch that has been thrown. It takes the new position, so a repeat changes nothing.
+export mutation tick(
+  user: User,
+  edit db: State,
+  edit tx: Tx,
+  id: Text,
+  feature_id: Text,
+  is_off: Bool,
+) {
+  _ = access.match_on_duty(db, user, id)
+  name = access.feature(db, feature_id).name
+  if is_off == db.ticks.has((id, feature_id)) { return }
+  if not is_off {
+    db.ticks.remove((id, feature_id))
+    return history.record(edit db, edit tx, "switched {name} back on", match_id: id)
+  }
+
+  if db.catalog().protects(feature_id) {
+    fail calls.invalid(
+      "{name} has to stay on, since it's essential or an essential feature needs it."
+    )
+  }
+
+  db.ticks.insert((id, feature_id), SavedTick { user_id: tx.user_id, at: tx.now })
+  history.record(edit db, edit tx, "switched off {name}", match_id: id)
+}

@@ -1,0 +1,88 @@
+import tasks
+import server/scenarios
+import ./account { signed_in }
+import ./history { deeds }
+import ./main { play }
+import ./people { invited }
+import ./team { Team, fixture }
+import ./matches
+import ./features
+
+with scenarios
+
+test "only the engineer on duty can tick a switch or count the crowd" {
+  play(() => {
+    team = Team()
+    id = team.start_match(60_000)
+    team.tick(id, "Polls")
+    (other, _) = invited("ed", each(:viewer, :engineer, :product_lead, :admin))
+    for call in [
+      Server.duty.tick(id, team.id("Chat"), true),
+      Server.duty.tick(id, team.id("Polls"), false),
+      Server.duty.count_crowd(id, 5),
+      Server.duty.step_down(id),
+    ] {
+      expect other.send(call) fails e
+        and e.message == "Only the engineer on duty can do that, and that's eve."
+    }
+  })
+}
+
+test "only an engineer can go on duty, and one who is demoted can't go on ticking" {
+  play(() => {
+    team = Team()
+    (id, (ed, ed_id)) = (team.add_match("Derby", 60_000), invited("ed", :engineer))
+    expect team.pat.send(Server.duty.start(id, Seen.of(none))) fails e and e.kind is :forbidden
+    ed.send(Server.duty.start(id, Seen.of(none)))
+    signed_in("admin").send(Server.people.set_role(ed_id, :viewer))
+    expect ed.send(Server.duty.tick(id, team.id("Polls"), true)) fails e
+      and e.message == "Only an engineer can do that."
+  })
+}
+
+test "of three engineers who go on duty at once, just one does" {
+  play(() => {
+    id = Team().add_match("Derby", 60_000)
+    engineers = ["al", "bo", "cy"].map(name => invited(name, :engineer).0)
+    replies =
+      tasks.map_index(3, at => engineers[at].post_call(Server.duty.start(id, Seen.of(none))))
+    expect replies.count(reply => reply.contains("Someone has just gone on or off duty")) == 2
+    expect engineers.count(it => it.send(Server.matches.list())[0].is_my_duty) == 1
+  })
+}
+
+test "nobody can tick off an essential feature, or one that it needs" {
+  play(() => {
+    team = Team()
+    id = team.start_match(900_000)
+    for name in ["Scores", "Feed"] {
+      expect team.tick(id, name) fails e and e.message.starts_with("{name} has to stay on")
+    }
+  })
+}
+
+test "while a feature is off, neither it nor the match can be removed" {
+  play(() => {
+    team = Team()
+    id = team.start_match(60_000)
+    removing = Server.features.remove(Seen.of(team.feature("Polls")))
+    deleting = Server.matches.delete(id, Seen.of(fixture("Derby", 60_000)))
+    team.tick(id, "Polls")
+    expect team.pat.send(removing) fails e and e.message.contains("while it's switched off")
+    expect team.eve.send(deleting) fails e and e.message.starts_with("Switch everything back on")
+    team.tick(id, "Polls", is_off: false)
+    team.pat.send(removing)
+    team.eve.send(deleting)
+  })
+}
+
+test "a tick and its line in the history are saved once, even if the server crashes" {
+  play(() => {
+    team = Team()
+    ticking = Server.duty.tick(team.start_match(60_000), team.id("Polls"), true)
+    _ = simulate(() => team.eve.post_call(ticking))
+    team.eve.send(ticking)
+    expect team.pat.send(Server.matches.list())[0].ticks.size == 1
+    expect deeds(team.pat)[..2] == ["eve switched off Polls", "eve went on duty"]
+  })
+}
