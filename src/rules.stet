@@ -1,0 +1,76 @@
+// The tests that `State.rules` and `State.invariants` make of every change. Each is given the State
+// as it was before and after.
+import ../share/roles { Role }
+import ./state { State }
+
+// ## Features and the ranking
+
+// The product lead may remove a feature, but not add or edit one.
+pub fn engineers_enter_features(before: State, after: State, role: Role) -> Bool {
+  after.features.all_changes(before.features, (_, _, feature) => {
+    role.may(:engineering) or (feature is none and role is :product_lead)
+  })
+}
+
+pub fn essentials_stay(before: State, after: State) -> Bool {
+  after.features.all_changes(before.features, (id, _, feature) => {
+    feature is not none or not before.ranking.essential.has(id)
+  })
+}
+
+pub fn needs_exist(before: State, after: State) -> Bool {
+  after.features.all_changes(before.features, (id, _, feature) => match feature {
+    some(saved) => saved.needs.all(need => need != id and after.features.has(need))
+    none => after.features.count_by(it => it.need, id) == 0
+  })
+}
+
+pub fn ranked_exist(after: State) -> Bool {
+  (after.ranking.order + after.ranking.essential).all(id => after.features.has(id))
+}
+
+// ## Matches and their switches
+
+pub fn engineers_change_matches(before: State, after: State, role: Role) -> Bool {
+  after.matches.all_changes(before.matches, (_, _, _) => role.may(:engineering))
+}
+
+pub fn duty_is_chosen(before: State, after: State, user_id: Text) -> Bool {
+  after.matches.all_new_values(before.matches, it => it.on_duty, id => id is none or id == user_id)
+}
+
+pub fn duty_ticks(before: State, after: State, user_id: Text, role: Role) -> Bool {
+  after.ticks.all_changes(before.ticks, ((match_id, _), _, tick) => {
+    role.may(:engineering)
+      and before.matches.get(match_id)?.on_duty == user_id
+      and (tick is none or tick?.user_id == user_id)
+  })
+}
+
+pub fn protected_stay_on(before: State, after: State) -> Bool {
+  after.ticks.all_changes(before.ticks, ((_, feature_id), _, tick) => {
+    tick is none or not before.catalog().protects(feature_id)
+  })
+}
+
+// This reads every tick, but there are only as many as there are switches off right now.
+pub fn ticked_exist(after: State) -> Bool {
+  after.ticks.all().keys().all(((match_id, feature_id)) => {
+    after.matches.has(match_id) and after.features.has(feature_id)
+  })
+}
+
+// ## The history
+
+pub fn history_is_honest(before: State, after: State, user_id: Text) -> Bool {
+  after.history.all_old_rows(before.history, _ => false)
+    and after.history.all_new_values(before.history, entry => entry.user_id, id => id == user_id)
+}
+
+pub fn is_recorded(before: State, after: State) -> Bool {
+  is_unchanged = after.ranking == before.ranking
+    and after.features.all_changes(before.features, (_, _, _) => false)
+    and after.matches.all_changes(before.matches, (_, _, _) => false)
+    and after.ticks.all_changes(before.ticks, (_, _, _) => false)
+  is_unchanged or after.history.size() > before.history.size()
+}
