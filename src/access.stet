@@ -49,8 +49,15 @@ pub fn any_match(db: State, id: Str) -> SavedMatch {
   db.matches.get(id) else fail calls.not_found("There's no such match. It may have been deleted.")
 }
 
+pub fn check_open(db: State, id: Str) {
+  if db.finishes.has(id) {
+    fail calls.invalid("This match has finished. The engineer on duty can reopen it.")
+  }
+}
+
 pub fn match_to_edit(db: State, user: User, id: Str) -> SavedMatch {
   permit(user, :engineering)
+  check_open(db, id)
   any_match(db, id)
 }
 

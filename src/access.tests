@@ -92,6 +92,8 @@ fn use_the_app(name: Str, engineer: TestClient, lead: TestClient, leaver: TestCl
   engineer.send(Server.duty.start(id, Seen.of(none)))
   engineer.send(Server.duty.step_down(id))
   engineer.send(Server.duty.start(id, Seen.of(none)))
+  engineer.send(Server.duty.call_full_time(id))
+  engineer.send(Server.duty.reopen(id))
   engineer.send(Server.duty.count_crowd(id, 55_000))
   engineer.send(Server.duty.tick(id, quiz, true))
 }

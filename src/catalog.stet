@@ -1,5 +1,5 @@
 // Joins what the engineers know about the features with what the product lead has decided.
-import ../share/dependencies { Feature, is_protected }
+import ../share/dependencies { Feature }
 import ./records { Ranking, SavedFeature }
 
 // `features` is by id, with the oldest first.
@@ -36,5 +36,3 @@ pub fn Catalog.in_order(self) -> List<Feature> {
 
   @features.map((id, saved) => @shown(id, saved)).sorted_by(feature => @place(feature.id))
 }
-
-pub fn Catalog.protects(self, id: Text) -> Bool { is_protected(@in_order(), id) }

@@ -31,6 +31,7 @@ export mutation step_down(user: User, edit db: State, edit tx: Tx, id: Text) {
 
 export mutation count_crowd(user: User, edit db: State, edit tx: Tx, id: Text, crowd: Crowd) {
   saved = access.match_on_duty(db, user, id)
+  access.check_open(db, id)
   db.matches.put(id, SavedMatch { ..saved, count: SavedCount { crowd, at: tx.now } })
   history.record(edit db, edit tx, "counted {crowd.with_commas()} fans", match_id: id)
 }
@@ -47,17 +48,39 @@ export mutation tick(
   _ = access.match_on_duty(db, user, id)
   name = access.feature(db, feature_id).name
   if is_off == db.ticks.has((id, feature_id)) { return }
-  if not is_off {
+  if is_off {
+    check_may_go_off(db, id, feature_id)
+    db.ticks.insert((id, feature_id), SavedTick { user_id: tx.user_id, at: tx.now })
+    history.record(edit db, edit tx, "switched off {name}", match_id: id)
+  } else {
     db.ticks.remove((id, feature_id))
-    return history.record(edit db, edit tx, "switched {name} back on", match_id: id)
+    history.record(edit db, edit tx, "switched {name} back on", match_id: id)
   }
+}
 
-  if db.catalog().protects(feature_id) {
+fn check_may_go_off(db: State, id: Text, feature_id: Text) {
+  claim if succeeds { not db.protects(feature_id) }
+
+  access.check_open(db, id)
+  if db.protects(feature_id) {
+    name = access.feature(db, feature_id).name
     fail calls.invalid(
       "{name} has to stay on, since it's essential or an essential feature needs it."
     )
   }
+}
 
-  db.ticks.insert((id, feature_id), SavedTick { user_id: tx.user_id, at: tx.now })
-  history.record(edit db, edit tx, "switched off {name}", match_id: id)
+// Saves the features and the ranking with the match, so that later changes don't rewrite its plan.
+export mutation call_full_time(user: User, edit db: State, edit tx: Tx, id: Text) {
+  _ = access.match_on_duty(db, user, id)
+  if db.finishes.has(id) { return }
+  db.finishes.insert(id, db.catalog())
+  history.record(edit db, edit tx, "called full time", match_id: id)
+}
+
+export mutation reopen(user: User, edit db: State, edit tx: Tx, id: Text) {
+  _ = access.match_on_duty(db, user, id)
+  if not db.finishes.has(id) { return }
+  db.finishes.remove(id)
+  history.record(edit db, edit tx, "reopened the match", match_id: id)
 }

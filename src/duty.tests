@@ -1,3 +1,4 @@
+import calls { Edit }
 import tasks
 import server/scenarios
 import ./account { signed_in }
@@ -21,6 +22,8 @@ test "only the engineer on duty can tick a switch or count the crowd" {
       Server.duty.tick(id, team.id("Polls"), false),
       Server.duty.count_crowd(id, 5),
       Server.duty.step_down(id),
+      Server.duty.call_full_time(id),
+      Server.duty.reopen(id),
     ] {
       expect other.send(call) fails e
         and e.message == "Only the engineer on duty can do that, and that's eve."
@@ -84,5 +87,42 @@ test "a tick and its line in the history are saved once, even if the server cras
     team.eve.send(ticking)
     expect team.pat.send(Server.matches.list())[0].ticks.size == 1
     expect deeds(team.pat)[..2] == ["eve switched off Polls", "eve went on duty"]
+  })
+}
+
+test "after full time, switches only go back on, until the match is reopened" {
+  play(() => {
+    team = Team()
+    (id, derby) = (team.start_match(60_000), fixture("Derby", 60_000))
+    team.tick(id, "Polls")
+    team.eve.send(Server.duty.call_full_time(id))
+    team.tick(id, "Polls", is_off: false)
+    for call in [
+      Server.duty.tick(id, team.id("Polls"), true),
+      Server.duty.count_crowd(id, 5),
+      Server.matches.delete(id, Seen.of(derby)),
+    ] {
+      expect team.eve.send(call) fails e and e.message.starts_with("This match has finished.")
+    }
+
+    changing = Server.matches.update(id, Edit.of(derby, fixture("Derby", 1)))
+    expect team.eve.send(changing) fails e and e.message.starts_with("This match has finished.")
+    team.eve.send(Server.duty.reopen(id))
+    team.tick(id, "Polls")
+  })
+}
+
+test "a finished match keeps its plan through later changes and a restart" {
+  play(() => {
+    team = Team()
+    (id, as_it_was) = (team.start_match(60_000), team.features())
+    team.eve.send(Server.duty.call_full_time(id))
+    team.set_essential("Chat", true)
+    team.pat.send(Server.features.remove(Seen.of(team.feature("Polls"))))
+    scenarios.kill()
+    scenarios.start([])
+    expect team.pat.send(Server.matches.one(id)).features == as_it_was
+    team.eve.send(Server.duty.reopen(id))
+    expect team.pat.send(Server.matches.one(id)).features == team.features()
   })
 }

@@ -29,6 +29,7 @@ pub data Match {
   count: Count?,
   on_duty: Engineer?,
   is_my_duty: Bool,
+  is_finished: Bool,
   ticks: List<Tick>,
 }
 
@@ -40,6 +41,7 @@ fn shown(db: State, user: User, id: Text, saved: SavedMatch) -> Match {
     count: saved.count.map(it => Count { crowd: it.crowd, at: it.at }),
     on_duty: saved.on_duty.map(it => Engineer { id: it, name: account.name_of(db, it) }),
     is_my_duty: access.is_on_duty(user, saved),
+    is_finished: db.finishes.has(id),
     ticks: db.ticks.all().under(id).map(row => {
       tick = row.value()
       Tick { feature_id: row.key().1, person: account.name_of(db, tick.user_id), at: tick.at }
@@ -62,7 +64,7 @@ pub data MatchDay { game: Match, features: List<Feature>, other_ticks: List<Othe
 export query one(user: User, db: State, id: Text) -> MatchDay {
   MatchDay {
     game: shown(db, user, id, access.any_match(db, id)),
-    features: db.catalog().in_order(),
+    features: (db.finishes.get(id) else db.catalog()).in_order(),
     other_ticks: db.ticks.all()
       .keys()
       .filter(key => key.0 != id)

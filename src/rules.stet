@@ -1,6 +1,7 @@
 // The tests that `State.rules` and `State.invariants` make of every change. Each is given the State
 // as it was before and after.
 import ../share/roles { Role }
+import ./records { SavedMatch }
 import ./state { State }
 
 // ## Features and the ranking
@@ -49,9 +50,32 @@ pub fn duty_ticks(before: State, after: State, user_id: Text, role: Role) -> Boo
 
 pub fn protected_stay_on(before: State, after: State) -> Bool {
   after.ticks.all_changes(before.ticks, ((_, feature_id), _, tick) => {
-    tick is none or not before.catalog().protects(feature_id)
+    tick is none or not before.protects(feature_id)
   })
 }
+
+pub fn duty_calls_time(before: State, after: State, user_id: Text, role: Role) -> Bool {
+  after.finishes.all_changes(before.finishes, (id, _, _) => {
+    role.may(:engineering) and before.matches.get(id)?.on_duty == user_id
+  })
+}
+
+// Duty can still change hands, since someone has to switch everything back on.
+pub fn finished_stay(before: State, after: State) -> Bool {
+  same_figures = after.matches.all_changes(before.matches, (id, was, now) => {
+    was is none or not before.finishes.has(id) or was.map(without_duty) == now.map(without_duty)
+  })
+
+  same_plan =
+    after.finishes.all_changes(before.finishes, (_, was, now) => was is none or now is none)
+  no_new_ticks = after.ticks.all_changes(before.ticks, ((match_id, _), _, tick) => {
+    tick is none or not before.finishes.has(match_id)
+  })
+
+  same_figures and same_plan and no_new_ticks
+}
+
+fn without_duty(saved: SavedMatch) -> SavedMatch { SavedMatch { ..saved, on_duty: none } }
 
 // This reads every tick, but there are only as many as there are switches off right now.
 pub fn ticked_exist(after: State) -> Bool {
@@ -72,5 +96,6 @@ pub fn is_recorded(before: State, after: State) -> Bool {
     and after.features.all_changes(before.features, (_, _, _) => false)
     and after.matches.all_changes(before.matches, (_, _, _) => false)
     and after.ticks.all_changes(before.ticks, (_, _, _) => false)
+    and after.finishes.all_changes(before.finishes, (_, _, _) => false)
   is_unchanged or after.history.size() > before.history.size()
 }

@@ -5,6 +5,7 @@ import server/saved_state
 import server/store
 import ./catalog { Catalog }
 import ./records { Ranking, SavedEntry, SavedFeature, SavedMatch, SavedTick }
+import ../share/dependencies { is_protected }
 import ../share/roles { Role }
 import ./rules
 
@@ -37,6 +38,9 @@ pub type State {
   pub ranking: Ranking = Ranking {},
   pub matches: store.Table<Text, SavedMatch> = store.Table(),
   pub ticks: store.Table<(Text, Text), SavedTick> = store.Table(),  // by match and then feature
+
+  // For each match that has finished, the features and the ranking as they were at full time.
+  pub finishes: store.Table<Text, Catalog> = store.Table(),
   pub history: store.Table<Text, SavedEntry, store.InMemory, EntryIndexes> = store.Table(),
 }
 
@@ -44,6 +48,10 @@ pub State is store.Tables
 
 pub fn State.catalog(self) -> Catalog {
   Catalog { features: @features.all().to_map(), ranking: @ranking }
+}
+
+pub fn State.protects(self, feature_id: Text) -> Bool {
+  is_protected(@catalog().in_order(), feature_id)
 }
 
 pub const database = saved_state.Database<State>.new()
@@ -67,7 +75,7 @@ pub State is saved_state.Stored {
   // nothing is saved. A `proved require` shows that no change can break its rule.
   fn rules(before: State, after: State, edit tx: saved_state.Tx) {
     // A new table won't compile until it's listed here. Give it rules too.
-    State { names, ranking, features: _, matches: _, ticks: _, history: _ } = after
+    State { names, ranking, features: _, matches: _, ticks: _, finishes: _, history: _ } = after
 
     only_own_name = names.all_changes(before.names, (member_id, _, _) => member_id == tx.user_id)
     tx.guard_rule(
@@ -115,6 +123,16 @@ pub State is saved_state.Stored {
       rules.protected_stay_on(before, after),
     )
     proved require kept_protection
+
+    kept_whistle = tx.keeps_rule(
+      "only the engineer on duty calls full time, or reopens a match",
+      rules.duty_calls_time(before, after, tx.user_id, role),
+    )
+    proved require kept_whistle
+
+    kept_finished =
+      tx.keeps_rule("a finished match stays as it was", rules.finished_stay(before, after))
+    proved require kept_finished
 
     kept_history = tx.keeps_rule(
       "the history is only added to, in one's own name",

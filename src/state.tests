@@ -2,7 +2,7 @@
 // would notice if a rule were weakened or removed. The same works for a rule that you add.
 
 // Reactions needs chat, and scores, which is essential, needs the feed. Eve is on duty for the
-// derby, and has switched off the quiz.
+// derby, and has switched off the quiz. The final has finished.
 fn sample() -> State {
   var db = State {}
   for id in ["polls", "chat", "feed", "quiz"] { put_feature(edit db, id) }
@@ -12,6 +12,8 @@ fn sample() -> State {
   db.matches.put("friendly", a_match())
   db.matches.put("derby", SavedMatch { ..a_match(), on_duty: "eve" })
   tick(edit db, "quiz", "eve")
+  db.matches.put("final", SavedMatch { ..a_match(), on_duty: "eve" })
+  db.finishes.put("final", db.catalog())
   db.history.insert("old", entry_by("eve"))
   db
 }
@@ -135,4 +137,20 @@ test "nothing that has to stay on is ticked off" {
 test "a tick's match and feature exist" {
   expect not is_allowed("eve", :engineer, db => db.matches.remove("derby"))
   expect not is_allowed("eve", :engineer, db => db.features.remove("quiz"))
+}
+
+test "only the engineer on duty calls full time, or reopens a match" {
+  person = each("eve", "ed")
+  expect is_allowed(person, :admin, db => db.finishes.put("derby", db.catalog()))
+    == (person == "eve")
+  expect is_allowed(person, :admin, db => db.finishes.remove("final")) == (person == "eve")
+}
+
+test "a finished match stays as it was" {
+  expect is_allowed("eve", :engineer, db => db.matches.put("final", a_match()))
+  larger = SavedMatch { ..a_match(), capacity: 200 }
+  expect not is_allowed("eve", :engineer, db => db.matches.put("final", larger))
+  expect not is_allowed("eve", :engineer, db => db.matches.remove("final"))
+  expect not is_allowed("eve", :engineer, db => tick(edit db, "polls", "eve", match_id: "final"))
+  expect not is_allowed("eve", :engineer, db => db.finishes.put("final", State {}.catalog()))
 }
