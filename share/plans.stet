@@ -26,6 +26,13 @@ pub fn load(demand: Demand, crowd: Size) -> Int {
   (demand * crowd).ceil_div(scale)
 }
 
+// This rounds up too, so it's over 100 exactly when the load doesn't fit.
+pub fn percent(requests: Int, capacity: Capacity) -> Int {
+  claim (result > 100) == (requests > capacity)
+
+  (requests * 100).ceil_div(capacity)
+}
+
 // Returns the smallest crowd that doesn't fit, or none if nothing is on.
 pub fn overload_crowd(demand: Demand, capacity: Capacity) -> Int? {
   claim (result is none) == (demand == 0)
@@ -40,8 +47,9 @@ pub fn overload_crowd(demand: Demand, capacity: Capacity) -> Int? {
 pub data Step { cut: Cut, from_crowd: Int, demand_before: Demand, demand_after: Demand }
 
 // `steps` has every possible cut. The first `cut_count` are to be made, and the rest are in
-// reserve. `load` is what's left after them, of which `shortfall` doesn't fit.
-pub data Plan { steps: List<Step>, cut_count: Size, load: Int, shortfall: Int }
+// reserve. `full_load` is with everything on, and `load` is what's left after the cuts, of which
+// `shortfall` doesn't fit.
+pub data Plan { steps: List<Step>, cut_count: Size, full_load: Int, load: Int, shortfall: Int }
 
 // What's the same for every match, and slow to work out: the cuts, and the demand after each number
 // of them, starting with none.
@@ -88,12 +96,19 @@ pub fn Planner.plan(self, crowd: Crowd, capacity: Capacity) -> Plan {
   // The shortfall is the least extra capacity with which the load would fit.
   claim result.shortfall >= 0 and fits(left, crowd, capacity + result.shortfall)
   claim result.shortfall == 0 or not fits(left, crowd, capacity + result.shortfall - 1)
+  claim result.full_load == load(demand_after(@features, all[..0]), crowd)
   claim result.load == load(left, crowd)
 
   steps = List.filled_by(@order.size, at => @step(at, capacity))
   cut_count = @demands.find_where(demand => load(demand, crowd) <= capacity) else steps.size
   planned = load(@demands[cut_count], crowd)
-  Plan { steps, cut_count, load: planned, shortfall: max(0, planned - capacity) }
+  Plan {
+    steps,
+    cut_count,
+    full_load: load(@demands[0], crowd),
+    load: planned,
+    shortfall: max(0, planned - capacity),
+  }
 }
 
 // The features that the plan switches off.

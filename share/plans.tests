@@ -30,7 +30,7 @@ test "a shortfall is reported, however small" {
 
 test "with nothing essential everything can go, and with no features nothing has to" {
   expect plan([feature("chat")], 5_000, 1) is Plan { cut_count: 1, load: 0, shortfall: 0, .. }
-  expect plan([], 5_000, 1) == Plan { steps: [], cut_count: 0, load: 0, shortfall: 0 }
+  expect plan([], 5_000, 1) == Plan { steps: [], cut_count: 0, full_load: 0, load: 0, shortfall: 0 }
 }
 
 test "the largest numbers that can be entered don't overflow" {

@@ -1,8 +1,10 @@
+import test_tabs { css }
 import server/scenarios { anonymous, kill, start }
 import ./history { deeds }
 import ./main { play }
 import ./people { invited }
 import ./team { Team, fixture }
+import ./duty
 
 with scenarios
 
@@ -45,5 +47,70 @@ test "a match is added once, even if it's sent again after the server is killed"
     start([])
     _ = same_call.send(Server.matches.add(fixture("Derby", 60_000)))
     expect eve.send(Server.matches.list()).size == 1
+  })
+}
+
+// ## Through the page
+
+test "each open match shows the gist of its plan, earliest first, even if that has passed"
+    with test_tabs {
+  play(() => {
+    team = Team()
+    team.tick(team.start_match(70_000), "Polls")
+    _ = team.eve.send(Server.matches.add(fixture("Final", 250_000, "2027-05-01T19:00:00Z")))
+    _ = team.eve.send(Server.matches.add(fixture("Friendly", 20_000, "2027-02-01T12:00:00Z")))
+    tab = team.pat.open_tab("/")
+    expect tab.texts(css(".fixture h2")) == ["Friendly", "Derby", "Final"]
+    expect tab.texts(css(".verdict"))
+      == ["Everything stays on", "Switch off 3 features", "Short by 250 req/s"]
+    expect tab.texts(css(".usage")) == [
+      "40% of capacity",
+      "140% of capacity, or 35% after cuts",
+      "500% of capacity, or 125% after cuts",
+    ]
+    expect tab.texts(css(".duty")) == ["Nobody on duty", "1 off · eve on duty", "Nobody on duty"]
+    bar = ["kept", "over", "shed", "limit"].map(
+      part => tab.attribute(css("li:last-child .{part}"), "style") else ""
+    )
+    expect bar == ["width: 20%;", "width: 5%;", "width: 75%;", "left: 20%;"]
+    expect not tab.is_visible("Add a match")
+  })
+}
+
+test "the first screen points out what's still off, and what isn't ranked" with test_tabs {
+  play(() => {
+    team = Team()
+    id = team.start_match(60_000)
+    team.tick(id, "Polls")
+    team.eve.send(Server.duty.call_full_time(id))
+    team.add("Quiz", 1)
+    tab = team.pat.open_tab("/")
+    expect tab.texts(css(".alert")) == [
+      "Derby has finished, with 1 feature still off.",
+      "1 feature is waiting for a place in the ranking.",
+    ]
+    expect tab.is_visible("No matches are coming up.")
+    expect tab.texts(css("td")) == ["Derby", "Mar 6, 2027, 3:00 PM", "eve", "60,000"]
+  })
+}
+
+test "a new team is told where to start, and a match without features isn't called safe"
+    with test_tabs {
+  play(() => {
+    tab = invited("eve", :engineer).0.open_tab("/")
+    expect tab.is_visible("Before your first match")
+    tab.click("Add a match")
+    tab.type("Match", "Derby")
+    tab.type("Kick-off", "2027-03-06T15:00")
+    tab.type("Expected crowd", "60,000")
+    tab.type("Server capacity", "0")
+    tab.click("Save")
+    expect tab.is_visible("Enter a capacity from 1 to a billion.")
+    tab.type("Server capacity", "1000")
+    tab.click("Save")
+    expect tab.address().starts_with("/matches/")
+    tab.visit("/")
+    expect tab.is_visible("Mar 6, 2027, 3:00 PM · 60,000 fans")
+      and tab.is_visible("No features yet")
   })
 }
