@@ -52,3 +52,10 @@ pub fn is_protected(features: [Feature], id: Text) -> Bool {
 pub fn names_of(features: [Feature], ids: [Text]) -> List<Text> {
   features.filter(feature => ids.has(feature.id)).map(feature => feature.name)
 }
+
+// Returns these features in a safe order for switching off. More breaks without a feature than
+// without one that needs it, unless they're in a circle.
+pub fn dependents_first(features: [Feature], ids: [Text]) -> List<Feature> {
+  sized = features.filter(it => ids.has(it.id)).map(it => (fallout(features, it.id).size, it))
+  sized.sorted_by(((size, _)) => size).map(((_, feature)) => feature)
+}

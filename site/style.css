@@ -7,11 +7,13 @@
 .titled { display: grid; flex: 1; min-width: 0; overflow-wrap: anywhere }
 .titled strong { font-weight: 600 }
 .titled small:not(.success, .warning, .danger) { color: var(--muted-foreground); font-weight: 400 }
+.titled small { white-space: normal }
 .row-buttons { display: flex; justify-content: end; gap: 0.25rem }
 .entries li { flex-wrap: nowrap; align-items: start; overflow-wrap: anywhere }
 
-.with-aside { display: grid; grid-template-columns: minmax(0, 1fr) 23rem; gap: 2rem; align-items: start }
+.with-aside { display: grid; grid-template-columns: minmax(0, 1fr) 26rem; gap: 2rem; align-items: start }
 @media (width < 60rem) { .with-aside { grid-template-columns: minmax(0, 1fr) } }
+@media print { .screen-only { display: none } }
 
 /* A place in the ranking or a plan, like the number on a shirt. */
 .place { display: grid; flex: none; place-items: center; width: 2rem; height: 2rem; border-radius: 50%; background: var(--secondary); font-weight: 700 }

@@ -6,6 +6,7 @@ import ./layout { Lobby }
 import ./account_screen
 import ./features_screen
 import ./history_screen
+import ./match_screen
 import ./matches_screen
 import ./people_screen
 import ./ranking_screen

@@ -108,7 +108,7 @@ view MatchCard(game: Match, plan: Plan, has_features: Bool) {
   </a>
 }
 
-pub view Verdict(plan: Plan) {
+view Verdict(plan: Plan) {
   if plan.shortfall > 0 {
     <span class="badge verdict danger">"Short by {plan.shortfall.with_commas()} req/s"</span>
   } else if plan.cut_count > 0 {

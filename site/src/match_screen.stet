@@ -1,0 +1,62 @@
+// One match and its plan.
+import ../../share/dependencies { Feature }
+import ../../share/plans { Planner }
+import ../../share/standings { standings }
+import ../../src/account
+import ../../src/history { Entry }
+import ../../src/matches
+import ./checklist { Checklist }
+import ./history_screen { EntryList }
+import ./layout { Shell }
+import ./scoreboard { Scoreboard }
+
+view MatchScreen(id: Text) at "/matches/{id}" in Shell {
+  live me = await Server.account.me()
+  live day = await Server.matches.one(id)
+  live log = await Server.history.latest(none, id)
+  live planner = Planner(@day.features)
+  live plan = @planner.plan(@day.game.planned_crowd, @day.game.fixture.capacity)
+
+  <title>{@day.game.fixture.name}</title>
+  <Scoreboard day={@day} plan={@plan} is_engineer={@me.is_engineer}/>
+  <div class="with-aside">
+    <div class="stack"><Checklist day={@day} plan={@plan}/></div>
+    <aside class="stack">
+      <NeverCut features={@day.features}/>
+      <MatchLog id={id} entries={@log.items}/>
+    </aside>
+  </div>
+}
+
+view NeverCut(features: [Feature]) {
+  live kept = standings(features).filter(it => it.fate is :essential | :kept_for(_))
+
+  <section class="card stack never-cut">
+    <h2>"Never cut"</h2>
+    if @kept.is_empty() {
+      <p class="muted">"Nothing is essential, so the plan may cut everything."</p>
+    }
+    <ul class="list">
+      for standing in @kept key standing.feature.id {
+        <li>
+          <div class="titled">{standing.feature.name}</div>
+          if standing.fate is :kept_for(essentials) {
+            <small class="muted">"Needed by {essentials.join(", ")}"</small>
+          } else {
+            <small class="badge success">"Essential"</small>
+          }
+        </li>
+      }
+    </ul>
+  </section>
+}
+
+const log_size = 6
+
+view MatchLog(id: Str, entries: [Entry]) {
+  <section class="card stack screen-only">
+    <h2>"Match log"</h2>
+    <EntryList entries={entries[..min(entries.size, log_size)]} names_matches={false}/>
+    if entries.size > log_size { <a href="/history?of={id}">"The whole log"</a> }
+  </section>
+}

@@ -1,0 +1,66 @@
+// These read a match's plan back from its screen. team.tests works out the figures.
+import test_tabs { css, wait }
+import server/scenarios
+import ./main { play }
+import ./team { Team }
+
+with scenarios, test_tabs
+
+test "the plan lists its cuts and their crowds, and keeps the rest in reserve" {
+  play(() => {
+    team = Team()
+    team.change("Polls", it => { it.instructions = "Flag polls.on" })
+    tab = team.pat.open_tab("/matches/{team.add_match("Derby", 60_000)}")
+    expect tab.texts(css(".scoreboard dd"))
+      == ["60,000 fans", "1,000 req/s", "1,200 req/s", "960 req/s"]
+    expect tab.is_visible("The load fits with 1 feature off, and 40 req/s to spare.")
+    expect tab.texts(css(".step h3")) == ["From 50,001 fans", "From 62,501 fans"]
+    expect tab.texts(css(".saving")) == ["Saves 240 req/s", "Saves 660 req/s"]
+    expect tab.texts(css(".planned li .titled > *")) == ["Polls", "Flag polls.on"]
+    expect tab.texts(css(".reserve li .titled > *"))
+      == ["Reactions", "Goes too, since it needs Chat", "Chat"]
+    expect tab.texts(css(".never-cut li > *"))
+      == ["Feed", "Needed by Scores", "Scores", "Essential"]
+    expect not tab.is_visible("Edit") and not tab.is_visible("Delete")
+  })
+}
+
+test "a shortfall is reported until an engineer finds the capacity" {
+  play(() => {
+    team = Team()
+    tab = team.eve.open_tab("/matches/{team.add_match("Final", 250_000)}")
+    expect tab.has_text(css(".alert"), "Short by 250 req/s")
+      and tab.has_text(css(".alert"), "needs a capacity of 1,250.")
+    expect tab.texts(css(".planned strong")) == ["Polls", "Reactions", "Chat"]
+    tab.click("Edit")
+    tab.type("Server capacity", "1250")
+    tab.click("Save")
+    expect tab.is_visible("The load fits with 3 features off, and 0 req/s to spare.")
+  })
+}
+
+test "an open plan follows the ranking, and says which features aren't ranked" {
+  play(() => {
+    team = Team()
+    tab = team.eve.open_tab("/matches/{team.add_match("Derby", 50_000)}")
+    expect tab.is_visible("Nothing needs to go off.")
+    team.add("Video", 5)
+    team.set_essential("Reactions", true)
+    wait(15s)
+    expect tab.texts(css(".planned li .titled > *")) == ["Polls", "Video", "Not ranked yet"]
+    expect tab.texts(css(".step h3")) == ["From 40,001 fans", "From 47,620 fans"]
+  })
+}
+
+test "a match's log has only its own entries, and deleting it leads back to the list" {
+  play(() => {
+    team = Team()
+    _ = team.start_match(60_000)
+    tab = team.eve.open_tab("/matches/{team.add_match("Friendly", 5)}")
+    expect tab.texts(css(".entries p"))
+      == ["eve added the match, expecting 5 fans with a capacity of 1,000"]
+    tab.click("Delete")
+    tab.click("Delete the match")
+    expect tab.address() == "/" and tab.texts(css(".fixture h2")) == ["Derby"]
+  })
+}
