@@ -6,6 +6,7 @@ import ../../src/account
 import ../../src/history { Entry }
 import ../../src/matches
 import ./checklist { Checklist }
+import ./duty_desk { DutyDesk }
 import ./history_screen { EntryList }
 import ./layout { Shell }
 import ./scoreboard { Scoreboard }
@@ -19,6 +20,7 @@ view MatchScreen(id: Text) at "/matches/{id}" in Shell {
 
   <title>{@day.game.fixture.name}</title>
   <Scoreboard day={@day} plan={@plan} is_engineer={@me.is_engineer}/>
+  <DutyDesk day={@day} is_engineer={@me.is_engineer}/>
   <div class="with-aside">
     <div class="stack"><Checklist day={@day} plan={@plan}/></div>
     <aside class="stack">

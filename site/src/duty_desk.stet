@@ -1,0 +1,119 @@
+// Who is on duty, and how the real crowd and switches compare with the servers' capacity.
+import calls { Seen }
+import widgets/dialog
+import widgets/relative_time { RelativeTime }
+import ../../share/plans
+import ../../share/progress
+import ../../src/duty
+import ../../src/matches { Match, MatchDay }
+
+pub fn ids_off(game: Match) -> List<Text> { game.ticks.map(tick => tick.feature_id) }
+
+pub view DutyDesk(day: MatchDay, is_engineer: Bool) {
+  <div class="card desk" role="group" aria-label="Match day">
+    <div>
+      <h2>"On duty"</h2>
+      <p class="reading">{day.game.on_duty?.name else "Nobody yet"}</p>
+      if is_engineer { <DutyButtons game={day.game}/> }
+    </div>
+    if not day.game.is_finished {
+      <CrowdNow game={day.game}/>
+      <LoadNow day={day}/>
+    }
+  </div>
+}
+
+view DutyButtons(game: Match) {
+  <div class="row screen-only">
+    if not game.is_my_duty {
+      <button
+        class.primary={game.on_duty is none}
+        on.click={await Server.duty.start(game.id, Seen.of(game.on_duty?.id))}
+      >
+        if game.on_duty is none { "Go on duty" } else { "Take over" }
+      </button>
+    } else {
+      if game.is_finished {
+        <button on.click={await Server.duty.reopen(game.id)}>"Reopen"</button>
+      } else {
+        <button
+          on.click={
+            detail =
+              "The plan is kept as it is now, and you'll get a list of what to switch back on."
+            if await dialog.confirm("Call full time?", detail, accept: "Call full time") {
+              await Server.duty.call_full_time(game.id)
+            }
+          }
+        >
+          "Full time"
+        </button>
+      }
+      <button class="ghost" on.click={await Server.duty.step_down(game.id)}>"Go off duty"</button>
+    }
+  </div>
+}
+
+view CrowdNow(game: Match) {
+  <div>
+    <h2>
+      "Crowd now"
+      if game.count is some(count) { " · " <RelativeTime at={count.at} is_past={true}/> }
+    </h2>
+    <p class="reading">
+      if game.count is some(count) { "{count.crowd.with_commas()} fans" } else { "Not counted" }
+    </p>
+    if game.is_my_duty {
+      <form
+        class="row screen-only"
+        on.submit={
+          await Server.duty.count_crowd(game.id, form)
+          form.reset()
+        }
+      >
+        <div>
+          <input
+            name="crowd"
+            aria-label="Latest count"
+            placeholder="Latest count"
+            inputmode="numeric"
+            autocomplete="off"
+            required
+          />
+        </div>
+        <button>"Update"</button>
+      </form>
+    }
+  </div>
+}
+
+view LoadNow(day: MatchDay) {
+  live demand = progress.demand_now(day.features, ids_off(day.game))
+  live capacity = day.game.fixture.capacity
+
+  <div>
+    <h2>"Load now"</h2>
+    if day.game.count is some(count) {
+      load = plans.load(@demand, count.crowd)
+      <p class="reading" class.danger={load > @capacity}>
+        "{plans.percent(load, @capacity).with_commas()}% of capacity"
+      </p>
+      <small class="muted">"An estimate of {load.with_commas()} req/s"</small>
+    } else {
+      <p class="reading">"Unknown"</p>
+      <small class="muted">"Until the crowd is counted"</small>
+    }
+  </div>
+  <div>
+    <h2>"Room for"</h2>
+    <p class="reading">
+      if plans.overload_crowd(@demand, @capacity) is some(crowd) {
+        "{(crowd - 1).with_commas()} fans"
+      } else {
+        "Any crowd"
+      }
+    </p>
+    <small class="muted">
+      "With {day.game.ticks.size.with_noun("feature", "features")} ticked off"
+    </small>
+  </div>
+}
