@@ -1,6 +1,7 @@
 // Match day, as the people who are watching one match's screen see it.
 import test_tabs { BrowserTab, css, wait }
 import server/scenarios
+import ./history { deeds }
 import ./main { play }
 import ./people { invited }
 import ./team { Team }
@@ -41,5 +42,108 @@ test "when another engineer takes over, the controls go with the duty" {
     wait(15s)
     expect ed.is_visible("Update") and not eve.is_visible("Update")
     expect eve.is_visible("ed took over duty from eve")
+  })
+}
+
+test "a cut falls due at its crowd, and everyone sees it ticked off" {
+  play(() => {
+    team = Team()
+    address = "/matches/{team.start_match(70_000)}"
+    (eve, pat) = (team.eve.open_tab(address), team.pat.open_tab(address))
+    count_crowd(eve, 50_000)
+    expect not eve.is_visible("Due now")
+    count_crowd(eve, 50_001)
+    expect eve.texts(css(".due strong")) == ["Polls"] and eve.is_visible("101% of capacity")
+
+    eve.click("Polls is off")
+    wait(15s)
+    expect pat.is_checked("Polls is off") and pat.is_disabled("Chat is off")
+    expect pat.texts(css(".done .ticked")) == ["eve, 9:00 AM"] and not pat.is_visible("Due now")
+    expect pat.texts(css(".reading")) == ["eve", "50,001 fans", "81% of capacity", "62,500 fans"]
+  })
+}
+
+test "a cut that's half made isn't done, and the feature that it strands is named" {
+  play(() => {
+    team = Team()
+    tab = team.eve.open_tab("/matches/{team.start_match(70_000)}")
+    tab.click("Chat is off")
+    expect tab.texts(css(".stranded")) == ["Reactions is still on, but can't work without Chat."]
+    expect tab.count(css(".done")) == 0
+    tab.click("Reactions is off")
+    expect tab.count(css(".stranded")) == 0 and tab.count(css(".done")) == 1
+  })
+}
+
+test "a feature that becomes needed while it's off has to go back on" {
+  play(() => {
+    team = Team()
+    id = team.start_match(70_000)
+    for name in ["Polls", "Reactions", "Chat"] { team.tick(id, name) }
+    team.set_essential("Reactions", true)
+    tab = team.eve.open_tab("/matches/{id}")
+    expect tab.texts(css(".restore strong")) == ["Chat", "Reactions"]
+    tab.click("Chat is back on")
+    expect tab.texts(css(".restore strong")) == ["Reactions"]
+  })
+}
+
+test "full time lists what to switch back on, and names another match that has it off" {
+  play(() => {
+    team = Team()
+    (id, other) = (team.start_match(60_000), team.start_match(60_000, name: "Cup tie"))
+    for match_id in [copy id, other] { team.tick(match_id, "Polls") }
+    tab = team.eve.open_tab("/matches/{id}")
+    tab.click("Full time")
+    tab.click("Call full time")
+    expect tab.texts(css(".restore .warning")) == ["Ticked off for Cup tie"]
+    tab.click("Polls is back on")
+    expect tab.is_visible("This match has left nothing switched off.")
+    tab.click("Reopen")
+    expect not tab.is_checked("Polls is off")
+  })
+}
+
+test "a tick is recorded once, whatever the network does" {
+  play(() => {
+    team = Team()
+    tab = team.eve.open_tab("/matches/{team.start_match(60_000)}")
+    tab.set_network(each(:lost_request(1), :lost_reply(1), :repeat(5s)))
+    tab.click("Polls is off")
+    wait(45s)
+    expect tab.is_checked("Polls is off")
+    expect deeds(team.pat)[..2] == ["eve switched off Polls", "eve went on duty"]
+  })
+}
+
+test "a slow tick doesn't overtake its own undoing" {
+  play(() => {
+    team = Team()
+    tab = team.eve.open_tab("/matches/{team.start_match(60_000)}")
+    tab.set_network(:late_request(5s))
+    tab.click("Polls is off")
+    tab.set_network(:ok)
+    tab.click("Polls is off")
+    wait(45s)
+    expect not tab.is_checked("Polls is off") and tab.is_visible("With 0 features ticked off")
+  })
+}
+
+test "a tick that can't be saved goes back, and says why" {
+  play(() => {
+    team = Team()
+    tab = team.eve.open_tab("/matches/{team.start_match(60_000)}")
+    tab.set_network(:late_request(5s))
+    tab.click("Chat is off")
+    team.set_essential("Chat", true)
+    wait(10s)
+    expect tab.has_text(css("body"), "Chat has to stay on")
+
+    tab.set_network(:offline)
+    tab.click("Polls is off")
+    expect tab.is_checked("Polls is off") and tab.is_visible("Saving…")
+    wait(1m)
+    expect not tab.is_checked("Polls is off")
+    expect tab.has_text(css("body"), "The server can't be reached")
   })
 }

@@ -65,9 +65,9 @@ pub fn Team.add_match(self, name: Str, expected_crowd: Int) -> Text {
   @eve.send(Server.matches.add(fixture(name, expected_crowd)))
 }
 
-// Adds the derby, with Eve on duty.
-pub fn Team.start_match(self, expected_crowd: Int) -> Text {
-  id = @add_match("Derby", expected_crowd)
+// Adds a match, with Eve on duty.
+pub fn Team.start_match(self, expected_crowd: Int, name: Str = "Derby") -> Text {
+  id = @add_match(name, expected_crowd)
   @eve.send(Server.duty.start(id, Seen.of(none)))
   id
 }

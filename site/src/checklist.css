@@ -11,3 +11,11 @@ li + li { border-top: 1px solid var(--border) }
 .reserve .step { border-style: dashed; border-color: var(--input) }
 
 @media (width < 40rem) { .step { grid-template-columns: minmax(0, 1fr) } }
+
+label { display: flex; flex: 1 1 12rem; align-items: center; gap: 0.75rem }
+input { flex: none; width: 1.5rem; height: 1.5rem; margin: 0 }
+.status { font-weight: 650; color: var(--destructive) }
+.step.due { border-color: var(--destructive) }
+.step.due .when { background: var(--destructive-soft) }
+.step.done .when { background: var(--success-soft) }
+.step.done .place { background: var(--success); color: var(--background) }

@@ -1,7 +1,12 @@
-// A match's cuts, in the order that they're made.
+// A match's cuts, in the order that they're made, with a tick for each real switch.
+import locale
 import ../../share/dependencies { Feature, dependents_first, names_of }
 import ../../share/plans { Plan, Step }
+import ../../share/progress
+import ../../src/duty
 import ../../src/matches { MatchDay }
+import ./duty_desk { ids_off }
+import ./switch_alerts { OtherMatches }
 
 pub view Checklist(day: MatchDay, plan: Plan) {
   <section class="stack planned">
@@ -37,21 +42,55 @@ pub view Checklist(day: MatchDay, plan: Plan) {
 view StepCard(day: MatchDay, step: Step, number: Int) {
   live saving = plans.load(step.demand_before, day.game.planned_crowd)
     - plans.load(step.demand_after, day.game.planned_crowd)
+  live is_done = not day.game.is_finished and progress.is_done(step, ids_off(day.game))
+  live is_due =
+    not day.game.is_finished and not @is_done and (day.game.count?.crowd else 0) >= step.from_crowd
 
-  <div class="step">
+  <div class="step" class.done={@is_done} class.due={@is_due}>
     <div class="when">
       <span class="place">"{number}"</span>
       <div class="titled">
         <h3>"From {step.from_crowd.with_commas()} fans"</h3>
         <small class="saving">"Saves {@saving.with_commas()} req/s"</small>
+        if @is_due { <span class="status danger">"Due now"</span> }
       </div>
     </div>
     <ul>
       for feature in dependents_first(day.features, step.cut.ids) {
-        <li><SwitchText day={day} feature={feature} step={step}/></li>
+        <li>
+          if day.game.is_finished {
+            <SwitchText day={day} feature={feature} step={step}/>
+          } else {
+            <Switch day={day} feature={feature} step={step}/>
+          }
+        </li>
       }
     </ul>
   </div>
+}
+
+// The box shows a tick at once, and goes back if that can't be saved.
+view Switch(day: MatchDay, feature: Feature, step: Step) {
+  live tick = day.game.ticks.first_where(it => it.feature_id == feature.id)
+  live pending = Server.duty.tick.pending.last_where(
+    call => call.args.id == day.game.id and call.args.feature_id == feature.id
+  )?.args.is_off
+
+  <label>
+    <input
+      type="checkbox"
+      aria-label="{feature.name} is off"
+      checked={@pending else (@tick is not none)}
+      disabled={not day.game.is_my_duty}
+      on.change={Server.duty.tick(day.game.id, feature.id, checked)}
+    />
+    <SwitchText day={day} feature={feature} step={step}/>
+  </label>
+  if @pending is not none {
+    <small class="muted">"Saving…"</small>
+  } else if @tick is some(tick) {
+    <small class="success ticked">"{tick.person}, {locale.moment_time(tick.at)}"</small>
+  }
 }
 
 view SwitchText(day: MatchDay, feature: Feature, step: Step) {
@@ -64,5 +103,6 @@ view SwitchText(day: MatchDay, feature: Feature, step: Step) {
       <small>"Goes too, since it needs {@needed.join(", ")}"</small>
     }
     if not feature.is_ranked { <small class="warning">"Not ranked yet"</small> }
+    if not day.game.is_finished { <OtherMatches day={day} feature_id={feature.id}/> }
   </span>
 }

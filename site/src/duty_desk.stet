@@ -1,5 +1,5 @@
 // Who is on duty, and how the real crowd and switches compare with the servers' capacity.
-import calls { Seen }
+import calls
 import widgets/dialog
 import widgets/relative_time { RelativeTime }
 import ../../share/plans
@@ -24,11 +24,13 @@ pub view DutyDesk(day: MatchDay, is_engineer: Bool) {
 }
 
 view DutyButtons(game: Match) {
+  live decision = calls.deciding_on(game.on_duty?.id)
+
   <div class="row screen-only">
     if not game.is_my_duty {
       <button
         class.primary={game.on_duty is none}
-        on.click={await Server.duty.start(game.id, Seen.of(game.on_duty?.id))}
+        on.click={await Server.duty.start(game.id, @decision.seen)}
       >
         if game.on_duty is none { "Go on duty" } else { "Take over" }
       </button>

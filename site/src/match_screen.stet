@@ -10,6 +10,7 @@ import ./duty_desk { DutyDesk }
 import ./history_screen { EntryList }
 import ./layout { Shell }
 import ./scoreboard { Scoreboard }
+import ./switch_alerts { SwitchAlerts }
 
 view MatchScreen(id: Text) at "/matches/{id}" in Shell {
   live me = await Server.account.me()
@@ -21,6 +22,7 @@ view MatchScreen(id: Text) at "/matches/{id}" in Shell {
   <title>{@day.game.fixture.name}</title>
   <Scoreboard day={@day} plan={@plan} is_engineer={@me.is_engineer}/>
   <DutyDesk day={@day} is_engineer={@me.is_engineer}/>
+  <SwitchAlerts day={@day}/>
   <div class="with-aside">
     <div class="stack"><Checklist day={@day} plan={@plan}/></div>
     <aside class="stack">
