@@ -6,10 +6,11 @@ pub type Hundredths = Decimal(2)
 pub type Rate = Hundredths where 0.01 <= it <= 100_000, "Enter a load from 0.01 to 100,000."
 
 // How many fans are using the app at once.
-pub type Crowd = Int where 0 <= it <= 1_000_000_000, "Enter a crowd of up to a billion fans."
+pub type Crowd = Int where 0 <= it <= max_crowd, "Enter a crowd of up to a billion fans."
 
 // The requests a second that the servers can take.
 pub type Capacity = Int where 1 <= it <= 1_000_000_000, "Enter a capacity from 1 to a billion."
 
+pub const max_crowd = 1_000_000_000
 pub const max_features = 200
 pub const max_needs = 10

@@ -64,3 +64,23 @@ test "a match's log has only its own entries, and deleting it leads back to the 
     expect tab.address() == "/" and tab.texts(css(".fixture h2")) == ["Derby"]
   })
 }
+
+// The plot runs from (42, 196) to (342, 16), which here is 150,000 fans and 1,500 req/s.
+test "the chart drops at each cut, and trying another crowd leaves the plan alone" {
+  play(() => {
+    team = Team()
+    tab = team.pat.open_tab("/matches/{team.add_match("Derby", 100_000)}")
+    expect tab.texts(css("text.crowd")) == ["0 fans", "50K", "100K", "150K"]
+    expect tab.texts(css("text.load")) == ["req/s", "500", "1K", "1.5K"]
+    expect tab.attribute(css("line.capacity"), "y1") == "76"
+    expect tab.attribute(css("polyline.uncut"), "points") == "42,196 192,16"
+    expect tab.attribute(css("polyline.with-cuts"), "points")
+      == "42,196 142,76 142,100 167,76 167,158 342,106"
+
+    tab.type("Try another crowd", "55000")
+    expect tab.texts(css(".chart [role=status] > *")) == ["55,000 fans", "Switch off 1 feature"]
+    expect tab.attribute(css(".chart circle"), "cx") == "152"
+    expect tab.attribute(css(".chart circle"), "cy") == "90"
+    expect tab.count(css(".planned strong")) == 3
+  })
+}

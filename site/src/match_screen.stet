@@ -9,6 +9,7 @@ import ./checklist { Checklist }
 import ./duty_desk { DutyDesk }
 import ./history_screen { EntryList }
 import ./layout { Shell }
+import ./load_chart { LoadChart }
 import ./scoreboard { Scoreboard }
 import ./switch_alerts { SwitchAlerts }
 
@@ -26,6 +27,14 @@ view MatchScreen(id: Text) at "/matches/{id}" in Shell {
   <div class="with-aside">
     <div class="stack"><Checklist day={@day} plan={@plan}/></div>
     <aside class="stack">
+      if not @day.features.is_empty() {
+        <LoadChart
+          key={@day.game.planned_crowd}
+          planner={@planner}
+          planned_crowd={@day.game.planned_crowd}
+          capacity={@day.game.fixture.capacity}
+        />
+      }
       <NeverCut features={@day.features}/>
       <MatchLog id={id} entries={@log.items}/>
     </aside>

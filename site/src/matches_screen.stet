@@ -9,6 +9,7 @@ import ../../src/matches { Match }
 import ./finished_matches { FinishedMatches }
 import ./layout { Shell }
 import ./match_form { MatchDialog }
+import ./verdict { Verdict }
 
 view MatchesScreen() at "/" in Shell {
   live me = await Server.account.me()
@@ -106,18 +107,6 @@ view MatchCard(game: Match, plan: Plan, has_features: Bool) {
       </small>
     </div>
   </a>
-}
-
-view Verdict(plan: Plan) {
-  if plan.shortfall > 0 {
-    <span class="badge verdict danger">"Short by {plan.shortfall.with_commas()} req/s"</span>
-  } else if plan.cut_count > 0 {
-    <span class="badge verdict warning">
-      "Switch off {plan.ids().size.with_noun("feature", "features")}"
-    </span>
-  } else {
-    <span class="badge verdict success">"Everything stays on"</span>
-  }
 }
 
 // Splits the load with everything on into what fits, what doesn't, and what the plan cuts.
