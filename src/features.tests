@@ -92,7 +92,7 @@ test "the table shows each feature's load, needs and ranking, with the totals" w
     tab = invited("vic").0.open_tab("/features")
     expect tab.texts(css("td strong")) == ["Video", "Chat", "Polls", "Scores", "Reactions", "Feed"]
     expect tab.texts(css(".rate")) == ["1,200.25", "8.50", "4.00", "3.00", "2.50", "2.00"]
-    expect tab.texts(css(".needs")) == ["Polls, Feed", "", "", "Feed", "Chat", ""]
+    expect tab.texts(css(".needs")) == ["Polls, Feed", "–", "–", "Feed", "Chat", "–"]
     expect tab.texts(css("td .badge"))
       == ["Not ranked yet", "No. 3", "No. 1", "Essential", "No. 4", "An essential needs it"]
     expect tab.texts(css(".stats dd")) == ["1,220.25", "1,215.25", "5"]

@@ -13,7 +13,7 @@ test "the plan lists its cuts and their crowds, and keeps the rest in reserve" {
     tab = team.pat.open_tab("/matches/{team.add_match("Derby", 60_000)}")
     expect tab.texts(css(".scoreboard dd"))
       == ["60,000 fans", "1,000 req/s", "1,200 req/s", "960 req/s"]
-    expect tab.is_visible("The load fits with 1 feature off, and 40 req/s to spare.")
+    expect tab.is_visible("Switch off 1 feature and the load fits, with 40 req/s to spare.")
     expect tab.texts(css(".step h3")) == ["From 50,001 fans", "From 62,501 fans"]
     expect tab.texts(css(".saving")) == ["Saves 240 req/s", "Saves 660 req/s"]
     expect tab.texts(css(".planned li .titled > *")) == ["Polls", "Flag polls.on"]
@@ -35,7 +35,7 @@ test "a shortfall is reported until an engineer finds the capacity" {
     tab.click("Edit")
     tab.type("Server capacity", "1250")
     tab.click("Save")
-    expect tab.is_visible("The load fits with 3 features off, and 0 req/s to spare.")
+    expect tab.is_visible("Switch off 3 features and the load fits, with 0 req/s to spare.")
   })
 }
 

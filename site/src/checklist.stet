@@ -11,8 +11,15 @@ import ./switch_alerts { OtherMatches }
 pub view Checklist(day: MatchDay, plan: Plan) {
   <section class="stack planned">
     <hgroup>
-      <h2>"What to switch off"</h2>
-      <p>"Work from the top, and make each cut before the crowd reaches its figure."</p>
+      if day.game.is_finished {
+        <h2>"The plan at full time"</h2>
+        <p>"The match log has what was really switched off."</p>
+      } else {
+        <h2>"What to switch off"</h2>
+        <p>
+          "Make each cut before the crowd reaches its figure. The engineer on duty ticks it off."
+        </p>
+      }
     </hgroup>
     if plan.cut_count == 0 {
       <p class="empty">

@@ -58,8 +58,10 @@ view DutyButtons(game: Match) {
 view CrowdNow(game: Match) {
   <div>
     <h2>
-      "Crowd now"
-      if game.count is some(count) { " · " <RelativeTime at={count.at} is_past={true}/> }
+      "Crowd"
+      if game.count is some(count) {
+        ", counted " <RelativeTime at={count.at} is_past={true}/>
+      }
     </h2>
     <p class="reading">
       if game.count is some(count) { "{count.crowd.with_commas()} fans" } else { "Not counted" }

@@ -101,7 +101,9 @@ view FeatureTable(all: [Standing], buttons: view(Feature)) {
           <strong>{row.name}</strong><small>{row.instructions}</small>
         </div>
         "rate" => <span class="rate">{locale.number(row.rate, decimals: 2)}</span>
-        "needs" => <span class="needs">{row.needs}</span>
+        "needs" => <span class="needs">
+          if row.needs.is_empty() { "–" } else { {row.needs} }
+        </span>
         "ranking" => <StandingBadge standing={standing}/>
         else => <div class="row-buttons">buttons(standing.feature)</div>
       }

@@ -21,9 +21,14 @@ pub view Layout(children: view()) {
 }
 
 // Goes around the screens that a visitor can reach.
-pub view Lobby(children: view()) in Layout {
+pub view Lobby(children: view()) in Layout { <FrontDoor>children()</FrontDoor> }
+
+pub view FrontDoor(children: view()) {
   <main class="flow lobby">
-    <p class="wordmark"><Icon name={icons.toggle_left}/>"Match Day Switch-Off Plan"</p>
+    <div class="pitch dark">
+      <p class="wordmark"><Icon name={icons.toggle_left}/>"Match Day Switch-Off Plan"</p>
+      <p class="muted">"Agree what goes off first, before the crowd arrives."</p>
+    </div>
     children()
   </main>
 }

@@ -10,4 +10,11 @@ text { font-size: 11px; fill: var(--muted-foreground) }
 .with-cuts { --line: var(--chart-1); stroke-width: 2.25 }
 .uncut { --line: var(--input); --dashes: dashed; stroke-width: 1.5; stroke-dasharray: 4 4 }
 .capacity { --line: var(--destructive); stroke-width: 1.25 }
-.legend small::before { content: ""; display: inline-block; width: 1rem; margin-inline-end: 0.375rem; border-top: 2px var(--dashes, solid) var(--line); vertical-align: middle }
+.legend small::before {
+  content: "";
+  display: inline-block;
+  width: 1rem;
+  margin-inline-end: 0.375rem;
+  border-top: 2px var(--dashes, solid) var(--line);
+  vertical-align: middle;
+}

@@ -77,12 +77,12 @@ view InviteDialog(on.close) {
       <h2>"Invite someone"</h2>
       <Field label="Their name" name="name" required autocomplete="off"/>
       <Field label="Their email" name="email" type="email" required autocomplete="off"/>
-      <fieldset name="role" class="stack">
+      <fieldset name="role">
         <legend>"Their role"</legend>
         for role in Role.all key role {
           <label>
             <input type="radio" name="role" value={role.name} aria-label={role.title} required/>
-            <span>"{role.title} "<small>{role.duties}</small></span>
+            <span class="titled">{role.title}<small>{role.duties}</small></span>
           </label>
         }
       </fieldset>

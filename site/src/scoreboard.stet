@@ -12,7 +12,7 @@ pub view Scoreboard(day: MatchDay, plan: Plan, is_engineer: Bool) {
   live game = day.game
   var is_editing = false
 
-  <div class="scoreboard dark stack">
+  <div class="scoreboard pitch dark stack">
     <header class="row">
       <hgroup>
         <h1>{@game.fixture.name}</h1>
@@ -59,7 +59,7 @@ view Outlook(day: MatchDay, plan: Plan) {
     </p>
   } else if plan.cut_count > 0 {
     <p class="alert success">
-      "The load fits with {plan.ids().size.with_noun("feature", "features")} off, and {spare} req/s to spare."
+      "Switch off {plan.ids().size.with_noun("feature", "features")} and the load fits, with {spare} req/s to spare."
     </p>
   } else {
     <p class="alert success">"Everything can stay on, with {spare} req/s to spare."</p>
