@@ -59,6 +59,8 @@
   border-radius: var(--radius);
   background: var(--card);
 }
+.ranked-text { flex: 1; min-width: 0; gap: 0.25rem 0.75rem }
+.ranked-text > .titled { flex-basis: 10rem }
 .waiting, .restore { border-color: var(--warning-mark) }
 
 /* Signing in */

@@ -96,3 +96,16 @@ test "the product lead ranks features, and an engineer's open screen follows" wi
     }
   })
 }
+
+test "the ranking shows its effect on a chosen match" with test_tabs {
+  play(() => {
+    team = Team()
+    _ = (team.add_match("Derby", 60_000), team.add_match("Final", 100_000))
+    tab = team.pat.open_tab("/ranking")
+    expect tab.texts(css(".effect")) == ["Off from 50,001", "On up to 62,500", "On up to 62,500"]
+    tab.type("Show the effect on", "Final")
+    expect tab.texts(css(".effect")) == ["Off from 50,001", "Off from 62,501", "Off from 62,501"]
+    tab.click("Mark Chat essential")
+    expect tab.texts(css(".preview p > *")) == ["100,000 fans", "Short by 350 req/s"]
+  })
+}

@@ -4,19 +4,24 @@ import locale
 import extra/sortable { Sortable }
 import ../../share/dependencies { Feature }
 import ../../share/moves { moved }
+import ../../share/plans { Plan, Planner }
 import ../../share/standings { Standing, standings }
 import ../../src/account
 import ../../src/features
+import ../../src/matches { Match }
 import ../../src/ranking
 import ./layout { Shell }
+import ./ranking_preview { Effect, PreviewCard }
 
-view RankingScreen() at "/ranking" in Shell {
+view RankingScreen(edit preview: Text = "") at "/ranking" in Shell {
   live me = await Server.account.me()
   live all = await Server.features.list()
+  live games = await Server.matches.list()
+  live open = @games.filter(it => not it.is_finished)
+  live previewed: Match? = @open.get(@open.find_where(it => it.id == @preview) else 0)
+  live plan = @previewed.map(it => Planner(@all).plan(it.planned_crowd, it.fixture.capacity))
   live explained = standings(@all)
   live ranked = @explained.filter(it => it.place is not none)
-  live essential = @explained.filter(it => it.fate is :essential)
-  live waiting = @explained.filter(it => it.place is none and it.fate is not :essential)
 
   <title>"Ranking"</title>
   <header>
@@ -35,26 +40,13 @@ view RankingScreen() at "/ranking" in Shell {
     <section class="stack ranked">
       <h2>"First to go"</h2>
       if @ranked.is_empty() { <p class="empty">"Nothing has been ranked yet."</p> }
-      <RankedList ranked={@ranked} may_change={@me.is_product_lead}/>
+      <RankedList ranked={@ranked} plan={@plan} may_change={@me.is_product_lead}/>
     </section>
     <aside class="stack">
-      if not @waiting.is_empty() {
-        <section class="card stack waiting">
-          <hgroup>
-            <h2>"Not ranked yet"</h2><p>"Until they're ranked, their turn comes last."</p>
-          </hgroup>
-          <SideList rows={@waiting} may_change={@me.is_product_lead}/>
-        </section>
+      if @previewed is some(game) and @plan is some(plan) {
+        <PreviewCard games={@open} shown={game} plan={plan} on.choose={@preview = value}/>
       }
-      <section class="card stack essential">
-        <hgroup>
-          <h2>"Essential"</h2><p>"No plan cuts these, or anything that they need."</p>
-        </hgroup>
-        if @essential.is_empty() {
-          <p class="empty">"Nothing is essential, so a plan may cut everything."</p>
-        }
-        <SideList rows={@essential} may_change={@me.is_product_lead}/>
-      </section>
+      <OutsideTheRanking all={@explained} may_change={@me.is_product_lead}/>
     </aside>
   </div>
 }
@@ -66,7 +58,7 @@ fn with_pending_moves(ranked: [Standing]) -> List<Standing> {
   ids.filter_map(id => ranked.first_where(it => it.feature.id == id))
 }
 
-view RankedList(ranked: [Standing], may_change: Bool) {
+view RankedList(ranked: [Standing], plan: Plan?, may_change: Bool) {
   if may_change {
     <Sortable
       class="ranking"
@@ -77,20 +69,25 @@ view RankedList(ranked: [Standing], may_change: Bool) {
       on.move={Server.ranking.move(value.id, value.before)}
     >
       view row(standing) {
-        <RankedRow standing={standing}/>
+        <RankedRow standing={standing} plan={plan}/>
         <EssentialButton feature={standing.feature}/>
       }
     </Sortable>
   } else {
     <ul class="ranking">
-      for standing in ranked key standing.feature.id { <li><RankedRow standing={standing}/></li> }
+      for standing in ranked key standing.feature.id {
+        <li><RankedRow standing={standing} plan={plan}/></li>
+      }
     </ul>
   }
 }
 
-view RankedRow(standing: Standing) {
+view RankedRow(standing: Standing, plan: Plan?) {
   <span class="place">"{standing.place else 0}"</span>
-  <Summary standing={standing}/>
+  <div class="row ranked-text">
+    <Summary standing={standing}/>
+    if plan is some(previewed) { <Effect fate={standing.fate} plan={previewed}/> }
+  </div>
 }
 
 view Summary(standing: Standing) {
@@ -107,6 +104,29 @@ view Summary(standing: Standing) {
       else => {}
     }
   </div>
+}
+
+view OutsideTheRanking(all: [Standing], may_change: Bool) {
+  live essential = all.filter(it => it.fate is :essential)
+  live waiting = all.filter(it => it.place is none and it.fate is not :essential)
+
+  if not @waiting.is_empty() {
+    <section class="card stack waiting">
+      <hgroup>
+        <h2>"Not ranked yet"</h2><p>"Until they're ranked, their turn comes last."</p>
+      </hgroup>
+      <SideList rows={@waiting} may_change={may_change}/>
+    </section>
+  }
+  <section class="card stack essential">
+    <hgroup>
+      <h2>"Essential"</h2><p>"No plan cuts these, or anything that they need."</p>
+    </hgroup>
+    if @essential.is_empty() {
+      <p class="empty">"Nothing is essential, so a plan may cut everything."</p>
+    }
+    <SideList rows={@essential} may_change={may_change}/>
+  </section>
 }
 
 view SideList(rows: [Standing], may_change: Bool) {
