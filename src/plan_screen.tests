@@ -15,6 +15,7 @@ test "the plan lists its cuts and their crowds, and keeps the rest in reserve" {
       == ["60,000 fans", "1,000 req/s", "1,200 req/s", "960 req/s"]
     expect tab.is_visible("Switch off 1 feature and the load fits, with 40 req/s to spare.")
     expect tab.texts(css(".step h3")) == ["From 50,001 fans", "From 62,501 fans"]
+    expect tab.has_text(css(".ceiling"), "From 200,001 fans there's nothing left to cut")
     expect tab.texts(css(".saving")) == ["Saves 240 req/s", "Saves 660 req/s"]
     expect tab.texts(css(".planned li .titled > *")) == ["Polls", "Flag polls.on"]
     expect tab.texts(css(".reserve li .titled > *"))
@@ -29,8 +30,8 @@ test "a shortfall is reported until an engineer finds the capacity" {
   play(() => {
     team = Team()
     tab = team.eve.open_tab("/matches/{team.add_match("Final", 250_000)}")
-    expect tab.has_text(css(".alert"), "Short by 250 req/s")
-      and tab.has_text(css(".alert"), "needs a capacity of 1,250.")
+    expect tab.has_text(css(".scoreboard .alert"), "Short by 250 req/s")
+      and tab.has_text(css(".scoreboard .alert"), "needs a capacity of 1,250.")
     expect tab.texts(css(".planned strong")) == ["Polls", "Reactions", "Chat"]
     tab.click("Edit")
     tab.type("Server capacity", "1250")
