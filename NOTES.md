@@ -50,7 +50,8 @@ The brief doesn't settle these. Each says what the app does until the owner deci
 - A plan is for the expected crowd, or for the latest count if that's larger.
 - A tick records what someone did, and doesn't work the real switch. So ticks may come in any order and go beyond the plan, and the screen warns of a feature that's on without something that it needs.
 - If a feature becomes essential while it's off, its tick stays, and the screen asks for it to be switched back on.
-- Any engineer may take over duty, so a match is never stuck with someone who has left.
+- Any engineer may take over duty. Someone who is disabled, or stops being an engineer, comes off duty for their open matches.
+- Features are listed to go back on in the reverse of the plan.
 - A match stays open past its kick-off until full time is called, and the engineer on duty can reopen it. A kick-off may be in the past.
 - A match that has finished can't be deleted.
 - Several people may be product leads.

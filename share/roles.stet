@@ -16,11 +16,8 @@ pub table Role.rank(self) -> Int {
   :admin        => 5
 }
 
-pub table with_rank(rank: Int) -> Role {
-  1    => :engineer
-  2    => :product_lead
-  5    => :admin
-  else => :viewer
+pub fn with_rank(rank: Int) -> Role {
+  Role.all.last_where(role => role.rank() <= rank) else :viewer
 }
 
 claim every role: Role { with_rank(role.rank()) == role }

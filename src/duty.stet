@@ -29,6 +29,21 @@ export mutation step_down(user: User, edit db: State, edit tx: Tx, id: Text) {
   history.record(edit db, edit tx, "went off duty", match_id: id)
 }
 
+// For someone who has left or is no longer an engineer. Their open matches would otherwise look as
+// if they were covered.
+pub fn relieve(edit db: State, edit tx: Tx, user_id: Text) {
+  deed = "took {account.name_of(db, user_id)} off duty"
+  spec was = db
+  for id in db.matches.all().keys() {
+    invariant db.history.size() > was.history.size() or identical(db, was)
+
+    saved = access.any_match(db, id)
+    if saved.on_duty != user_id or db.finishes.has(id) { continue }
+    db.matches.put(id, SavedMatch { ..saved, on_duty: none })
+    history.record(edit db, edit tx, deed, match_id: id)
+  }
+}
+
 export mutation count_crowd(user: User, edit db: State, edit tx: Tx, id: Text, crowd: Crowd) {
   saved = access.match_on_duty(db, user, id)
   access.check_open(db, id)

@@ -1,4 +1,4 @@
-import calls { Edit }
+import calls { CallErrorKind, Edit }
 import tasks
 import server/scenarios
 import ./account { signed_in }
@@ -31,15 +31,19 @@ test "only the engineer on duty can tick a switch or count the crowd" {
   })
 }
 
-test "only an engineer can go on duty, and one who is demoted can't go on ticking" {
+test "only an engineer can go on duty, and one who is demoted or disabled comes off it" {
   play(() => {
     team = Team()
-    (id, (ed, ed_id)) = (team.add_match("Derby", 60_000), invited("ed", :engineer))
+    (id, (ed, ed_id)) = (team.add_match("Cup tie", 60_000), invited("ed", :engineer))
+    _ = team.start_match(60_000)
     expect team.pat.send(Server.duty.start(id, Seen.of(none))) fails e and e.kind is :forbidden
     ed.send(Server.duty.start(id, Seen.of(none)))
-    signed_in("admin").send(Server.people.set_role(ed_id, :viewer))
-    expect ed.send(Server.duty.tick(id, team.id("Polls"), true)) fails e
-      and e.message == "Only an engineer can do that."
+    removals = [Server.people.set_role(ed_id, :viewer), Server.people.set_disabled(ed_id, true)]
+    (way, refusal) = each((0, CallErrorKind.forbidden), (1, CallErrorKind.signed_out))
+    signed_in("admin").send(removals[way])
+    expect ed.send(Server.duty.tick(id, team.id("Polls"), true)) fails e and e.kind == refusal
+    expect team.pat.send(Server.matches.list()).map(it => it.on_duty?.name) == [none, "eve"]
+    expect deeds(team.pat)[0] == "Admin took ed off duty"
   })
 }
 
