@@ -21,8 +21,9 @@
 .titled { display: grid; flex: 1; align-content: start; min-width: 0; overflow-wrap: anywhere }
 .titled > * { margin: 0 }
 .titled strong { font-weight: 600 }
-.titled small:not(.success, .warning, .danger) { color: var(--muted-foreground); font-weight: 400 }
-.titled small { white-space: normal }
+.titled small { color: var(--muted-foreground); font-weight: 400; white-space: normal }
+.titled small.success { color: var(--success) }
+.titled small.warning { color: var(--warning) }
 .row-buttons { display: flex; justify-content: end; gap: 0.25rem }
 .entries li { flex-wrap: nowrap; align-items: start; overflow-wrap: anywhere }
 

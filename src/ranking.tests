@@ -102,9 +102,11 @@ test "the ranking shows its effect on a chosen match" with test_tabs {
     team = Team()
     _ = (team.add_match("Derby", 60_000), team.add_match("Final", 100_000))
     tab = team.pat.open_tab("/ranking")
-    expect tab.texts(css(".effect")) == ["Off from 50,001", "On up to 62,500", "On up to 62,500"]
+    expect tab.texts(css(".effect"))
+      == ["Off from 50,001 fans", "On up to 62,500 fans", "On up to 62,500 fans"]
     tab.type("Show the effect on", "Final")
-    expect tab.texts(css(".effect")) == ["Off from 50,001", "Off from 62,501", "Off from 62,501"]
+    expect tab.texts(css(".effect"))
+      == ["Off from 50,001 fans", "Off from 62,501 fans", "Off from 62,501 fans"]
     tab.click("Mark Chat essential")
     expect tab.texts(css(".preview p > *")) == ["100,000 fans", "Short by 350 req/s"]
   })

@@ -56,7 +56,7 @@ view NeverCut(features: [Feature]) {
           if standing.fate is :kept_for(essentials) {
             <small class="muted">"Needed by {essentials.join(", ")}"</small>
           } else {
-            <small class="badge success">"Essential"</small>
+            <span class="badge success">"Essential"</span>
           }
         </li>
       }

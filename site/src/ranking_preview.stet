@@ -19,9 +19,9 @@ pub view PreviewCard(games: [Match], shown: Match, plan: Plan, on.choose: Text) 
 pub view Effect(fate: Fate, plan: Plan) {
   if fate is :goes_in_turn(cut) | :goes_early(cut, _) and plan.steps.get(cut) is some(step) {
     if cut < plan.cut_count {
-      <span class="badge effect warning">"Off from {step.from_crowd.with_commas()}"</span>
+      <span class="badge effect warning">"Off from {step.from_crowd.with_commas()} fans"</span>
     } else {
-      <span class="badge effect">"On up to {(step.from_crowd - 1).with_commas()}"</span>
+      <span class="badge effect">"On up to {(step.from_crowd - 1).with_commas()} fans"</span>
     }
   }
 }
