@@ -1,7 +1,9 @@
 // These read a match's plan back from its screen. team.tests works out the figures.
 import test_tabs { css, wait }
 import server/scenarios
+import ./features { Details }
 import ./main { play }
+import ./people { invited }
 import ./team { Team }
 
 with scenarios, test_tabs
@@ -83,5 +85,22 @@ test "the chart drops at each cut, and trying another crowd leaves the plan alon
     expect tab.attribute(css(".chart circle"), "cx") == "152"
     expect tab.attribute(css(".chart circle"), "cy") == "90"
     expect tab.count(css(".planned strong")) == 3
+  })
+}
+
+test "the screen copes with the most features and the largest numbers" {
+  set_time_limit(120s)
+  play(() => {
+    team = Team { eve: invited("eve", :engineer).0, pat: invited("pat", :product_lead).0 }
+    var ids = List<Text>()
+    for number in 0..200 {
+      details = Details { name: "F{number}", rate: 100_000, needs: ids[max(0, number - 10)..] }
+      ids.push(team.eve.send(Server.features.add(details)))
+    }
+
+    tab = team.eve.open_tab("/matches/{team.add_match("Final", 1_000_000_000)}")
+    expect tab.texts(css(".scoreboard dd"))[2..] == ["20,000,000,000,000 req/s", "0 req/s"]
+    expect tab.texts(css(".planned strong")) == List.filled_by(200, at => "F{199 - at}")
+    expect tab.count(css(".chart polyline")) == 2
   })
 }
