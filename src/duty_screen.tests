@@ -28,6 +28,8 @@ test "a count gives the load, and one that's larger than expected extends the pl
     expect tab.is_visible("The crowd is larger than expected, so this plan is for 70,000 fans.")
     expect tab.texts(css(".planned strong")) == ["Polls", "Reactions", "Chat"]
     expect tab.texts(css(".reading.danger")) == ["140% of capacity"]
+    tab.click("Matches")
+    expect tab.texts(css(".verdict")) == ["Switch off 3 features"]
   })
 }
 
@@ -42,6 +44,8 @@ test "when another engineer takes over, the controls go with the duty" {
     wait(15s)
     expect ed.is_visible("Update") and not eve.is_visible("Update")
     expect eve.is_visible("ed took over duty from eve")
+    ed.click("Go off duty")
+    expect ed.is_visible("Nobody yet") and not ed.is_visible("Update")
   })
 }
 
@@ -51,7 +55,7 @@ test "a cut falls due at its crowd, and everyone sees it ticked off" {
     address = "/matches/{team.start_match(70_000)}"
     (eve, pat) = (team.eve.open_tab(address), team.pat.open_tab(address))
     count_crowd(eve, 50_000)
-    expect not eve.is_visible("Due now")
+    expect not eve.is_visible("Due now") and eve.count(css(".reading.danger")) == 0
     count_crowd(eve, 50_001)
     expect eve.texts(css(".due strong")) == ["Polls"] and eve.is_visible("101% of capacity")
 
@@ -145,5 +149,18 @@ test "a tick that can't be saved goes back, and says why" {
     wait(1m)
     expect not tab.is_checked("Polls is off")
     expect tab.has_text(css("body"), "The server can't be reached")
+  })
+}
+
+test "a long log shows its latest entries, and links to the rest" {
+  play(() => {
+    team = Team()
+    tab = team.eve.open_tab("/matches/{team.start_match(60_000)}")
+    for crowd in 2..=6 { count_crowd(tab, crowd) }
+    latest = tab.texts(css(".entries p"))
+    expect latest.size == 6 and latest[0] == "eve counted 6 fans"
+    tab.click("The whole log")
+    expect tab.texts(css(".entries p"))
+      == latest + ["eve added the match, expecting 60,000 fans with a capacity of 1,000"]
   })
 }

@@ -7,6 +7,7 @@ import ./main { play }
 import ./people { invited }
 import ./team { Team }
 import ./features
+import ./duty
 
 with scenarios
 
@@ -100,6 +101,7 @@ test "the product lead ranks features, and an engineer's open screen follows" wi
 test "the ranking shows its effect on a chosen match" with test_tabs {
   play(() => {
     team = Team()
+    team.eve.send(Server.duty.call_full_time(team.start_match(5, name: "Last week")))
     _ = (team.add_match("Derby", 60_000), team.add_match("Final", 100_000))
     tab = team.pat.open_tab("/ranking")
     expect tab.texts(css(".effect"))
@@ -109,5 +111,18 @@ test "the ranking shows its effect on a chosen match" with test_tabs {
       == ["Off from 50,001 fans", "Off from 62,501 fans", "Off from 62,501 fans"]
     tab.click("Mark Chat essential")
     expect tab.texts(css(".preview p > *")) == ["100,000 fans", "Short by 350 req/s"]
+  })
+}
+
+test "a move shows at once, and goes back if it can't be saved" with test_tabs {
+  play(() => {
+    tab = Team().pat.open_tab("/ranking")
+    tab.set_network(:offline)
+    tab.press_in("Move Polls", "space")
+    tab.press("arrowdown")
+    tab.press("space")
+    expect tab.texts(css(".ranked strong")) == ["Feed", "Polls", "Chat", "Reactions"]
+    wait(1m)
+    expect tab.texts(css(".ranked strong")) == ["Polls", "Feed", "Chat", "Reactions"]
   })
 }
