@@ -45,6 +45,11 @@ pub fn fallout(features: [Feature], id: Text) -> List<Text> {
 
 // Whether this feature is essential, or an essential one would break without it.
 pub fn is_protected(features: [Feature], id: Text) -> Bool {
+  // The order of cuts and its claims both call this, so only this would notice it sparing too much.
+  claim result == any feature in features {
+    feature.is_essential and fallout(features, id).has(feature.id)
+  }
+
   broken = fallout(features, id)
   features.any(feature => feature.is_essential and broken.has(feature.id))
 }
