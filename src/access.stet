@@ -61,7 +61,7 @@ pub fn match_to_edit(db: State, user: User, id: Str) -> SavedMatch {
   any_match(db, id)
 }
 
-// Someone who has stopped being an engineer isn't on duty, even if their name is still there.
+// A finished match keeps the name of someone who has since stopped being an engineer.
 pub fn is_on_duty(user: User, saved: SavedMatch) -> Bool {
   saved.on_duty == user.id and may(user, :engineering)
 }
