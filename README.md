@@ -34,7 +34,7 @@ Those claims share a few one-line helpers with the code, such as the sum of the 
 - Only a product lead changes the ranking or what's essential, and nobody removes an essential feature.
 - Only an engineer or an admin adds or edits a feature, or changes a match.
 - Nobody is put on duty by someone else. Only the engineer on duty ticks a switch, calls full time or reopens a match.
-- Nothing is ticked off while it's essential, or needed by something essential.
+- Nobody ticks off a feature that's essential at the time, or needed by one that is. An earlier tick stays.
 - While a match is finished, its figures and its plan stay the same, and nothing more is ticked off.
 - Each change to a feature, the ranking, a match or a switch adds to the history in its maker's name, and nothing there is edited or removed. An entry's words are only tested.
 
