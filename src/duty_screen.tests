@@ -100,6 +100,7 @@ test "full time lists what to switch back on, and names another match that has i
     tab = team.eve.open_tab("/matches/{id}")
     tab.click("Full time")
     tab.click("Call full time")
+    expect tab.is_visible("The plan had 1 feature off, and 40 req/s to spare.")
     expect tab.texts(css(".restore .warning")) == ["Ticked off for Cup tie"]
     tab.click("Polls is back on")
     expect tab.is_visible("This match has left nothing switched off.")

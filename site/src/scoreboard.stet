@@ -57,6 +57,10 @@ view Outlook(day: MatchDay, plan: Plan) {
     <p class="alert danger">
       "Short by {plan.shortfall.with_commas()} req/s, even with every possible cut. What has to stay on needs a capacity of {plan.load.with_commas()}."
     </p>
+  } else if day.game.is_finished {
+    <p class="alert success">
+      "The plan had {plan.ids().size.with_noun("feature", "features")} off, and {spare} req/s to spare."
+    </p>
   } else if plan.cut_count > 0 {
     <p class="alert success">
       "Switch off {plan.ids().size.with_noun("feature", "features")} and the load fits, with {spare} req/s to spare."
