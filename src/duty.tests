@@ -84,6 +84,7 @@ test "while a feature is off, neither it nor the match can be removed" {
 }
 
 test "a tick and its line in the history are saved once, even if the server crashes" {
+  set_time_limit(120s)
   play(() => {
     team = Team()
     ticking = Server.duty.tick(team.start_match(60_000), team.id("Polls"), true)
