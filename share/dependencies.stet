@@ -14,9 +14,14 @@ pub data Feature {
 
 pub fn Feature.needs_any(self, ids: [Text]) -> Bool { @needs.any(need => ids.has(need)) }
 
+// The server's lists are like this, as `Catalog.in_order` claims.
+pub spec fn has_unique_ids(features: [Feature]) -> Bool { features.all_distinct(it => it.id) }
+
 // Returns `id`, and then each feature that would break without it, however indirectly.
 pub fn fallout(features: [Feature], id: Text) -> List<Text> {
+  claim terminates
   claim result.size > 0 and result[0] == id
+  claim if has_unique_ids(features) { result.all_distinct(it => it) }
 
   // It misses nothing.
   claim every feature in features {
@@ -33,6 +38,9 @@ pub fn fallout(features: [Feature], id: Text) -> List<Text> {
     invariant every feature in features {
       if feature.needs_any(broken[..done]) { broken.has(feature.id) }
     }
+
+    invariant broken.size + features.count(it => not broken.has(it.id)) <= features.size + 1
+    decreases features.size + 1 - done
 
     broken += features
       .filter(feature => feature.needs.has(broken[done]) and not broken.has(feature.id))

@@ -1,5 +1,5 @@
 // Joins what the engineers know about the features with what the product lead has decided.
-import ../share/dependencies { Feature }
+import ../share/dependencies { Feature, has_unique_ids }
 import ./records { Ranking, SavedFeature }
 
 // `features` is by id, with the oldest first.
@@ -16,14 +16,15 @@ fn Catalog.place(self, id: Text) -> Int { @ranking.order.find(id) else @ranking.
 
 // Returns the features as a plan takes them, starting with the first to go.
 pub fn Catalog.in_order(self) -> List<Feature> {
-  // Every feature is there, with its saved load and needs, and is essential if it's marked so.
-  claim result.size == @features.size
+  // Every feature is there once, with its saved load and needs, and as the product lead marked it.
+  claim result.size == @features.size and has_unique_ids(result)
   claim every id, saved in @features {
     any feature in result {
       feature.id == id
         and feature.rate == saved.rate
         and feature.needs == saved.needs
         and feature.is_essential == @ranking.essential.has(id)
+        and feature.is_ranked == @ranking.order.has(id)
     }
   }
 
@@ -31,6 +32,13 @@ pub fn Catalog.in_order(self) -> List<Feature> {
   claim every at in 1..result.size {
     if @ranking.order.find(result[at].id) is some(later) {
       @ranking.order.find(result[at - 1].id) is some(earlier) and earlier <= later
+    }
+  }
+
+  // Those that aren't ranked come oldest first.
+  claim every at in 1..result.size {
+    if not result[at - 1].is_ranked {
+      appears_before(@features.keys(), result[at - 1].id, result[at].id)
     }
   }
 
