@@ -1,5 +1,5 @@
 // The order in which features go off. It's the same for every match.
-import ./dependencies { Feature, fallout, is_protected }
+import ./dependencies { Feature, dependents_first, fallout, has_unique_ids, is_protected, rests_on }
 
 // The features that go off together. `turn` is the position in the ranking that it's made for.
 pub data Cut { turn: Size, ids: List<Text> }
@@ -67,4 +67,21 @@ pub proof fn essentials_keep_working(features: [Feature], chain: [Feature]) {
   cuts = all_cuts(features)
   prove is_safe(features, cuts[..cuts.size])
   if chain.size > 1 { essentials_keep_working(features, chain[..chain.size - 1]) }
+}
+
+// Work down the checklist a switch at a time. By the time that you reach a feature, all that needs
+// it is off already, circles apart.
+pub proof fn switching_off_strands_nothing(features: [Feature], at: Size, row: Size) {
+  spec cuts = all_cuts(features)
+  spec switches = dependents_first(features, cuts[at].ids)
+
+  require has_unique_ids(features) and at < cuts.size and row < switches.size
+
+  claim every feature in features {
+    if rests_on(features, feature, switches[row]) {
+      is_cut(cuts[..at], feature.id) or switches[..row].has(feature)
+    }
+  }
+
+  prove is_safe(features, cuts[..at + 1])
 }

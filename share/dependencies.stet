@@ -1,6 +1,8 @@
 // Features, and what has to go off with each.
 import ./units { Rate }
 
+part proofs/dependencies
+
 // `needs` has the ids of the features that this one can't work without.
 pub data Feature {
   key id: Text,
@@ -66,9 +68,27 @@ pub fn names_of(features: [Feature], ids: [Text]) -> List<Text> {
   features.filter(feature => ids.has(feature.id)).map(feature => feature.name)
 }
 
+// Whether `feature` needs `other`, and not in a circle. It mustn't be on while `other` is off, even
+// for a moment. In a circle that can't be helped, since one of them has to be first.
+pub spec fn rests_on(features: [Feature], feature: Feature, other: Feature) -> Bool {
+  feature.needs.has(other.id) and not fallout(features, feature.id).has(other.id)
+}
+
 // Returns these features in a safe order for switching off. More breaks without a feature than
 // without one that needs it, unless they're in a circle.
 pub fn dependents_first(features: [Feature], ids: [Text]) -> List<Feature> {
+  claim is_permutation(result, features.filter(it => ids.has(it.id)))
+  claim if has_unique_ids(features) {
+    every later in 0..result.size {
+      every earlier in 0..later { not rests_on(features, result[later], result[earlier]) }
+    }
+  }
+
+  proof more_breaks_without_a_need(features)
   sized = features.filter(it => ids.has(it.id)).map(it => (fallout(features, it.id).size, it))
-  sized.sorted_by(((size, _)) => size).map(((_, feature)) => feature)
+  prove identical(sized.map(((_, feature)) => feature), features.filter(it => ids.has(it.id)))
+  spec unsorted = sized
+  in_order = sized.sorted_by(((size, _)) => size)
+  proof permutation_map(in_order, unsorted, ((_, feature)) => feature)
+  in_order.map(((_, feature)) => feature)
 }
