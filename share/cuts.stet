@@ -6,6 +6,14 @@ pub data Cut { turn: Size, ids: List<Text> }
 
 pub fn is_cut(cuts: [Cut], id: Text) -> Bool { cuts.any(cut => cut.ids.has(id)) }
 
+// The position of the cut that has this feature, or else the number of cuts.
+pub fn cut_position(cuts: [Cut], id: Text) -> Size {
+  claim result <= cuts.size
+  claim every count in 0..=cuts.size { is_cut(cuts[..count], id) == (result < count) }
+
+  cuts.find_where(cut => cut.ids.has(id)) else cuts.size
+}
+
 // Nothing essential is off, and nothing is on without all that it needs.
 pub spec fn is_safe(features: [Feature], cuts: [Cut]) -> Bool {
   every feature in features {
@@ -84,4 +92,14 @@ pub proof fn switching_off_strands_nothing(features: [Feature], at: Size, row: S
   }
 
   prove is_safe(features, cuts[..at + 1])
+}
+
+// No feature is cut later than one that it needs.
+pub proof fn needs_go_last(features: [Feature]) {
+  spec cuts = all_cuts(features)
+  claim every feature in features {
+    every need in feature.needs { cut_position(cuts, feature.id) <= cut_position(cuts, need) }
+  } by {
+    prove is_safe(features, cuts[..min(cut_position(cuts, need) + 1, cuts.size)])
+  }
 }

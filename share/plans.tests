@@ -1,5 +1,5 @@
 import ./cuts { feature }
-import ./units { Hundredths, Rate }
+import ./drawn { Drawn, any_app }
 
 // With a capacity of 1,000, everything fits up to 50,000 fans, and the scores alone up to 200,000.
 fn small_app() -> List<Feature> {
@@ -39,10 +39,7 @@ test "the largest numbers that can be entered don't overflow" {
   expect plan(features, 1_000_000_000, 1_000_000_000).shortfall == 19_999_000_000_000
 }
 
-type Position = Int where 0 <= it < 8
-type SmallRate = Int where 1 <= it <= 2_000
 type SmallCrowd = Int where 0 <= it <= 100_000
-data Drawn { hundredths: SmallRate, needs: (Position?, Position?), luck: Position }
 
 // Works the plan out as a person would, one feature at a time, and returns what's still on.
 fn left_on_by_hand(features: [Feature], crowd: Int, capacity: Int) -> List<Text> {
@@ -70,16 +67,7 @@ fn left_on_by_hand(features: [Feature], crowd: Int, capacity: Int) -> List<Text>
 }
 
 test "the plan matches one that's worked out by hand" (drawn: [Drawn; 8], crowd: SmallCrowd) {
-  features = List.filled_by(
-    8,
-    at => feature(
-      "{at}",
-      rate: Rate.of(Hundredths.units(drawn[at].hundredths)) else never,
-      needs: [drawn[at].needs.0, drawn[at].needs.1].filter_map(need => need.map(it => "{it}")),
-      is_essential: drawn[at].luck == 5,
-    ),
-  )
-
+  features = any_app(drawn)
   off = plan(features, crowd, 500).ids()
   expect features.map(it => it.id).filter(id => not off.has(id))
     == left_on_by_hand(features, crowd, 500)

@@ -29,3 +29,13 @@ proof fn more_breaks_without_a_need(features: [Feature]) {
     fallout_grows(features, feature, need)
   }
 }
+
+pub proof fn protection_spreads(features: [Feature]) {
+  claim every feature in features {
+    every need in feature.needs {
+      if is_protected(features, feature.id) { is_protected(features, need) }
+    }
+  } by {
+    fallout_spreads(features, need, feature.id)
+  }
+}
