@@ -42,11 +42,18 @@ pub spec fn is_next(features: [Feature], earlier: [Cut], cut: Cut) -> Bool {
     }
 }
 
+// The cut has only real features, and none of them is cut twice.
+pub spec fn is_new(features: [Feature], earlier: [Cut], cut: Cut) -> Bool {
+  (if has_unique_ids(features) { cut.ids.all_distinct(it => it) })
+    and every id in cut.ids { features.any(it => it.id == id) and not is_cut(earlier, id) }
+}
+
 // Returns every cut that could be made, in order. `features` starts with the first to go.
 pub fn all_cuts(features: [Feature]) -> List<Cut> {
   claim every count in 0..=result.size { is_safe(features, result[..count]) }
   claim every at in 0..result.size { is_next(features, result[..at], result[at]) }
   claim is_settled_before(features, result, features.size)
+  claim every at in 0..result.size { is_new(features, result[..at], result[at]) }
 
   var cuts = List<Cut>()
   for turn, feature in features {

@@ -1,7 +1,9 @@
 // Which cuts a match needs, and at what crowd. All of its arithmetic is in whole numbers.
 import ./cuts { Cut, all_cuts, is_cut }
-import ./dependencies { Feature }
+import ./dependencies { Feature, has_unique_ids }
 import ./units { Capacity, Crowd }
+
+part proofs/plans
 
 // The summed rates of the features that are on, in hundredths.
 pub type Demand = Int where it >= 0
@@ -113,3 +115,20 @@ pub fn Planner.plan(self, crowd: Crowd, capacity: Capacity) -> Plan {
 
 // The features that the plan switches off.
 pub fn Plan.ids(self) -> List<Text> { @steps[..@cut_count].flat_map(step => step.cut.ids) }
+
+// "Switch off 3 features" counts those ids. They're the features of the cuts that are made, each
+// just once.
+pub proof fn ids_are_what_is_cut(planner: Planner, crowd: Crowd, capacity: Capacity) {
+  require has_unique_ids(planner.features) and planner.plan(crowd, capacity) returns _
+
+  spec plan = planner.plan(crowd, capacity)
+
+  require plan.ids() returns _
+
+  spec made = planner.order[..plan.cut_count]
+  claim every id: Text { plan.ids().has(id) == is_cut(made, id) }
+  claim plan.ids().all_distinct(it => it)
+  claim plan.ids().size == planner.features.count(it => is_cut(made, it.id))
+
+  ids_of_steps(planner.features, planner.order, plan.steps[..plan.cut_count])
+}

@@ -22,6 +22,11 @@ test "a load that equals the capacity fits, and one more fan brings a cut" {
   expect plan(small_app(), 0, 1_000).steps.map(step => step.from_crowd) == [50_001, 62_501]
 }
 
+test "a feature that needs two that are cut is counted once" {
+  features = [feature("chat"), feature("polls"), feature("quiz", needs: ["chat", "polls"])]
+  expect plan(features, 5_000, 1).ids() == ["chat", "quiz", "polls"]
+}
+
 test "a shortfall is reported, however small" {
   expect plan(small_app(), 200_000, 1_000).shortfall == 0
   expect plan(small_app(), 200_001, 1_000).shortfall == 1
