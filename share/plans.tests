@@ -27,6 +27,12 @@ test "a feature that needs two that are cut is counted once" {
   expect plan(features, 5_000, 1).ids() == ["chat", "quiz", "polls"]
 }
 
+test "the savings add up to the drop in the load, however each is rounded" {
+  found = plan(small_app(), 70_001, 1_000)
+  expect (found.full_load, found.load) == (1_401, 351)
+  expect found.steps.map(step => step.saving(70_001)) == [280, 770]
+}
+
 test "a shortfall is reported, however small" {
   expect plan(small_app(), 200_000, 1_000).shortfall == 0
   expect plan(small_app(), 200_001, 1_000).shortfall == 1

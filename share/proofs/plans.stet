@@ -33,3 +33,41 @@ proof fn ids_of_steps(features: [Feature], all: [Cut], steps: [Step]) {
     pigeonhole(ids, it => it, going.map(it => it.id))
   }
 }
+
+proof fn demand_drops(planner: Planner, at: Size) {
+  require at < planner.order.size
+
+  spec going = planner.features.filter(it => planner.order[at].ids.has(it.id))
+  claim planner.demands[at] - planner.demands[at + 1] == total_rate(going)
+  claim total_rate(going) > 0
+
+  prove cuts.is_next(planner.features, planner.order[..at], planner.order[at])
+  prove going.has(planner.features[planner.order[at].turn])
+  one_more_cut(planner.features, planner.order, at)
+}
+
+proof fn one_more_cut(features: [Feature], all: [Cut], at: Size) {
+  require at < all.size and every id in all[at].ids { not is_cut(all[..at], id) }
+  claim total_rate(features.filter(it => is_cut(all[..at + 1], it.id)))
+    == total_rate(features.filter(it => is_cut(all[..at], it.id)))
+      + total_rate(features.filter(it => all[at].ids.has(it.id)))
+
+  prove every id: Text {
+    is_cut(all[..at + 1], id) == (is_cut(all[..at], id) or all[at].ids.has(id))
+  }
+}
+
+proof fn demand_never_rises(planner: Planner, earlier: Size, later: Size) {
+  require earlier <= later <= planner.order.size
+  claim planner.demands[later] <= planner.demands[earlier]
+
+  if earlier < later {
+    demand_drops(planner, later - 1)
+    demand_never_rises(planner, earlier, later - 1)
+  }
+}
+
+proof fn only_smaller_crowds_fit(demand: Demand, limit: Int, crowd: Int, capacity: Int) {
+  require fits(demand, limit - 1, capacity) and not fits(demand, limit, capacity)
+  claim fits(demand, crowd, capacity) == (crowd < limit)
+}

@@ -58,8 +58,7 @@ view Ceiling(day: MatchDay, plan: Plan) {
 }
 
 view StepCard(day: MatchDay, step: Step, number: Int) {
-  live saving = plans.load(step.demand_before, day.game.planned_crowd)
-    - plans.load(step.demand_after, day.game.planned_crowd)
+  live saving = step.saving(day.game.planned_crowd)
   live is_done = not day.game.is_finished and progress.is_done(step, ids_off(day.game))
   live is_due =
     not day.game.is_finished and not @is_done and (day.game.count?.crowd else 0) >= step.from_crowd
