@@ -15,7 +15,7 @@ pub spec fn total_rate(features: [Feature]) -> Int { features.sum(it => it.rate.
 
 // What the claims mean by a demand. It's the whole less what's cut, which isn't how the code adds
 // up.
-spec fn rate_left(features: [Feature], made: [Cut]) -> Int {
+pub spec fn rate_left(features: [Feature], made: [Cut]) -> Int {
   total_rate(features) - total_rate(features.filter(it => is_cut(made, it.id)))
 }
 
@@ -26,12 +26,12 @@ pub fn demand_after(features: [Feature], made: [Cut]) -> Demand {
 }
 
 // The brief's rule, which spells out its own numbers so that it can't share a slip with the code.
-spec fn fits(demand: Int, crowd: Int, capacity: Int) -> Bool {
+pub spec fn fits(demand: Int, crowd: Int, capacity: Int) -> Bool {
   demand * crowd <= capacity * 100_000
 }
 
 // A load is the least capacity that would do.
-spec fn is_load(demand: Int, crowd: Int, requests: Int) -> Bool {
+pub spec fn is_load(demand: Int, crowd: Int, requests: Int) -> Bool {
   fits(demand, crowd, requests) and not fits(demand, crowd, requests - 1)
 }
 
@@ -78,7 +78,11 @@ pub data Plan { steps: List<Step>, cut_count: Size, full_load: Int, load: Int, s
 
 // What's the same for every match, and slow to work out: the cuts, and the demand after each number
 // of them, starting with none.
-pub type Planner { features: List<Feature>, order: List<Cut>, demands: List<Demand> }
+pub type Planner {
+  pub readonly features: List<Feature>,
+  pub readonly order: List<Cut>,
+  demands: List<Demand>,
+}
   claim @order == all_cuts(@features)
   claim @demands.size == @order.size + 1
   claim every count in 0..=@order.size { @demands[count] == rate_left(@features, @order[..count]) }

@@ -45,3 +45,17 @@ test "with no circles, no switch on either list strands a feature" (drawn: [Draw
 
   expect off.is_empty()
 }
+
+test "the room grows with each switch, whether or not the plan asks for it" {
+  features = [feature("polls", rate: 4), feature("chat", rate: 11), feature("video", rate: 5)]
+  expect room_for(features, [], 1_000) == 50_000
+  expect room_for(features, ["chat"], 1_000) == 111_111
+  expect room_for(features, ["video", "polls", "chat"], 1_000) is none
+}
+
+test "there's only a ceiling if something has to stay on" {
+  is_essential = each(true, false)
+  features = [feature("polls", rate: 4), feature("scores", rate: 5, is_essential: is_essential)]
+  plan = Planner(features).plan(each(0, 900_000), 1_000)
+  expect ceiling(features, plan, 1_000) == if is_essential { some(200_001) } else { none }
+}

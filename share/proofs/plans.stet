@@ -1,6 +1,6 @@
 part of plans
 
-proof fn ids_of_steps(features: [Feature], all: [Cut], steps: [Step]) {
+pub proof fn ids_of_steps(features: [Feature], all: [Cut], steps: [Step]) {
   require every at in 0..all.size { cuts.is_new(features, all[..at], all[at]) }
   require steps.size <= all.size and every at in 0..steps.size { steps[at].cut == all[at] }
 
@@ -57,7 +57,7 @@ proof fn one_more_cut(features: [Feature], all: [Cut], at: Size) {
   }
 }
 
-proof fn demand_never_rises(planner: Planner, earlier: Size, later: Size) {
+pub proof fn demand_never_rises(planner: Planner, earlier: Size, later: Size) {
   require earlier <= later <= planner.order.size
   claim planner.demands[later] <= planner.demands[earlier]
 
@@ -67,7 +67,7 @@ proof fn demand_never_rises(planner: Planner, earlier: Size, later: Size) {
   }
 }
 
-proof fn only_smaller_crowds_fit(demand: Demand, limit: Int, crowd: Int, capacity: Int) {
+pub proof fn only_smaller_crowds_fit(demand: Demand, limit: Int, crowd: Int, capacity: Int) {
   require fits(demand, limit - 1, capacity) and not fits(demand, limit, capacity)
   claim fits(demand, crowd, capacity) == (crowd < limit)
 }

@@ -48,9 +48,7 @@ pub view Checklist(day: MatchDay, plan: Plan) {
 }
 
 view Ceiling(day: MatchDay, plan: Plan) {
-  live least = progress.demand_now(day.features, plan.steps.flat_map(step => step.cut.ids))
-
-  if plans.overload_crowd(@least, day.game.fixture.capacity) is some(crowd) {
+  if progress.ceiling(day.features, plan, day.game.fixture.capacity) is some(crowd) {
     <p class="alert ceiling">
       "From {crowd.with_commas()} fans there's nothing left to cut, and only more capacity will do."
     </p>

@@ -110,8 +110,8 @@ view LoadNow(day: MatchDay) {
   <div>
     <h2>"Room for"</h2>
     <p class="reading">
-      if plans.overload_crowd(@demand, @capacity) is some(crowd) {
-        "{(crowd - 1).with_commas()} fans"
+      if progress.room_for(day.features, ids_off(day.game), @capacity) is some(crowd) {
+        "{crowd.with_commas()} fans"
       } else {
         "Any crowd"
       }
