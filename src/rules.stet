@@ -40,6 +40,22 @@ pub fn duty_is_chosen(before: State, after: State, user_id: Text) -> Bool {
   after.matches.all_new_values(before.matches, it => it.on_duty, id => id is none or id == user_id)
 }
 
+// Any engineer may take over, but only an admin can leave someone else's match with nobody.
+pub fn duty_is_given_up(before: State, after: State, user_id: Text, role: Role) -> Bool {
+  after.matches.all_changes(before.matches, (_, was, now) => {
+    is_vacated = was?.on_duty is not none and now is some(saved) and saved.on_duty is none
+    not is_vacated or was?.on_duty == user_id or role is :admin
+  })
+}
+
+// A new match has nobody on duty yet, so it can't start with a count. A deleted one takes its count
+// with it.
+pub fn duty_counts(before: State, after: State, user_id: Text) -> Bool {
+  after.matches.all_changes(before.matches, (_, was, now) => {
+    now is none or now?.count == was?.count or was?.on_duty == user_id
+  })
+}
+
 pub fn duty_ticks(before: State, after: State, user_id: Text, role: Role) -> Bool {
   after.ticks.all_changes(before.ticks, ((match_id, _), _, tick) => {
     role.may(:engineering)

@@ -112,6 +112,18 @@ pub State is saved_state.Stored {
     )
     proved require kept_duty
 
+    kept_cover = tx.keeps_rule(
+      "only an admin takes someone else off duty without taking over",
+      rules.duty_is_given_up(before, after, tx.user_id, role),
+    )
+    proved require kept_cover
+
+    kept_count = tx.keeps_rule(
+      "only the engineer on duty counts the crowd",
+      rules.duty_counts(before, after, tx.user_id),
+    )
+    proved require kept_count
+
     kept_ticks = tx.keeps_rule(
       "only the engineer on duty ticks, in their own name",
       rules.duty_ticks(before, after, tx.user_id, role),

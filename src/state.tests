@@ -2,7 +2,7 @@
 // would notice if a rule were weakened or removed. The same works for a rule that you add.
 
 // Reactions needs chat, and scores, which is essential, needs the feed. Eve is on duty for the
-// derby, and has switched off the quiz. The final has finished.
+// derby, and has switched off the quiz. She has counted the replay's crowd. The final has finished.
 fn sample() -> State {
   var db = State {}
   for id in ["polls", "chat", "feed", "quiz"] { put_feature(edit db, id) }
@@ -12,6 +12,7 @@ fn sample() -> State {
   db.matches.put("friendly", a_match())
   db.matches.put("derby", SavedMatch { ..a_match(), on_duty: "eve" })
   tick(edit db, "quiz", "eve")
+  db.matches.put("replay", SavedMatch { ..a_match(), on_duty: "eve", count: a_count(50) })
   db.matches.put("final", SavedMatch { ..a_match(), on_duty: "eve" })
   db.finishes.put("final", db.catalog())
   db.history.insert("old", entry_by("eve"))
@@ -25,6 +26,8 @@ fn put_feature(edit db: State, id: Str, needs: List<Text> = []) {
 fn a_match() -> SavedMatch {
   SavedMatch { name: "A match", kickoff: Moment.epoch(), expected_crowd: 100, capacity: 100 }
 }
+
+fn a_count(crowd: Int) -> records.SavedCount { records.SavedCount { crowd, at: Moment.epoch() } }
 
 fn tick(edit db: State, feature_id: Str, user_id: Str, match_id: Str = "derby") {
   db.ticks.put((match_id, feature_id), SavedTick { user_id, at: Moment.epoch() })
@@ -120,6 +123,30 @@ test "nobody is put on duty by someone else" {
   with_ed = SavedMatch { ..a_match(), on_duty: "ed" }
   expect is_allowed("ed", :engineer, db => db.matches.put("derby", with_ed))
   expect not is_allowed("eve", :admin, db => db.matches.put("derby", with_ed))
+}
+
+test "only an admin takes someone else off duty without taking over" {
+  expect is_allowed("eve", :engineer, db => db.matches.put("derby", a_match()))
+  expect is_allowed("ed", :admin, db => db.matches.put("derby", a_match()))
+  expect not is_allowed("ed", :engineer, db => db.matches.put("derby", a_match()))
+}
+
+test "only the engineer on duty sets, changes or clears a count" (role: Role) {
+  person = each("eve", "ed")
+  (id, count) = each(("derby", some(a_count(90))), ("replay", some(a_count(90))), ("replay", none))
+  counted = SavedMatch { ..a_match(), on_duty: "eve", count }
+  expect is_allowed(person, role, db => db.matches.put(id, counted))
+    == (person == "eve" and role is :engineer | :admin)
+}
+
+test "a count can't come with a new match or a takeover, and doesn't hold up other changes" {
+  eds = SavedMatch { ..a_match(), on_duty: "ed", count: a_count(50) }
+  for id in ["cup", "friendly", "derby"] {
+    expect not is_allowed("ed", :engineer, db => db.matches.put(id, eds))
+  }
+
+  expect is_allowed("ed", :engineer, db => db.matches.put("replay", eds))
+  expect is_allowed("ed", :engineer, db => db.matches.remove("replay"))
 }
 
 test "only the engineer on duty ticks, in their own name" {
