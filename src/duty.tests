@@ -120,6 +120,7 @@ test "after full time, switches only go back on, until the match is reopened" {
 test "a finished match keeps its plan through later changes and a restart" {
   play(() => {
     team = Team()
+    for name in ["Video", "Quiz"] { team.add(name, 1) }  // Only their age puts these in order.
     (id, as_it_was) = (team.start_match(60_000), team.features())
     team.eve.send(Server.duty.call_full_time(id))
     team.set_essential("Chat", true)

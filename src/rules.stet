@@ -76,6 +76,16 @@ pub fn duty_calls_time(before: State, after: State, user_id: Text, role: Role) -
   })
 }
 
+// This compares lists, since `==` ignores a Map's order, and that's the order in which features go
+// if they aren't ranked.
+pub fn full_time_keeps_the_plan(before: State, after: State) -> Bool {
+  after.finishes.all_changes(before.finishes, (_, _, now) => {
+    kept = now else return true
+    kept.ranking == after.ranking
+      and kept.features.map((id, saved) => (id, saved)) == after.features.all().to_list()
+  })
+}
+
 // Duty can still change hands, since someone has to switch everything back on.
 pub fn finished_stay(before: State, after: State) -> Bool {
   same_figures = after.matches.all_changes(before.matches, (id, was, now) => {

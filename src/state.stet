@@ -47,7 +47,8 @@ pub type State {
 pub State is store.Tables
 
 pub fn State.catalog(self) -> Catalog {
-  Catalog { features: @features.all().to_map(), ranking: @ranking }
+  // The oldest has to come first, and a walk's `to_map` promises no order.
+  Catalog { features: Map.of(@features.all().to_list(), row => row), ranking: @ranking }
 }
 
 pub fn State.protects(self, feature_id: Text) -> Bool {
@@ -141,6 +142,12 @@ pub State is saved_state.Stored {
       rules.duty_calls_time(before, after, tx.user_id, role),
     )
     proved require kept_whistle
+
+    kept_plan = tx.keeps_rule(
+      "full time keeps the features and the ranking of that moment",
+      rules.full_time_keeps_the_plan(before, after),
+    )
+    proved require kept_plan
 
     kept_finished =
       tx.keeps_rule("a finished match stays as it was", rules.finished_stay(before, after))

@@ -173,6 +173,26 @@ test "only the engineer on duty calls full time, or reopens a match" {
   expect is_allowed(person, :admin, db => db.finishes.remove("final")) == (person == "eve")
 }
 
+// Whether Eve may call full time on the derby, and keep its plan with this edit.
+fn may_keep(make_edit: fn(edit Catalog)) -> Bool {
+  var kept = sample().catalog()
+  make_edit(edit kept)
+  is_allowed("eve", :engineer, db => db.finishes.put("derby", kept))
+}
+
+test "full time keeps the features and the ranking of that moment" {
+  expect may_keep(_ => {})
+  expect not may_keep(kept => kept.ranking.order.reverse())
+  expect not may_keep(kept => kept.ranking.essential.clear())
+  expect not may_keep(kept => kept.features.retain((id, _) => id != "quiz"))
+  for id in ["chat", "video"] {
+    expect not may_keep(kept => { kept.features[id] = SavedFeature { name: id, rate: 2 } })
+  }
+
+  newest_first = sample().features.all().to_list().reversed()
+  expect not may_keep(kept => { kept.features = Map.of(newest_first, entry => entry) })
+}
+
 test "a finished match stays as it was" {
   expect is_allowed("eve", :engineer, db => db.matches.put("final", a_match()))
   larger = SavedMatch { ..a_match(), capacity: 200 }
