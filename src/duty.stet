@@ -36,6 +36,9 @@ pub fn relieve(edit db: State, edit tx: Tx, user_id: Text) {
   spec was = db
   for id in db.matches.all().keys() {
     invariant db.history.size() > was.history.size() or identical(db, was)
+    invariant every other: Text {
+      (db.matches.row(other) is none) == (was.matches.row(other) is none)
+    }
 
     saved = access.any_match(db, id)
     if saved.on_duty != user_id or db.finishes.has(id) { continue }

@@ -19,6 +19,15 @@ pub fn essentials_stay(before: State, after: State) -> Bool {
   })
 }
 
+// This looks at how things stood, so a change can't get round it by removing a need or a tick too.
+pub fn features_in_use_stay(before: State, after: State) -> Bool {
+  after.features.all_changes(before.features, (id, _, feature) => {
+    feature is not none
+      or (before.features.count_by(it => it.need, id) == 0
+        and not before.ticks.all().keys().any(key => key.1 == id))
+  })
+}
+
 pub fn needs_exist(before: State, after: State) -> Bool {
   after.features.all_changes(before.features, (id, _, feature) => match feature {
     some(saved) => saved.needs.all(need => need != id and after.features.has(need))
@@ -30,10 +39,21 @@ pub fn ranked_exist(after: State) -> Bool {
   (after.ranking.order + after.ranking.essential).all(id => after.features.has(id))
 }
 
+// Removing a feature only takes it from one place in the ranking.
+pub fn ranked_once(after: State) -> Bool {
+  Set.of(after.ranking.order).size == after.ranking.order.size
+}
+
 // ## Matches and their switches
 
 pub fn engineers_change_matches(before: State, after: State, role: Role) -> Bool {
   after.matches.all_changes(before.matches, (_, _, _) => role.may(:engineering))
+}
+
+pub fn matches_in_use_stay(before: State, after: State) -> Bool {
+  after.matches.all_changes(before.matches, (id, _, now) => {
+    now is not none or before.ticks.count_under(id) == 0
+  })
 }
 
 pub fn duty_is_chosen(before: State, after: State, user_id: Text) -> Bool {

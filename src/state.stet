@@ -101,6 +101,18 @@ pub State is saved_state.Stored {
       tx.keeps_rule("an essential feature isn't removed", rules.essentials_stay(before, after))
     proved require kept_essentials
 
+    kept_features_in_use = tx.keeps_rule(
+      "a feature isn't removed while it's needed or switched off",
+      rules.features_in_use_stay(before, after),
+    )
+    proved require kept_features_in_use
+
+    kept_matches_in_use = tx.keeps_rule(
+      "a match isn't deleted while it has a feature switched off",
+      rules.matches_in_use_stay(before, after),
+    )
+    proved require kept_matches_in_use
+
     kept_matches = tx.keeps_rule(
       "only an engineer can change a match",
       rules.engineers_change_matches(before, after, role),
@@ -170,6 +182,7 @@ pub State is saved_state.Stored {
       rules.needs_exist(before, after),
     )
     checks.guard_rule("the ranking only has features that exist", rules.ranked_exist(after))
+    checks.guard_rule("the ranking has no feature twice", rules.ranked_once(after))
     checks.guard_rule("a tick's match and feature exist", rules.ticked_exist(after))
   }
 }

@@ -113,6 +113,29 @@ test "the ranking only has features that exist" {
   expect not is_allowed("pat", :product_lead, db => db.ranking.essential.push("gone"))
 }
 
+test "the ranking has no feature twice" {
+  expect is_allowed("pat", :product_lead, db => db.ranking.order.push("quiz"))
+  expect not is_allowed("pat", :product_lead, db => db.ranking.order.push("polls"))
+}
+
+test "a feature isn't removed along with another's need of it" {
+  expect not is_allowed("eve", :engineer, db => {
+    put_feature(edit db, "scores", needs: [])
+    db.features.remove("feed")
+  })
+}
+
+test "neither a feature nor a match is removed along with its tick" {
+  removed = each("feature", "match", "nothing")
+  is_saved = is_allowed("eve", :engineer, db => {
+    db.ticks.remove(("derby", "quiz"))
+    if removed == "feature" { db.features.remove("quiz") }
+    if removed == "match" { db.matches.remove("derby") }
+  })
+
+  expect is_saved == (removed == "nothing")
+}
+
 test "only an engineer can change a match" (role: Role) {
   is_engineer = role is :engineer | :admin
   expect is_allowed("ann", role, db => db.matches.put("cup", a_match())) == is_engineer
@@ -164,6 +187,17 @@ test "nothing that has to stay on is ticked off" {
 test "a tick's match and feature exist" {
   expect not is_allowed("eve", :engineer, db => db.matches.remove("derby"))
   expect not is_allowed("eve", :engineer, db => db.features.remove("quiz"))
+  expect not is_allowed("eve", :engineer, db => tick(edit db, "gone", "eve"))
+}
+
+// A start has no change to look at, so there the rules about removing things can't help.
+test "saved rows are refused if something that they refer to has gone" {
+  (start, gone) = (State {}, each("feed", "quiz", "derby", "nothing"))
+  var found = sample()
+  found.features.remove(gone)
+  found.matches.remove(gone)
+  for before in [start, sample()] { expect rules.needs_exist(before, found) == (gone != "feed") }
+  expect rules.ticked_exist(found) == (gone != "quiz" and gone != "derby")
 }
 
 test "only the engineer on duty calls full time, or reopens a match" {
