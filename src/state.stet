@@ -47,11 +47,22 @@ pub type State {
 pub State is store.Tables
 
 pub fn State.catalog(self) -> Catalog {
+  claim result.ranking == @ranking
+  claim every id: Text { result.features.get(id) == @features.row(id) }
+
   // The oldest has to come first, and a walk's `to_map` promises no order.
   Catalog { features: Map.of(@features.all().to_list(), row => row), ranking: @ranking }
 }
 
 pub fn State.protects(self, feature_id: Text) -> Bool {
+  // The route and the rule for ticks both call this, so only this would notice it looking at the
+  // wrong features.
+  claim every id in @ranking.essential {
+    if @features.row(id) is some(saved) and (id == feature_id or saved.needs.has(feature_id)) {
+      result
+    }
+  }
+
   is_protected(@catalog().in_order(), feature_id)
 }
 
