@@ -1,8 +1,8 @@
 import calls { Seen }
 import server/access_test { Customer }
-import server/scenarios { TestClient, anonymous }
+import server/scenarios { Reply, TestClient, anonymous, as_user, checkpoint }
 import server/two_worlds
-import ./account { joined, signed_in }
+import ./account { joined, mailed_code, signed_in }
 import ./features { Details }
 import ./main { play }
 import ./people { invited }
@@ -10,6 +10,7 @@ import ./team { fixture }
 import ./ranking
 import ./matches
 import ./duty
+import ./reset
 
 // This finds each export by itself, and fails if a visitor, a leaver or the wrong role can use it.
 // The whole team works on the same plans, so those are listed as shared.
@@ -39,6 +40,52 @@ test "only an admin can tell what a member's email address is" with scenarios {
       () => admin.post_call(Server.people.invite("Ann", "amy@example.com", :viewer)),
     )
   })
+}
+
+// There Ann does nothing, so there's no reason to name her. Here she's in the history, on duty,
+// beside a tick and in the refusals that others get.
+test "nor does what a member does give their address away, to any other role" with scenarios {
+  set_time_limit(5m)
+  two_worlds.run(
+    play,
+    worlds => {
+      admin = signed_in("admin")
+      others = [invited("bo").0, invited("ed", :engineer).0, invited("pat", :product_lead).0]
+      login = worlds.secretly_either(
+        owner: admin,
+        outsiders: others + [anonymous()],
+        () => ann_joins(admin, mailbox: "ann"),
+        () => ann_joins(admin, mailbox: "amy"),
+      )
+
+      ann = as_user("ann").with_login(login)
+      polls = ann.send(Server.features.add(Details { name: "Polls", rate: 1 }))
+      [derby, cup] =
+        ["Derby", "Cup tie"].map(name => ann.send(Server.matches.add(fixture(name, 5)))) else never
+      for id in [copy derby, copy cup] {
+        ann.send(Server.duty.start(id, Seen.of(none)))
+        ann.send(Server.duty.tick(id, polls, true))
+      }
+
+      ann_id = ann.send(Server.matches.one(cup)).game.on_duty?.id
+      others[1].send(Server.duty.start(cup, Seen.of(ann_id)))
+      for other in others {
+        expect other.send(Server.duty.count_crowd(derby, 5)) fails e and e.kind is :forbidden
+      }
+
+      // Outsiders would replay Ann's sign-in, password and all, so that route is tried by hand.
+      expect others[0].send(Server.account.sign_in("ann@example.com", "a-guess")) fails _
+    },
+    except: ["POST /_calls/account/sign_in"],
+  )
+}
+
+// Returns the reply that signs her in.
+fn ann_joins(admin: TestClient, mailbox: Str) -> Reply {
+  (since, email) = (checkpoint(), "{mailbox}@example.com")
+  admin.send(Server.people.invite("Ann", email, :engineer))
+  anonymous().send(Server.reset.set_password(mailed_code(mailbox, since), "a-password"))
+  anonymous().post_call(Server.account.sign_in(email, "a-password"))
 }
 
 // What each role may use is listed after `except`, so that a route that's added later is refused
