@@ -1,0 +1,117 @@
+// NOTES.md as a plain model, which shares no code with the server. server.tests compares the two.
+
+// An engineer, an admin, the product lead and a viewer.
+pub type Person = eve | al | pat | vic
+
+// The features in team.tests, oldest first.
+pub table Item | title: Str | need: Str {
+  feed | "Feed" | ""
+  scores | "Scores" | "Feed"
+  chat | "Chat" | ""
+  reactions | "Reactions" | "Chat"
+  polls | "Polls" | ""
+}
+
+pub type Game = derby | cup
+pub table Turnout | fans: Int { low | 40_000; usual | 60_000; high | 80_000 }
+
+pub type MatchAction =
+  | go_on_duty
+  | step_down
+  | count(Turnout)
+  | forecast(Turnout)
+  | flip(Item)  // Switches it off if it's on, and on if it's off.
+  | whistle  // Calls full time, or reopens the match.
+  | delete
+
+pub type Action =
+  | rank(Item, next: Item?)
+  | flip_essential(Item)
+  | remove(Item)
+  | at(Game, MatchAction)
+
+pub data PlainMatch {
+  on_duty: Person? = :eve,
+  expected: Int = 60_000,
+  count: Int? = none,
+  off: List<Item> = [],
+  kept: List<(Text, Bool)>? = none,  // the lineup at full time
+}
+
+pub data Model {
+  items: List<Item> = Item.all,
+  ranked: List<Item> = [:polls, :feed, :chat, :reactions],
+  essential: List<Item> = [:scores],
+  games: Map<Game, PlainMatch> = Map.of(Game.all, game => (game, PlainMatch {})),
+}
+
+// Each feature's name and whether it's essential, starting with the first to go.
+pub fn Model.lineup(self) -> List<(Text, Bool)> {
+  in_order = @ranked + @items.filter(item => not @ranked.has(item))
+  in_order.map(item => (Text(item.title), @essential.has(item)))
+}
+
+pub fn Model.allows(self, person: Person, action: Action) -> Bool {
+  match action {
+    :rank(item, next) => {
+      has_place = if next is some(other) { other != item and @ranked.has(other) } else { true }
+      person is :pat and @items.has(item) and has_place
+    }
+    :flip_essential(item) => person is :pat and @items.has(item)
+    :remove(item) => {
+      may_remove = person is :pat or (person is :eve | :al and not @ranked.has(item))
+      is_in_use = @items.any(it => it.need == item.title) or @games.any((_, it) => it.off.has(item))
+      may_remove and @items.has(item) and not @essential.has(item) and not is_in_use
+    }
+    :at(game, deed) => {
+      plain = @games.get(game) else return false
+      person is :eve | :al and @allows_engineer(plain, plain.on_duty == person, deed)
+    }
+  }
+}
+
+fn Model.allows_engineer(self, plain: PlainMatch, is_on_duty: Bool, deed: MatchAction) -> Bool {
+  is_open = plain.kept is none
+  match deed {
+    :go_on_duty => true
+    :step_down | :whistle => is_on_duty
+    :count(_) => is_on_duty and is_open
+    :forecast(_) => is_open
+    :flip(item) if plain.off.has(item) => is_on_duty
+    :flip(item) => {
+      has_to_stay = @essential.any(it => it == item or it.need == item.title)
+      is_on_duty and is_open and @items.has(item) and not has_to_stay
+    }
+    :delete => is_open and plain.off.is_empty()
+  }
+}
+
+pub fn Model.apply(edit self, person: Person, action: Action) {
+  match action {
+    :rank(item, next) => {
+      @ranked.retain(it => it != item)
+      @ranked.insert(@ranked.find_where(it => it == next) else @ranked.size, item)
+    }
+    :flip_essential(item) => flip(edit @essential, item)
+    :remove(item) => {
+      @items.retain(it => it != item)
+      @ranked.retain(it => it != item)
+    }
+    :at(game, deed) => {
+      lineup = @lineup()
+      match deed {
+        :go_on_duty => @games[game].on_duty = person
+        :step_down => @games[game].on_duty = none
+        :count(turnout) => @games[game].count = turnout.fans
+        :forecast(turnout) => @games[game].expected = turnout.fans
+        :flip(item) => flip(edit @games[game].off, item)
+        :whistle => @games[game].kept = if @games[game].kept is none { some(lineup) } else { none }
+        :delete => @games.retain((other, _) => other != game)
+      }
+    }
+  }
+}
+
+fn flip(edit items: List<Item>, item: Item) {
+  if items.has(item) { items.retain(it => it != item) } else { items.push(item) }
+}

@@ -1,0 +1,143 @@
+// The store's rules would all be kept by a server that refused everything, or saved the wrong
+// figure. So this compares what it accepts and shows with the model.
+import calls { Edit, Seen }
+import server/scenarios { TestClient }
+import ./main { play }
+import ./model { Action, Game, Item, MatchAction, Model, Person, PlainMatch }
+import ./people { invited }
+import ./team { Team, fixture }
+import ../share/dependencies { Feature }
+import ./duty
+import ./features
+import ./matches
+import ./ranking
+
+with scenarios
+
+// Each list is in the order of the model's cases.
+data World { people: List<TestClient>, features: List<Feature>, match_ids: List<Text> }
+
+fn World.new() -> World {
+  team = Team()
+  World {
+    people: [copy team.eve, invited("al", :admin).0, copy team.pat, invited("vic").0],
+    features: Item.all.map(item => team.feature(item.title)),
+    match_ids: Game.all.map(game => team.start_match(60_000, name: game.name)),
+  }
+}
+
+fn World.id(self, item: Item) -> Text { @features[Int(item)].id }
+
+fn World.send(self, model: Model, person: Person, action: Action) {
+  client = @people[Int(person)]
+  match action {
+    :rank(item, next) => client.send(Server.ranking.move(@id(item), next.map(it => @id(it))))
+    :flip_essential(item) =>
+      client.send(Server.ranking.set_essential(@id(item), not model.essential.has(item)))
+    :remove(item) => {
+      listed = client.send(Server.features.list())
+      shown = listed.first_where(it => it.id == @id(item)) else @features[Int(item)]
+      client.send(Server.features.remove(Seen.of(shown)))
+    }
+    :at(game, deed) => @send_for_match(client, game, model.games.get(game) else PlainMatch {}, deed)
+  }
+}
+
+fn World.send_for_match(
+  self,
+  client: TestClient,
+  game: Game,
+  plain: PlainMatch,
+  deed: MatchAction,
+) {
+  (id, shown) = (@match_ids[Int(game)], fixture(game.name, plain.expected))
+  match deed {
+    :go_on_duty => {
+      holder = client.send(Server.matches.list()).first_where(it => it.id == id)?.on_duty?.id
+      client.send(Server.duty.start(id, Seen.of(holder)))
+    }
+    :step_down => client.send(Server.duty.step_down(id))
+    :count(turnout) => client.send(Server.duty.count_crowd(id, turnout.fans))
+    :forecast(turnout) => {
+      _ = client.send(Server.matches.update(id, Edit.of(shown, fixture(game.name, turnout.fans))))
+    }
+    :flip(item) => client.send(Server.duty.tick(id, @id(item), not plain.off.has(item)))
+    :whistle if plain.kept is none => client.send(Server.duty.call_full_time(id))
+    :whistle => client.send(Server.duty.reopen(id))
+    :delete => client.send(Server.matches.delete(id, Seen.of(shown)))
+  }
+}
+
+fn lineup(features: [Feature]) -> List<(Text, Bool)> {
+  features.map(it => (it.name, it.is_essential))
+}
+
+fn World.expect_to_show(self, model: Model) {
+  viewer = @people[Int(Person.vic)]
+  expect lineup(viewer.send(Server.features.list())) == model.lineup()
+  expect viewer.send(Server.matches.list()).size == model.games.size
+  for game, plain in model.games {
+    day = viewer.send(Server.matches.one(@match_ids[Int(game)]))
+    expect lineup(day.features) == (plain.kept else model.lineup())
+    expect day.game.is_finished == (plain.kept is not none)
+    expect day.game.on_duty?.name == plain.on_duty.map(it => Text(it.name))
+    expect day.game.count?.crowd == plain.count
+    expect day.game.planned_crowd == max(plain.expected, plain.count else 0)
+    expect day.game.ticks.map(it => it.feature_id).sorted() == plain.off.map(it => @id(it)).sorted()
+  }
+}
+
+// Everyone who mayn't take an action tries it. Then one who may takes it, and that's the person
+// beside it if possible.
+fn compare(steps: [(Person, Action)]) {
+  play(() => {
+    world = World()
+    var model = Model {}
+    for (preferred, action) in steps {
+      allowed = Person.all.filter(person => model.allows(person, action))
+      for person in Person.all {
+        if allowed.has(person) { continue }
+        expect world.send(model, person, action) fails e
+          and e.kind is :forbidden | :invalid | :not_found
+      }
+
+      if allowed.first() is some(first) {
+        person = if allowed.has(preferred) { preferred } else { first }
+        world.send(model, person, action)
+        model.apply(person, action)
+      }
+
+      world.expect_to_show(model)
+    }
+  })
+}
+
+test "the server accepts, refuses and shows what the model does" (steps: [(Person, Action); 24]) {
+  set_time_limit(5m)
+  compare(steps)
+}
+
+// Generated steps seldom get this far into one match.
+test "a long match day, with a handover after full time, agrees with the model" {
+  compare([
+    (:eve, :at(:derby, :count(:high))),
+    (:eve, :at(:derby, :flip(:polls))),
+    (:eve, :at(:cup, :flip(:polls))),
+    (:eve, :at(:derby, :flip(:chat))),
+    (:pat, :flip_essential(:reactions)),
+    (:al, :at(:derby, :forecast(:low))),
+    (:al, :at(:derby, :go_on_duty)),
+    (:al, :at(:derby, :count(:usual))),
+    (:al, :at(:derby, :whistle)),
+    (:pat, :flip_essential(:reactions)),
+    (:pat, :rank(:scores, :polls)),
+    (:al, :at(:derby, :step_down)),
+    (:eve, :at(:derby, :go_on_duty)),
+    (:eve, :at(:derby, :flip(:polls))),
+    (:pat, :remove(:polls)),  // This is refused, since it's still off for the cup.
+    (:eve, :at(:cup, :flip(:polls))),
+    (:pat, :remove(:polls)),
+    (:eve, :at(:derby, :whistle)),
+    (:al, :at(:cup, :delete)),
+  ])
+}
