@@ -8,6 +8,7 @@ import ./people { invited }
 import ./team { Team, fixture }
 import ./matches
 import ./features
+import ./ranking
 
 with scenarios
 
@@ -55,6 +56,50 @@ test "of three engineers who go on duty at once, just one does" {
       tasks.map_index(3, at => engineers[at].post_call(Server.duty.start(id, Seen.of(none))))
     expect replies.count(reply => reply.contains("Someone has just gone on or off duty")) == 2
     expect engineers.count(it => it.send(Server.matches.list())[0].is_my_duty) == 1
+  })
+}
+
+test "a tick that races with a change that would forbid it comes first, or is refused" {
+  set_time_limit(120s)
+  play(() => {
+    team = Team()
+    (id, polls) = (team.start_match(60_000), team.feature("Polls"))
+    rivals = [
+      (copy team.pat, Server.ranking.set_essential(polls.id, true)),
+      (copy team.pat, Server.features.remove(Seen.of(polls))),
+      (copy team.eve, Server.duty.call_full_time(id)),
+      (signed_in("admin"), Server.matches.delete(id, Seen.of(fixture("Derby", 60_000)))),
+    ]
+    (rival, is_removal) = each((0, false), (1, true), (2, false), (3, true))
+    callers = [(copy team.eve, Server.duty.tick(id, polls.id, true)), copy rivals[rival]]
+    were_saved = simulate(only: [], () => {
+      tasks.map_index(2, at => callers[at].0.post_call(callers[at].1).status() < 300)
+    })
+
+    latest = deeds(team.pat)[..were_saved.count(it => it)]
+    if were_saved[0] {
+      expect latest.last() == "eve switched off Polls" and were_saved[1] == not is_removal
+    } else {
+      expect were_saved[1] and not deeds(team.pat).has("eve switched off Polls")
+    }
+
+    expect team.pat.send(Server.matches.list()).any(it => it.ticks.size > 0) == were_saved[0]
+  })
+}
+
+test "a finished match keeps a demoted engineer's name, but not their powers" {
+  play(() => {
+    team = Team()
+    id = team.start_match(60_000)
+    team.tick(id, "Polls")
+    team.eve.send(Server.duty.call_full_time(id))
+    eve_id = team.eve.send(Server.matches.one(id)).game.on_duty?.id else never
+    signed_in("admin").send(Server.people.set_role(eve_id, :product_lead))
+    game = team.eve.send(Server.matches.one(id)).game
+    expect game.on_duty?.name == "eve" and not game.is_my_duty
+    for call in [Server.duty.tick(id, team.id("Polls"), false), Server.duty.reopen(id)] {
+      expect team.eve.send(call) fails e and e.message == "Only an engineer can do that."
+    }
   })
 }
 
