@@ -26,7 +26,7 @@ test "before full time, only what an essential feature needs comes back, from th
     == ["clock", "feed", "scores"]
 }
 
-// The claims let off a circle by `rests_on`. This would notice if that let off anything else.
+// The claims let off a circle by `rests_on`. This doesn't rely on that.
 test "with no circles, no switch on either list strands a feature" (drawn: [Drawn; 8]) {
   features = app_without_circles(drawn)
   var off = List<Text>()

@@ -1,5 +1,16 @@
 import ./cuts { feature }
 
+test "a feature is kept for just the essential ones that need it" {
+  found = standings([
+    feature("clock"),
+    feature("feed", needs: ["clock"]),
+    feature("scores", needs: ["feed"], is_essential: true),
+    feature("login", is_essential: true),
+    feature("alerts", needs: ["clock"], is_essential: true),
+  ])
+  expect found[..2].map(it => it.fate) == [:kept_for(["scores", "alerts"]), :kept_for(["scores"])]
+}
+
 test "each feature is told why it stays, or when it goes" {
   found = standings([
     feature("feed"),

@@ -33,6 +33,26 @@ test "a count gives the load, and one that's larger than expected extends the pl
   })
 }
 
+test "every screen goes by a count that's larger than expected, and nothing is due at full time" {
+  play(() => {
+    team = Team()
+    address = "/matches/{team.start_match(60_000)}"
+    tab = team.eve.open_tab(address)
+    count_crowd(tab, 70_000)
+    expect tab.texts(css(".saving")) == ["Saves 280 req/s", "Saves 770 req/s"]
+    expect tab.texts(css(".chart [role=status] > *")) == ["70,000 fans", "Switch off 3 features"]
+    expect team.eve.open_tab("/ranking").texts(css(".preview p > *"))
+      == ["70,000 fans", "Switch off 3 features"]
+    expect tab.count(css(".due")) == 2
+
+    tab.click("Full time")
+    tab.click("Call full time")
+    expect tab.count(css(".step")) == 2 and tab.count(css(".due")) == 0
+    tab.click("Matches")
+    expect tab.texts(css("td")).last() == "70,000"
+  })
+}
+
 test "when another engineer takes over, the controls go with the duty" {
   play(() => {
     team = Team()
@@ -102,6 +122,8 @@ test "full time lists what to switch back on, and names another match that has i
     tab.click("Call full time")
     expect tab.is_visible("The plan had 1 feature off, and 40 req/s to spare.")
     expect tab.texts(css(".restore .warning")) == ["Ticked off for Cup tie"]
+    pat = team.pat.open_tab("/matches/{id}")
+    expect pat.texts(css(".restore strong")) == ["Polls"] and pat.count(css("main button")) == 0
     tab.click("Polls is back on")
     expect tab.is_visible("This match has left nothing switched off.")
     tab.click("Reopen")

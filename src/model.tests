@@ -4,16 +4,21 @@
 pub type Person = eve | al | pat | vic
 
 // The features in team.tests, oldest first.
-pub table Item | title: Str | need: Str {
-  feed | "Feed" | ""
-  scores | "Scores" | "Feed"
-  chat | "Chat" | ""
-  reactions | "Reactions" | "Chat"
-  polls | "Polls" | ""
+pub table Item | title: Str  | need: Str {
+  feed         | "Feed"      | ""
+  scores       | "Scores"    | "Feed"
+  chat         | "Chat"      | ""
+  reactions    | "Reactions" | "Chat"
+  polls        | "Polls"     | ""
 }
 
 pub type Game = derby | cup
-pub table Turnout | fans: Int { low | 40_000; usual | 60_000; high | 80_000 }
+
+pub table Turnout | fans: Int {
+  low             | 40_000
+  usual           | 60_000
+  high            | 80_000
+}
 
 pub type MatchAction =
   | go_on_duty
@@ -21,7 +26,7 @@ pub type MatchAction =
   | count(Turnout)
   | forecast(Turnout)
   | flip(Item)  // Switches it off if it's on, and on if it's off.
-  | whistle  // Calls full time, or reopens the match.
+  | whistle     // Calls full time, or reopens the match.
   | delete
 
 pub type Action =

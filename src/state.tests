@@ -62,6 +62,7 @@ test "only an engineer can enter a feature" (role: Role) {
   chat = SavedFeature { name: "Chat", rate: 4 }
   expect is_allowed("ann", role, db => db.features.put("chat", chat))
     == (role is :engineer | :admin)
+  expect is_allowed("ann", role, db => db.features.remove("reactions")) == (role is not :viewer)
 }
 
 test "the history is only added to, in one's own name" {
@@ -73,11 +74,12 @@ test "the history is only added to, in one's own name" {
 test "every change is in the history" {
   before = sample()
   var after = copy before
-  part = each("features", "ranking", "matches", "ticks")
+  part = each("features", "ranking", "matches", "finishes", "ticks")
   match part {
     "features" => put_feature(edit after, "video")
     "ranking" => after.ranking.order.reverse()
     "matches" => after.matches.put("cup", a_match())
+    "finishes" => after.finishes.remove("final")
     else => tick(edit after, "polls", "eve")
   }
 
@@ -205,6 +207,7 @@ test "only the engineer on duty calls full time, or reopens a match" {
   expect is_allowed(person, :admin, db => db.finishes.put("derby", db.catalog()))
     == (person == "eve")
   expect is_allowed(person, :admin, db => db.finishes.remove("final")) == (person == "eve")
+  expect not is_allowed(person, :product_lead, db => db.finishes.remove("final"))
 }
 
 // Whether Eve may call full time on the derby, and keep its plan with this edit.
