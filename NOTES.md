@@ -5,7 +5,8 @@ The brief doesn't settle these. Each says what the app does until the owner deci
 
 - **Should a feature that nobody has ranked yet be cut?** It is, but its turn comes after every ranked one, oldest first, and the plan says that it isn't ranked. Leaving it on could overload the servers.
 - **What if a feature that fans value needs one that they could do without?** It goes off early, with the one that it needs. The ranking screen points that out to the product lead.
-- **Do matches that overlap share their servers?** Each match is planned alone, so enter a busy afternoon as one match, with the whole crowd. A switch says so if another match has it off too.
+- **Do matches that overlap share their servers?** Each match is planned alone, so enter a busy afternoon as one match, with the whole crowd. A switch says so if another match has it off too, but "Load now" and the warnings only go by this match's ticks.
+- **Should the list for switching back on follow needs that change after full time?** It doesn't. Its order and the warnings go by the needs at full time, until the match is reopened.
 - **What's load measured in?** Requests a second, for both features and capacity.
 
 ## Rules that must always hold
@@ -22,8 +23,8 @@ The brief doesn't settle these. Each says what the app does until the owner deci
 - Only a product lead can change the ranking, or what's essential. Not even an admin can.
 - Only an engineer can enter a feature's load and what it needs, or change a match.
 - Only a product lead can remove a ranked feature, since that changes the ranking. Nobody can remove an essential one.
-- Only the engineer on duty can tick a switch, and the tick is in their own name.
-- Nobody is put on duty by someone else.
+- Only the engineer on duty can count the crowd or tick a switch, and the tick is in their own name.
+- Nobody is put on duty by someone else. Only an admin can take someone else off duty without taking over.
 
 ### The plan
 - It never switches off an essential feature, or anything that one needs, however indirectly.
@@ -32,11 +33,15 @@ The brief doesn't settle these. Each says what the app does until the owner deci
 - It stops as soon as the load fits. A load that equals the capacity fits.
 - The crowd that it gives for a cut is the smallest that doesn't fit without that cut.
 - It reports a shortfall exactly when the load doesn't fit with every possible cut made.
+- Working down the plan, or the list for switching back on, strands no feature at any switch, except within a circle.
+- After full time, every feature that's off is listed to go back on.
+- The duty desk's figures agree with the plan's whenever the same features are off.
 
 ### The records
 - Nobody can tick off an essential feature, or anything that one needs.
 - A feature can't be removed while another needs it, or while it's switched off.
 - A match can't be deleted while it has a feature switched off.
+- Full time keeps the features and the ranking of that moment.
 - After full time a match's figures and plan stay as they were, and its switches can only go back on.
 - Every change to a feature, the ranking, a match or a switch is in the history, which nobody can rewrite.
 

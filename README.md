@@ -25,26 +25,52 @@ An admin can't change the ranking, but does choose who the product leads are, an
 - After each cut, nothing is left on without all that it needs.
 - Each cut is for the first feature in the ranking that can still go, and takes only that and what depends on it.
 - No cut is made once the load fits, and none is held back while it doesn't.
-- A cut's crowd is the smallest that doesn't fit without it.
-- The shortfall is the least extra capacity with which the load would fit.
+- A cut's crowd is the smallest that doesn't fit without it, and the cut is in the plan exactly from that crowd.
+- Its loads add up the features that are on, and are rounded up. A cut saves what its own features cost, to within a request a second.
+- The shortfall is the least extra capacity with which the load would fit. There is one exactly from the crowd at which nothing is left to cut.
+- "Switch off 3 features" counts the features of the cuts that are made, each once.
 
-Those claims share a few one-line helpers with the code, such as the sum of the loads that are still on. Those helpers are only tested, by comparing generated plans with a separate, plain planner. That the planner always returns is only tested too.
+**Proved of match day's lists and figures:**
+- Each cut lists just its own features. Working down the plan never leaves a feature on without one that it needs, unless the two are in a circle.
+- After full time, the list for switching back on has every feature that's off, once. Before then, it has just those that have to stay on. It's in the reverse of the plan, and each feature comes after what it needs, circles apart.
+- A feature is called stranded exactly when it's on, and one that it directly needs is off.
+- "Load now" adds up the features that aren't ticked off, and "Room for" is the largest crowd that fits with those. With the first cuts ticked off, there's room for one fan fewer than the next cut's crowd. With the whole plan ticked off, the load at its crowd is what it promised.
+
+**Proved of the ranking:**
+- A move puts a feature just before the chosen one, or else last. It's there once, and the others keep their order.
+- The server's list has each saved feature once, with its load and its needs. They're in the order of the ranking, and then oldest first.
 
 **Proved of every change that the server can save:**
 - Only a product lead changes the ranking or what's essential, and nobody removes an essential feature.
 - Only an engineer or an admin adds or edits a feature, or changes a match.
-- Nobody is put on duty by someone else. Only the engineer on duty ticks a switch, calls full time or reopens a match.
+- A feature isn't removed while it's needed or switched off, and a match isn't deleted while it has one off.
+- Nobody is put on duty by someone else, and only an admin takes someone else off duty without taking over.
+- Only the engineer on duty counts the crowd, ticks a switch, calls full time or reopens a match.
 - Nobody ticks off a feature that's essential at the time, or needed by one that is. An earlier tick stays.
-- While a match is finished, its figures and its plan stay the same, and nothing more is ticked off.
-- Each change to a feature, the ranking, a match or a switch adds to the history in its maker's name, and nothing there is edited or removed. An entry's words are only tested.
+- What's kept at full time is the features and the ranking of that moment, in the same order.
+- While a match is finished, its figures and those features stay the same, and nothing more is ticked off.
+- Each change to a feature, the ranking, a match or a switch adds to the history in its maker's name, and nothing there is edited or removed.
 
-**Checked on every change:** whatever is needed, ranked or ticked still exists.
+**Where the proofs stop:**
+- They're about calls that return. The search through needs is proved to end, but that the planner never overflows or panics is only tested, up to the largest input.
+- They end at the functions in share/. That the routes and screens pass those the right values, and save or show their answers, is only tested.
+- The count and the safe orders suppose that no two features share an id, which is proved of the server's list.
+- The claims share two one-line helpers with the code, `is_cut` and `needs_any`. Generated plans are also compared with a plain planner that uses neither.
+- A server that refused everything would keep the rules about changes. That it accepts what's allowed, and saves what was asked for, is only tested, by examples and against a plain model.
+- Those rules take the store's library at its word, and say nothing of rows that another release saved.
+- A finished match's plan is worked out afresh from what was kept, so a change to the planner would change it.
 
-**Only tested:** all that the screens show, including the chart, the order within a cut and the warnings. So is that people can do what they're allowed to, that visitors see nothing and only admins see email addresses, and what happens with stale screens, people acting at once, lost replies and crashes. Everyone who is signed in may read every plan, so no table is private.
+**Checked on every change:** whatever is needed, ranked or ticked exists, no feature needs itself or is ranked twice, and only an admin sets someone else's name.
+
+**Only tested:**
+- All that the screens show, including the chart, the percentages, the notes on the ranking and the words in the history.
+- That visitors see nothing, and only admins see email addresses. Two scenes are each played with two different addresses, and what outsiders are sent has to be the same. Everyone who is signed in may read every plan, so no table is private.
+- That someone who is disabled or demoted comes off duty.
+- What happens with stale screens, people acting at once, lost replies and crashes.
 
 ## Finding your way around
-- share/ is the planner, which the page and the server both use. Read dependencies, cuts and plans, in that order.
-- src/ is the server. state.stet and rules.stet have the saved data and its rules, and access.stet has who may do what. Its .tests files also drive the page.
+- share/ is the planner, which the page and the server both use. Read dependencies, cuts, plans and progress, in that order. share/proofs/ has their lemmas.
+- src/ is the server. state.stet and rules.stet have the saved data and its rules, and access.stet has who may do what. Its .tests files also drive the page, and model.tests is the plain model.
 - site/ is the page, which starts in site/src/app.stet.
 
 The page uses Stet's look, data tables, sortable list, MultiSelect, dialogs, menus and toasts. It leaves tree_view, since a feature can need several others, and tabs and tooltips, since the engineer on duty should see everything without switching or hovering. It leaves shortcuts, since a tick should be deliberate. The plan and the history are lists and not data tables, as their order mustn't change. Stet has no chart, so that's drawn in SVG.
