@@ -52,13 +52,15 @@ pub spec fn is_new(features: [Feature], earlier: [Cut], cut: Cut) -> Bool {
 pub fn all_cuts(features: [Feature]) -> List<Cut> {
   claim every count in 0..=result.size { is_safe(features, result[..count]) }
   claim every at in 0..result.size { is_next(features, result[..at], result[at]) }
-  claim is_settled_before(features, result, features.size)
+  claim is_safe(features, result) and is_settled_before(features, result, features.size)
   claim every at in 0..result.size { is_new(features, result[..at], result[at]) }
 
   var cuts = List<Cut>()
   for turn, feature in features {
     invariant is_safe(features, cuts)
     invariant every count in 0..=cuts.size { is_safe(features, cuts[..count]) }
+    invariant every at in 0..cuts.size { is_next(features, cuts[..at], cuts[at]) }
+    invariant is_settled_before(features, cuts, turn)
 
     if is_cut(cuts, feature.id) or is_protected(features, feature.id) { continue }
     broken = fallout(features, feature.id)
@@ -66,6 +68,7 @@ pub fn all_cuts(features: [Feature]) -> List<Cut> {
     cuts.push(Cut { turn, ids: broken.filter(id => not is_cut(cuts, id)) })
     prove every id: Text { is_cut(cuts, id) == (is_cut(earlier, id) or broken.has(id)) }
     prove is_safe(features, cuts)
+    prove is_next(features, earlier, cuts[earlier.size])
   }
 
   cuts
@@ -79,8 +82,6 @@ pub proof fn essentials_keep_working(features: [Feature], chain: [Feature]) {
   require every at in 1..chain.size { chain[at - 1].needs.has(chain[at].id) }
   claim not is_cut(all_cuts(features), chain[chain.size - 1].id)
 
-  cuts = all_cuts(features)
-  prove is_safe(features, cuts[..cuts.size])
   if chain.size > 1 { essentials_keep_working(features, chain[..chain.size - 1]) }
 }
 

@@ -4,6 +4,8 @@ import ./dependencies { Feature, dependents_first, has_unique_ids, is_protected,
 import ./plans { Demand, Plan, Planner, Step, fits, is_load, overload_crowd, rate_left, total_rate }
 import ./units { Capacity, Crowd }
 
+part proofs/progress
+
 spec fn rate_on(features: [Feature], off: [Text]) -> Int {
   total_rate(features) - total_rate(features.filter(it => off.has(it.id)))
 }
@@ -54,8 +56,10 @@ pub fn to_restore(features: [Feature], off: [Text], is_finished: Bool) -> List<F
   // apart.
   claim if has_unique_ids(features) {
     every row in 0..result.size {
-      every need in features {
-        if off.has(need.id) and rests_on(features, result[row], need) { result[..row].has(need) }
+      if dependencies.fallout(features, result[row].id) returns _ {
+        every need in features {
+          if off.has(need.id) and rests_on(features, result[row], need) { result[..row].has(need) }
+        }
       }
     }
   }
@@ -72,19 +76,14 @@ pub fn to_restore(features: [Feature], off: [Text], is_finished: Bool) -> List<F
   proof cuts.needs_go_last(features)
   proof dependencies.protection_spreads(features)
   prove every it in going_off { features.has(it) and ids.has(it.id) }
-  prove if has_unique_ids(features) {
-    every later in 0..going_off.size {
-      every earlier in 0..later { not rests_on(features, going_off[later], going_off[earlier]) }
-    }
+  prove every it in features {
+    if ids.has(it.id) { going_off.has(it) }
   }
 
-  prove every it in going_off {
-    every need in features {
-      if off.has(need.id) and it.needs.has(need.id) { going_off.has(need) }
-    }
-  }
-
-  going_off.reversed()
+  spec forward = going_off
+  coming_back = going_off.reversed()
+  proof reversed_is_safe(features, off, forward, coming_back)
+  coming_back
 }
 
 // ## The duty desk agrees with the plan
@@ -140,11 +139,4 @@ pub proof fn shortfall_starts_at_the_ceiling(planner: Planner, crowd: Crowd, cap
   sums_agree(planner.features, off, planner.order[..plan.steps.size])
   plans.demand_never_rises(planner, plan.cut_count, plan.steps.size)
   prove (plan.shortfall == 0) == fits(rate_on(planner.features, off), crowd, capacity)
-}
-
-proof fn sums_agree(features: [Feature], off: [Text], made: [Cut]) {
-  require every id: Text { off.has(id) == is_cut(made, id) }
-  claim rate_on(features, off) == rate_left(features, made)
-
-  filter_same(features, it => off.has(it.id), it => is_cut(made, it.id))
 }
