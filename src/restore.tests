@@ -1,8 +1,9 @@
 // The list for switching back on, which tells an engineer which real switch to throw next.
-import test_tabs { css }
+import test_tabs { BrowserTab, css }
 import server/scenarios
 import ./main { play }
 import ./team { Team }
+import ../share/dependencies { Feature }
 import ./duty
 
 with scenarios, test_tabs
@@ -22,5 +23,70 @@ test "after full time, the list and the warnings follow a correction to a featur
     tab.click("Chat is back on")
     expect tab.texts(css(".stranded")) == ["Chat is still on, but can't work without Polls."]
     expect tab.texts(css(".planned strong")) == ["Polls", "Reactions", "Chat"]
+  })
+}
+
+// ## Any match day
+
+// The quiz is only added after full time.
+const names: List<Text> = ["Polls", "Chat", "Reactions", "Quiz"]
+
+type Position = Int where 0 <= it < 4
+
+// What becomes of a feature. It may only need those with a lower level, so there are no circles.
+data Drawn { is_off: Bool, level: Position, needs: [Bool; 4] }
+
+fn correct_features(team: Team, drawn: [Drawn; 4]) {
+  team.add("Quiz", 1)
+  ids = names.map(name => team.id(name))
+  for at, name in names {
+    var needs = List<Text>()
+    for other, id in ids {
+      is_lower = (drawn[other].level, other) < (drawn[at].level, at)
+      if is_lower and drawn[at].needs[other] { needs.push(id) }
+    }
+
+    team.change(name, it => {
+      it.needs = needs
+      it.instructions = "Flag {name}"
+    })
+  }
+}
+
+// `off` has the names of the features that are really off.
+fn is_broken(feature: Feature, features: [Feature], off: [Text]) -> Bool {
+  not off.has(feature.name) and features.any(it => off.has(it.name) and feature.needs.has(it.id))
+}
+
+fn expect_warnings(tab: BrowserTab, features: [Feature], off: [Text]) {
+  expect tab.texts(css(".stranded")).map(it => Text(it.cut(' ').0))
+    == features.filter(it => is_broken(it, features, off)).map(it => it.name)
+}
+
+test "whatever has changed since full time, the list gets everything working" (drawn: [Drawn; 4]) {
+  set_time_limit(5m)
+  play(() => {
+    team = Team()
+    id = team.start_match(70_000)
+    var off = List<Text>()
+    for at in 0..3 {
+      if drawn[at].is_off { off.push(names[at]) }
+    }
+
+    for name in off { team.tick(id, name) }
+    team.eve.send(Server.duty.call_full_time(id))
+    correct_features(team, drawn)
+
+    (tab, features) = (team.eve.open_tab("/matches/{id}"), team.features())
+    expect_warnings(tab, features, off)
+    while tab.texts(css(".restore strong")).first() is some(name) {
+      expect tab.has_text(css(".restore"), "Flag {name}")
+      tab.click("{name} is back on")
+      off.retain(it => it != name)
+      expect not is_broken(team.feature(name), features, off)
+      expect_warnings(tab, features, off)
+    }
+
+    expect off.is_empty()
   })
 }
