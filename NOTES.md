@@ -6,7 +6,6 @@ The brief doesn't settle these. Each says what the app does until the owner deci
 - **Should a feature that nobody has ranked yet be cut?** It is, but its turn comes after every ranked one, oldest first, and the plan says that it isn't ranked. Leaving it on could overload the servers.
 - **What if a feature that fans value needs one that they could do without?** It goes off early, with the one that it needs. The ranking screen points that out to the product lead.
 - **Do matches that overlap share their servers?** Each match is planned alone, so enter a busy afternoon as one match, with the whole crowd. A switch says so if another match has it off too, but "Load now" and the warnings only go by this match's ticks.
-- **Should the list for switching back on follow needs that change after full time?** It doesn't. Its order and the warnings go by the needs at full time, until the match is reopened.
 - **What's load measured in?** Requests a second, for both features and capacity.
 
 ## Rules that must always hold
@@ -56,7 +55,7 @@ The brief doesn't settle these. Each says what the app does until the owner deci
 - A tick records what someone did, and doesn't work the real switch. So ticks may come in any order and go beyond the plan, and the screen warns of a feature that's on without something that it needs.
 - If a feature becomes essential while it's off, its tick stays, and the screen asks for it to be switched back on.
 - Any engineer may take over duty. Someone who is disabled, or stops being an engineer, comes off duty for their open matches.
-- Features are listed to go back on in the reverse of the plan.
+- Features are listed to go back on in the reverse of the order of cuts. That list and the warnings go by the features and the ranking as they are now, even after full time.
 - A match stays open past its kick-off until full time is called, and the engineer on duty can reopen it. A kick-off may be in the past.
 - A match that has finished can't be deleted.
 - Several people may be product leads.

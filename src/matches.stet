@@ -58,13 +58,21 @@ export query list(user: User, db: State) -> List<Match> {
 // A feature that another match has switched off. There's only one real switch for both.
 pub data OtherTick { feature_id: Text, match_name: Text }
 
-// All that a match's screen needs, from one moment.
-pub data MatchDay { game: Match, features: List<Feature>, other_ticks: List<OtherTick> }
+// All that a match's screen needs, from one moment. `features` are the plan's, which stop changing
+// at full time. The real switches outlast that, so advice about those goes by `features_now`.
+pub data MatchDay {
+  game: Match,
+  features: List<Feature>,
+  features_now: List<Feature>,
+  other_ticks: List<OtherTick>,
+}
 
 export query one(user: User, db: State, id: Text) -> MatchDay {
+  catalog = db.catalog()
   MatchDay {
     game: shown(db, user, id, access.any_match(db, id)),
-    features: (db.finishes.get(id) else db.catalog()).in_order(),
+    features: (db.finishes.get(id) else catalog).in_order(),
+    features_now: catalog.in_order(),
     other_ticks: db.ticks.all()
       .keys()
       .filter(key => key.0 != id)

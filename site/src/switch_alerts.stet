@@ -8,8 +8,8 @@ import ./duty_desk { ids_off }
 pub view SwitchAlerts(day: MatchDay) {
   live off = ids_off(day.game)
 
-  for feature in progress.stranded(day.features, @off) {
-    missing = names_of(day.features, feature.needs.filter(id => @off.has(id))).join(", ")
+  for feature in progress.stranded(day.features_now, @off) {
+    missing = names_of(day.features_now, feature.needs.filter(id => @off.has(id))).join(", ")
     <p class="alert danger stranded" role="alert">
       "{feature.name} is still on, but can't work without {missing}."
     </p>
@@ -19,7 +19,7 @@ pub view SwitchAlerts(day: MatchDay) {
 
 view RestoreList(day: MatchDay) {
   live game = day.game
-  live waiting = progress.to_restore(day.features, ids_off(@game), @game.is_finished)
+  live waiting = progress.to_restore(day.features_now, ids_off(@game), @game.is_finished)
 
   if not @waiting.is_empty() {
     <div class="card stack restore">
