@@ -1,5 +1,5 @@
 // The list for switching back on, which tells an engineer which real switch to throw next.
-import test_tabs { BrowserTab, css }
+import test_tabs { BrowserTab, css, wait }
 import server/scenarios
 import ./main { play }
 import ./team { Team }
@@ -23,6 +23,39 @@ test "after full time, the list and the warnings follow a correction to a featur
     tab.click("Chat is back on")
     expect tab.texts(css(".stranded")) == ["Chat is still on, but can't work without Polls."]
     expect tab.texts(css(".planned strong")) == ["Polls", "Reactions", "Chat"]
+  })
+}
+
+// Without Polls the cup's load is 96% of its capacity, and with it 120%.
+test "a feature isn't asked for while a match that hasn't finished has it off" {
+  play(() => {
+    team = Team()
+    (derby, cup) = (team.start_match(70_000), team.start_match(60_000, name: "Cup tie"))
+    for name in ["Polls", "Reactions", "Chat"] { team.tick(derby, name) }
+    team.tick(cup, "Polls")
+    team.eve.send(Server.duty.call_full_time(derby))
+    tab = team.eve.open_tab("/matches/{derby}")
+    expect tab.texts(css(".restore strong")) == ["Chat", "Reactions"]
+
+    team.eve.send(Server.duty.call_full_time(cup))
+    wait(15s)
+    expect tab.texts(css(".restore strong")) == ["Chat", "Reactions", "Polls"]
+  })
+}
+
+test "a feature isn't asked for while another match has off what it needs" {
+  play(() => {
+    team = Team()
+    (derby, cup) = (team.start_match(70_000), team.start_match(70_000, name: "Cup tie"))
+    team.tick(derby, "Reactions")
+    team.tick(cup, "Chat")
+    for id in [copy derby, copy cup] { team.eve.send(Server.duty.call_full_time(id)) }
+    tab = team.eve.open_tab("/matches/{derby}")
+    expect tab.texts(css(".restore strong")).is_empty()
+
+    team.tick(cup, "Chat", is_off: false)
+    wait(15s)
+    expect tab.texts(css(".restore strong")) == ["Reactions"]
   })
 }
 
