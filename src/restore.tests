@@ -5,6 +5,7 @@ import ./main { play }
 import ./team { Team }
 import ../share/dependencies { Feature }
 import ./duty
+import ./matches
 
 with scenarios, test_tabs
 
@@ -67,7 +68,7 @@ const names: List<Text> = ["Polls", "Chat", "Reactions", "Quiz"]
 type Position = Int where 0 <= it < 4
 
 // What becomes of a feature. It may only need those with a lower level, so there are no circles.
-data Drawn { is_off: Bool, level: Position, needs: [Bool; 4] }
+data Drawn { is_off: Bool, is_off_for_cup: Bool, level: Position, needs: [Bool; 4] }
 
 fn correct_features(team: Team, drawn: [Drawn; 4]) {
   team.add("Quiz", 1)
@@ -86,6 +87,17 @@ fn correct_features(team: Team, drawn: [Drawn; 4]) {
   }
 }
 
+// Returns the names of the features that it ticked off.
+fn tick_drawn(team: Team, id: Str, drawn: [Drawn], is_off: fn(Drawn) -> Bool) -> List<Text> {
+  var off = List<Text>()
+  for at, fate in drawn {
+    if is_off(fate) { off.push(names[at]) }
+  }
+
+  for name in off { team.tick(id, name) }
+  off
+}
+
 // `off` has the names of the features that are really off.
 fn is_broken(feature: Feature, features: [Feature], off: [Text]) -> Bool {
   not off.has(feature.name) and features.any(it => off.has(it.name) and feature.needs.has(it.id))
@@ -101,12 +113,7 @@ test "whatever has changed since full time, the list gets everything working" (d
   play(() => {
     team = Team()
     id = team.start_match(70_000)
-    var off = List<Text>()
-    for at in 0..3 {
-      if drawn[at].is_off { off.push(names[at]) }
-    }
-
-    for name in off { team.tick(id, name) }
+    var off = tick_drawn(team, id, drawn[..3], it => it.is_off)
     team.eve.send(Server.duty.call_full_time(id))
     correct_features(team, drawn)
 
@@ -118,6 +125,45 @@ test "whatever has changed since full time, the list gets everything working" (d
       off.retain(it => it != name)
       expect not is_broken(team.feature(name), features, off)
       expect_warnings(tab, features, off)
+    }
+
+    expect off.is_empty()
+  })
+}
+
+// Does all that a match's list asks, and returns the features that this switched on.
+fn work_down(team: Team, id: Str, edit off: List<Text>) -> List<Text> {
+  (tab, features) = (team.eve.open_tab("/matches/{id}"), team.features())
+  var done = List<Text>()
+  while tab.texts(css(".restore strong")).first() is some(name) {
+    tab.click("{name} is back on")
+    off.retain(it => it != name)
+    expect not is_broken(team.feature(name), features, off)
+    done.push(name)
+  }
+
+  tab.close()
+  done
+}
+
+test "two matches' lists get everything working, and spare the later one's cuts" (
+  drawn: [Drawn; 4],
+) {
+  set_time_limit(5m)
+  play(() => {
+    team = Team()
+    correct_features(team, drawn)
+    (derby, cup) = (team.start_match(70_000), team.start_match(70_000, name: "Cup tie"))
+    for_cup = tick_drawn(team, cup, drawn, it => it.is_off_for_cup)
+    var off = for_cup + tick_drawn(team, derby, drawn, it => it.is_off)
+
+    team.eve.send(Server.duty.call_full_time(derby))
+    expect not work_down(team, derby, edit off).any(name => for_cup.has(name))
+
+    // Each may have to wait for the other, but never for good.
+    team.eve.send(Server.duty.call_full_time(cup))
+    while team.pat.send(Server.matches.list()).any(it => not it.ticks.is_empty()) {
+      expect not (work_down(team, derby, edit off) + work_down(team, cup, edit off)).is_empty()
     }
 
     expect off.is_empty()
