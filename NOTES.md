@@ -5,7 +5,7 @@ The brief doesn't settle these. Each says what the app does until the owner deci
 
 - **Should a feature that nobody has ranked yet be cut?** It is, but its turn comes after every ranked one, oldest first, and the plan says that it isn't ranked. Leaving it on could overload the servers.
 - **What if a feature that fans value needs one that they could do without?** It goes off early, with the one that it needs. The ranking screen points that out to the product lead.
-- **Do matches that overlap share their servers?** Each match is planned alone, so enter a busy afternoon as one match, with the whole crowd. A switch says so if another match has it off too, but "Load now" and the warnings only go by this match's ticks.
+- **Do matches that overlap share their servers?** Each match is planned alone, so enter a busy afternoon as one match, with the whole crowd. "Load now" and the warnings only go by this match's ticks. So if someone switches a feature on for one match while another has it ticked off, the other's desk shows too low a load. The list for switching back on never asks for that, unless the feature has to stay on. The alternative is one tick for each real switch, shared by all matches.
 - **What's load measured in?** Requests a second, for both features and capacity.
 
 ## Rules that must always hold
@@ -33,7 +33,7 @@ The brief doesn't settle these. Each says what the app does until the owner deci
 - The crowd that it gives for a cut is the smallest that doesn't fit without that cut.
 - It reports a shortfall exactly when the load doesn't fit with every possible cut made.
 - Working down the plan, or the list for switching back on, strands no feature at any switch, except within a circle.
-- After full time, every feature that's off is listed to go back on.
+- After full time, every feature that's off is listed to go back on. It's marked to wait while a match that hasn't finished has it off, or while only another match can switch on what it needs.
 - The duty desk's figures agree with the plan's whenever the same features are off.
 
 ### The records

@@ -121,10 +121,10 @@ test "full time lists what to switch back on, and names another match that has i
     tab.click("Full time")
     tab.click("Call full time")
     expect tab.is_visible("The plan had 1 feature off, and 40 req/s to spare.")
-    expect tab.texts(css(".restore .warning")) == ["Ticked off for Cup tie"]
+    expect tab.texts(css(".held .warning")) == ["Ticked off for Cup tie"]
     pat = team.pat.open_tab("/matches/{id}")
-    expect pat.texts(css(".restore strong")) == ["Polls"] and pat.count(css("main button")) == 0
-    tab.click("Polls is back on")
+    expect pat.texts(css(".held strong")) == ["Polls"] and pat.count(css("main button")) == 0
+    tab.click("Polls is back on anyway")
     expect tab.is_visible("This match has left nothing switched off.")
     tab.click("Reopen")
     expect not tab.is_checked("Polls is off")

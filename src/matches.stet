@@ -2,6 +2,7 @@
 import calls { Edit, Seen }
 import server/backend { Tx, User }
 import ../share/dependencies { Feature }
+import ../share/overlaps { OtherTick }
 import ../share/units { Capacity, Crowd }
 import ./access
 import ./account
@@ -55,9 +56,6 @@ export query list(user: User, db: State) -> List<Match> {
   all.sorted_by(it => it.fixture.kickoff)
 }
 
-// A feature that another match has switched off. There's only one real switch for both.
-pub data OtherTick { feature_id: Text, match_name: Text }
-
 // All that a match's screen needs, from one moment. `features` are the plan's, which stop changing
 // at full time. The real switches outlast that, so advice about those goes by `features_now`.
 pub data MatchDay {
@@ -76,7 +74,11 @@ export query one(user: User, db: State, id: Text) -> MatchDay {
     other_ticks: db.ticks.all()
       .keys()
       .filter(key => key.0 != id)
-      .map(key => OtherTick { feature_id: key.1, match_name: access.any_match(db, key.0).name }),
+      .map(((match_id, feature_id)) => OtherTick {
+        feature_id,
+        match_name: access.any_match(db, match_id).name,
+        is_finished: db.finishes.has(match_id),
+      }),
   }
 }
 

@@ -27,7 +27,7 @@ test "after full time, the list and the warnings follow a correction to a featur
   })
 }
 
-// Without Polls the cup's load is 96% of its capacity, and with it 120%.
+// The cup's load is 96% of its capacity with Polls off, and 120% with it on.
 test "a feature isn't asked for while a match that hasn't finished has it off" {
   play(() => {
     team = Team()
@@ -37,6 +37,7 @@ test "a feature isn't asked for while a match that hasn't finished has it off" {
     team.eve.send(Server.duty.call_full_time(derby))
     tab = team.eve.open_tab("/matches/{derby}")
     expect tab.texts(css(".restore strong")) == ["Chat", "Reactions"]
+    expect tab.texts(css(".held strong")) == ["Polls"]
 
     team.eve.send(Server.duty.call_full_time(cup))
     wait(15s)
@@ -53,6 +54,7 @@ test "a feature isn't asked for while another match has off what it needs" {
     for id in [copy derby, copy cup] { team.eve.send(Server.duty.call_full_time(id)) }
     tab = team.eve.open_tab("/matches/{derby}")
     expect tab.texts(css(".restore strong")).is_empty()
+    expect tab.texts(css(".held .warning")) == ["Needs Chat, which is ticked off for Cup tie"]
 
     team.tick(cup, "Chat", is_off: false)
     wait(15s)

@@ -1,5 +1,6 @@
 // What's wrong with the real switches, and needs someone's attention.
 import ../../share/dependencies { names_of }
+import ../../share/overlaps { Comeback, comebacks }
 import ../../share/progress
 import ../../src/duty
 import ../../src/matches { MatchDay }
@@ -19,9 +20,12 @@ pub view SwitchAlerts(day: MatchDay) {
 
 view RestoreList(day: MatchDay) {
   live game = day.game
-  live waiting = progress.to_restore(day.features_now, ids_off(@game), @game.is_finished)
+  live listed = progress.to_restore(day.features_now, ids_off(@game), @game.is_finished)
+  live rows = comebacks(day.features_now, @listed, day.other_ticks)
+  live ready = @rows.filter(it => it.waits_for is none)
+  live held = @rows.filter(it => it.waits_for is not none)
 
-  if not @waiting.is_empty() {
+  if not @ready.is_empty() {
     <div class="card stack restore">
       <hgroup>
         <h2>"Switch back on"</h2>
@@ -33,29 +37,51 @@ view RestoreList(day: MatchDay) {
           }
         </p>
       </hgroup>
-      <ul class="list">
-        for feature in @waiting {
-          <li>
-            <div class="titled">
-              <strong>{feature.name}</strong>
-              <small>{feature.instructions}</small>
-              <OtherMatches day={day} feature_id={feature.id}/>
-            </div>
-            if @game.is_my_duty {
-              <button
-                aria-label="{feature.name} is back on"
-                on.click={await Server.duty.tick(@game.id, feature.id, false)}
-              >
-                "Back on"
-              </button>
-            }
-          </li>
-        }
-      </ul>
+      <Comebacks day={day} rows={@ready}/>
     </div>
-  } else if @game.is_finished {
+  }
+  if not @held.is_empty() {
+    <div class="card stack held">
+      <hgroup>
+        <h2>"Leave off for now"</h2>
+        <p>"Switching these on would undo another match's cut, or they couldn't work yet."</p>
+      </hgroup>
+      <Comebacks day={day} rows={@held}/>
+    </div>
+  }
+  if @rows.is_empty() and @game.is_finished {
     <p class="alert success">"This match has left nothing switched off."</p>
   }
+}
+
+// A feature that should wait has a button too, since a tick records whatever someone has done.
+view Comebacks(day: MatchDay, rows: [Comeback]) {
+  <ul class="list">
+    for row in rows key row.feature.id {
+      feature = row.feature
+      caveat = if row.waits_for is none { "" } else { " anyway" }
+      <li>
+        <div class="titled">
+          <strong>{feature.name}</strong>
+          <small>{feature.instructions}</small>
+          if row.waits_for is some(tick) and tick.feature_id != feature.id {
+            need = names_of(day.features_now, [tick.feature_id]).join(", ")
+            <small class="warning">"Needs {need}, which is ticked off for {tick.match_name}"</small>
+          }
+          <OtherMatches day={day} feature_id={feature.id}/>
+        </div>
+        if day.game.is_my_duty {
+          <button
+            class.ghost={row.waits_for is not none}
+            aria-label="{feature.name} is back on{caveat}"
+            on.click={await Server.duty.tick(day.game.id, feature.id, false)}
+          >
+            "Back on{caveat}"
+          </button>
+        }
+      </li>
+    }
+  </ul>
 }
 
 pub view OtherMatches(day: MatchDay, feature_id: Str) {

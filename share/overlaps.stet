@@ -1,0 +1,53 @@
+// Matches can overlap, and a feature has only one real switch for all of them.
+import ./dependencies { Feature, fallout, is_protected }
+
+// A feature that another match has switched off. `is_finished` is about that match.
+pub data OtherTick { feature_id: Text, match_name: Text, is_finished: Bool }
+
+// A feature on the list for switching back on. It's ready if there's nothing that it `waits_for`.
+pub data Comeback { feature: Feature, waits_for: OtherTick? }
+
+// `broken` is what can't work while the tick stands.
+data Obstacle { tick: OtherTick, broken: List<Text>, is_counted_on: Bool }
+
+// Says which of the features that this match has `listed` have to wait for another match. One does
+// if that match is counting on it being off, or on something that it needs. It also waits for a
+// need that only that match will switch on, unless they're in a circle, where each would wait for
+// good.
+pub fn comebacks(features: [Feature], listed: [Feature], others: [OtherTick]) -> List<Comeback> {
+  claim result.map(it => it.feature) == listed
+
+  // What's ready undoes no cut of a match that's still on, unless that has to be undone anyway.
+  claim every row in result {
+    every tick in others {
+      if row.waits_for is none and tick.feature_id == row.feature.id and not tick.is_finished {
+        is_protected(features, row.feature.id)
+      }
+    }
+  }
+
+  // Nothing waits without cause.
+  claim every row in result {
+    if row.waits_for is some(tick) {
+      others.has(tick) and fallout(features, tick.feature_id).has(row.feature.id)
+    }
+  }
+
+  if listed.is_empty() { return [] }  // That's usual during a match, and the searches are slow.
+  obstacles = others.map(tick => Obstacle {
+    tick,
+    broken: fallout(features, tick.feature_id),
+    is_counted_on: not tick.is_finished and not is_protected(features, tick.feature_id),
+  })
+
+  ids = listed.map(it => it.id)
+  listed.map(feature => {
+    dependents = fallout(features, feature.id)
+    found: read Obstacle? = obstacles.first_where(it => {
+      id = it.tick.feature_id
+      it.broken.has(feature.id) and (it.is_counted_on or not (ids.has(id) or dependents.has(id)))
+    })
+
+    Comeback { feature, waits_for: found?.tick }
+  })
+}

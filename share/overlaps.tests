@@ -1,0 +1,52 @@
+import ./cuts { feature }
+import ./drawn { Drawn, any_app }
+import ./progress { to_restore }
+
+// The ids that a match may switch back on now, if another has `theirs` off.
+fn ready(
+  features: [Feature],
+  ours: [Text],
+  theirs: [Text],
+  is_finished: Bool = true,
+  have_they_finished: Bool = true,
+) -> List<Text> {
+  others = theirs.map(feature_id => {
+    OtherTick { feature_id, match_name: "Cup tie", is_finished: have_they_finished }
+  })
+
+  rows = comebacks(features, to_restore(features, ours, is_finished), others)
+  rows.filter(it => it.waits_for is none).map(it => it.feature.id)
+}
+
+test "an essential feature comes back at once, even if another match has it off too" {
+  features = [feature("feed"), feature("scores", needs: ["feed"], is_essential: true)]
+  off: List<Text> = ["feed", "scores"]
+  expect ready(features, off, off, is_finished: each(true, false), have_they_finished: false) == off
+}
+
+test "a feature waits for what it needs, however indirectly, and for nothing else" {
+  features = [
+    feature("chat"),
+    feature("rooms", needs: ["chat"]),
+    feature("stickers", needs: ["rooms"]),
+    feature("polls"),
+  ]
+  is_over = each(true, false)
+  expect ready(features, ["stickers", "polls"], ["chat"], have_they_finished: is_over) == ["polls"]
+  expect ready(features, ["chat"], ["stickers"], have_they_finished: is_over) == ["chat"]
+}
+
+test "once two matches have finished, one can always carry on, even with circles" (
+  drawn: [Drawn; 8],
+  ticked: [(Bool, Bool); 8],
+) {
+  features = any_app(drawn)
+  var ours = features.map(it => it.id).filter(id => ticked[id.to_int() else never].0)
+  var theirs = features.map(it => it.id).filter(id => ticked[id.to_int() else never].1)
+  while not (ours + theirs).is_empty() {
+    (we_may, they_may) = (ready(features, ours, theirs), ready(features, theirs, ours))
+    expect not (we_may + they_may).is_empty()
+    ours.retain(id => not we_may.has(id))
+    theirs.retain(id => not they_may.has(id))
+  }
+}
