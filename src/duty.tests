@@ -128,6 +128,21 @@ test "while a feature is off, neither it nor the match can be removed" {
   })
 }
 
+test "a match can't be deleted from under the engineer on duty" {
+  play(() => {
+    team = Team()
+    (id, (ed, _)) = (team.add_match("Derby", 60_000), invited("ed", each(:engineer, :admin)))
+    deleting = Server.matches.delete(id, Seen.of(fixture("Derby", 60_000)))
+    team.eve.send(Server.duty.start(id, Seen.of(none)))
+    team.eve.send(Server.duty.count_crowd(id, 55_000))
+    expect ed.send(deleting) fails e
+      and e.message == "This match can't be deleted while eve is on duty for it."
+
+    ed.send(Server.duty.start(id, Seen.of(ed.send(Server.matches.one(id)).game.on_duty?.id)))
+    ed.send(deleting)
+  })
+}
+
 test "a tick and its line in the history are saved once, even if the server crashes" {
   set_time_limit(120s)
   play(() => {
