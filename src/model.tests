@@ -87,7 +87,7 @@ fn Model.allows_engineer(self, plain: PlainMatch, is_on_duty: Bool, deed: MatchA
       has_to_stay = @essential.any(it => it == item or it.need == item.title)
       is_on_duty and is_open and @items.has(item) and not has_to_stay
     }
-    :delete => is_open and plain.off.is_empty()
+    :delete => is_open and plain.off.is_empty() and (is_on_duty or plain.on_duty is none)
   }
 }
 

@@ -60,11 +60,12 @@ pub fn duty_is_chosen(before: State, after: State, user_id: Text) -> Bool {
   after.matches.all_new_values(before.matches, it => it.on_duty, id => id is none or id == user_id)
 }
 
-// Any engineer may take over, but only an admin can leave someone else's match with nobody.
+// Someone else's duty only ends by a takeover, or by an admin leaving the match with nobody. It never
+// ends along with the match.
 pub fn duty_is_given_up(before: State, after: State, user_id: Text, role: Role) -> Bool {
   after.matches.all_changes(before.matches, (_, was, now) => {
-    is_vacated = was?.on_duty is not none and now is some(saved) and saved.on_duty is none
-    not is_vacated or was?.on_duty == user_id or role is :admin
+    is_anothers = was?.on_duty is not none and was?.on_duty != user_id
+    not is_anothers or (now is some(saved) and (saved.on_duty is not none or role is :admin))
   })
 }
 

@@ -137,7 +137,7 @@ pub State is saved_state.Stored {
     proved require kept_duty
 
     kept_cover = tx.keeps_rule(
-      "only an admin takes someone else off duty without taking over",
+      "someone else's duty only ends by a takeover, or by an admin relieving them",
       rules.duty_is_given_up(before, after, tx.user_id, role),
     )
     proved require kept_cover

@@ -156,6 +156,11 @@ test "only an admin takes someone else off duty without taking over" {
   expect not is_allowed("ed", :engineer, db => db.matches.put("derby", a_match()))
 }
 
+test "nobody deletes a match that someone else is on duty for" {
+  (person, role) = (each("eve", "ed"), each(Role.engineer, Role.admin))
+  expect is_allowed(person, role, db => db.matches.remove("replay")) == (person == "eve")
+}
+
 test "only the engineer on duty sets, changes or clears a count" (role: Role) {
   person = each("eve", "ed")
   (id, count) = each(("derby", some(a_count(90))), ("replay", some(a_count(90))), ("replay", none))
@@ -171,7 +176,6 @@ test "a count can't come with a new match or a takeover, and doesn't hold up oth
   }
 
   expect is_allowed("ed", :engineer, db => db.matches.put("replay", eds))
-  expect is_allowed("ed", :engineer, db => db.matches.remove("replay"))
 }
 
 test "only the engineer on duty ticks, in their own name" {
