@@ -39,7 +39,7 @@ The brief doesn't settle these. Each says what the app does until the owner deci
 ### The records
 - Nobody can tick off an essential feature, or anything that one needs.
 - A feature can't be removed while another needs it, or while it's switched off.
-- A match can't be deleted while it has a feature switched off.
+- A match can't be deleted while it has a feature switched off, or while someone else is on duty for it.
 - Full time keeps the features and the ranking of that moment.
 - After full time a match's figures and plan stay as they were, and its switches can only go back on.
 - Every change to a feature, the ranking, a match or a switch is in the history, which nobody can rewrite.

@@ -61,6 +61,17 @@ pub fn match_to_edit(db: State, user: User, id: Str) -> SavedMatch {
   any_match(db, id)
 }
 
+// Not even an admin may delete it from under someone, who may have gone on duty since they looked.
+pub fn match_to_delete(db: State, user: User, id: Str) -> SavedMatch {
+  saved = match_to_edit(db, user, id)
+  if saved.on_duty is some(holder) and holder != user.id {
+    name = db.names.get(holder) else "someone else"
+    fail calls.forbidden("This match can't be deleted while {name} is on duty for it.")
+  }
+
+  saved
+}
+
 // A finished match keeps the name of someone who has since stopped being an engineer.
 pub fn is_on_duty(user: User, saved: SavedMatch) -> Bool {
   saved.on_duty == user.id and may(user, :engineering)

@@ -68,7 +68,7 @@ test "a tick that races with a change that would forbid it comes first, or is re
       (copy team.pat, Server.ranking.set_essential(polls.id, true)),
       (copy team.pat, Server.features.remove(Seen.of(polls))),
       (copy team.eve, Server.duty.call_full_time(id)),
-      (signed_in("admin"), Server.matches.delete(id, Seen.of(fixture("Derby", 60_000)))),
+      (copy team.eve, Server.matches.delete(id, Seen.of(fixture("Derby", 60_000)))),
     ]
     (rival, is_removal) = each((0, false), (1, true), (2, false), (3, true))
     callers = [(copy team.eve, Server.duty.tick(id, polls.id, true)), copy rivals[rival]]

@@ -110,7 +110,7 @@ export mutation update(
 }
 
 export mutation delete(user: User, edit db: State, edit tx: Tx, id: Text, seen: Seen<Fixture>) {
-  seen.check_unchanged(Fixture(access.match_to_edit(db, user, id)))
+  seen.check_unchanged(Fixture(access.match_to_delete(db, user, id)))
   if db.ticks.count_under(id) > 0 {
     fail calls.invalid("Switch everything back on before you delete this match.")
   }
