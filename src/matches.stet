@@ -66,11 +66,11 @@ pub data MatchDay {
 }
 
 export query one(user: User, db: State, id: Text) -> MatchDay {
-  catalog = db.catalog()
+  features_now = db.catalog().in_order()
   MatchDay {
     game: shown(db, user, id, access.any_match(db, id)),
-    features: (db.finishes.get(id) else catalog).in_order(),
-    features_now: catalog.in_order(),
+    features: db.finishes.get(id)?.in_order() else features_now,
+    features_now,
     other_ticks: db.ticks.all()
       .keys()
       .filter(key => key.0 != id)
