@@ -38,6 +38,16 @@ test "a match can't be changed or deleted from a screen that's behind" {
   })
 }
 
+test "the history says that a match was renamed, and its kick-off moved" {
+  play(() => {
+    team = Team()
+    (was, now) = (fixture("Derby", 60_000), fixture("Final", 60_000, "2027-04-01T12:30:00Z"))
+    _ = team.eve.send(Server.matches.update(team.add_match("Derby", 60_000), Edit.of(was, now)))
+    expect deeds(team.pat)[0]
+      == "eve changed the match: name from Derby to Final; kick-off from 2027-03-06 15:00 UTC to 2027-04-01 12:30 UTC"
+  })
+}
+
 test "a match is added once, even if it's sent again after the server is killed" {
   play(() => {
     (eve, _) = invited("eve", :engineer)
