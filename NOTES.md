@@ -58,4 +58,5 @@ The brief doesn't settle these. Each says what the app does until the owner deci
 - Features are listed to go back on in the reverse of the order of cuts. That list and the warnings go by the features and the ranking as they are now, even after full time.
 - A match stays open past its kick-off until full time is called, and the engineer on duty can reopen it. A kick-off may be in the past.
 - A match that has finished can't be deleted.
+- The history says which of a match's or a feature's details an edit changed. It gives a kick-off in UTC.
 - Several people may be product leads.

@@ -1,5 +1,6 @@
 // The matches that engineers enter.
 import calls { Edit, Seen }
+import time
 import server/backend { Tx, User }
 import ../share/dependencies { Feature }
 import ../share/overlaps { OtherTick }
@@ -103,7 +104,8 @@ export mutation update(
   if fixture != Fixture(saved) {
     Fixture { name, kickoff, expected_crowd, capacity } = fixture
     db.matches.put(id, SavedMatch { ..saved, name, kickoff, expected_crowd, capacity })
-    history.record(edit db, edit tx, "changed the match, now {figures(fixture)}", match_id: id)
+    deed = "changed the match: {differences(Fixture(saved), fixture)}"
+    history.record(edit db, edit tx, deed, match_id: id)
   }
 
   fixture
@@ -122,4 +124,25 @@ export mutation delete(user: User, edit db: State, edit tx: Tx, id: Text, seen: 
 fn figures(fixture: Fixture) -> Text {
   (crowd, capacity) = (fixture.expected_crowd.with_commas(), fixture.capacity.with_commas())
   "expecting {crowd} fans with a capacity of {capacity}"
+}
+
+fn differences(was: Fixture, now: Fixture) -> Text {
+  (earlier, later) = (in_words(was), in_words(now))
+  var parts = List<Text>()
+  for at, (label, value) in later {
+    if value != earlier[at].1 { parts.push("{label} from {earlier[at].1} to {value}") }
+  }
+
+  parts.join("; ")
+}
+
+// Each field's label and value. The history is saved in words, so it can't use the reader's zone.
+fn in_words(fixture: Fixture) -> [(Text, Text); 4] {
+  Fixture { name, kickoff, expected_crowd, capacity } = fixture
+  [
+    ("name", name),
+    ("kick-off", "{time.date(kickoff)} {time.time_of_day(kickoff)} UTC"),
+    ("expected crowd", expected_crowd.with_commas()),
+    ("capacity", capacity.with_commas()),
+  ]
 }

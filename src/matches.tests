@@ -26,8 +26,7 @@ test "a match can't be changed or deleted from a screen that's behind" {
     id = team.add_match("Derby", 60_000)
     (was, now) = (fixture("Derby", 60_000), fixture("Derby", 90_000))
     _ = team.eve.send(Server.matches.update(id, Edit.of(was, now)))
-    expect deeds(team.pat)[0]
-      == "eve changed the match, now expecting 90,000 fans with a capacity of 1,000"
+    expect deeds(team.pat)[0] == "eve changed the match: expected crowd from 60,000 to 90,000"
     expect team.eve.send(Server.matches.update(id, Edit.of(was, fixture("Derby", 1)))) fails e
       and e.code == "changed_elsewhere"
     expect team.eve.send(Server.matches.delete(id, Seen.of(was))) fails e
@@ -44,7 +43,7 @@ test "the history says that a match was renamed, and its kick-off moved" {
     (was, now) = (fixture("Derby", 60_000), fixture("Final", 60_000, "2027-04-01T12:30:00Z"))
     _ = team.eve.send(Server.matches.update(team.add_match("Derby", 60_000), Edit.of(was, now)))
     expect deeds(team.pat)[0]
-      == "eve changed the match: name from Derby to Final; kick-off from 2027-03-06 15:00 UTC to 2027-04-01 12:30 UTC"
+      == "eve changed the match: name from Derby to Final; kick-off from 2027-03-06 15:00:00 UTC to 2027-04-01 12:30:00 UTC"
   })
 }
 
