@@ -29,6 +29,17 @@ test "two features can't share a name, however it's typed" {
   })
 }
 
+test "nor can they if one was pasted with a no-break space or an invisible character" {
+  play(() => {
+    team = Team()
+    team.add("Fan quiz", 4)
+    pasted = each("Fan\u{a0}quiz", "Fan quiz\u{200b}")
+    expect team.add(pasted, 1) fails e and e.message == "There's already a feature called Fan quiz."
+    expect team.change("Polls", it => { it.name = pasted }) fails e
+      and e.message == "There's already a feature called Fan quiz."
+  })
+}
+
 test "a name can't be only spaces, even unusual ones" {
   expect Name.of(each("", " ", "\u{a0}", "\u{3000}")) is none
 }
