@@ -45,7 +45,7 @@ The brief doesn't settle these. Each says what the app does until the owner deci
 - Every change to a feature, the ranking, a match or a switch is in the history, which nobody can rewrite.
 
 ## Other rules
-- There can be up to 200 features, each with its own name, and each needing up to 10 others.
+- There can be up to 200 features, each with its own name, and each needing up to 10 others. Capitals, extra spaces and invisible characters don't make a name different.
 - A load is from 0.01 to 100,000 requests a second per 1,000 fans. A crowd or a capacity is at most a billion.
 - Loads are worked out exactly, and shown rounded up to a whole request.
 - Features may need each other in a circle, and then go off together. None may need itself.

@@ -82,10 +82,10 @@ fn checked(db: State, id: Str, details: Details) -> SavedFeature {
 
 // Two features with one name could get the wrong switch thrown.
 fn check_name(db: State, id: Str, name: Str) {
-  (other_id, other) = db.features.find(it => it.name, records.name_key(name)) else return
-  if other_id != id {
-    fail calls.invalid("There's already a feature called {other.name}.", field: "name")
-  }
+  namesakes = db.features.all_with_key(it => it.name, records.name_key(name)).to_list()
+  if namesakes.any(((other_id, _)) => other_id == id) { return }
+  (_, other) = namesakes.first() else return
+  fail calls.invalid("There's already a feature called {other.name}.", field: "name")
 }
 
 fn check_needs(db: State, id: Str, needs: [Text]) {

@@ -6,8 +6,16 @@ pub type Name = Text
   where not unicode.trim(it).is_empty() and it.char_count() <= 80,
     "Enter a name of up to 80 characters."
 
-// Names that differ only by capitals or spaces read the same on a screen, so they share a key.
-pub fn name_key(name: Str) -> Text { unicode.name_key(name.words().list().join(" ")) }
+// Names that differ only by capitals, spaces or invisible characters read the same on a screen, so
+// they share a key.
+pub fn name_key(name: Str) -> Text {
+  var visible = ""
+  for char in name.chars {
+    if not unicode.is_default_ignorable(char) { visible.push_char(char) }
+  }
+
+  unicode.name_key(unicode.words(visible).join(" "))
+}
 
 pub type Instructions = Text where it.char_count() <= 300, "Keep this to 300 characters."
 

@@ -13,6 +13,14 @@ pub fn engineers_enter_features(before: State, after: State, role: Role) -> Bool
   })
 }
 
+pub fn new_names_differ(before: State, after: State) -> Bool {
+  after.features.all_new_values(
+    before.features,
+    feature => records.name_key(feature.name),
+    key => after.features.count_by(it => it.name, key) == 1,
+  )
+}
+
 pub fn essentials_stay(before: State, after: State) -> Bool {
   after.features.all_changes(before.features, (id, _, feature) => {
     feature is not none or not before.ranking.essential.has(id)

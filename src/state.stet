@@ -17,7 +17,9 @@ pub data FeatureIndexes { name: store.Index<Text>, need: store.Index<Text> }
 
 pub FeatureIndexes is store.Indexes<Text, SavedFeature> {
   fn add_keys(edit self, _id: Text, feature: SavedFeature) {
-    @name.add_unique(records.name_key(feature.name))
+    // A rule keeps new names apart. A unique index would stop the server from starting if two that
+    // were saved earlier shared a key.
+    @name.add(records.name_key(feature.name))
     for id in feature.needs { @need.add(id) }
   }
 }
@@ -94,6 +96,8 @@ pub State is saved_state.Stored {
       "only an admin can set someone else's name",
       only_own_name or tx.role >= Role.admin.rank(),
     )
+
+    tx.guard_rule("no feature is given another's name", rules.new_names_differ(before, after))
 
     role = roles.with_rank(tx.role)
     kept_ranking = tx.keeps_rule(

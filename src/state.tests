@@ -65,6 +65,18 @@ test "only an engineer can enter a feature" (role: Role) {
   expect is_allowed("ann", role, db => db.features.remove("reactions")) == (role is not :viewer)
 }
 
+test "no feature is given another's name, but two that were saved alike can still be edited" {
+  twin = SavedFeature { name: "Chat\u{200b}", rate: 1 }
+  expect not is_allowed("eve", :engineer, db => db.features.put(each("new", "polls"), twin))
+
+  var before = sample()
+  before.features.put("twin", twin)
+  var after = copy before
+  after.features.put("twin", SavedFeature { ..twin, rate: 2 })
+  after.history.insert("new", entry_by("eve"))
+  expect passes(before, after, "eve", :engineer)
+}
+
 test "the history is only added to, in one's own name" {
   expect not is_allowed("eve", :admin, db => db.history.remove("old"))
   expect not is_allowed("ann", :admin, db => db.history.put("old", entry_by("ann")))
