@@ -103,11 +103,13 @@ test "a finished match keeps a demoted engineer's name, but not their powers" {
   })
 }
 
-test "nobody can tick off an essential feature, or one that it needs" {
+test "nobody can tick off an essential feature, or one that it needs, however indirectly" {
   play(() => {
     team = Team()
+    team.add("Clock", 1)
+    team.change("Feed", it => { it.needs = [team.id("Clock")] })
     id = team.start_match(900_000)
-    for name in ["Scores", "Feed"] {
+    for name in ["Scores", "Feed", "Clock"] {
       expect team.tick(id, name) fails e and e.message.starts_with("{name} has to stay on")
     }
   })

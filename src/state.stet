@@ -68,6 +68,15 @@ pub fn State.protects(self, feature_id: Text) -> Bool {
   is_protected(@catalog().in_order(), feature_id)
 }
 
+// With the claim above, this reaches all that an essential feature needs, however indirectly.
+pub proof fn protection_follows_needs(db: State, id: Text, need: Text) {
+  require db.features.row(id) is some(saved) and saved.needs.has(need)
+  require db.protects(id) returns _ and db.protects(need) returns _
+  claim if db.protects(id) { db.protects(need) }
+
+  dependencies.protection_spreads(db.catalog().in_order())
+}
+
 pub const database = saved_state.Database<State>.new()
 
 // Users sign in with an email address that they've shown is theirs. Their session is in a cookie.
