@@ -6,6 +6,10 @@ The brief doesn't settle these. Each says what the app does until the owner deci
 - **Should a feature that nobody has ranked yet be cut?** It is, but its turn comes after every ranked one, oldest first, and the plan says that it isn't ranked. Leaving it on could overload the servers.
 - **What if a feature that fans value needs one that they could do without?** It goes off early, with the one that it needs. The ranking screen points that out to the product lead.
 - **Do matches that overlap share their servers?** Each match is planned alone, so enter a busy afternoon as one match, with the whole crowd. "Load now" and the warnings only go by this match's ticks. So if someone switches a feature on for one match while another has it ticked off, the other's desk shows too low a load. The list for switching back on never asks for that, unless the feature has to stay on. The alternative is one tick for each real switch, shared by all matches.
+- **May an admin make themselves a product lead?** They can't change their own role, but can invite a second address of theirs as one, even under the real lead's name. The history then shows that name, and doesn't record invitations or roles. The alternative is to refuse a name that's taken and log those, or to have a lead approve a new one.
+- **Should the product lead approve an engineer's change that alters what's cut?** They don't. Making an essential feature need Polls spares Polls, and swapping two features' names swaps their places in the ranking. Both are in the history.
+- **Should reopening a match ask first?** It takes one click, and the plan that was kept at full time is then gone for good.
+- **How long should finished matches be kept?** For ever, and each holds a copy of the features, which is up to half a megabyte of memory. Nothing limits how many an engineer adds.
 - **What's load measured in?** Requests a second, for both features and capacity.
 
 ## Rules that must always hold
@@ -33,7 +37,7 @@ The brief doesn't settle these. Each says what the app does until the owner deci
 - The crowd that it gives for a cut is the smallest that doesn't fit without that cut.
 - It reports a shortfall exactly when the load doesn't fit with every possible cut made.
 - Working down the plan, or the list for switching back on, strands no feature at any switch, except within a circle.
-- After full time, every feature that's off is listed to go back on. It's marked to wait while a match that hasn't finished has it off, or while only another match can switch on what it needs.
+- After full time, every feature that's off is listed to go back on. It's marked to wait while an unfinished match is counting on it or one of its needs being off, or while only another match can switch on what it needs.
 - The duty desk's figures agree with the plan's whenever the same features are off.
 
 ### The records
@@ -53,7 +57,7 @@ The brief doesn't settle these. Each says what the app does until the owner deci
 - Until full time, a plan follows each change to the features and the ranking at once.
 - A plan is for the expected crowd, or for the latest count if that's larger.
 - A tick records what someone did, and doesn't work the real switch. So ticks may come in any order and go beyond the plan, and the screen warns of a feature that's on without something that it needs.
-- If a feature becomes essential while it's off, its tick stays, and the screen asks for it to be switched back on.
+- If a feature becomes essential while it's off, its tick stays, and that match's screen asks for it to be switched back on.
 - Any engineer may take over duty. Someone who is disabled, or stops being an engineer, comes off duty for their open matches.
 - Features are listed to go back on in the reverse of the order of cuts. That list and the warnings go by the features and the ranking as they are now, even after full time.
 - A match stays open past its kick-off until full time is called, and the engineer on duty can reopen it. A kick-off may be in the past.

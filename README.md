@@ -5,7 +5,7 @@ A web app for the team behind a live scores app. It works out which features to 
 - **Engineers** enter each feature's load and what it needs, and each match's expected crowd and server capacity.
 - **The product lead** drags the features into order and marks a few as essential, and sees what that means for a coming match.
 - **Each match gets a plan:** what to switch off, the crowd at which each cut becomes necessary, and any shortfall.
-- **The engineer on duty** enters the real crowd, sees which cuts are due, and ticks off the switches while the others watch. After full time they get a list of what to switch back on.
+- **The engineer on duty** enters the real crowd, sees which cuts are due, and ticks off the switches while the others watch. After full time they get a list of what to switch back on, and what to leave off for another match.
 
 ## Starting it
 
@@ -32,35 +32,37 @@ An admin can't change the ranking, but does choose who the product leads are, an
 
 **Proved of match day's lists and figures:**
 - Each cut lists just its own features. Working down the plan never leaves a feature on without one that it needs, unless the two are in a circle.
-- After full time, the list for switching back on has every feature that's off, once. Before then, it has just those that have to stay on. It's in the reverse of the plan, and each feature comes after what it needs, circles apart.
-- A feature is called stranded exactly when it's on, and one that it directly needs is off.
-- "Load now" adds up the features that aren't ticked off, and "Room for" is the largest crowd that fits with those. With the first cuts ticked off, there's room for one fan fewer than the next cut's crowd. With the whole plan ticked off, the load at its crowd is what it promised.
+- After full time, the list for switching back on has every feature that's off, once. Before then, it has just those that have to stay on. It's in the reverse of the order of cuts, and each feature comes after what it needs, circles apart.
+- That list doesn't ask for a feature that an unfinished match has ticked off, unless it has to stay on. A feature only waits if another match has it off, or something that it needs. That it does wait for such a need, and never for good, is only tested.
+- A feature is called stranded exactly when this match hasn't ticked it off, but has ticked off one that it directly needs.
+- "Load now" adds up the features that this match hasn't ticked off, and "Room for" is the largest crowd that fits with those. With the first cuts ticked off, there's room for one fan fewer than the next cut's crowd. With the whole plan ticked off, the load at its crowd is what it promised.
 
 **Proved of the ranking:**
 - A move puts a feature just before the chosen one, or else last. It's there once, and the others keep their order.
 - The server's list has each saved feature once, with its load and its needs. They're in the order of the ranking, and then oldest first.
 
 **Proved of every change that the server can save:**
-- Only a product lead changes the ranking or what's essential, and nobody removes an essential feature.
+- Only a product lead's account changes the ranking or what's essential, and nobody removes an essential feature. Engineers can still affect what's cut, by changing a feature's needs or its name.
 - Only an engineer or an admin adds or edits a feature, or changes a match.
-- A feature isn't removed while it's needed or switched off, and a match isn't deleted while it has one off.
+- A feature isn't removed while it's needed or switched off, and a match isn't deleted while it has one off, or while someone else is on duty for it.
 - Nobody is put on duty by someone else, and only an admin takes someone else off duty without taking over.
 - Only the engineer on duty counts the crowd, ticks a switch, calls full time or reopens a match.
-- Nobody ticks off a feature that's essential at the time, or needed by one that is. An earlier tick stays.
+- Nobody ticks off a feature that's essential at the time, or needed by one that is, however indirectly. An earlier tick stays.
 - What's kept at full time is the features and the ranking of that moment, in the same order.
 - While a match is finished, its figures and those features stay the same, and nothing more is ticked off.
-- Each change to a feature, the ranking, a match or a switch adds to the history in its maker's name, and nothing there is edited or removed.
+- Each change to a feature, the ranking, a match or a switch adds a line to the history under its maker's account, and nothing there is edited or removed. What the line says is only tested.
 
 **Where the proofs stop:**
 - They're about calls that return. The search through needs is proved to end, but that the planner never overflows or panics is only tested, up to the largest input.
 - They end at the functions in share/. That the routes and screens pass those the right values, and save or show their answers, is only tested.
+- The safe orders and the duty desk's figures are about one match's ticks, and know nothing of a switch that another match has thrown.
 - The count and the safe orders suppose that no two features share an id, which is proved of the server's list.
 - The claims share two one-line helpers with the code, `is_cut` and `needs_any`. Generated plans are also compared with a plain planner that uses neither.
 - A server that refused everything would keep the rules about changes. That it accepts what's allowed, and saves what was asked for, is only tested, by examples and against a plain model.
 - Those rules take the store's library at its word, and say nothing of rows that another release saved.
 - A finished match's plan is worked out afresh from what was kept, so a change to the planner would change it.
 
-**Checked on every change:** whatever is needed, ranked or ticked exists, no feature needs itself or is ranked twice, and only an admin sets someone else's name.
+**Checked on every change:** whatever is needed, ranked or ticked exists, no feature needs itself, is ranked twice or is given another's name, and only an admin sets someone else's name.
 
 **Only tested:**
 - All that the screens show, including the chart, the percentages, the notes on the ranking and the words in the history.
@@ -69,7 +71,7 @@ An admin can't change the ranking, but does choose who the product leads are, an
 - What happens with stale screens, people acting at once, lost replies and crashes.
 
 ## Finding your way around
-- share/ is the planner, which the page and the server both use. Read dependencies, cuts, plans and progress, in that order. share/proofs/ has their lemmas.
+- share/ is the planner, which the page and the server both use. Read dependencies, cuts, plans, progress and overlaps, in that order. share/proofs/ has their lemmas.
 - src/ is the server. state.stet and rules.stet have the saved data and its rules, and access.stet has who may do what. Its .tests files also drive the page, and model.tests is the plain model.
 - site/ is the page, which starts in site/src/app.stet.
 

@@ -68,8 +68,8 @@ pub fn duty_is_chosen(before: State, after: State, user_id: Text) -> Bool {
   after.matches.all_new_values(before.matches, it => it.on_duty, id => id is none or id == user_id)
 }
 
-// Someone else's duty only ends by a takeover, or by an admin leaving the match with nobody. It never
-// ends along with the match.
+// Someone else's duty only ends by a takeover, or by an admin leaving the match with nobody. It
+// never ends along with the match.
 pub fn duty_is_given_up(before: State, after: State, user_id: Text, role: Role) -> Bool {
   after.matches.all_changes(before.matches, (_, was, now) => {
     is_anothers = was?.on_duty is not none and was?.on_duty != user_id
