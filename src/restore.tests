@@ -64,7 +64,7 @@ test "a feature isn't asked for while another match has off what it needs" {
 
 // ## Any match day
 
-// The quiz is only added after full time.
+// The team starts with the first three, and `correct_features` adds the quiz.
 const names: List<Text> = ["Polls", "Chat", "Reactions", "Quiz"]
 
 type Position = Int where 0 <= it < 4
