@@ -4,6 +4,16 @@ import ../share/roles { Role }
 import ./records { SavedMatch }
 import ./state { State }
 
+// ## People
+
+pub fn new_user_names_differ(before: State, after: State) -> Bool {
+  after.names.all_new_values(
+    before.names,
+    name => records.name_key(name),
+    key => after.names.count_by(it => it.name, key) == 1,
+  )
+}
+
 // ## Features and the ranking
 
 // The product lead may remove a feature, but not add or edit one.

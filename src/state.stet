@@ -13,6 +13,13 @@ import ./rules
 pub type UserName = Text
   where not it.is_blank() and it.char_count() <= 100, "Enter a name of up to 100 characters."
 
+pub data NameIndexes { name: store.Index<Text> }
+
+// As with features, a rule keeps new names apart, since two that were saved earlier may be alike.
+pub NameIndexes is store.Indexes<Text, UserName> {
+  fn add_keys(edit self, _id: Text, name: UserName) { @name.add(records.name_key(name)) }
+}
+
 pub data FeatureIndexes { name: store.Index<Text>, need: store.Index<Text> }
 
 pub FeatureIndexes is store.Indexes<Text, SavedFeature> {
@@ -35,7 +42,7 @@ pub EntryIndexes is store.Indexes<Text, SavedEntry> {
 // Everyone on the team may see all of these rows, so none is private.
 pub type State {
   // By user id. Show these to others, and not email addresses.
-  pub names: store.Table<Text, UserName> = store.Table(),
+  pub names: store.Table<Text, UserName, store.InMemory, NameIndexes> = store.Table(),
   pub features: store.Table<Text, SavedFeature, store.InMemory, FeatureIndexes> = store.Table(),
   pub ranking: Ranking = Ranking {},
   pub matches: store.Table<Text, SavedMatch> = store.Table(),
@@ -105,6 +112,12 @@ pub State is saved_state.Stored {
       "only an admin can set someone else's name",
       only_own_name or tx.role >= Role.admin.rank(),
     )
+
+    kept_names = tx.keeps_rule(
+      "nobody is given someone else's name",
+      rules.new_user_names_differ(before, after),
+    )
+    proved require kept_names
 
     tx.guard_rule("no feature is given another's name", rules.new_names_differ(before, after))
 

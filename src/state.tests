@@ -58,6 +58,16 @@ test "only an admin can set someone else's name" {
   expect is_allowed("bo", :admin, db => db.names.put("ann", "Ann"))
 }
 
+test "nobody is given someone else's name, but two who were saved alike can keep theirs" {
+  var before = sample()
+  for (id, name) in [("pat", "pat"), ("twin", "Pat"), ("ann", "ann")] { before.names.put(id, name) }
+  (id, name) = (each("new", "ann", "twin"), each(" PAT", "p\u{200b}at", "Pat B"))
+  var after = copy before
+  after.names.put(id, name)
+  after.history.insert("new", entry_by("al"))
+  expect passes(before, after, "al", :admin) == (id == "twin" or name == "Pat B")
+}
+
 test "only an engineer can enter a feature" (role: Role) {
   chat = SavedFeature { name: "Chat", rate: 4 }
   expect is_allowed("ann", role, db => db.features.put("chat", chat))
