@@ -41,6 +41,7 @@ The brief doesn't settle these. Each says what the app does until the owner deci
 - The duty desk's figures agree with the plan's whenever the same features are off.
 
 ### The records
+- Nobody is given someone else's name, whatever its capitals, spaces or invisible characters.
 - Nobody can tick off an essential feature, or anything that one needs.
 - A feature can't be removed while another needs it, or while it's switched off.
 - A match can't be deleted while it has a feature switched off, or while someone else is on duty for it.
@@ -49,6 +50,9 @@ The brief doesn't settle these. Each says what the app does until the owner deci
 - Every change to a feature, the ranking, a match or a switch is in the history, which nobody can rewrite.
 
 ## Other rules
+- People's names are compared as features' names are. A name is taken whether its account is active, disabled or only invited, and withdrawing an invitation frees it.
+- An address that hasn't accepted can be invited again, under its own name or a free one.
+- Two accounts that were saved with one name both keep it, and work as any others do.
 - There can be up to 200 features, each with its own name, and each needing up to 10 others. Capitals, extra spaces and invisible characters don't make a name different.
 - A load is from 0.01 to 100,000 requests a second per 1,000 fans. A crowd or a capacity is at most a billion.
 - Loads are worked out exactly, and shown rounded up to a whole request.

@@ -13,6 +13,8 @@ A web app for the team behind a live scores app. It works out which features to 
 
 Sign in at http://127.0.0.1:8081, and invite a product lead and some engineers from People. `stet run` prints each invitation in place of mailing it, and needs Node 22.15 or later. The server also starts with no settings, but nobody can sign in until it has an admin.
 
+Each person needs a name of their own, since the history goes by it. Capitals, extra spaces and invisible characters don't make a name different, but look-alike letters from other alphabets do count as different.
+
 An admin can't change the ranking, but does choose who the product leads are, and can demote or disable any other admin. NOTES.md has who may do what, the rules, and the open questions.
 
 ## What's proved, and what's tested
@@ -42,6 +44,7 @@ An admin can't change the ranking, but does choose who the product leads are, an
 - The server's list has each saved feature once, with its load and its needs. They're in the order of the ranking, and then oldest first.
 
 **Proved of every change that the server can save:**
+- Nobody is given a name that compares equal to another account's. That the comparison ignores capitals, spaces and invisible characters is only tested.
 - Only a product lead's account changes the ranking or what's essential, and nobody removes an essential feature. Engineers can still affect what's cut, by changing a feature's needs or its name.
 - Only an engineer or an admin adds or edits a feature, or changes a match.
 - A feature isn't removed while it's needed or switched off, and a match isn't deleted while it has one off, or while someone else is on duty for it.
@@ -84,5 +87,5 @@ For a hosting service, run `stet release --verify --target x86_64-linux-gnu` and
 - HOST=0.0.0.0 serves other machines, and PORT is 8080 by default. HOSTS lists the names that people call it by, separated by commas, such as notes.example.com or a router's nas.lan or nas.fritz.box. The server refuses any other, apart from an address or a local name such as localhost.
 - STET_BEHIND_PROXY=https says that a proxy in front of it handles TLS. With no proxy, as on a local network, set it to `none`. Passwords and cookies then travel unencrypted.
 - DATA is the folder that it saves in, which has to be on a disk that lasts. After the first start, set DATA_THERE=1, so that it won't start empty if that disk is missing. Back it up with `out/backup --from FOLDER --to NEW_FOLDER`, and never with cp.
-- ADMIN_EMAIL and ADMIN_PASSWORD add an admin. Use an address that's yours, since its mail can reset the password. If no admin can sign in, a new address adds another.
+- ADMIN_EMAIL and ADMIN_PASSWORD add an admin, who is called "Admin", or else the first free one of "Admin 2", "Admin 3" and so on. Use an address that's yours, since its mail can reset the password. If no admin can sign in, a new address adds another.
 - SMTP is the mail relay's HOST:PORT, and SMTP_LOGIN is user:password@HOST if it needs a login. MAIL_FROM is the sender's address, and SITE_URL is where a mail's links lead.

@@ -1,15 +1,22 @@
 // Joining, signing in, and a user's own account.
 import calls
+import error
 import server/backend { Password, Session, User }
 import ../share/joining { anyone_may_join }
 import ./access
 import ./account_mail
+import ./records
 import ../share/roles { Role }
 import ./state { database, State }
 
 pub type UserName = state.UserName
 
 pub fn name_of(db: State, user_id: Str) -> Text { db.names.get(user_id) else "" }
+
+// Returns the name of whoever is called this, in their own spelling.
+pub fn namesake(db: State, name: Str) -> UserName? {
+  db.names.all_with_key(it => it.name, records.name_key(name)).values().first()
+}
 
 // Who is signed in, and what the page should offer them.
 pub data Me { name: Text, role: Role, is_engineer: Bool, is_product_lead: Bool, is_admin: Bool }
@@ -40,6 +47,10 @@ export mutation join(
   if not anyone_may_join { fail calls.forbidden("You need an invitation to join.") }
   account_mail.check_can_send()
   backend.sign_up_with_code(edit session, email, password, code, database, (draft, user) => {
+    if namesake(draft.state, name) is not none {
+      fail error.with_field(error.bad_request("someone already has that name"), "name")
+    }
+
     draft.state.names.insert(user.id, name)
   })
 }

@@ -1,4 +1,5 @@
 // The history knows people by their names, so nobody may be given someone else's.
+import tasks
 import test_tabs { css }
 import server/scenarios { checkpoint, start, wait }
 import ./account { signed_in }
@@ -21,7 +22,7 @@ test "an invitation can't take someone's name, even once they're disabled" with 
     for name in [" PAT ", "p\u{200b}at"] {
       tab.type("Their name", name)
       tab.click("Invite")
-      expect tab.has_text(css(".field", text: "Their name"), "There's already someone called pat.")
+      expect tab.texts(css("dialog .field"))[0] == "Their name There's already someone called pat."
     }
 
     wait(20s)
@@ -45,5 +46,19 @@ test "an admin from the settings gets the first free name, and adds no line" {
     expect admin.send(Server.people.list()).map(it => it.name)
       == ["Admin", "ADMIN  3", "Admin 2", "Admin 4"]
     expect deeds(admin) == lines
+  })
+}
+
+test "of three invitations that ask for one name at once, just one gets it" {
+  play(() => {
+    admins = [signed_in("admin"), invited("al", :admin).0, invited("bo", :admin).0]
+    replies = simulate(only: [], () => {
+      tasks.map_index(3, at => {
+        admins[at].post_call(Server.people.invite("ann", "ann{at}@example.com", :viewer))
+      })
+    })
+
+    expect replies.count(reply => reply.contains("There's already someone called ann.")) == 2
+    expect admins[0].send(Server.people.list()).count(it => it.name == "ann") == 1
   })
 }

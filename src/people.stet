@@ -3,7 +3,9 @@
 //
 // Nothing here sets a password or an address, since whoever can do that can sign in as anyone, and
 // read what's private to them. People choose their own passwords, by a link that's mailed to them.
+import calls
 import fields
+import unicode
 import server/backend { After, Staff, Tx }
 import server/members
 import server/password_reset
@@ -12,6 +14,7 @@ import ./account { UserName }
 import ./account_mail
 import ../share/roles { Role }
 import ./duty
+import ./records { name_key }
 import ./state { database, State }
 
 // If the role went to whoever joined first, a stranger could take over a new server. If no admin
@@ -22,8 +25,22 @@ pub fn add_first_admin() {
     "ADMIN_PASSWORD",
     database,
     Role.admin.rank(),
-    (draft, admin) => { draft.state.names.insert(admin.id, "Admin") },
+    (draft, admin) => {
+      draft.state.names.insert(admin.id, free_admin_name(draft.state))
+    },
   )
+}
+
+fn free_admin_name(db: State) -> UserName {
+  claim account.namesake(db, result) is none
+
+  var name: UserName = "Admin", number = 1
+  while account.namesake(db, name) is not none {
+    number += 1
+    name = "Admin {number}"
+  }
+
+  name
 }
 
 pub data Person {
@@ -64,8 +81,18 @@ Invitation is backend.Change {
   fn save(self, staff: Staff, edit db: State, edit tx: Tx) {
     member = password_reset.invite(edit tx, @email, members.as_staff(staff), database)
     members.set_role(edit tx, member.id, @role.rank(), members.as_staff(staff), database)
-    db.names.put(member.id, @name)
+    give_name(edit db, member.id, @name)
   }
+}
+
+// Refuses a name that's someone else's. Anyone may keep their own, even if saved data has it twice.
+fn give_name(edit db: State, id: Text, name: UserName) {
+  is_own = db.names.get(id) is some(own) and name_key(own) == name_key(name)
+  if not is_own and account.namesake(db, name) is some(taken) {
+    fail calls.invalid("There's already someone called {unicode.trim(taken)}.", field: "name")
+  }
+
+  db.names.put(id, name)
 }
 
 // Removes someone who hasn't accepted, which ends their link and frees their address.

@@ -64,3 +64,13 @@ test "an admin can disable another, even the first, but not themselves" with sce
     expect ann.send(Server.people.set_disabled(ann_id, true)) fails e and e.kind is :forbidden
   })
 }
+
+// Only an earlier release could save these, so a scene can't start from them.
+test "someone who was saved with another's name can keep it, and nobody else gets it" {
+  var db = State {}
+  db.names.put("first", "pat ")
+  db.names.put("second", "Pat")
+  give_name(edit db, each("first", "second"), "pat")
+  expect give_name(edit db, "third", "PAT") fails e
+    and e.message == "There's already someone called pat."
+}
