@@ -1,11 +1,13 @@
 import calls { Edit }
 import test_tabs { css }
 import server/scenarios { TestClient }
+import ./account { signed_in }
 import ./features { Details }
 import ./main { play }
 import ./matches { Fixture }
-import ./people { invited }
+import ./people { id_of, invited }
 import ./team { Team, fixture }
+import ./ranking
 
 // The history as sentences, with the newest first.
 pub fn deeds(person: TestClient) -> List<Text> {
@@ -78,5 +80,71 @@ test "the line for an edit to a feature has just what changed" (picks: [Bool; 4]
       ("needs Chat", picks[2]),
       ("instructions", picks[3]),
     ])
+  })
+}
+
+// ## What admins do to accounts
+
+// The lines that have been added since `earlier` was read, with the oldest first.
+pub fn deeds_since(person: TestClient, earlier: [Text]) -> List<Text> {
+  lines = deeds(person)
+  lines[..lines.size - earlier.size].reversed()
+}
+
+test "invitations and withdrawals are in the history, and a refused one isn't" with scenarios {
+  play(() => {
+    (team, admin) = (Team(), signed_in("admin"))
+    earlier = deeds(team.eve)
+    admin.send(Server.people.invite("ann", "ann@example.com", :viewer))
+    admin.send(Server.people.invite("ann", "ann@example.com", :engineer))
+    inviting_bo = Server.people.invite("Ann", "bo@example.com", :viewer)
+    expect admin.send(inviting_bo) fails e and e.message == "There's already someone called ann."
+    admin.send(Server.people.withdraw(id_of(admin, "ann")))
+    admin.send(inviting_bo)
+    expect deeds_since(team.eve, earlier) == [
+      "Admin invited ann as a viewer",
+      "Admin invited ann as an engineer",
+      "Admin withdrew ann's invitation",
+      "Admin invited Ann as a viewer",
+    ]
+  })
+}
+
+test "everyone can see who was product lead for a minute, and who let them"
+    with scenarios, test_tabs {
+  play(() => {
+    (team, admin, (ann, ann_id)) = (Team(), signed_in("admin"), invited("ann"))
+    earlier = deeds(team.eve)
+    admin.send(Server.people.set_role(ann_id, :product_lead))
+    ann.send(Server.ranking.move(team.id("Chat"), team.id("Polls")))
+    for _ in 0..2 { admin.send(Server.people.set_role(ann_id, :viewer)) }
+    lines: List<Text> = [
+      "Admin changed ann from a viewer to a product lead",
+      "ann ranked Chat to go just before Polls",
+      "Admin changed ann from a product lead to a viewer",
+    ]
+    expect deeds_since(team.eve, earlier) == lines
+
+    scenarios.kill()
+    scenarios.start([])
+    tab = team.eve.open_tab("/history")
+    expect tab.texts(css(".entries p")) == lines.reversed() + earlier
+    expect not tab.screen().contains("@")
+  })
+}
+
+test "disabling and enabling are in the history once each, and in no match's log" with scenarios {
+  play(() => {
+    (team, admin) = (Team(), signed_in("admin"))
+    derby = team.start_match(70_000)
+    earlier = deeds(team.pat)
+    for is_disabled in [true, true, false] {
+      admin.send(Server.people.set_disabled(id_of(admin, "eve"), is_disabled))
+    }
+
+    expect deeds_since(team.pat, earlier)
+      == ["Admin disabled eve", "Admin took eve off duty", "Admin enabled eve"]
+    log = team.pat.send(Server.history.latest(none, derby)).items
+    expect log.filter(it => it.person == "Admin").map(it => it.deed) == ["took eve off duty"]
   })
 }
