@@ -156,8 +156,11 @@ pub fn history_is_honest(before: State, after: State, user_id: Text) -> Bool {
     and after.history.all_new_values(before.history, entry => entry.user_id, id => id == user_id)
 }
 
-pub fn is_recorded(before: State, after: State) -> Bool {
+// An invitation or a withdrawal shows here as a change to someone else's name. A rule can't see an
+// account as it was before, so roles and disabling are left to roster.tests.
+pub fn is_recorded(before: State, after: State, user_id: Text) -> Bool {
   is_unchanged = after.ranking == before.ranking
+    and after.names.all_changes(before.names, (id, _, _) => id == user_id)
     and after.features.all_changes(before.features, (_, _, _) => false)
     and after.matches.all_changes(before.matches, (_, _, _) => false)
     and after.ticks.all_changes(before.ticks, (_, _, _) => false)

@@ -208,7 +208,8 @@ pub State is saved_state.Stored {
     )
     proved require kept_history
 
-    kept_record = tx.keeps_rule("every change is in the history", rules.is_recorded(before, after))
+    kept_record =
+      tx.keeps_rule("every change is in the history", rules.is_recorded(before, after, tx.user_id))
     proved require kept_record
   }
 

@@ -111,6 +111,23 @@ test "every change is in the history" {
   expect passes(before, after, "eve", role)
 }
 
+test "so is inviting, renaming or withdrawing someone else, but not being added oneself" {
+  var before = sample()
+  before.names.put("ann", "ann")
+  var after = copy before
+  change = each("invite", "rename", "withdraw", "arrive")
+  match change {
+    "invite" => after.names.put("bo", "bo")
+    "rename" => after.names.put("ann", "Ann B")
+    "withdraw" => after.names.remove("ann")
+    else => after.names.put("al", "Admin")
+  }
+
+  expect passes(before, after, "al", :admin) == (change == "arrive")
+  after.history.insert("new", entry_by("al"))
+  expect passes(before, after, "al", :admin)
+}
+
 test "a feature only needs other features that exist" {
   expect is_allowed("eve", :engineer, db => put_feature(edit db, "polls", needs: ["chat"]))
   need = each("polls", "gone")
