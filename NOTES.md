@@ -6,7 +6,6 @@ The brief doesn't settle these. Each says what the app does until the owner deci
 - **Should a feature that nobody has ranked yet be cut?** It is, but its turn comes after every ranked one, oldest first, and the plan says that it isn't ranked. Leaving it on could overload the servers.
 - **What if a feature that fans value needs one that they could do without?** It goes off early, with the one that it needs. The ranking screen points that out to the product lead.
 - **Do matches that overlap share their servers?** Each match is planned alone, so enter a busy afternoon as one match, with the whole crowd. "Load now" and the warnings only go by this match's ticks. So if someone switches a feature on for one match while another has it ticked off, the other's desk shows too low a load. The list for switching back on never asks for that, unless the feature has to stay on. The alternative is one tick for each real switch, shared by all matches.
-- **May an admin make themselves a product lead?** They can't change their own role, but can invite a second address of theirs as one, even under the real lead's name. The history then shows that name, and doesn't record invitations or roles. The alternative is to refuse a name that's taken and log those, or to have a lead approve a new one.
 - **Should the product lead approve an engineer's change that alters what's cut?** They don't. Making an essential feature need Polls spares Polls, and swapping two features' names swaps their places in the ranking. Both are in the history.
 - **Should reopening a match ask first?** It takes one click, and the plan that was kept at full time is then gone for good.
 - **How long should finished matches be kept?** For ever, and each holds a copy of the features, which is up to half a megabyte of memory. Nothing limits how many an engineer adds.
@@ -48,10 +47,13 @@ The brief doesn't settle these. Each says what the app does until the owner deci
 - Full time keeps the features and the ranking of that moment.
 - After full time a match's figures and plan stay as they were, and its switches can only go back on.
 - Every change to a feature, the ranking, a match or a switch is in the history, which nobody can rewrite.
+- Every invitation, withdrawal, change of role, disabling and enabling is in the history, and only admins see email addresses.
 
 ## Other rules
 - People's names are compared as features' names are. A name is taken whether its account is active, disabled or only invited, and withdrawing an invitation frees it.
 - An address that hasn't accepted can be invited again, under its own name or a free one.
+- An invitation, a withdrawal, a change of role, a disabling or an enabling adds one line in the admin's name, and inviting again adds another. Anything else that changes nothing adds none, and nor does a refusal or an admin who is added from the settings.
+- Those lines give names and no addresses, and are in no match's log. Taking someone off duty has its own line, which is in that match's log.
 - Two accounts that were saved with one name both keep it, and work as any others do.
 - There can be up to 200 features, each with its own name, and each needing up to 10 others. Capitals, extra spaces and invisible characters don't make a name different.
 - A load is from 0.01 to 100,000 requests a second per 1,000 fans. A crowd or a capacity is at most a billion.
@@ -67,4 +69,4 @@ The brief doesn't settle these. Each says what the app does until the owner deci
 - A match stays open past its kick-off until full time is called, and the engineer on duty can reopen it. A kick-off may be in the past.
 - A match that has finished can't be deleted.
 - The history says which of a match's or a feature's details an edit changed. It gives a kick-off in UTC.
-- Several people may be product leads.
+- Several people may be product leads. Admins choose them, and nobody approves that.

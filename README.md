@@ -15,7 +15,7 @@ Sign in at http://127.0.0.1:8081, and invite a product lead and some engineers f
 
 Each person needs a name of their own, since the history goes by it. Capitals, extra spaces and invisible characters don't make a name different, but look-alike letters from other alphabets do count as different.
 
-An admin can't change the ranking, but does choose who the product leads are, and can demote or disable any other admin. NOTES.md has who may do what, the rules, and the open questions.
+An admin can't change the ranking, but does choose who the product leads are, and can demote or disable any other admin. The history shows each of those changes to everyone. NOTES.md has who may do what, the rules, and the open questions.
 
 ## What's proved, and what's tested
 
@@ -53,7 +53,7 @@ An admin can't change the ranking, but does choose who the product leads are, an
 - Nobody ticks off a feature that's essential at the time, or needed by one that is, however indirectly. An earlier tick stays.
 - What's kept at full time is the features and the ranking of that moment, in the same order.
 - While a match is finished, its figures and those features stay the same, and nothing more is ticked off.
-- Each change to a feature, the ranking, a match or a switch adds a line to the history under its maker's account, and nothing there is edited or removed. What the line says is only tested.
+- Each change to a feature, the ranking, a match or a switch, and each time that an admin gives, changes or removes someone's name by an invitation or a withdrawal, adds a line to the history under its maker's account, and nothing there is edited or removed. What the line says is only tested.
 
 **Where the proofs stop:**
 - They're about calls that return. The search through needs is proved to end, but that the planner never overflows or panics is only tested, up to the largest input.
@@ -70,12 +70,13 @@ An admin can't change the ranking, but does choose who the product leads are, an
 **Only tested:**
 - All that the screens show, including the chart, the percentages, the notes on the ranking and the words in the history.
 - That visitors see nothing, and only admins see email addresses. Two scenes are each played with two different addresses, and what outsiders are sent has to be the same. Everyone who is signed in may read every plan, so no table is private.
+- That a change of role, a disabling, an enabling or a repeated invitation adds its line, and that nothing else does. The store's rules can't see those, so generated steps are compared with a plain list of accounts.
 - That someone who is disabled or demoted comes off duty.
 - What happens with stale screens, people acting at once, lost replies and crashes.
 
 ## Finding your way around
 - share/ is the planner, which the page and the server both use. Read dependencies, cuts, plans, progress and overlaps, in that order. share/proofs/ has their lemmas.
-- src/ is the server. state.stet and rules.stet have the saved data and its rules, and access.stet has who may do what. Its .tests files also drive the page, and model.tests is the plain model.
+- src/ is the server. state.stet and rules.stet have the saved data and its rules, and access.stet has who may do what. Its .tests files also drive the page, model.tests is the plain model, and roster.tests has the one for accounts.
 - site/ is the page, which starts in site/src/app.stet.
 
 The page uses Stet's look, data tables, sortable list, MultiSelect, dialogs, menus and toasts. It leaves tree_view, since a feature can need several others, and tabs and tooltips, since the engineer on duty should see everything without switching or hovering. It leaves shortcuts, since a tick should be deliberate. The plan and the history are lists and not data tables, as their order mustn't change. Stet has no chart, so that's drawn in SVG.

@@ -1,11 +1,11 @@
 // Each account has one role, which is saved as its rank (`user.role`). A higher rank doesn't
 // include a lower one, so `may` says what each is allowed to do.
 
-pub table Role | title: Str     | duties: Str {
-  viewer       | "Viewer"       | "Sees every plan, and changes nothing."
-  engineer     | "Engineer"     | "Enters features and matches, and goes on duty."
-  product_lead | "Product lead" | "Ranks the features, and says which are essential."
-  admin        | "Admin"        | "An engineer who also invites people and gives roles."
+pub table Role | title: Str     | noun: Str        | duties: Str {
+  viewer       | "Viewer"       | "a viewer"       | "Sees every plan, and changes nothing."
+  engineer     | "Engineer"     | "an engineer"    | "Enters features and matches, and goes on duty."
+  product_lead | "Product lead" | "a product lead" | "Ranks the features, and says which are essential."
+  admin        | "Admin"        | "an admin"       | "An engineer who also invites people and gives roles."
 }
 
 // The gap is for roles that are added later, since a saved rank can't change its meaning.

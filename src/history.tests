@@ -25,8 +25,11 @@ test "the second page starts where the first one ends" with scenarios, test_tabs
     first = tab.texts(css(".entries p"))
     expect first.size == 50 and first[49] == "eve added F3, with a load of 1.00"
     tab.click("Older")
-    expect tab.texts(css(".entries p"))
-      == ["eve added F2, with a load of 1.00", "eve added F1, with a load of 1.00"]
+    expect tab.texts(css(".entries p")) == [
+      "eve added F2, with a load of 1.00",
+      "eve added F1, with a load of 1.00",
+      "Admin invited eve as an engineer",
+    ]
   })
 }
 
@@ -50,7 +53,7 @@ test "the line for an edit to a match has just what changed" (picks: [Bool; 4]) 
 
     _ = eve.send(Server.matches.update(eve.send(Server.matches.add(was)), Edit.of(was, now)))
     if now == was {
-      expect deeds(eve).size == 1
+      expect deeds(eve).size == 2  // Her invitation, and adding the match.
     } else {
       expect_to_name(eve, [
         ("from Derby to Final", picks[0]),

@@ -14,6 +14,7 @@ import ./account { UserName }
 import ./account_mail
 import ../share/roles { Role }
 import ./duty
+import ./history
 import ./records { name_key }
 import ./state { database, State }
 
@@ -82,6 +83,7 @@ Invitation is backend.Change {
     member = password_reset.invite(edit tx, @email, members.as_staff(staff), database)
     members.set_role(edit tx, member.id, @role.rank(), members.as_staff(staff), database)
     give_name(edit db, member.id, @name)
+    history.record(edit db, edit tx, "invited {called(db, member.id)} as {@role.noun}")
   }
 }
 
@@ -98,11 +100,17 @@ fn give_name(edit db: State, id: Text, name: UserName) {
 // Removes someone who hasn't accepted, which ends their link and frees their address.
 export mutation withdraw(staff: Staff, edit db: State, edit tx: Tx, id: Text) {
   members.withdraw_invitation(edit tx, id, members.as_staff(staff), database)
+  history.record(edit db, edit tx, "withdrew {called(db, id)}'s invitation")
   db.names.remove(id)
 }
 
 export mutation set_role(staff: Staff, edit db: State, edit tx: Tx, id: Text, role: Role) {
+  was = roles.with_rank(member_with(tx, id).role)
   members.set_role(edit tx, id, role.rank(), members.as_staff(staff), database)
+  if role != was {
+    history.record(edit db, edit tx, "changed {called(db, id)} from {was.noun} to {role.noun}")
+  }
+
   if not role.may(:engineering) { duty.relieve(edit db, edit tx, id) }
 }
 
@@ -114,10 +122,21 @@ export mutation set_disabled(
   id: Text,
   is_disabled: Bool,
 ) {
+  was_disabled = member_with(tx, id).disabled
   if is_disabled {
     members.disable(edit tx, id, members.as_staff(staff), database)
+    if not was_disabled {
+      history.record(edit db, edit tx, "disabled {called(db, id)}")
+    }
+
     duty.relieve(edit db, edit tx, id)
   } else {
     members.enable(edit tx, id, members.as_staff(staff), database)
+    if was_disabled { history.record(edit db, edit tx, "enabled {called(db, id)}") }
   }
 }
+
+fn member_with(tx: Tx, id: Str) -> members.Member { tx.members.get(id) else fail calls.not_found() }
+
+// Everyone can read the history, so it gives a person's name, and never their address.
+fn called(db: State, id: Str) -> Text { unicode.trim(account.name_of(db, id)) }
