@@ -1,6 +1,6 @@
 // How things stand with the switches that have really been thrown. `off` has their features' ids.
 import ./cuts { Cut, all_cuts, cut_position, is_cut }
-import ./dependencies { Feature, dependents_first, has_unique_ids, is_protected, rests_on }
+import ./dependencies { Feature, dependents_first, fallout, has_unique_ids, is_protected, rests_on }
 import ./plans { Demand, Plan, Planner, Step, fits, is_load, overload_crowd, rate_left, total_rate }
 import ./units { Capacity, Crowd }
 
@@ -34,10 +34,10 @@ pub fn ceiling(features: [Feature], plan: Plan, capacity: Capacity) -> Int? {
 
 pub fn is_done(step: Step, off: [Text]) -> Bool { step.cut.ids.all(id => off.has(id)) }
 
-// The features that are still on, though something that they need is off.
+// The features that are still on, though something that they need is off, however indirectly.
 pub fn stranded(features: [Feature], off: [Text]) -> List<Feature> {
   claim every feature in features {
-    result.has(feature) == (not off.has(feature.id) and any id in off { feature.needs.has(id) })
+    result.has(feature) == (not off.has(feature.id) and any id in off { fallout(features, id).has(feature.id) })
   }
 
   features.filter(feature => not off.has(feature.id) and feature.needs_any(off))
@@ -56,7 +56,7 @@ pub fn to_restore(features: [Feature], off: [Text], is_finished: Bool) -> List<F
   // apart.
   claim if has_unique_ids(features) {
     every row in 0..result.size {
-      if dependencies.fallout(features, result[row].id) returns _ {
+      if fallout(features, result[row].id) returns _ {
         every need in features {
           if off.has(need.id) and rests_on(features, result[row], need) { result[..row].has(need) }
         }

@@ -100,14 +100,35 @@ fn tick_drawn(team: Team, id: Str, drawn: [Drawn], is_off: fn(Drawn) -> Bool) ->
   off
 }
 
-// `off` has the names of the features that are really off.
+// Follows each need down to the first feature that's off. `off` has the names of those that really
+// are.
+fn in_the_way(feature: Feature, features: [Feature], off: [Text]) -> List<Text> {
+  var found = List<Text>()
+  for need in features {
+    if not feature.needs.has(need.id) { continue }
+    if off.has(need.name) {
+      found.push(need.name)
+    } else {
+      found += in_the_way(need, features, off)
+    }
+  }
+
+  found
+}
+
 fn is_broken(feature: Feature, features: [Feature], off: [Text]) -> Bool {
-  not off.has(feature.name) and features.any(it => off.has(it.name) and feature.needs.has(it.id))
+  not off.has(feature.name) and not in_the_way(feature, features, off).is_empty()
 }
 
 fn expect_warnings(tab: BrowserTab, features: [Feature], off: [Text]) {
-  expect tab.texts(css(".stranded")).map(it => Text(it.cut(' ').0))
-    == features.filter(it => is_broken(it, features, off)).map(it => it.name)
+  var warnings = List<Text>()
+  for feature in features {
+    if not is_broken(feature, features, off) { continue }
+    missing = features.map(it => it.name).filter(it => in_the_way(feature, features, off).has(it))
+    warnings.push("{feature.name} is still on, but can't work without {missing.join(", ")}.")
+  }
+
+  expect tab.texts(css(".stranded")) == warnings
 }
 
 test "whatever has changed since full time, the list gets everything working" (drawn: [Drawn; 4]) {
