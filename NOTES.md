@@ -37,6 +37,7 @@ The brief doesn't settle these. Each says what the app does until the owner deci
 - It reports a shortfall exactly when the load doesn't fit with every possible cut made.
 - Working down the plan, or the list for switching back on, strands no feature at any switch, except within a circle.
 - After full time, every feature that's off is listed to go back on. It's marked to wait while an unfinished match is counting on it or one of its needs being off, or while only another match can switch on what it needs.
+- A feature is warned of exactly when it's on and this match has ticked off something that it needs, however indirectly.
 - The duty desk's figures agree with the plan's whenever the same features are off.
 
 ### The records
@@ -62,7 +63,8 @@ The brief doesn't settle these. Each says what the app does until the owner deci
 - A feature that stops being essential goes back to its old place in the ranking, if it had one.
 - Until full time, a plan follows each change to the features and the ranking at once.
 - A plan is for the expected crowd, or for the latest count if that's larger.
-- A tick records what someone did, and doesn't work the real switch. So ticks may come in any order and go beyond the plan, and the screen warns of a feature that's on without something that it needs.
+- A tick records what someone did, and doesn't work the real switch. So ticks may come in any order and go beyond the plan.
+- A warning names the ticked-off features that the broken one needs directly, or through features that are still on, in the order of the ranking. "Load now" still counts a broken feature.
 - If a feature becomes essential while it's off, its tick stays, and that match's screen asks for it to be switched back on.
 - Any engineer may take over duty. Someone who is disabled, or stops being an engineer, comes off duty for their open matches.
 - Features are listed to go back on in the reverse of the order of cuts. That list and the warnings go by the features and the ranking as they are now, even after full time.

@@ -34,9 +34,9 @@ An admin can't change the ranking, but does choose who the product leads are, an
 
 **Proved of match day's lists and figures:**
 - Each cut lists just its own features. Working down the plan never leaves a feature on without one that it needs, unless the two are in a circle.
-- After full time, the list for switching back on has every feature that's off, once. Before then, it has just those that have to stay on. It's in the reverse of the order of cuts, and each feature comes after what it needs, circles apart.
+- After full time, the list for switching back on has every feature that's off, once. Before then, it has just those that have to stay on. It's in the reverse of the order of cuts, and each feature comes after what it directly needs, circles apart. That it also comes after what it needs through a feature that's still on is only tested.
 - That list doesn't ask for a feature that an unfinished match has ticked off, unless it has to stay on. A feature only waits if another match has it off, or something that it needs. That it does wait for such a need, and never for good, is only tested.
-- A feature is called stranded exactly when this match hasn't ticked it off, but has ticked off one that it directly needs.
+- A feature is warned of exactly when this match hasn't ticked it off, but has ticked off one that it needs, however indirectly. The warning names at least one feature, and only ones that are ticked off and needed. That they're just the nearest ones is only tested.
 - "Load now" adds up the features that this match hasn't ticked off, and "Room for" is the largest crowd that fits with those. With the first cuts ticked off, there's room for one fan fewer than the next cut's crowd. With the whole plan ticked off, the load at its crowd is what it promised.
 
 **Proved of the ranking:**

@@ -34,13 +34,57 @@ pub fn ceiling(features: [Feature], plan: Plan, capacity: Capacity) -> Int? {
 
 pub fn is_done(step: Step, off: [Text]) -> Bool { step.cut.ids.all(id => off.has(id)) }
 
+// A feature that's still on, but can't work. `missing` has the ids of the features that are off,
+// and that it needs directly or through others that are still on.
+pub data Stranded { feature: Feature, missing: List<Text> }
+
 // The features that are still on, though something that they need is off, however indirectly.
-pub fn stranded(features: [Feature], off: [Text]) -> List<Feature> {
-  claim every feature in features {
-    result.has(feature) == (not off.has(feature.id) and any id in off { fallout(features, id).has(feature.id) })
+pub fn stranded(features: [Feature], off: [Text]) -> List<Stranded> {
+  claim if every id in off { fallout(features, id) returns _ } {
+    every feature in features {
+      result.any(it => it.feature == feature)
+        == (not off.has(feature.id) and any id in off { fallout(features, id).has(feature.id) })
+    }
   }
 
-  features.filter(feature => not off.has(feature.id) and feature.needs_any(off))
+  // A warning always names something, and never blames a feature that's on or isn't needed.
+  claim every row in result {
+    not row.missing.is_empty() and every id in row.missing {
+      off.has(id) and if fallout(features, id) returns broken { broken.has(row.feature.id) }
+    }
+  }
+
+  // Leaving out what's off makes each search stop at the next feature that is.
+  on = features.filter(feature => not off.has(feature.id))
+  searches = off.map(id => (id, fallout(on, id)))
+  proof nearest_ticks_are_enough(features, on, off)
+  rows = on.map(feature => Stranded { feature, missing: found_by(searches, feature.id) })
+  prove every row in rows {
+    every id: Text {
+      row.missing.has(id) == (off.has(id) and fallout(on, id).has(row.feature.id))
+    }
+  }
+
+  prove every row in rows {
+    every id in row.missing {
+      if fallout(features, id) returns broken { broken.has(row.feature.id) }
+    }
+  }
+
+  prove every row in rows {
+    if not row.missing.is_empty() { off.has(row.missing[0]) and not off.has(row.feature.id) }
+  }
+
+  rows.filter(row => not row.missing.is_empty())
+}
+
+// Each search is a ticked-off id, and what breaks without it. Returns the ids that break this one.
+fn found_by(searches: [(Text, List<Text>)], feature_id: Text) -> List<Text> {
+  claim every id: Text {
+    result.has(id) == any search in searches { search.0 == id and search.1.has(feature_id) }
+  }
+
+  searches.filter(((_, broken)) => broken.has(feature_id)).map(((id, _)) => id)
 }
 
 // Returns what should go back on, in the reverse of the order of cuts, which puts each feature

@@ -1,5 +1,5 @@
 import ./cuts { feature }
-import ./drawn { Drawn, app_without_circles }
+import ./drawn { Drawn, Position, any_app, app_without_circles }
 
 test "features come back in the reverse of the plan, so what fans value most is first" {
   features = [
@@ -44,6 +44,30 @@ test "with no circles, no switch on either list strands a feature" (drawn: [Draw
   }
 
   expect off.is_empty()
+}
+
+// Starts at the feature and walks down its needs, where `stranded` starts at each tick and goes up.
+fn plain_missing(features: [Feature], off: [Text], start: Feature) -> List<Text> {
+  var reached = Set.of(start.needs)
+  for _ in features {
+    for next in features {
+      if not reached.has(next.id) or off.has(next.id) { continue }
+      for need in next.needs { reached.add(need) }
+    }
+  }
+
+  off.filter(id => reached.has(id))
+}
+
+test "each warning names the nearest features that are off, even in a circle" (
+  drawn: [Drawn; 8],
+  ticks: [Position; 3],
+) {
+  features = any_app(drawn)
+  off = features.map(it => it.id).filter(id => ticks.any(at => id == "{at}"))
+  on = features.filter(it => not off.has(it.id))
+  plain = on.map(feature => Stranded { feature, missing: plain_missing(features, off, feature) })
+  expect stranded(features, off) == plain.filter(it => not it.missing.is_empty())
 }
 
 test "the room grows with each switch, whether or not the plan asks for it" {

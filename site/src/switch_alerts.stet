@@ -7,12 +7,10 @@ import ../../src/matches { MatchDay }
 import ./duty_desk { ids_off }
 
 pub view SwitchAlerts(day: MatchDay) {
-  live off = ids_off(day.game)
-
-  for feature in progress.stranded(day.features_now, @off) {
-    missing = names_of(day.features_now, feature.needs.filter(id => @off.has(id))).join(", ")
+  for row in progress.stranded(day.features_now, ids_off(day.game)) key row.feature.id {
+    missing = names_of(day.features_now, row.missing).join(", ")
     <p class="alert danger stranded" role="alert">
-      "{feature.name} is still on, but can't work without {missing}."
+      "{row.feature.name} is still on, but can't work without {missing}."
     </p>
   }
   <RestoreList day={day}/>
