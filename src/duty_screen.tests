@@ -1,6 +1,8 @@
 // Match day, as the people who are watching one match's screen see it.
 import test_tabs { BrowserTab, css, wait }
 import server/scenarios
+import ./duty
+import ./matches
 import ./history { deeds }
 import ./main { play }
 import ./people { invited }
@@ -167,6 +169,32 @@ test "full time lists what to switch back on, and names another match that has i
     expect tab.is_visible("This match has left nothing switched off.")
     tab.click("Reopen")
     expect not tab.is_checked("Polls is off")
+  })
+}
+
+test "Reopen asks first, and cancelling keeps the plan from full time" {
+  play(() => {
+    team = Team()
+    id = team.start_match(70_000)
+    team.eve.send(Server.duty.call_full_time(id))
+    team.change("Polls", it => { it.rate = 1 })
+    (tab, lines) = (team.eve.open_tab("/matches/{id}"), deeds(team.pat))
+    tab.click("Reopen")
+    expect tab.is_visible("Reopen this match?")
+    expect tab.is_visible(
+      "The plan kept at full time will be lost, and worked out again from today's features and ranking."
+    )
+
+    if each(true, false) { tab.click("Cancel") } else { tab.press("escape") }
+    wait(15s)
+    expect team.pat.send(Server.matches.one(id)).game.is_finished and deeds(team.pat) == lines
+    expect tab.texts(css(".step"))[0].contains("50,001")
+
+    tab.click("Reopen")
+    tab.click("Reopen match")
+    expect tab.is_visible("Full time") and not tab.is_visible("Reopen")
+    expect tab.texts(css(".step"))[0].contains("58,824")
+    expect tab.texts(css(".entries p"))[0] == "eve reopened the match"
   })
 }
 
