@@ -198,6 +198,33 @@ test "Reopen asks first, and cancelling keeps the plan from full time" {
   })
 }
 
+// Returns a new finished match, with a feature still off, and its engineer's tab.
+fn at_full_time(team: Team) -> (Text, BrowserTab) {
+  id = team.start_match(70_000)
+  team.tick(id, "Polls")
+  team.eve.send(Server.duty.call_full_time(id))
+  (copy id, team.eve.open_tab("/matches/{id}"))
+}
+
+// This finds the buttons by itself, so it covers any that are added.
+test "no single click on a finished match's screen loses its plan" {
+  play(() => {
+    team = Team()
+    labels = at_full_time(team).1.texts(css("main button"))
+    expect labels.has("Reopen")
+    for label in labels {
+      (id, tab) = at_full_time(team)
+      kept = team.pat.send(Server.matches.one(id)).features
+      team.change("Polls", it => { it.instructions = "Before {label}" })
+      tab.click(css("main button", text: label))
+      wait(15s)
+      day = team.pat.send(Server.matches.one(id))
+      expect day.game.is_finished and day.features == kept
+      tab.close()
+    }
+  })
+}
+
 test "a tick is recorded once, whatever the network does" {
   play(() => {
     team = Team()
