@@ -7,7 +7,6 @@ The brief doesn't settle these. Each says what the app does until the owner deci
 - **What if a feature that fans value needs one that they could do without?** It goes off early, with the one that it needs. The ranking screen points that out to the product lead.
 - **Do matches that overlap share their servers?** Each match is planned alone, so enter a busy afternoon as one match, with the whole crowd. "Load now" and the warnings only go by this match's ticks. So if someone switches a feature on for one match while another has it ticked off, the other's desk shows too low a load. The list for switching back on never asks for that, unless the feature has to stay on. The alternative is one tick for each real switch, shared by all matches.
 - **Should the product lead approve an engineer's change that alters what's cut?** They don't. Making an essential feature need Polls spares Polls, and swapping two features' names swaps their places in the ranking. Both are in the history.
-- **Should reopening a match ask first?** It takes one click, and the plan that was kept at full time is then gone for good.
 - **How long should finished matches be kept?** For ever, and each holds a copy of the features, which is up to half a megabyte of memory. Nothing limits how many an engineer adds.
 - **What's load measured in?** Requests a second, for both features and capacity.
 
@@ -69,6 +68,7 @@ The brief doesn't settle these. Each says what the app does until the owner deci
 - Any engineer may take over duty. Someone who is disabled, or stops being an engineer, comes off duty for their open matches.
 - Features are listed to go back on in the reverse of the order of cuts. That list and the warnings go by the features and the ranking as they are now, even after full time.
 - A match stays open past its kick-off until full time is called, and the engineer on duty can reopen it. A kick-off may be in the past.
+- Reopening asks first, since the plan that was kept at full time is then lost. Cancelling changes nothing.
 - A match that has finished can't be deleted.
 - The history says which of a match's or a feature's details an edit changed. It gives a kick-off in UTC.
 - Several people may be product leads. Admins choose them, and nobody approves that.

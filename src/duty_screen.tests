@@ -168,6 +168,7 @@ test "full time lists what to switch back on, and names another match that has i
     tab.click("Polls is back on anyway")
     expect tab.is_visible("This match has left nothing switched off.")
     tab.click("Reopen")
+    tab.click("Reopen match")
     expect not tab.is_checked("Polls is off")
   })
 }

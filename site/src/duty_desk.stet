@@ -36,7 +36,20 @@ view DutyButtons(game: Match) {
       </button>
     } else {
       if game.is_finished {
-        <button on.click={await Server.duty.reopen(game.id)}>"Reopen"</button>
+        <button
+          on.click={
+            if await dialog.confirm(
+              "Reopen this match?",
+              "The plan kept at full time will be lost, and worked out again from today's features and ranking.",
+              accept: "Reopen match",
+              is_destructive: true,
+            ) {
+              await Server.duty.reopen(game.id)
+            }
+          }
+        >
+          "Reopen"
+        </button>
       } else {
         <button
           on.click={
