@@ -1,14 +1,9 @@
 # Notes
 
 ## Open questions
-The brief doesn't settle these. Each says what the app does until the owner decides.
+The brief doesn't settle this. It says what the app does until the owner decides.
 
-- **Should a feature that nobody has ranked yet be cut?** It is, but its turn comes after every ranked one, oldest first, and the plan says that it isn't ranked. Leaving it on could overload the servers.
-- **What if a feature that fans value needs one that they could do without?** It goes off early, with the one that it needs. The ranking screen points that out to the product lead.
 - **Do matches that overlap share their servers?** Each match is planned alone, so enter a busy afternoon as one match, with the whole crowd. "Load now" and the warnings only go by this match's ticks. So if someone switches a feature on for one match while another has it ticked off, the other's desk shows too low a load. The list for switching back on never asks for that, unless the feature has to stay on. The alternative is one tick for each real switch, shared by all matches.
-- **Should the product lead approve an engineer's change that alters what's cut?** They don't. Making an essential feature need Polls spares Polls, and swapping two features' names swaps their places in the ranking. Both are in the history.
-- **How long should finished matches be kept?** For ever, and each holds a copy of the features, which is up to half a megabyte of memory. Nothing limits how many an engineer adds.
-- **What's load measured in?** Requests a second, for both features and capacity.
 
 ## Rules that must always hold
 ### Who may do what
@@ -56,8 +51,12 @@ The brief doesn't settle these. Each says what the app does until the owner deci
 - Those lines give names and no addresses, and are in no match's log. Taking someone off duty has its own line, which is in that match's log.
 - Two accounts that were saved with one name both keep it, and work as any others do.
 - There can be up to 200 features, each with its own name, and each needing up to 10 others. Capitals, extra spaces and invisible characters don't make a name different.
+- Load is in requests a second, for both features and capacity.
 - A load is from 0.01 to 100,000 requests a second per 1,000 fans. A crowd or a capacity is at most a billion.
 - Loads are worked out exactly, and shown rounded up to a whole request.
+- A feature that nobody has ranked goes last, oldest first, and the plan says that it isn't ranked.
+- A feature that fans value goes off early with one that it needs. The ranking screen points that out to the product lead.
+- An engineer's edit needs no approval, even if it alters what's cut. The history shows it.
 - Features may need each other in a circle, and then go off together. None may need itself.
 - A feature that stops being essential goes back to its old place in the ranking, if it had one.
 - Until full time, a plan follows each change to the features and the ranking at once.
@@ -69,6 +68,6 @@ The brief doesn't settle these. Each says what the app does until the owner deci
 - Features are listed to go back on in the reverse of the order of cuts. That list and the warnings go by the features and the ranking as they are now, even after full time.
 - A match stays open past its kick-off until full time is called, and the engineer on duty can reopen it. A kick-off may be in the past.
 - Reopening asks first, since the plan that was kept at full time is then lost. Cancelling changes nothing.
-- A match that has finished can't be deleted.
+- A match that has finished can't be deleted. Finished matches are kept for ever, with no cap.
 - The history says which of a match's or a feature's details an edit changed. It gives a kick-off in UTC.
 - Several people may be product leads. Admins choose them, and nobody approves that.

@@ -15,7 +15,7 @@ Sign in at http://127.0.0.1:8081, and invite a product lead and some engineers f
 
 Each person needs a name of their own, since the history goes by it. Capitals, extra spaces and invisible characters don't make a name different, but look-alike letters from other alphabets do count as different.
 
-An admin can't change the ranking, but does choose who the product leads are, and can demote or disable any other admin. The history shows each of those changes to everyone. NOTES.md has who may do what, the rules, and the open questions.
+An admin can't change the ranking, but does choose who the product leads are, and can demote or disable any other admin. The history shows each of those changes to everyone. NOTES.md has who may do what, the rules, and an open question about matches that overlap.
 
 ## What's proved, and what's tested
 
@@ -53,7 +53,7 @@ An admin can't change the ranking, but does choose who the product leads are, an
 - Nobody ticks off a feature that's essential at the time, or needed by one that is, however indirectly. An earlier tick stays.
 - What's kept at full time is the features and the ranking of that moment, in the same order.
 - While a match is finished, its figures and those features stay the same, and nothing more is ticked off.
-- Each change to a feature, the ranking, a match or a switch, and each time that an admin gives, changes or removes someone's name by an invitation or a withdrawal, adds a line to the history under its maker's account, and nothing there is edited or removed. What the line says is only tested.
+- Each change to a feature, the ranking, a match, a switch or someone else's name adds a line to the history under its maker's account, and nothing there is edited or removed. That covers a new invitation and a withdrawal. What the line says is only tested.
 
 **Where the proofs stop:**
 - They're about calls that return. The search through needs is proved to end, but that the planner never overflows or panics is only tested, up to the largest input.
