@@ -62,3 +62,13 @@ test "of three invitations that ask for one name at once, just one gets it" {
     expect admins[0].send(Server.people.list()).count(it => it.name == "ann") == 1
   })
 }
+
+// A browser draws this one as "pat", though it's compared as "tap".
+test "a name can't be turned round to read as someone else's" {
+  play(() => {
+    (admin, _) = (signed_in("admin"), invited("pat", :product_lead))
+    admin.send(Server.people.invite("\u{202e}tap\u{202c}", "other@example.com", :product_lead))
+    expect admin.send(Server.people.list()).map(it => it.name) == ["Admin", "pat", "tap"]
+    expect deeds(admin)[0] == "Admin invited tap as a product lead"
+  })
+}
