@@ -17,6 +17,11 @@ pub fn name_key(name: Str) -> Text {
   unicode.name_key(unicode.words(visible).join(" "))
 }
 
+// Unicode's Bidi_Control characters. They're invisible, but can have "tap" drawn as "pat".
+pub fn sets_direction(char: Char) -> Bool {
+  char is '\u{61c}' | '\u{200e}' | '\u{200f}' | '\u{202a}'..='\u{202e}' | '\u{2066}'..='\u{2069}'
+}
+
 pub type Instructions = Text where it.char_count() <= 300, "Keep this to 300 characters."
 
 // What the engineers know about a feature. `needs` has other features' ids.

@@ -68,6 +68,12 @@ test "nobody is given someone else's name, but two who were saved alike can keep
   expect passes(before, after, "al", :admin) == (id == "twin" or name == "Pat B")
 }
 
+test "nobody is given a name that sets its own direction" {
+  mark = each("\u{202e}", "\u{202b}", "\u{2067}", "\u{200f}", "\u{61c}", "\u{200d}", "")
+  expect is_allowed("al", :admin, db => db.names.put("new", "{mark}tap"))
+    == (mark is "\u{200d}" | "")
+}
+
 test "only an engineer can enter a feature" (role: Role) {
   chat = SavedFeature { name: "Chat", rate: 4 }
   expect is_allowed("ann", role, db => db.features.put("chat", chat))
