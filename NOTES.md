@@ -46,6 +46,7 @@ The brief doesn't settle this. It says what the app does until the owner decides
 
 ## Other rules
 - People's names are compared as features' names are. A name is taken whether its account is active, disabled or only invited, and withdrawing an invitation frees it.
+- A person's name is saved without any invisible characters that set the direction of text, since those could have "tap" drawn as "pat". Everyone sees it otherwise as it was typed, even if that's an email address.
 - An address that hasn't accepted can be invited again, under its own name or a free one.
 - An invitation, a withdrawal, a change of role, a disabling or an enabling adds one line in the admin's name, and inviting again adds another. Anything else that changes nothing adds none, and nor does a refusal or an admin who is added from the settings.
 - Those lines give names and no addresses, and are in no match's log. Taking someone off duty has its own line, which is in that match's log.

@@ -65,7 +65,7 @@ An admin can't change the ranking, but does choose who the product leads are, an
 - Those rules take the store's library at its word, and say nothing of rows that another release saved.
 - A finished match's plan is worked out afresh from what was kept, so a change to the planner would change it.
 
-**Checked on every change:** whatever is needed, ranked or ticked exists, no feature needs itself, is ranked twice or is given another's name, and only an admin sets someone else's name.
+**Checked on every change:** whatever is needed, ranked or ticked exists, no feature needs itself, is ranked twice or is given another's name, no person's new name sets the direction of its text, and only an admin sets someone else's name.
 
 **Only tested:**
 - All that the screens show, including the chart, the percentages, the notes on the ranking and the words in the history.

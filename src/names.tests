@@ -70,5 +70,7 @@ test "a name can't be turned round to read as someone else's" {
     admin.send(Server.people.invite("\u{202e}tap\u{202c}", "other@example.com", :product_lead))
     expect admin.send(Server.people.list()).map(it => it.name) == ["Admin", "pat", "tap"]
     expect deeds(admin)[0] == "Admin invited tap as a product lead"
+    expect admin.send(Server.people.invite("\u{202e} ", "third@example.com", :viewer)) fails e
+      and e.message == "Enter a name."
   })
 }
