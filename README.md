@@ -44,7 +44,7 @@ An admin can't change the ranking, but does choose who the product leads are, an
 - The server's list has each saved feature once, with its load and its needs. They're in the order of the ranking, and then oldest first.
 
 **Proved of every change that the server can save:**
-- Nobody is given a name that compares equal to another account's. That the comparison ignores capitals, spaces and invisible characters is only tested.
+- Nobody is given a name that compares equal to another account's, though two that were saved alike can stay so. That the comparison ignores capitals, spaces and invisible characters is only tested.
 - Only a product lead's account changes the ranking or what's essential, and nobody removes an essential feature. Engineers can still affect what's cut, by changing a feature's needs or its name.
 - Only an engineer or an admin adds or edits a feature, or changes a match.
 - A feature isn't removed while it's needed or switched off, and a match isn't deleted while it has one off, or while someone else is on duty for it.

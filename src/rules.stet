@@ -15,7 +15,11 @@ pub fn new_user_names_differ(before: State, after: State) -> Bool {
 }
 
 pub fn new_user_names_read_as_compared(before: State, after: State) -> Bool {
-  after.names.all_new_values(before.names, name => name, name => not name.chars.any(records.sets_direction))
+  after.names.all_new_values(
+    before.names,
+    name => name,
+    name => not name.chars.any(records.sets_direction),
+  )
 }
 
 // ## Features and the ranking

@@ -13,7 +13,7 @@ view HistoryScreen(before: Text? = none, of: Text = "") at "/history" in Shell {
       <h1>"History"</h1>
       <p>
         if of.is_empty() {
-          "Every change to a feature, the ranking, a match, a switch or an account."
+          "Every change to a feature, the ranking, a match or a switch, and to who may do what."
         } else {
           "Every change to one match and its switches."
         }
