@@ -1,9 +1,9 @@
 # Notes
 
 ## Open questions
-The brief doesn't settle this. It says what the app does until the owner decides.
+Neither the brief nor a ticket settles this. It says what the app does until the owner decides.
 
-- **Do matches that overlap share their servers?** Each match is planned alone, so enter a busy afternoon as one match, with the whole crowd. "Load now" and the warnings only go by this match's ticks. So if someone switches a feature on for one match while another has it ticked off, the other's desk shows too low a load. The list for switching back on never asks for that, unless the feature has to stay on. The alternative is one tick for each real switch, shared by all matches.
+- **Should a card on the first screen count every feature that's off?** Its "1 off" counts just the ticks that its own match made, while that match's checklist and desk go by all of them. The alternative puts the same number on every card of the season.
 
 ## Rules that must always hold
 ### Who may do what
@@ -12,14 +12,15 @@ The brief doesn't settle this. It says what the app does until the owner decides
 | A visitor | See nothing. People join only by invitation |
 | A viewer | See every feature, the ranking, every plan and the history, and change none of them |
 | An engineer | Also enter features and matches, and go on duty for a match |
-| The engineer on duty | Also tick that match's switches, count its crowd and call full time |
+| The engineer on duty | Also tick off switches for that match, clear ticks, count its crowd and call full time |
 | A product lead | See what a viewer does, rank the features and mark them as essential |
 | An admin | Do what an engineer does, invite people, give roles and see email addresses |
 
 - Only a product lead can change the ranking, or what's essential. Not even an admin can.
 - Only an engineer can enter a feature's load and what it needs, or change a match.
 - Only a product lead can remove a ranked feature, since that changes the ranking. Nobody can remove an essential one.
-- Only the engineer on duty can count the crowd or tick a switch, and the tick is in their own name.
+- Only the engineer on duty can count a match's crowd or tick off a switch for it, and the tick is in their own name.
+- The engineer on duty for any open match may clear any tick. Duty for a finished match only covers the features that it ticked off.
 - Nobody is put on duty by someone else. Only an admin can take someone else off duty without taking over.
 
 ### The plan
@@ -29,18 +30,22 @@ The brief doesn't settle this. It says what the app does until the owner decides
 - It stops as soon as the load fits. A load that equals the capacity fits.
 - The crowd that it gives for a cut is the smallest that doesn't fit without that cut.
 - It reports a shortfall exactly when the load doesn't fit with every possible cut made.
+- With a match's cuts made, the load of all the open matches that are busy fits at every moment of its spell, or a shortfall is reported. That's for totals up to a billion.
+- A match with no partners is planned for its own crowd and capacity.
 - Working down the plan, or the list for switching back on, strands no feature at any switch, except within a circle.
-- After full time, every feature that's off is listed to go back on. It's marked to wait while an unfinished match is counting on it or one of its needs being off, or while only another match can switch on what it needs.
-- A feature is warned of exactly when it's on and this match has ticked off something that it needs, however indirectly.
+- After full time, every feature that the match ticked off is listed to go back on. It's marked to wait while it's in the plan, reserve apart, of an open match that's counted or overlaps this one, or while another match has off something that it needs.
+- A feature is warned of exactly when it's on and any match has ticked off something that it needs, however indirectly.
 - The duty desk's figures agree with the plan's whenever the same features are off.
 
 ### The records
 - Nobody is given someone else's name, whatever its capitals, spaces or invisible characters.
+- No two open matches disagree on whether a feature is off. Ticking off what's already off changes nothing, and clearing a feature clears every tick that was saved for it.
+- A tick belongs to the match that made it, and clearing it goes in that match's log, whoever does it.
 - Nobody can tick off an essential feature, or anything that one needs.
 - A feature can't be removed while another needs it, or while it's switched off.
-- A match can't be deleted while it has a feature switched off, or while someone else is on duty for it.
-- Full time keeps the features and the ranking of that moment.
-- After full time a match's figures and plan stay as they were, and its switches can only go back on.
+- A match can't be deleted while it has a tick of its own, or while someone else is on duty for it.
+- Full time keeps the features and the ranking of that moment, and the plan's crowd, capacity and partners' names.
+- After full time a match's figures and plan stay as they were, whatever is done to another match, and its switches can only go back on.
 - Every change to a feature, the ranking, a match or a switch is in the history, which nobody can rewrite.
 - Every invitation, withdrawal, change of role, disabling and enabling is in the history, and only admins see email addresses.
 
@@ -61,14 +66,24 @@ The brief doesn't settle this. It says what the app does until the owner decides
 - Features may need each other in a circle, and then go off together. None may need itself.
 - A feature that stops being essential goes back to its old place in the ranking, if it had one.
 - Until full time, a plan follows each change to the features and the ranking at once.
-- A plan is for the expected crowd, or for the latest count if that's larger.
+- A match is busy for 1 to 1,440 whole minutes, and for 120 unless someone changes that. Its spell runs that long from kick-off, and excludes its end.
+- Two open matches are partners if their spells overlap, or if both have been counted. Today's date and time play no part. Partners are named by kick-off, and then oldest first.
+- A match's own crowd is the expected one, or its latest count if that's larger. Its plan is for the busiest moment of its spell, adding up the own crowds of the open matches that are busy then.
+- The counted total adds up all open matches' latest counts. Once a match is counted, its "Load now" and "Due now" go by that total, and so does its plan if that's larger. Its desk then shows the total, if it has partners.
+- A plan and its desk use the lowest capacity among the match and its partners. The match's "Expected crowd" and "Server capacity", and the crowd beside the date on its card, are still its own.
+- A total over a billion fans counts as a billion. The match's screen and its card warn of that, and its screen still does after full time.
+- A match that finished before matches had partners keeps its lone plan. Reopening plans a match afresh.
+- Every open match's checklist, desk and alerts go by all the ticks, even a finished match's. Another match's tick shows who made it, when, and for which match.
+- A feature that was saved as ticked off for several matches shows its earliest tick. Clearing it adds a line to each of their logs.
+- A feature that waits for a plan names the first match that still needs it off, in the order of partners.
+- A finished match's screen has the first screen's reminders of what other finished matches have left off.
 - A tick records what someone did, and doesn't work the real switch. So ticks may come in any order and go beyond the plan.
 - A warning names the ticked-off features that the broken one needs directly, or through features that are still on, in the order of the ranking. "Load now" still counts a broken feature.
-- If a feature becomes essential while it's off, its tick stays, and that match's screen asks for it to be switched back on.
+- If a feature becomes essential while it's off, its tick stays, and every open match's screen asks for it to be switched back on.
 - Any engineer may take over duty. Someone who is disabled, or stops being an engineer, comes off duty for their open matches.
 - Features are listed to go back on in the reverse of the order of cuts. That list and the warnings go by the features and the ranking as they are now, even after full time.
 - A match stays open past its kick-off until full time is called, and the engineer on duty can reopen it. A kick-off may be in the past.
 - Reopening asks first, since the plan that was kept at full time is then lost. Cancelling changes nothing.
 - A match that has finished can't be deleted. Finished matches are kept for ever, with no cap.
-- The history says which of a match's or a feature's details an edit changed. It gives a kick-off in UTC.
+- The history says which of a match's or a feature's details an edit changed. It gives a kick-off in UTC. The line for a new match says how long it's busy, unless that's 120 minutes.
 - Several people may be product leads. Admins choose them, and nobody approves that.
