@@ -11,6 +11,10 @@ pub type Crowd = Int where 0 <= it <= max_crowd, "Enter a crowd of up to a billi
 // The requests a second that the servers can take.
 pub type Capacity = Int where 1 <= it <= 1_000_000_000, "Enter a capacity from 1 to a billion."
 
+// How long a match keeps the servers busy, from its kick-off.
+pub type Minutes = Int where 1 <= it <= 1_440, "Enter whole minutes from 1 to 1,440."
+
+pub const usual_minutes = 120
 pub const max_crowd = 1_000_000_000
 pub const max_features = 200
 pub const max_needs = 10

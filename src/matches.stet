@@ -4,7 +4,7 @@ import time
 import server/backend { Tx, User }
 import ../share/dependencies { Feature }
 import ../share/overlaps { OtherTick }
-import ../share/units { Capacity, Crowd }
+import ../share/units { Capacity, Crowd, Minutes, usual_minutes }
 import ./access
 import ./account
 import ./history
@@ -12,11 +12,17 @@ import ./records { Name, SavedMatch }
 import ./state { State }
 
 // What an engineer types.
-pub data Fixture { name: Name, kickoff: Moment, expected_crowd: Crowd, capacity: Capacity }
+pub data Fixture {
+  name: Name,
+  kickoff: Moment,
+  busy_minutes: Minutes = usual_minutes,
+  expected_crowd: Crowd,
+  capacity: Capacity,
+}
 
 fn Fixture.new(saved: SavedMatch) -> Fixture {
-  SavedMatch { name, kickoff, expected_crowd, capacity, .. } = saved
-  Fixture { name, kickoff, expected_crowd, capacity }
+  SavedMatch { name, kickoff, busy_minutes, expected_crowd, capacity, .. } = saved
+  Fixture { name, kickoff, busy_minutes, expected_crowd, capacity }
 }
 
 pub data Engineer { id: Text, name: Text }
@@ -85,9 +91,9 @@ export query one(user: User, db: State, id: Text) -> MatchDay {
 
 export mutation add(user: User, edit db: State, edit tx: Tx, fixture: Fixture) -> Text {
   access.permit(user, :engineering)
-  Fixture { name, kickoff, expected_crowd, capacity } = fixture
+  Fixture { name, kickoff, busy_minutes, expected_crowd, capacity } = fixture
   id = tx.new_id()
-  db.matches.insert(id, SavedMatch { name, kickoff, expected_crowd, capacity })
+  db.matches.insert(id, SavedMatch { name, kickoff, busy_minutes, expected_crowd, capacity })
   history.record(edit db, edit tx, "added the match, {figures(fixture)}", match_id: id)
   id
 }
@@ -102,8 +108,16 @@ export mutation update(
   saved = access.match_to_edit(db, user, id)
   fixture = change.over(Fixture(saved))
   if fixture != Fixture(saved) {
-    Fixture { name, kickoff, expected_crowd, capacity } = fixture
-    db.matches.put(id, SavedMatch { ..saved, name, kickoff, expected_crowd, capacity })
+    Fixture { name, kickoff, busy_minutes, expected_crowd, capacity } = fixture
+    db.matches.put(id, SavedMatch {
+      ..saved,
+      name,
+      kickoff,
+      busy_minutes,
+      expected_crowd,
+      capacity,
+    })
+
     deed = "changed the match: {differences(Fixture(saved), fixture)}"
     history.record(edit db, edit tx, deed, match_id: id)
   }
@@ -121,9 +135,17 @@ export mutation delete(user: User, edit db: State, edit tx: Tx, id: Text, seen: 
   db.matches.remove(id)
 }
 
+// The usual spell goes unsaid, as it does in the lines from before matches had one.
 fn figures(fixture: Fixture) -> Text {
   (crowd, capacity) = (fixture.expected_crowd.with_commas(), fixture.capacity.with_commas())
-  "expecting {crowd} fans with a capacity of {capacity}"
+  minutes = fixture.busy_minutes
+  spell = if minutes == usual_minutes {
+    ""
+  } else {
+    ", busy for {minutes.with_noun("minute", "minutes")}"
+  }
+
+  "expecting {crowd} fans with a capacity of {capacity}{spell}"
 }
 
 fn differences(was: Fixture, now: Fixture) -> Text {
@@ -137,11 +159,12 @@ fn differences(was: Fixture, now: Fixture) -> Text {
 }
 
 // Each field's label and value. The history is saved in words, so it can't use the reader's zone.
-fn in_words(fixture: Fixture) -> [(Text, Text); 4] {
-  Fixture { name, kickoff, expected_crowd, capacity } = fixture
+fn in_words(fixture: Fixture) -> [(Text, Text); 5] {
+  Fixture { name, kickoff, busy_minutes, expected_crowd, capacity } = fixture
   [
     ("name", name),
     ("kick-off", "{time.date(kickoff)} {time.time_of_day(kickoff)} UTC"),
+    (`"Busy for"`, busy_minutes.with_commas()),
     ("expected crowd", expected_crowd.with_commas()),
     ("capacity", capacity.with_commas()),
   ]

@@ -123,3 +123,45 @@ test "a new team is told where to start, and a match without features isn't call
       and tab.is_visible("No features yet")
   })
 }
+
+test "a match is busy for 120 minutes, or for any whole number up to a day's" with test_tabs {
+  play(() => {
+    (eve, _) = invited("eve", :engineer)
+    tab = eve.open_tab("/")
+    tab.click("Add a match")
+    expect tab.value("Busy for") == "120"
+    tab.type("Match", "Derby")
+    tab.type("Kick-off", "2027-03-06T15:00")
+    tab.type("Expected crowd", "5")
+    tab.type("Server capacity", "9")
+    tab.type("Busy for", "1440")
+    tab.click("Save")
+    expect tab.has_text(css(".scoreboard hgroup"), "Busy for 1,440 minutes")
+
+    tab.click("Edit")
+    range = "Enter whole minutes from 1 to 1,440."
+    for (wrong, message) in [("0", range), ("1,441", range), ("1.5", "Enter a whole number.")] {
+      tab.type("Busy for", wrong)
+      tab.click("Save")
+      expect tab.attribute("Busy for", "aria-invalid") == "true" and tab.is_focused("Busy for")
+      expect tab.is_visible(message)
+    }
+
+    tab.type("Busy for", "1")
+    tab.click("Save")
+    expect tab.has_text(css(".scoreboard hgroup"), "Busy for 1 minute")
+    expect deeds(eve)[..2] == [
+      `eve changed the match: "Busy for" from 1,440 to 1`,
+      "eve added the match, expecting 5 fans with a capacity of 9, busy for 1,440 minutes",
+    ]
+  })
+}
+
+test "the server refuses a spell that the form would" {
+  play(() => {
+    (eve, minutes) = (invited("eve", :engineer).0, each("0", "1441", "1.5", "90"))
+    figures = `"name":"Derby","kickoff":"2027-03-06T15:00:00Z","expected_crowd":5,"capacity":9`
+    _ = eve.post("/_calls/matches/add", "\{\"fixture\":\{{figures},\"busy_minutes\":{minutes}}}")
+    expect eve.send(Server.matches.list()).size == if minutes == "90" { 1 } else { 0 }
+  })
+}

@@ -1,6 +1,6 @@
 // The rows that the server saves. A form shows the message that follows each `where`.
 import unicode
-import ../share/units { Capacity, Crowd, Rate }
+import ../share/units { Capacity, Crowd, Minutes, Rate, usual_minutes }
 
 pub type Name = Text
   where not unicode.trim(it).is_empty() and it.char_count() <= 80,
@@ -44,6 +44,7 @@ pub data SavedMatch {
   capacity: Capacity,
   on_duty: Text? = none,
   count: SavedCount? = none,
+  busy_minutes: Minutes = usual_minutes,
 }
 
 pub data SavedCount { crowd: Crowd, at: Moment }

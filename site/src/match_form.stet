@@ -40,6 +40,13 @@ pub view MatchDialog(game: Match?, on.close) {
         required
       />
       <Field
+        label="Busy for"
+        hint="The minutes from kick-off until the crowd has left the app."
+        inputmode="numeric"
+        value={edit @draft.busy_minutes}
+        required
+      />
+      <Field
         label="Expected crowd"
         hint="The most fans in the app at once."
         inputmode="numeric"

@@ -18,6 +18,7 @@ pub view Scoreboard(day: MatchDay, plan: Plan, is_engineer: Bool) {
         <h1>{@game.fixture.name}</h1>
         <p>
           {locale.date_time(@game.fixture.kickoff, :full)}
+          " · Busy for {@game.fixture.busy_minutes.with_noun("minute", "minutes")}"
           if @game.is_finished { " · Full time" }
         </p>
       </hgroup>
