@@ -10,7 +10,7 @@ import ./team { Team }
 
 with scenarios, test_tabs
 
-fn count_crowd(tab: BrowserTab, crowd: Int) {
+pub fn count_crowd(tab: BrowserTab, crowd: Int) {
   tab.type("Latest count", "{crowd}")
   tab.click("Update")
 }

@@ -4,6 +4,7 @@ import time
 import server/backend { Tx, User }
 import ../share/dependencies { Feature }
 import ../share/overlaps { OtherTick }
+import ../share/partners { Basis }
 import ../share/units { Capacity, Crowd, Minutes, usual_minutes }
 import ./access
 import ./account
@@ -29,11 +30,11 @@ pub data Engineer { id: Text, name: Text }
 pub data Count { crowd: Crowd, at: Moment }
 pub data Tick { feature_id: Text, person: Text, at: Moment }
 
-// `planned_crowd` is the expected crowd, or the latest count if that's larger.
+// `kept_crowd` is what a finished match's plan was for.
 pub data Match {
   key id: Text,
   fixture: Fixture,
-  planned_crowd: Crowd,
+  kept_crowd: Crowd?,
   count: Count?,
   on_duty: Engineer?,
   is_my_duty: Bool,
@@ -45,7 +46,7 @@ fn shown(db: State, user: User, id: Text, saved: SavedMatch) -> Match {
   Match {
     id,
     fixture: Fixture(saved),
-    planned_crowd: max(saved.expected_crowd, saved.count?.crowd else 0),
+    kept_crowd: if db.finishes.has(id) { saved.booking(id).own_crowd() } else { none },
     count: saved.count.map(it => Count { crowd: it.crowd, at: it.at }),
     on_duty: saved.on_duty.map(it => Engineer { id: it, name: account.name_of(db, it) }),
     is_my_duty: access.is_on_duty(user, saved),
@@ -67,15 +68,21 @@ export query list(user: User, db: State) -> List<Match> {
 // at full time. The real switches outlast that, so advice about those goes by `features_now`.
 pub data MatchDay {
   game: Match,
+  basis: Basis,
+  counted_total: Crowd?,  // This is none until the match has been counted itself.
   features: List<Feature>,
   features_now: List<Feature>,
   other_ticks: List<OtherTick>,
 }
 
 export query one(user: User, db: State, id: Text) -> MatchDay {
+  (saved, schedule) = (access.any_match(db, id), db.schedule())
+  booking = saved.booking(id)
   features_now = db.catalog().in_order()
   MatchDay {
-    game: shown(db, user, id, access.any_match(db, id)),
+    game: shown(db, user, id, saved),
+    basis: if db.finishes.has(id) { booking.alone() } else { schedule.basis(booking) },
+    counted_total: saved.count.map(_ => schedule.counted.crowd()),
     features: db.finishes.get(id)?.in_order() else features_now,
     features_now,
     other_ticks: db.ticks.all()

@@ -12,7 +12,7 @@ pub table Item | title: Str  | need: Str {
   polls        | "Polls"     | ""
 }
 
-pub type Game = derby | cup
+pub type Game = derby | cup | final
 
 pub table Turnout | fans: Int {
   low             | 40_000
@@ -20,11 +20,23 @@ pub table Turnout | fans: Int {
   high            | 80_000
 }
 
+// When a match is busy, from the `first` hour, and the capacity that it has then.
+pub table Slot | first: Int | hours: Int | capacity: Int {
+  early        | 13         | 2          | 1_000
+  usual        | 15         | 2          | 1_000
+  long         | 14         | 4          | 1_200
+  late         | 17         | 1          | 800
+}
+
+// A plan's crowd, capacity and partners' names.
+pub type PlainBasis = (Int, Int, List<Text>)
+
 pub type MatchAction =
   | go_on_duty
   | step_down
   | count(Turnout)
   | forecast(Turnout)
+  | move(Slot)
   | flip(Item)  // Switches it off if it's on, and on if it's off.
   | whistle     // Calls full time, or reopens the match.
   | delete
@@ -38,6 +50,7 @@ pub type Action =
 pub data PlainMatch {
   on_duty: Person? = :eve,
   expected: Int = 60_000,
+  slot: Slot = :usual,
   count: Int? = none,
   off: List<Item> = [],
   kept: List<(Text, Bool)>? = none,  // the lineup at full time
@@ -54,6 +67,43 @@ pub data Model {
 pub fn Model.lineup(self) -> List<(Text, Bool)> {
   in_order = @ranked + @items.filter(item => not @ranked.has(item))
   in_order.map(item => (Text(item.title), @essential.has(item)))
+}
+
+fn PlainMatch.is_busy(self, hour: Int) -> Bool { @slot.first <= hour < @slot.first + @slot.hours }
+
+fn PlainMatch.meets(self, other: PlainMatch) -> Bool {
+  List.filled_by(24, hour => hour).any(hour => @is_busy(hour) and other.is_busy(hour))
+}
+
+// By kick-off, and then oldest first.
+fn Model.open(self) -> List<(Game, PlainMatch)> {
+  open = @games.map((game, plain) => (game, copy plain)).filter(it => it.1.kept is none)
+  open.sorted_by(((game, plain)) => (plain.slot.first, Int(game)))
+}
+
+pub fn Model.counted(self) -> Int { @open().sum(it => it.1.count else 0) }
+
+pub fn Model.basis(self, game: Game) -> PlainBasis {
+  ours = @games[game]
+  if ours.kept is not none {
+    return (max(ours.expected, ours.count else 0), ours.slot.capacity, [])
+  }
+
+  var crowd = if ours.count is none { 0 } else { @counted() }
+  for hour in 0..24 {
+    busy = @open().filter(it => ours.is_busy(hour) and it.1.is_busy(hour))
+    crowd = max(crowd, busy.sum(it => max(it.1.expected, it.1.count else 0)))
+  }
+
+  var capacity = ours.slot.capacity, names = List<Text>()
+  for (other, theirs) in @open() {
+    are_counted = ours.count is not none and theirs.count is not none
+    if other == game or not (ours.meets(theirs) or are_counted) { continue }
+    capacity = min(capacity, theirs.slot.capacity)
+    names.push(other.name)
+  }
+
+  (crowd, capacity, names)
 }
 
 pub fn Model.allows(self, person: Person, action: Action) -> Bool {
@@ -81,7 +131,7 @@ fn Model.allows_engineer(self, plain: PlainMatch, is_on_duty: Bool, deed: MatchA
     :go_on_duty => true
     :step_down | :whistle => is_on_duty
     :count(_) => is_on_duty and is_open
-    :forecast(_) => is_open
+    :forecast(_) | :move(_) => is_open
     :flip(item) if plain.off.has(item) => is_on_duty
     :flip(item) => {
       has_to_stay = @essential.any(it => it == item or it.need == item.title)
@@ -109,6 +159,7 @@ pub fn Model.apply(edit self, person: Person, action: Action) {
         :step_down => @games[game].on_duty = none
         :count(turnout) => @games[game].count = turnout.fans
         :forecast(turnout) => @games[game].expected = turnout.fans
+        :move(slot) => @games[game].slot = slot
         :flip(item) => flip(edit @games[game].off, item)
         :whistle => @games[game].kept = if @games[game].kept is none { some(lineup) } else { none }
         :delete => @games.retain((other, _) => other != game)

@@ -5,9 +5,10 @@ import server/scenarios
 import ./history { deeds }
 import ./main { play }
 import ./people { invited }
-import ./team { Team }
+import ./team { Team, fixture }
 import ./features
 import ./duty
+import ./matches
 
 with scenarios
 
@@ -102,7 +103,8 @@ test "the ranking shows its effect on a chosen match" with test_tabs {
   play(() => {
     team = Team()
     team.eve.send(Server.duty.call_full_time(team.start_match(5, name: "Last week")))
-    _ = (team.add_match("Derby", 60_000), team.add_match("Final", 100_000))
+    _ = team.add_match("Derby", 60_000)
+    _ = team.eve.send(Server.matches.add(fixture("Final", 100_000, "2027-05-01T19:00:00Z")))
     tab = team.pat.open_tab("/ranking")
     expect tab.texts(css(".effect"))
       == ["Off from 50,001 fans", "On up to 62,500 fans", "On up to 62,500 fans"]

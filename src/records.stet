@@ -1,5 +1,6 @@
 // The rows that the server saves. A form shows the message that follows each `where`.
 import unicode
+import ../share/partners { Booking }
 import ../share/units { Capacity, Crowd, Minutes, Rate, usual_minutes }
 
 pub type Name = Text
@@ -45,6 +46,11 @@ pub data SavedMatch {
   on_duty: Text? = none,
   count: SavedCount? = none,
   busy_minutes: Minutes = usual_minutes,
+}
+
+pub fn SavedMatch.booking(self, id: Text) -> Booking {
+  SavedMatch { name, kickoff, busy_minutes, expected_crowd, capacity, .. } = self
+  Booking { id, name, kickoff, busy_minutes, expected_crowd, count: @count?.crowd, capacity }
 }
 
 pub data SavedCount { crowd: Crowd, at: Moment }

@@ -7,9 +7,10 @@ import ./model { Action, Game, Item, MatchAction, Model, Person, PlainMatch }
 import ./people { invited }
 import ./team { Team, fixture }
 import ../share/dependencies { Feature }
+import ../share/partners { Basis }
 import ./duty
 import ./features
-import ./matches
+import ./matches { Fixture }
 import ./ranking
 
 with scenarios
@@ -43,6 +44,15 @@ fn World.send(self, model: Model, person: Person, action: Action) {
   }
 }
 
+fn as_typed(game: Game, plain: PlainMatch) -> Fixture {
+  typed = fixture(game.name, plain.expected, "2027-03-06T{plain.slot.first}:00:00Z")
+  Fixture { ..typed, busy_minutes: 60 * plain.slot.hours, capacity: plain.slot.capacity }
+}
+
+fn change(client: TestClient, id: Text, was: Fixture, now: Fixture) {
+  _ = client.send(Server.matches.update(id, Edit.of(was, now)))
+}
+
 fn World.send_for_match(
   self,
   client: TestClient,
@@ -50,7 +60,7 @@ fn World.send_for_match(
   plain: PlainMatch,
   deed: MatchAction,
 ) {
-  (id, shown) = (@match_ids[Int(game)], fixture(game.name, plain.expected))
+  (id, shown) = (@match_ids[Int(game)], as_typed(game, plain))
   match deed {
     :go_on_duty => {
       holder = client.send(Server.matches.list()).first_where(it => it.id == id)?.on_duty?.id
@@ -58,9 +68,9 @@ fn World.send_for_match(
     }
     :step_down => client.send(Server.duty.step_down(id))
     :count(turnout) => client.send(Server.duty.count_crowd(id, turnout.fans))
-    :forecast(turnout) => {
-      _ = client.send(Server.matches.update(id, Edit.of(shown, fixture(game.name, turnout.fans))))
-    }
+    :forecast(turnout) =>
+      change(client, id, shown, Fixture { ..shown, expected_crowd: turnout.fans })
+    :move(slot) => change(client, id, shown, as_typed(game, PlainMatch { ..plain, slot }))
     :flip(item) => client.send(Server.duty.tick(id, @id(item), not plain.off.has(item)))
     :whistle if plain.kept is none => client.send(Server.duty.call_full_time(id))
     :whistle => client.send(Server.duty.reopen(id))
@@ -82,7 +92,12 @@ fn World.expect_to_show(self, model: Model) {
     expect day.game.is_finished == (plain.kept is not none)
     expect day.game.on_duty?.name == plain.on_duty.map(it => Text(it.name))
     expect day.game.count?.crowd == plain.count
-    expect day.game.planned_crowd == max(plain.expected, plain.count else 0)
+    Basis { total, capacity, partners } = day.basis
+    expect (total.fans, capacity, partners) == model.basis(game)
+    if plain.kept is none {
+      expect day.counted_total == plain.count.map(_ => model.counted())
+    }
+
     expect day.game.ticks.map(it => it.feature_id).sorted() == plain.off.map(it => @id(it)).sorted()
   }
 }

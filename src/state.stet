@@ -6,6 +6,7 @@ import server/store
 import ./catalog { Catalog }
 import ./records { Ranking, SavedEntry, SavedFeature, SavedMatch, SavedTick }
 import ../share/dependencies { is_protected }
+import ../share/partners { Schedule }
 import ../share/roles { Role }
 import ./rules
 
@@ -61,6 +62,11 @@ pub fn State.catalog(self) -> Catalog {
 
   // The oldest has to come first, and a walk's `to_map` promises no order.
   Catalog { features: Map.of(@features.all().to_list(), row => row), ranking: @ranking }
+}
+
+pub fn State.schedule(self) -> Schedule {
+  open = @matches.all().to_list().filter(((id, _)) => not @finishes.has(id))
+  Schedule(open.map(((id, saved)) => saved.booking(id)))
 }
 
 pub fn State.protects(self, feature_id: Text) -> Bool {

@@ -48,7 +48,7 @@ pub view Checklist(day: MatchDay, plan: Plan) {
 }
 
 view Ceiling(day: MatchDay, plan: Plan) {
-  if progress.ceiling(day.features, plan, day.game.fixture.capacity) is some(crowd) {
+  if progress.ceiling(day.features, plan, day.basis.capacity) is some(crowd) {
     <p class="alert ceiling">
       "From {crowd.with_commas()} fans there's nothing left to cut, and only more capacity will do."
     </p>
@@ -56,10 +56,10 @@ view Ceiling(day: MatchDay, plan: Plan) {
 }
 
 view StepCard(day: MatchDay, step: Step, number: Int) {
-  live saving = step.saving(day.game.planned_crowd)
+  live saving = step.saving(day.basis.total.crowd())
   live is_done = not day.game.is_finished and progress.is_done(step, ids_off(day.game))
   live is_due =
-    not day.game.is_finished and not @is_done and (day.game.count?.crowd else 0) >= step.from_crowd
+    not day.game.is_finished and not @is_done and (day.counted_total else 0) >= step.from_crowd
 
   <div class="step" class.done={@is_done} class.due={@is_due}>
     <div class="when">

@@ -17,7 +17,7 @@ pub view DutyDesk(day: MatchDay, is_engineer: Bool) {
       if is_engineer { <DutyButtons game={day.game}/> }
     </div>
     if not day.game.is_finished {
-      <CrowdNow game={day.game}/>
+      <CrowdNow day={day}/>
       <LoadNow day={day}/>
     }
   </div>
@@ -68,7 +68,9 @@ view DutyButtons(game: Match) {
   </div>
 }
 
-view CrowdNow(game: Match) {
+view CrowdNow(day: MatchDay) {
+  game = day.game
+
   <div>
     <h2>
       "Crowd"
@@ -79,6 +81,9 @@ view CrowdNow(game: Match) {
     <p class="reading">
       if game.count is some(count) { "{count.crowd.with_commas()} fans" } else { "Not counted" }
     </p>
+    if day.counted_total is some(total) and not day.basis.partners.is_empty() {
+      <small class="muted in-all">"{total.with_commas()} fans in all"</small>
+    }
     if game.is_my_duty {
       <form
         class="row screen-only"
@@ -105,12 +110,12 @@ view CrowdNow(game: Match) {
 
 view LoadNow(day: MatchDay) {
   live demand = progress.demand_now(day.features, ids_off(day.game))
-  live capacity = day.game.fixture.capacity
+  live capacity = day.basis.capacity
 
   <div>
     <h2>"Load now"</h2>
-    if day.game.count is some(count) {
-      load = plans.load(@demand, count.crowd)
+    if day.counted_total is some(total) {
+      load = plans.load(@demand, total)
       <p class="reading" class.danger={load > @capacity}>
         "{plans.percent(load, @capacity).with_commas()}% of capacity"
       </p>

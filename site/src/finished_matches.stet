@@ -9,11 +9,11 @@ data MatchRow { id: Text, name: Text, kickoff: Moment, crowd: Int, engineer: Tex
 MatchRow is fields.Fields
 
 pub view FinishedMatches(games: [Match]) {
-  live rows = games.map(game => MatchRow {
+  live rows = games.filter_map(game => MatchRow {
     id: game.id,
     name: game.fixture.name,
     kickoff: game.fixture.kickoff,
-    crowd: game.planned_crowd,
+    crowd: try game.kept_crowd,
     engineer: game.on_duty?.name else "",
   })
 

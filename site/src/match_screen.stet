@@ -18,7 +18,7 @@ view MatchScreen(id: Text) at "/matches/{id}" in Shell {
   live day = await Server.matches.one(id)
   live log = await Server.history.latest(none, id)
   live planner = Planner(@day.features)
-  live plan = @planner.plan(@day.game.planned_crowd, @day.game.fixture.capacity)
+  live plan = @day.basis.plan(@planner)
 
   <title>{@day.game.fixture.name}</title>
   <Scoreboard day={@day} plan={@plan} is_engineer={@me.is_engineer}/>
@@ -29,10 +29,10 @@ view MatchScreen(id: Text) at "/matches/{id}" in Shell {
     <aside class="stack">
       if not @day.features.is_empty() {
         <LoadChart
-          key={@day.game.planned_crowd}
+          key={@day.basis.total.crowd()}
           planner={@planner}
-          planned_crowd={@day.game.planned_crowd}
-          capacity={@day.game.fixture.capacity}
+          planned_crowd={@day.basis.total.crowd()}
+          capacity={@day.basis.capacity}
         />
       }
       <NeverCut features={@day.features}/>

@@ -2,6 +2,7 @@
 import icons { Icon }
 import locale
 import ../../share/dependencies { Feature }
+import ../../share/partners { Basis }
 import ../../share/plans { Plan, Planner }
 import ../../src/account
 import ../../src/features
@@ -9,6 +10,7 @@ import ../../src/matches { Match }
 import ./finished_matches { FinishedMatches }
 import ./layout { Shell }
 import ./match_form { MatchDialog }
+import ./together { PlannedWith, booking_of, schedule_of }
 import ./verdict { Verdict }
 
 view MatchesScreen() at "/" in Shell {
@@ -17,6 +19,7 @@ view MatchesScreen() at "/" in Shell {
   live all_features = await Server.features.list()
   live planner = Planner(@all_features)
   live open = @games.filter(game => not game.is_finished)
+  live schedule = schedule_of(@open)
   live finished = @games.filter(game => game.is_finished)
   var is_adding = false
 
@@ -39,8 +42,15 @@ view MatchesScreen() at "/" in Shell {
   }
   <ul class="fixtures">
     for game in @open {
-      plan = @planner.plan(game.planned_crowd, game.fixture.capacity)
-      <li><MatchCard game={game} plan={plan} has_features={not @all_features.is_empty()}/></li>
+      basis = @schedule.basis(booking_of(game))
+      <li>
+        <MatchCard
+          game={game}
+          basis={basis}
+          plan={basis.plan(@planner)}
+          has_features={not @all_features.is_empty()}
+        />
+      </li>
     }
   </ul>
   if not @finished.is_empty() { <FinishedMatches games={@finished}/> }
@@ -86,15 +96,16 @@ view Reminders(all_features: [Feature], finished: [Match]) {
   }
 }
 
-view MatchCard(game: Match, plan: Plan, has_features: Bool) {
+view MatchCard(game: Match, basis: Basis, plan: Plan, has_features: Bool) {
   <a class="card fixture" href="/matches/{game.id}">
     <div class="titled">
       <h2>{game.fixture.name}</h2>
       <small>
-        "{locale.date_time(game.fixture.kickoff)} · {game.planned_crowd.with_commas()} fans"
+        "{locale.date_time(game.fixture.kickoff)} · {booking_of(game).own_crowd().with_commas()} fans"
       </small>
     </div>
-    <LoadBar plan={plan} capacity={game.fixture.capacity}/>
+    <PlannedWith basis={basis}/>
+    <LoadBar plan={plan} capacity={basis.capacity}/>
     <div class="row">
       if has_features {
         <Verdict plan={plan}/>

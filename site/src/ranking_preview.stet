@@ -4,7 +4,7 @@ import ../../share/standings { Fate }
 import ../../src/matches { Match }
 import ./verdict { Verdict }
 
-pub view PreviewCard(games: [Match], shown: Match, plan: Plan, on.choose: Text) {
+pub view PreviewCard(games: [Match], shown: Match, crowd: Int, plan: Plan, on.choose: Text) {
   <section class="card stack preview">
     <label>
       "Show the effect on"
@@ -12,7 +12,7 @@ pub view PreviewCard(games: [Match], shown: Match, plan: Plan, on.choose: Text) 
         for game in games { <option value={game.id}>{game.fixture.name}</option> }
       </select>
     </label>
-    <p class="row"><span>"{shown.planned_crowd.with_commas()} fans"</span><Verdict plan={plan}/></p>
+    <p class="row"><span>"{crowd.with_commas()} fans"</span><Verdict plan={plan}/></p>
   </section>
 }
 

@@ -12,6 +12,7 @@ import ../../src/matches { Match }
 import ../../src/ranking
 import ./layout { Shell }
 import ./ranking_preview { Effect, PreviewCard }
+import ./together { booking_of, schedule_of }
 
 view RankingScreen(edit preview: Text = "") at "/ranking" in Shell {
   live me = await Server.account.me()
@@ -19,7 +20,8 @@ view RankingScreen(edit preview: Text = "") at "/ranking" in Shell {
   live games = await Server.matches.list()
   live open = @games.filter(it => not it.is_finished)
   live previewed: Match? = @open.get(@open.find_where(it => it.id == @preview) else 0)
-  live plan = @previewed.map(it => Planner(@all).plan(it.planned_crowd, it.fixture.capacity))
+  live basis = @previewed.map(it => schedule_of(@open).basis(booking_of(it)))
+  live plan = @basis.map(it => it.plan(Planner(@all)))
   live explained = standings(@all)
   live ranked = @explained.filter(it => it.place is not none)
 
@@ -43,8 +45,14 @@ view RankingScreen(edit preview: Text = "") at "/ranking" in Shell {
       <RankedList ranked={@ranked} plan={@plan} may_change={@me.is_product_lead}/>
     </section>
     <aside class="stack">
-      if @previewed is some(game) and @plan is some(plan) {
-        <PreviewCard games={@open} shown={game} plan={plan} on.choose={@preview = value}/>
+      if @previewed is some(game) and @basis is some(basis) and @plan is some(plan) {
+        <PreviewCard
+          games={@open}
+          shown={game}
+          crowd={basis.total.crowd()}
+          plan={plan}
+          on.choose={@preview = value}
+        />
       }
       <OutsideTheRanking all={@explained} may_change={@me.is_product_lead}/>
     </aside>

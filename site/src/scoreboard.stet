@@ -7,6 +7,7 @@ import widgets/dialog
 import ../../share/plans { Plan }
 import ../../src/matches { Match, MatchDay }
 import ./match_form { MatchDialog }
+import ./together { PlannedWith }
 
 pub view Scoreboard(day: MatchDay, plan: Plan, is_engineer: Bool) {
   live game = day.game
@@ -37,6 +38,7 @@ pub view Scoreboard(day: MatchDay, plan: Plan, is_engineer: Bool) {
       <Figure label="With everything on" amount={plan.full_load} unit="req/s"/>
       <Figure label="After the plan" amount={plan.load} unit="req/s"/>
     </dl>
+    <PlannedWith basis={day.basis}/>
     <Outlook day={day} plan={plan}/>
   </div>
   if @is_editing {
@@ -49,8 +51,7 @@ view Figure(label: Str, amount: Int, unit: Str) {
 }
 
 view Outlook(day: MatchDay, plan: Plan) {
-  capacity = day.game.fixture.capacity
-  spare = (capacity - plan.load).with_commas()
+  spare = (day.basis.capacity - plan.load).with_commas()
 
   if day.features.is_empty() {
     <p class="alert">"There's no plan yet, since no features have been entered."</p>
@@ -69,9 +70,9 @@ view Outlook(day: MatchDay, plan: Plan) {
   } else {
     <p class="alert success">"Everything can stay on, with {spare} req/s to spare."</p>
   }
-  if day.game.planned_crowd > day.game.fixture.expected_crowd {
+  if (day.game.count?.crowd else 0) > day.game.fixture.expected_crowd {
     <p class="alert warning">
-      "The crowd is larger than expected, so this plan is for {day.game.planned_crowd.with_commas()} fans."
+      "The crowd is larger than expected, so this plan is for {day.basis.total.crowd().with_commas()} fans."
     </p>
   }
 }
