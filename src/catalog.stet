@@ -1,9 +1,13 @@
 // Joins what the engineers know about the features with what the product lead has decided.
 import ../share/dependencies { Feature, has_unique_ids }
-import ./records { Ranking, SavedFeature }
+import ./records { Finish, Ranking, SavedFeature }
 
 // `features` is by id, with the oldest first.
 pub data Catalog { features: Map<Text, SavedFeature>, ranking: Ranking }
+
+pub fn kept_at(finish: Finish) -> Catalog {
+  Catalog { features: finish.features, ranking: finish.ranking }
+}
 
 pub fn Catalog.shown(self, id: Text, saved: SavedFeature) -> Feature {
   SavedFeature { name, rate, needs, instructions } = saved

@@ -88,11 +88,11 @@ fn check_may_go_off(db: State, id: Text, feature_id: Text) {
   }
 }
 
-// Saves the features and the ranking with the match, so that later changes don't rewrite its plan.
+// Saves all that the plan goes by with the match, so that later changes don't rewrite its plan.
 export mutation call_full_time(user: User, edit db: State, edit tx: Tx, id: Text) {
-  _ = access.match_on_duty(db, user, id)
+  saved = access.match_on_duty(db, user, id)
   if db.finishes.has(id) { return }
-  db.finishes.insert(id, db.catalog())
+  db.finishes.insert(id, db.finish(id, saved))
   history.record(edit db, edit tx, "called full time", match_id: id)
 }
 

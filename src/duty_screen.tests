@@ -161,7 +161,7 @@ test "full time lists what to switch back on, and names another match that has i
     tab = team.eve.open_tab("/matches/{id}")
     tab.click("Full time")
     tab.click("Call full time")
-    expect tab.is_visible("The plan had 1 feature off, and 40 req/s to spare.")
+    expect tab.is_visible("The plan had 3 features off, and 400 req/s to spare.")
     expect tab.texts(css(".held .warning")) == ["Ticked off for Cup tie"]
     pat = team.pat.open_tab("/matches/{id}")
     expect pat.texts(css(".held strong")) == ["Polls"] and pat.count(css("main button")) == 0

@@ -8,6 +8,7 @@ import ../share/partners { Basis }
 import ../share/units { Capacity, Crowd, Minutes, usual_minutes }
 import ./access
 import ./account
+import ./catalog
 import ./history
 import ./records { Name, SavedMatch }
 import ./state { State }
@@ -46,7 +47,7 @@ fn shown(db: State, user: User, id: Text, saved: SavedMatch) -> Match {
   Match {
     id,
     fixture: Fixture(saved),
-    kept_crowd: if db.finishes.has(id) { saved.booking(id).own_crowd() } else { none },
+    kept_crowd: db.kept_basis(id, saved)?.total.crowd(),
     count: saved.count.map(it => Count { crowd: it.crowd, at: it.at }),
     on_duty: saved.on_duty.map(it => Engineer { id: it, name: account.name_of(db, it) }),
     is_my_duty: access.is_on_duty(user, saved),
@@ -77,13 +78,12 @@ pub data MatchDay {
 
 export query one(user: User, db: State, id: Text) -> MatchDay {
   (saved, schedule) = (access.any_match(db, id), db.schedule())
-  booking = saved.booking(id)
   features_now = db.catalog().in_order()
   MatchDay {
     game: shown(db, user, id, saved),
-    basis: if db.finishes.has(id) { booking.alone() } else { schedule.basis(booking) },
+    basis: db.kept_basis(id, saved) else schedule.basis(saved.booking(id)),
     counted_total: saved.count.map(_ => schedule.counted.crowd()),
-    features: db.finishes.get(id)?.in_order() else features_now,
+    features: db.finishes.read(id, it => catalog.kept_at(it).in_order()) else features_now,
     features_now,
     other_ticks: db.ticks.all()
       .keys()

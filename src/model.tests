@@ -54,6 +54,7 @@ pub data PlainMatch {
   count: Int? = none,
   off: List<Item> = [],
   kept: List<(Text, Bool)>? = none,  // the lineup at full time
+  kept_basis: PlainBasis = (0, 0, []),
 }
 
 pub data Model {
@@ -85,10 +86,7 @@ pub fn Model.counted(self) -> Int { @open().sum(it => it.1.count else 0) }
 
 pub fn Model.basis(self, game: Game) -> PlainBasis {
   ours = @games[game]
-  if ours.kept is not none {
-    return (max(ours.expected, ours.count else 0), ours.slot.capacity, [])
-  }
-
+  if ours.kept is not none { return ours.kept_basis }
   var crowd = if ours.count is none { 0 } else { @counted() }
   for hour in 0..24 {
     busy = @open().filter(it => ours.is_busy(hour) and it.1.is_busy(hour))
@@ -153,7 +151,7 @@ pub fn Model.apply(edit self, person: Person, action: Action) {
       @ranked.retain(it => it != item)
     }
     :at(game, deed) => {
-      lineup = @lineup()
+      (lineup, basis) = (@lineup(), @basis(game))
       match deed {
         :go_on_duty => @games[game].on_duty = person
         :step_down => @games[game].on_duty = none
@@ -161,7 +159,11 @@ pub fn Model.apply(edit self, person: Person, action: Action) {
         :forecast(turnout) => @games[game].expected = turnout.fans
         :move(slot) => @games[game].slot = slot
         :flip(item) => flip(edit @games[game].off, item)
-        :whistle => @games[game].kept = if @games[game].kept is none { some(lineup) } else { none }
+        :whistle if @games[game].kept is not none => @games[game].kept = none
+        :whistle => {
+          @games[game].kept = lineup
+          @games[game].kept_basis = basis
+        }
         :delete => @games.retain((other, _) => other != game)
       }
     }

@@ -1,6 +1,6 @@
 // The rows that the server saves. A form shows the message that follows each `where`.
 import unicode
-import ../share/partners { Booking }
+import ../share/partners { Basis, Booking, Total }
 import ../share/units { Capacity, Crowd, Minutes, Rate, usual_minutes }
 
 pub type Name = Text
@@ -54,6 +54,23 @@ pub fn SavedMatch.booking(self, id: Text) -> Booking {
 }
 
 pub data SavedCount { crowd: Crowd, at: Moment }
+
+// What a plan was for at full time. `fans` may be over a billion, and `partners` has their names.
+pub data SavedBasis { fans: Size, capacity: Capacity, partners: List<Text> }
+
+pub fn SavedBasis.new(basis: Basis) -> SavedBasis {
+  claim result.restored() == basis
+
+  SavedBasis { fans: basis.total.fans, capacity: basis.capacity, partners: basis.partners }
+}
+
+pub fn SavedBasis.restored(self) -> Basis {
+  Basis { total: Total { fans: @fans }, capacity: @capacity, partners: @partners }
+}
+
+// All that a match's plan went by at full time. `features` is by id, with the oldest first. `basis`
+// is none if the match finished when each was still planned alone.
+pub data Finish { features: Map<Text, SavedFeature>, ranking: Ranking, basis: SavedBasis? = none }
 
 // A feature that's switched off. Switching it back on removes the row.
 pub data SavedTick { user_id: Text, at: Moment }

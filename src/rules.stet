@@ -133,6 +133,14 @@ pub fn full_time_keeps_the_plan(before: State, after: State) -> Bool {
   })
 }
 
+pub fn full_time_keeps_the_basis(before: State, after: State) -> Bool {
+  after.finishes.all_changes(before.finishes, (id, was, now) => {
+    kept = now else return true
+    saved = before.matches.get(id) else return false
+    was is none and kept.basis?.restored() == before.schedule().basis(saved.booking(id))
+  })
+}
+
 // Duty can still change hands, since someone has to switch everything back on.
 pub fn finished_stay(before: State, after: State) -> Bool {
   same_figures = after.matches.all_changes(before.matches, (id, was, now) => {

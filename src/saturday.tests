@@ -188,5 +188,28 @@ test "a total over a billion counts as a billion, with a warning" {
     }
 
     expect team.pat.open_tab("/").count(css(".too-large")) == 2
+    call_full_time(eve)
+    expect eve.count(css(".too-large")) == 1 and sam.count(css(".too-large")) == 0
+  })
+}
+
+test "full time keeps a plan's crowd, capacity and partners, and reopening plans afresh" {
+  play(() => {
+    Saturday { team, eve, sam, derby, .. } = Saturday(cup_fans: 55_000)
+    change(sam, "Server capacity", "800")
+    call_full_time(eve)
+    change(sam, "Match", "Final")
+    change(sam, "Server capacity", "900")
+    count(sam, 70_000)
+    scenarios.kill()
+    scenarios.start([])
+    tab = team.eve.open_tab("/matches/{derby}")
+    expect planned_with(tab) == "Planned with Cup: 95,000 fans in all, with a capacity of 800."
+    expect tab.is_visible("The plan had 3 features off, and 325 req/s to spare.")
+    expect team.pat.open_tab("/").texts(css("td")).last() == "95,000"
+
+    tab.click("Reopen")
+    tab.click("Reopen match")
+    expect planned_with(tab) == "Planned with Final: 110,000 fans in all, with a capacity of 900."
   })
 }

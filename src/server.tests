@@ -94,6 +94,7 @@ fn World.expect_to_show(self, model: Model) {
     expect day.game.count?.crowd == plain.count
     Basis { total, capacity, partners } = day.basis
     expect (total.fans, capacity, partners) == model.basis(game)
+    expect day.game.kept_crowd == plain.kept.map(_ => plain.kept_basis.0)
     if plain.kept is none {
       expect day.counted_total == plain.count.map(_ => model.counted())
     }

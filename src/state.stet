@@ -4,9 +4,9 @@ import server/members
 import server/saved_state
 import server/store
 import ./catalog { Catalog }
-import ./records { Ranking, SavedEntry, SavedFeature, SavedMatch, SavedTick }
+import ./records { Finish, Ranking, SavedBasis, SavedEntry, SavedFeature, SavedMatch, SavedTick }
 import ../share/dependencies { is_protected }
-import ../share/partners { Schedule }
+import ../share/partners { Basis, Schedule }
 import ../share/roles { Role }
 import ./rules
 
@@ -48,9 +48,7 @@ pub type State {
   pub ranking: Ranking = Ranking {},
   pub matches: store.Table<Text, SavedMatch> = store.Table(),
   pub ticks: store.Table<(Text, Text), SavedTick> = store.Table(),  // by match and then feature
-
-  // For each match that has finished, the features and the ranking as they were at full time.
-  pub finishes: store.Table<Text, Catalog> = store.Table(),
+  pub finishes: store.Table<Text, Finish> = store.Table(),          // by match
   pub history: store.Table<Text, SavedEntry, store.InMemory, EntryIndexes> = store.Table(),
 }
 
@@ -67,6 +65,23 @@ pub fn State.catalog(self) -> Catalog {
 pub fn State.schedule(self) -> Schedule {
   open = @matches.all().to_list().filter(((id, _)) => not @finishes.has(id))
   Schedule(open.map(((id, saved)) => saved.booking(id)))
+}
+
+// What a match's plan was for at full time, or none if it's open.
+pub fn State.kept_basis(self, id: Text, saved: SavedMatch) -> Basis? {
+  // It goes by that match's own rows, which stay as they were, and so by no other match.
+  claim (result is none) == (@finishes.row(id) is none)
+  claim if @finishes.row(id) is some(finish) {
+    result == (finish.basis?.restored() else saved.booking(id).alone())
+  }
+
+  @finishes.read(id, finish => finish.basis?.restored() else saved.booking(id).alone())
+}
+
+// What full time would keep of an open match.
+pub fn State.finish(self, id: Text, saved: SavedMatch) -> Finish {
+  Catalog { features, ranking } = @catalog()
+  Finish { features, ranking, basis: SavedBasis(@schedule().basis(saved.booking(id))) }
 }
 
 pub fn State.protects(self, feature_id: Text) -> Bool {
@@ -207,6 +222,12 @@ pub State is saved_state.Stored {
       rules.full_time_keeps_the_plan(before, after),
     )
     proved require kept_plan
+
+    kept_basis = tx.keeps_rule(
+      "full time keeps the plan's crowd, capacity and partners",
+      rules.full_time_keeps_the_basis(before, after),
+    )
+    proved require kept_basis
 
     kept_finished =
       tx.keeps_rule("a finished match stays as it was", rules.finished_stay(before, after))

@@ -14,7 +14,7 @@ fn sample() -> State {
   tick(edit db, "quiz", "eve")
   db.matches.put("replay", SavedMatch { ..a_match(), on_duty: "eve", count: a_count(50) })
   db.matches.put("final", SavedMatch { ..a_match(), on_duty: "eve" })
-  db.finishes.put("final", db.catalog())
+  db.finishes.put("final", finish_of(db, "final"))
   db.history.insert("old", entry_by("eve"))
   db
 }
@@ -26,6 +26,8 @@ fn put_feature(edit db: State, id: Str, needs: List<Text> = []) {
 fn a_match() -> SavedMatch {
   SavedMatch { name: "A match", kickoff: Moment.epoch(), expected_crowd: 100, capacity: 100 }
 }
+
+fn finish_of(db: State, id: Str) -> Finish { db.finish(id, db.matches.get(id) else never) }
 
 fn a_count(crowd: Int) -> records.SavedCount { records.SavedCount { crowd, at: Moment.epoch() } }
 
@@ -253,15 +255,15 @@ test "saved rows are refused if something that they refer to has gone" {
 
 test "only the engineer on duty calls full time, or reopens a match" {
   person = each("eve", "ed")
-  expect is_allowed(person, :admin, db => db.finishes.put("derby", db.catalog()))
+  expect is_allowed(person, :admin, db => db.finishes.put("derby", finish_of(db, "derby")))
     == (person == "eve")
   expect is_allowed(person, :admin, db => db.finishes.remove("final")) == (person == "eve")
   expect not is_allowed(person, :product_lead, db => db.finishes.remove("final"))
 }
 
 // Whether Eve may call full time on the derby, and keep its plan with this edit.
-fn may_keep(make_edit: fn(edit Catalog)) -> Bool {
-  var kept = sample().catalog()
+fn may_keep(make_edit: fn(edit Finish)) -> Bool {
+  var kept = finish_of(sample(), "derby")
   make_edit(edit kept)
   is_allowed("eve", :engineer, db => db.finishes.put("derby", kept))
 }
@@ -279,11 +281,21 @@ test "full time keeps the features and the ranking of that moment" {
   expect not may_keep(kept => { kept.features = Map.of(newest_first, entry => entry) })
 }
 
+test "full time keeps the plan's crowd, capacity and partners" {
+  basis = SavedBasis { fans: 300, capacity: 100, partners: ["A match", "A match"] }
+  expect may_keep(kept => { kept.basis = basis })
+  expect not may_keep(kept => { kept.basis = none })
+  expect not may_keep(kept => { kept.basis = SavedBasis { ..basis, fans: 400 } })
+  expect not may_keep(kept => { kept.basis = SavedBasis { ..basis, capacity: 99 } })
+  expect not may_keep(kept => { kept.basis = SavedBasis { ..basis, partners: [] } })
+}
+
 test "a finished match stays as it was" {
   expect is_allowed("eve", :engineer, db => db.matches.put("final", a_match()))
   larger = SavedMatch { ..a_match(), capacity: 200 }
   expect not is_allowed("eve", :engineer, db => db.matches.put("final", larger))
   expect not is_allowed("eve", :engineer, db => db.matches.remove("final"))
+  emptied = Finish { ..sample().finishes.get("final") else never, features: Map() }
   expect not is_allowed("eve", :engineer, db => tick(edit db, "polls", "eve", match_id: "final"))
-  expect not is_allowed("eve", :engineer, db => db.finishes.put("final", State {}.catalog()))
+  expect not is_allowed("eve", :engineer, db => db.finishes.put("final", emptied))
 }
