@@ -1,11 +1,27 @@
 // Matches can overlap, and a feature has only one real switch for all of them.
 import ./dependencies { Feature, fallout, is_protected }
+import ./partners { Neighbour }
+import ./plans { Planner }
 
 // A feature that another match has switched off. `is_finished` is about that match.
 pub data OtherTick { feature_id: Text, match_name: Text, is_finished: Bool }
 
-// A feature on the list for switching back on. It's ready if there's nothing that it `waits_for`.
-pub data Comeback { feature: Feature, waits_for: OtherTick? }
+// The features that another match's plan switches off, apart from those in reserve.
+pub data OtherPlan { match_name: Text, ids: List<Text> }
+
+pub fn other_plans(features: [Feature], neighbours: [Neighbour]) -> List<OtherPlan> {
+  if neighbours.is_empty() { return [] }  // That's usual, and a planner is slow to make.
+  planner = Planner(features)
+  neighbours.map(it => OtherPlan {
+    match_name: it.name,
+    ids: planner.plan(it.crowd, it.capacity).ids(),
+  })
+}
+
+// A feature on the list for switching back on. `needed_off_by` is a match's name.
+pub data Comeback { feature: Feature, needed_off_by: Text?, waits_for: OtherTick? }
+
+pub fn Comeback.is_ready(self) -> Bool { @needed_off_by is none and @waits_for is none }
 
 // `broken` is what can't work while the tick stands.
 data Obstacle { tick: OtherTick, broken: List<Text>, is_counted_on: Bool }
@@ -14,8 +30,18 @@ data Obstacle { tick: OtherTick, broken: List<Text>, is_counted_on: Bool }
 // if that match is counting on it being off, or on something that it needs. It also waits for a
 // need that only that match will switch on, unless they're in a circle, where each would wait for
 // good.
-pub fn comebacks(features: [Feature], listed: [Feature], others: [OtherTick]) -> List<Comeback> {
+pub fn comebacks(
+  features: [Feature],
+  listed: [Feature],
+  others: [OtherTick],
+  planned: [OtherPlan],
+) -> List<Comeback> {
   claim result.map(it => it.feature) == listed
+
+  // It names the first match whose plan has the feature off, exactly when there is one.
+  claim every row in result {
+    row.needed_off_by == planned.filter(it => it.ids.has(row.feature.id)).first()?.match_name
+  }
 
   // What's ready undoes no cut of a match that's still on, unless that has to be undone anyway.
   claim every row in result {
@@ -48,6 +74,7 @@ pub fn comebacks(features: [Feature], listed: [Feature], others: [OtherTick]) ->
       it.broken.has(feature.id) and (it.is_counted_on or not (ids.has(id) or dependents.has(id)))
     })
 
-    Comeback { feature, waits_for: found?.tick }
+    needed_off_by = planned.first_where(it => it.ids.has(feature.id))?.match_name
+    Comeback { feature, needed_off_by, waits_for: found?.tick }
   })
 }

@@ -14,8 +14,8 @@ fn ready(
     OtherTick { feature_id, match_name: "Cup tie", is_finished: have_they_finished }
   })
 
-  rows = comebacks(features, to_restore(features, ours, is_finished), others)
-  rows.filter(it => it.waits_for is none).map(it => it.feature.id)
+  rows = comebacks(features, to_restore(features, ours, is_finished), others, [])
+  rows.filter(it => it.is_ready()).map(it => it.feature.id)
 }
 
 test "an essential feature comes back at once, even if another match has it off too" {
@@ -49,4 +49,18 @@ test "once two matches have finished, one can always carry on, even with circles
     ours.retain(id => not we_may.has(id))
     theirs.retain(id => not they_may.has(id))
   }
+}
+
+test "a feature waits for the first plan that has it off, but not for one that has it in reserve" {
+  features = [feature("polls", rate: 4), feature("chat", rate: 11), feature("video", rate: 5)]
+  neighbours = [("Small", 50_000), ("Cup", 50_001), ("Final", 200_000), ("Replay", 200_000)]
+  planned = other_plans(features, neighbours.map(((name, crowd)) => Neighbour {
+    name,
+    crowd,
+    capacity: 1_000,
+  }))
+
+  rows = comebacks(features, features, [], planned)
+  expect rows.map(it => it.needed_off_by) == ["Cup", "Final", none]
+  expect rows.map(it => it.is_ready()) == [false, false, true]
 }

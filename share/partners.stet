@@ -148,6 +148,26 @@ pub fn Schedule.basis(self, booking: Booking) -> Basis {
   Basis { total: Total { fans }, capacity, partners }
 }
 
+// An open match whose cuts a finished one has to leave alone, and what it's planned for.
+pub data Neighbour { name: Text, crowd: Crowd, capacity: Capacity }
+
+// Returns the open matches that are counted or overlap this one, in the schedule's order.
+pub fn Schedule.neighbours(self, finished: Booking) -> List<Neighbour> {
+  spec near = @open.filter(it => it.count is not none or it.overlaps(finished))
+  claim result.size == near.size
+  claim every at in 0..near.size {
+    if @basis(near[at]) returns basis {
+      result[at]
+        == Neighbour { name: near[at].name, crowd: basis.total.crowd(), capacity: basis.capacity }
+    }
+  }
+
+  @open.filter(it => it.count is not none or it.overlaps(finished)).map(it => {
+    basis = @basis(it)
+    Neighbour { name: it.name, crowd: basis.total.crowd(), capacity: basis.capacity }
+  })
+}
+
 // The harm that must never happen. Make a match's cuts, and pick any moment of its spell and any
 // match that's busy then. Everyone's load fits that match's capacity, or a shortfall was reported.
 pub proof fn cuts_are_enough(

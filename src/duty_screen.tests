@@ -162,7 +162,8 @@ test "full time lists what to switch back on, and names another match that has i
     tab.click("Full time")
     tab.click("Call full time")
     expect tab.is_visible("The plan had 3 features off, and 400 req/s to spare.")
-    expect tab.texts(css(".held .warning")) == ["Ticked off for Cup tie"]
+    expect tab.texts(css(".held .warning"))
+      == ["Cup tie still needs it off", "Ticked off for Cup tie"]
     pat = team.pat.open_tab("/matches/{id}")
     expect pat.texts(css(".held strong")) == ["Polls"] and pat.count(css("main button")) == 0
     tab.click("Polls is back on anyway")

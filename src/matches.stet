@@ -4,7 +4,7 @@ import time
 import server/backend { Tx, User }
 import ../share/dependencies { Feature }
 import ../share/overlaps { OtherTick }
-import ../share/partners { Basis }
+import ../share/partners { Basis, Neighbour }
 import ../share/units { Capacity, Crowd, Minutes, usual_minutes }
 import ./access
 import ./account
@@ -74,13 +74,16 @@ pub data MatchDay {
   features: List<Feature>,
   features_now: List<Feature>,
   other_ticks: List<OtherTick>,
+  neighbours: List<Neighbour>,  // There are none unless it has finished, with something still off.
 }
 
 export query one(user: User, db: State, id: Text) -> MatchDay {
   (saved, schedule) = (access.any_match(db, id), db.schedule())
+  game = shown(db, user, id, saved)
+  is_restoring = game.is_finished and not game.ticks.is_empty()
   features_now = db.catalog().in_order()
   MatchDay {
-    game: shown(db, user, id, saved),
+    game,
     basis: db.kept_basis(id, saved) else schedule.basis(saved.booking(id)),
     counted_total: saved.count.map(_ => schedule.counted.crowd()),
     features: db.finishes.read(id, it => catalog.kept_at(it).in_order()) else features_now,
@@ -93,6 +96,7 @@ export query one(user: User, db: State, id: Text) -> MatchDay {
         match_name: access.any_match(db, match_id).name,
         is_finished: db.finishes.has(match_id),
       }),
+    neighbours: if is_restoring { schedule.neighbours(saved.booking(id)) } else { [] },
   }
 }
 

@@ -213,3 +213,58 @@ test "full time keeps a plan's crowd, capacity and partners, and reopening plans
     expect planned_with(tab) == "Planned with Final: 110,000 fans in all, with a capacity of 900."
   })
 }
+
+// ## Switching back on
+
+fn tick_off(tab: BrowserTab, names: [Str]) {
+  for name in names { tab.click("{name} is off") }
+  wait(15s)
+}
+
+// Each feature under "Leave off for now", and why it waits.
+fn held(tab: BrowserTab) -> Text { tab.texts(css(".held strong, .held .warning")).join(": ") }
+
+test "a feature waits while it's in the plan of an open match that overlaps" {
+  play(() => {
+    Saturday { team, eve, sam, derby, .. } = Saturday(cup_fans: 55_000)
+    tick_off(eve, ["Polls", "Reactions", "Chat"])
+    call_full_time(eve)
+    kept = "Planned with Cup: 95,000 fans in all, with a capacity of 1,000."
+    expect planned_with(eve) == kept
+    expect eve.is_visible("The plan had 3 features off, and 525 req/s to spare.")
+    expect planned_with(sam) == "" and sam.texts(css(".planned strong")) == ["Polls"]
+    expect sam.texts(css(".chart [role=status] strong")) == ["55,000 fans"]
+    expect eve.texts(css(".restore strong")) == ["Chat", "Reactions"]
+    expect held(eve) == "Polls: Cup still needs it off"
+
+    change(sam, "Expected crowd", "70,000")
+    expect eve.texts(css(".held strong")) == ["Chat", "Reactions", "Polls"]
+    change(sam, "Match", "Final")
+    scenarios.kill()
+    scenarios.start([])
+    tab = team.eve.open_tab("/matches/{derby}")
+    expect planned_with(tab) == kept
+    expect tab.texts(css(".held .warning")) == List.filled(3, Text("Final still needs it off"))
+    tab.click("Polls is back on anyway")
+    expect tab.texts(css(".held strong")) == ["Chat", "Reactions"]
+  })
+}
+
+test "a later match only holds a feature once it's counted, and the first such match is named" {
+  play(() => {
+    Saturday { team, eve, sam, .. } = Saturday(cup_fans: 55_000, cup_at: "17:00")
+    tick_off(eve, ["Polls"])
+    call_full_time(eve)
+    expect eve.texts(css(".restore strong")) == ["Polls"]
+    count(sam, 0)
+    expect held(eve) == "Polls: Cup still needs it off"
+
+    // Neither of these would need a cut if it were planned alone.
+    for name in ["Older", "Newer"] {
+      _ = team.eve.send(Server.matches.add(fixture(name, 30_000, at("14:00"))))
+    }
+
+    wait(15s)
+    expect held(eve) == "Polls: Older still needs it off"
+  })
+}

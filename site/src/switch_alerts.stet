@@ -1,6 +1,6 @@
 // What's wrong with the real switches, and needs someone's attention.
 import ../../share/dependencies { names_of }
-import ../../share/overlaps { Comeback, comebacks }
+import ../../share/overlaps { Comeback, comebacks, other_plans }
 import ../../share/progress
 import ../../src/duty
 import ../../src/matches { MatchDay }
@@ -19,9 +19,10 @@ pub view SwitchAlerts(day: MatchDay) {
 view RestoreList(day: MatchDay) {
   live game = day.game
   live listed = progress.to_restore(day.features_now, ids_off(@game), @game.is_finished)
-  live rows = comebacks(day.features_now, @listed, day.other_ticks)
-  live ready = @rows.filter(it => it.waits_for is none)
-  live held = @rows.filter(it => it.waits_for is not none)
+  live planned = other_plans(day.features_now, day.neighbours)
+  live rows = comebacks(day.features_now, @listed, day.other_ticks, @planned)
+  live ready = @rows.filter(it => it.is_ready())
+  live held = @rows.filter(it => not it.is_ready())
 
   if not @ready.is_empty() {
     <div class="card stack restore">
@@ -57,11 +58,14 @@ view Comebacks(day: MatchDay, rows: [Comeback]) {
   <ul class="list">
     for row in rows key row.feature.id {
       feature = row.feature
-      caveat = if row.waits_for is none { "" } else { " anyway" }
+      caveat = if row.is_ready() { "" } else { " anyway" }
       <li>
         <div class="titled">
           <strong>{feature.name}</strong>
           <small>{feature.instructions}</small>
+          if row.needed_off_by is some(name) {
+            <small class="warning">"{name} still needs it off"</small>
+          }
           if row.waits_for is some(tick) and tick.feature_id != feature.id {
             need = names_of(day.features_now, [tick.feature_id]).join(", ")
             <small class="warning">"Needs {need}, which is ticked off for {tick.match_name}"</small>
@@ -70,7 +74,7 @@ view Comebacks(day: MatchDay, rows: [Comeback]) {
         </div>
         if day.game.is_my_duty {
           <button
-            class.ghost={row.waits_for is not none}
+            class.ghost={not row.is_ready()}
             aria-label="{feature.name} is back on{caveat}"
             on.click={await Server.duty.tick(day.game.id, feature.id, false)}
           >
