@@ -27,9 +27,9 @@ pub fn Comeback.is_ready(self) -> Bool { @needed_off_by is none and @waits_for i
 data Obstacle { tick: OtherTick, broken: List<Text>, is_counted_on: Bool }
 
 // Says which of the features that this match has `listed` have to wait for another match. One does
-// if that match is counting on it being off, or on something that it needs. It also waits for a
-// need that only that match will switch on, unless they're in a circle, where each would wait for
-// good.
+// if it's in that match's plan, or if that match is counting on one of its needs being off. It also
+// waits for a need that only that match will switch on, unless they're in a circle, where each
+// would wait for good.
 pub fn comebacks(
   features: [Feature],
   listed: [Feature],
@@ -43,11 +43,12 @@ pub fn comebacks(
     row.needed_off_by == planned.filter(it => it.ids.has(row.feature.id)).first()?.match_name
   }
 
-  // What's ready undoes no cut of a match that's still on, unless that has to be undone anyway.
+  // What's ready needs nothing that a match which is still on has off, unless that has to stay on.
   claim every row in result {
     every tick in others {
-      if row.waits_for is none and tick.feature_id == row.feature.id and not tick.is_finished {
-        is_protected(features, row.feature.id)
+      if row.waits_for is none and tick.feature_id != row.feature.id and not tick.is_finished {
+        is_protected(features, tick.feature_id)
+          or not fallout(features, tick.feature_id).has(row.feature.id)
       }
     }
   }
@@ -55,7 +56,9 @@ pub fn comebacks(
   // Nothing waits without cause.
   claim every row in result {
     if row.waits_for is some(tick) {
-      others.has(tick) and fallout(features, tick.feature_id).has(row.feature.id)
+      others.has(tick)
+        and tick.feature_id != row.feature.id
+        and fallout(features, tick.feature_id).has(row.feature.id)
     }
   }
 
@@ -71,7 +74,8 @@ pub fn comebacks(
     dependents = fallout(features, feature.id)
     found: read Obstacle? = obstacles.first_where(it => {
       id = it.tick.feature_id
-      it.broken.has(feature.id) and (it.is_counted_on or not (ids.has(id) or dependents.has(id)))
+      is_need = id != feature.id and it.broken.has(feature.id)
+      is_need and (it.is_counted_on or not (ids.has(id) or dependents.has(id)))
     })
 
     needed_off_by = planned.first_where(it => it.ids.has(feature.id))?.match_name

@@ -88,3 +88,17 @@ pub fn match_on_duty(db: State, user: User, id: Str) -> SavedMatch {
   permit(user, :engineering)
   saved
 }
+
+pub fn may_clear_any_tick(db: State, user: User) -> Bool {
+  may(user, :engineering) and db.has_open_duty(user.id)
+}
+
+// `id` is the match whose screen they're on. Duty for a finished one only covers its own ticks.
+pub fn permit_clearing(db: State, user: User, id: Text, feature_id: Text) {
+  _ = any_match(db, id)
+  if may_clear_any_tick(db, user) { return }
+  _ = match_on_duty(db, user, id)
+  if db.is_off(feature_id) and not db.ticks.has((id, feature_id)) {
+    fail calls.forbidden("This match has finished, and another match has ticked that off.")
+  }
+}

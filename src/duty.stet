@@ -63,16 +63,30 @@ export mutation tick(
   feature_id: Text,
   is_off: Bool,
 ) {
-  _ = access.match_on_duty(db, user, id)
-  name = access.feature(db, feature_id).name
-  if is_off == db.ticks.has((id, feature_id)) { return }
   if is_off {
-    check_may_go_off(db, id, feature_id)
-    db.ticks.insert((id, feature_id), SavedTick { user_id: tx.user_id, at: tx.now })
-    history.record(edit db, edit tx, "switched off {name}", match_id: id)
+    _ = access.match_on_duty(db, user, id)
+    switch_off(edit db, edit tx, id, feature_id)
   } else {
-    db.ticks.remove((id, feature_id))
-    history.record(edit db, edit tx, "switched {name} back on", match_id: id)
+    access.permit_clearing(db, user, id, feature_id)
+    switch_on(edit db, edit tx, feature_id)
+  }
+}
+
+fn switch_off(edit db: State, edit tx: Tx, id: Text, feature_id: Text) {
+  name = access.feature(db, feature_id).name
+  if db.is_off(feature_id) { return }
+  check_may_go_off(db, id, feature_id)
+  db.ticks.insert((id, feature_id), SavedTick { user_id: tx.user_id, at: tx.now })
+  history.record(edit db, edit tx, "switched off {name}", match_id: id)
+}
+
+// Old data can have a tick for each of several matches.
+fn switch_on(edit db: State, edit tx: Tx, feature_id: Text) {
+  name = access.feature(db, feature_id).name
+  for key in db.ticks.all().keys() {
+    if key.1 != feature_id { continue }
+    db.ticks.remove(key)
+    history.record(edit db, edit tx, "switched {name} back on", match_id: key.0)
   }
 }
 

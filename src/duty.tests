@@ -59,6 +59,34 @@ test "of three engineers who go on duty at once, just one does" {
   })
 }
 
+test "of three matches' engineers who tick a feature off at once, or clear it, just one does" {
+  set_time_limit(120s)
+  play(() => {
+    team = Team()
+    (polls, engineers) =
+      (team.id("Polls"), ["al", "bo", "cy"].map(name => invited(name, :engineer).0))
+    ids = engineers.map(engineer => {
+      id = team.add_match("Derby", 60_000)
+      engineer.send(Server.duty.start(id, Seen.of(none)))
+      id
+    })
+
+    is_off = each(true, false)
+    if not is_off { engineers[0].send(Server.duty.tick(ids[0], polls, true)) }
+    line_count = deeds(team.pat).size
+    statuses = simulate(only: [], () => {
+      tasks.map_index(
+        3,
+        at => engineers[at].post_call(Server.duty.tick(ids[at], polls, is_off)).status(),
+      )
+    })
+
+    expect statuses.all(it => it == 200) and deeds(team.pat).size == line_count + 1
+    expect team.pat.send(Server.matches.list()).sum(it => it.ticked_ids.size)
+      == if is_off { 1 } else { 0 }
+  })
+}
+
 test "a tick that races with a change that would forbid it comes first, or is refused" {
   set_time_limit(120s)
   play(() => {
@@ -83,7 +111,7 @@ test "a tick that races with a change that would forbid it comes first, or is re
       expect were_saved[1] and not deeds(team.pat).has("eve switched off Polls")
     }
 
-    expect team.pat.send(Server.matches.list()).any(it => it.ticks.size > 0) == were_saved[0]
+    expect team.pat.send(Server.matches.list()).any(it => it.ticked_ids.size > 0) == were_saved[0]
   })
 }
 
@@ -152,7 +180,7 @@ test "a tick and its line in the history are saved once, even if the server cras
     ticking = Server.duty.tick(team.start_match(60_000), team.id("Polls"), true)
     _ = simulate(() => team.eve.post_call(ticking))
     team.eve.send(ticking)
-    expect team.pat.send(Server.matches.list())[0].ticks.size == 1
+    expect team.pat.send(Server.matches.list())[0].ticked_ids.size == 1
     expect deeds(team.pat)[..2] == ["eve switched off Polls", "eve went on duty"]
   })
 }

@@ -153,7 +153,7 @@ test "a feature that becomes needed while it's off has to go back on" {
   })
 }
 
-test "full time lists what to switch back on, and names another match that has it off" {
+test "full time lists what to switch back on, and names another match that needs it off" {
   play(() => {
     team = Team()
     (id, other) = (team.start_match(60_000), team.start_match(60_000, name: "Cup tie"))
@@ -162,8 +162,7 @@ test "full time lists what to switch back on, and names another match that has i
     tab.click("Full time")
     tab.click("Call full time")
     expect tab.is_visible("The plan had 3 features off, and 400 req/s to spare.")
-    expect tab.texts(css(".held .warning"))
-      == ["Cup tie still needs it off", "Ticked off for Cup tie"]
+    expect tab.texts(css(".held .warning")) == ["Cup tie still needs it off"]
     pat = team.pat.open_tab("/matches/{id}")
     expect pat.texts(css(".held strong")) == ["Polls"] and pat.count(css("main button")) == 0
     tab.click("Polls is back on anyway")
@@ -203,6 +202,7 @@ test "Reopen asks first, and cancelling keeps the plan from full time" {
 // Returns a new finished match, with a feature still off, and its engineer's tab.
 fn at_full_time(team: Team) -> (Text, BrowserTab) {
   id = team.start_match(70_000)
+  team.tick(id, "Polls", is_off: false)  // An earlier match may have left it off.
   team.tick(id, "Polls")
   team.eve.send(Server.duty.call_full_time(id))
   (copy id, team.eve.open_tab("/matches/{id}"))

@@ -63,7 +63,7 @@ export mutation remove(user: User, edit db: State, edit tx: Tx, seen: Seen<Featu
     fail calls.invalid("{saved.name} can't be removed while {dependent.name} needs it.")
   }
 
-  if db.ticks.all().keys().any(key => key.1 == id) {
+  if db.is_off(id) {
     fail calls.invalid("{saved.name} can't be removed while it's switched off for a match.")
   }
 

@@ -29,9 +29,13 @@ fn Fixture.new(saved: SavedMatch) -> Fixture {
 
 pub data Engineer { id: Text, name: Text }
 pub data Count { crowd: Crowd, at: Moment }
-pub data Tick { feature_id: Text, person: Text, at: Moment }
 
-// `kept_crowd` is what a finished match's plan was for.
+// A feature that's off. `other_match` is the name of the match that ticked it, unless that's this
+// one.
+pub data Tick { feature_id: Text, person: Text, at: Moment, other_match: Text? }
+
+// `kept_crowd` is what a finished match's plan was for. `ticked_ids` has the features that this
+// match ticked off itself.
 pub data Match {
   key id: Text,
   fixture: Fixture,
@@ -40,7 +44,7 @@ pub data Match {
   on_duty: Engineer?,
   is_my_duty: Bool,
   is_finished: Bool,
-  ticks: List<Tick>,
+  ticked_ids: List<Text>,
 }
 
 fn shown(db: State, user: User, id: Text, saved: SavedMatch) -> Match {
@@ -52,11 +56,32 @@ fn shown(db: State, user: User, id: Text, saved: SavedMatch) -> Match {
     on_duty: saved.on_duty.map(it => Engineer { id: it, name: account.name_of(db, it) }),
     is_my_duty: access.is_on_duty(user, saved),
     is_finished: db.finishes.has(id),
-    ticks: db.ticks.all().under(id).map(row => {
-      tick = row.value()
-      Tick { feature_id: row.key().1, person: account.name_of(db, tick.user_id), at: tick.at }
-    }),
+    ticked_ids: db.ticks.all().under(id).keys().map(key => key.1),
   }
+}
+
+// Every feature that's off, with its earliest tick, as the match with this id shows it.
+fn ticks_seen_from(db: State, id: Text) -> List<Tick> {
+  // What's off doesn't depend on which match is asking.
+  claim if succeeds {
+    result.all_distinct(it => it.feature_id) and every feature_id: Text {
+      result.any(it => it.feature_id == feature_id) == db.is_off(feature_id)
+    }
+  }
+
+  var ticks = List<Tick>()
+  for ((match_id, feature_id), saved) in db.ticks.all().to_list().sorted_by(row => row.1.at) {
+    if ticks.any(it => it.feature_id == feature_id) { continue }
+    other_match: Text? = if match_id == id { none } else { access.any_match(db, match_id).name }
+    ticks.push(Tick {
+      feature_id,
+      person: account.name_of(db, saved.user_id),
+      at: saved.at,
+      other_match,
+    })
+  }
+
+  ticks
 }
 
 // The earliest kick-off comes first.
@@ -73,6 +98,8 @@ pub data MatchDay {
   counted_total: Crowd?,  // This is none until the match has been counted itself.
   features: List<Feature>,
   features_now: List<Feature>,
+  ticks: List<Tick>,
+  may_clear: Bool,  // Whether this user may clear the ticks that the screen lists.
   other_ticks: List<OtherTick>,
   neighbours: List<Neighbour>,  // There are none unless it has finished, with something still off.
 }
@@ -80,7 +107,7 @@ pub data MatchDay {
 export query one(user: User, db: State, id: Text) -> MatchDay {
   (saved, schedule) = (access.any_match(db, id), db.schedule())
   game = shown(db, user, id, saved)
-  is_restoring = game.is_finished and not game.ticks.is_empty()
+  is_restoring = game.is_finished and not game.ticked_ids.is_empty()
   features_now = db.catalog().in_order()
   MatchDay {
     game,
@@ -88,6 +115,8 @@ export query one(user: User, db: State, id: Text) -> MatchDay {
     counted_total: saved.count.map(_ => schedule.counted.crowd()),
     features: db.finishes.read(id, it => catalog.kept_at(it).in_order()) else features_now,
     features_now,
+    ticks: ticks_seen_from(db, id),
+    may_clear: access.is_on_duty(user, saved) or access.may_clear_any_tick(db, user),
     other_ticks: db.ticks.all()
       .keys()
       .filter(key => key.0 != id)

@@ -37,8 +37,9 @@ pub type MatchAction =
   | count(Turnout)
   | forecast(Turnout)
   | move(Slot)
-  | flip(Item)  // Switches it off if it's on, and on if it's off.
-  | whistle     // Calls full time, or reopens the match.
+  | tick_again(Item)  // Switches it off, even if it already is.
+  | flip(Item)        // Switches it off if it's on, and on if it's off.
+  | whistle           // Calls full time, or reopens the match.
   | delete
 
 pub type Action =
@@ -104,6 +105,11 @@ pub fn Model.basis(self, game: Game) -> PlainBasis {
   (crowd, capacity, names)
 }
 
+// The match that ticked this feature off, if it's off.
+pub fn Model.owner(self, item: Item) -> Game? {
+  Game.all.filter(game => @games.get(game) is some(plain) and plain.off.has(item)).first()
+}
+
 pub fn Model.allows(self, person: Person, action: Action) -> Bool {
   match action {
     :rank(item, next) => {
@@ -113,25 +119,27 @@ pub fn Model.allows(self, person: Person, action: Action) -> Bool {
     :flip_essential(item) => person is :pat and @items.has(item)
     :remove(item) => {
       may_remove = person is :pat or (person is :eve | :al and not @ranked.has(item))
-      is_in_use = @items.any(it => it.need == item.title) or @games.any((_, it) => it.off.has(item))
+      is_in_use = @items.any(it => it.need == item.title) or @owner(item) is not none
       may_remove and @items.has(item) and not @essential.has(item) and not is_in_use
     }
     :at(game, deed) => {
       plain = @games.get(game) else return false
-      person is :eve | :al and @allows_engineer(plain, plain.on_duty == person, deed)
+      person is :eve | :al and @allows_engineer(plain, person, deed)
     }
   }
 }
 
-fn Model.allows_engineer(self, plain: PlainMatch, is_on_duty: Bool, deed: MatchAction) -> Bool {
-  is_open = plain.kept is none
+fn Model.allows_engineer(self, plain: PlainMatch, person: Person, deed: MatchAction) -> Bool {
+  (is_open, is_on_duty) = (plain.kept is none, plain.on_duty == person)
   match deed {
     :go_on_duty => true
     :step_down | :whistle => is_on_duty
     :count(_) => is_on_duty and is_open
     :forecast(_) | :move(_) => is_open
-    :flip(item) if plain.off.has(item) => is_on_duty
-    :flip(item) => {
+    :flip(item) if @owner(item) is not none =>
+      (is_on_duty and plain.off.has(item)) or @open().any(it => it.1.on_duty == person)
+    :tick_again(item) if @owner(item) is not none => is_on_duty
+    :flip(item) | :tick_again(item) => {
       has_to_stay = @essential.any(it => it == item or it.need == item.title)
       is_on_duty and is_open and @items.has(item) and not has_to_stay
     }
@@ -158,7 +166,8 @@ pub fn Model.apply(edit self, person: Person, action: Action) {
         :count(turnout) => @games[game].count = turnout.fans
         :forecast(turnout) => @games[game].expected = turnout.fans
         :move(slot) => @games[game].slot = slot
-        :flip(item) => flip(edit @games[game].off, item)
+        :flip(item) => flip(edit @games[@owner(item) else game].off, item)
+        :tick_again(item) => if @owner(item) is none { @games[game].off.push(item) }
         :whistle if @games[game].kept is not none => @games[game].kept = none
         :whistle => {
           @games[game].kept = lineup

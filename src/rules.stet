@@ -49,8 +49,7 @@ pub fn essentials_stay(before: State, after: State) -> Bool {
 pub fn features_in_use_stay(before: State, after: State) -> Bool {
   after.features.all_changes(before.features, (id, _, feature) => {
     feature is not none
-      or (before.features.count_by(it => it.need, id) == 0
-        and not before.ticks.all().keys().any(key => key.1 == id))
+      or (before.features.count_by(it => it.need, id) == 0 and not before.is_off(id))
   })
 }
 
@@ -105,9 +104,27 @@ pub fn duty_counts(before: State, after: State, user_id: Text) -> Bool {
 
 pub fn duty_ticks(before: State, after: State, user_id: Text, role: Role) -> Bool {
   after.ticks.all_changes(before.ticks, ((match_id, _), _, tick) => {
+    made = tick else return true
     role.may(:engineering)
       and before.matches.get(match_id)?.on_duty == user_id
-      and (tick is none or tick?.user_id == user_id)
+      and made.user_id == user_id
+  })
+}
+
+pub fn duty_clears(before: State, after: State, user_id: Text, role: Role) -> Bool {
+  after.ticks.all_changes(before.ticks, ((_, feature_id), _, tick) => {
+    tick is not none
+      or (role.may(:engineering)
+        and (before.has_open_duty(user_id) or before.has_duty_for(user_id, feature_id)))
+  })
+}
+
+// This isn't an invariant, since a feature used to get a tick for each match.
+pub fn one_tick_for_each_switch(before: State, after: State) -> Bool {
+  after.ticks.all_changes(before.ticks, ((match_id, feature_id), _, tick) => {
+    if tick is none { return not after.is_off(feature_id) }
+    not before.is_off(feature_id)
+      and after.ticks.all().keys().all(key => key.1 != feature_id or key.0 == match_id)
   })
 }
 

@@ -4,6 +4,7 @@ import test_tabs { BrowserTab, css, wait }
 import server/scenarios { TestClient }
 import ./duty
 import ./duty_screen { count_crowd }
+import ./history { deeds }
 import ./main { play }
 import ./matches { Fixture }
 import ./people { invited }
@@ -214,12 +215,97 @@ test "full time keeps a plan's crowd, capacity and partners, and reopening plans
   })
 }
 
-// ## Switching back on
+// ## One tick for each real switch
 
 fn tick_off(tab: BrowserTab, names: [Str]) {
   for name in names { tab.click("{name} is off") }
   wait(15s)
 }
+
+test "both desks go by all the ticks, and either engineer clears one in its own match's log" {
+  play(() => {
+    Saturday { team, sam_client, derby, cup, eve, sam } = Saturday()
+    count(eve, 30_000)
+    count(sam, 25_000)
+    tick_off(eve, ["Polls"])
+    for tab in [copy eve, copy sam] {
+      expect readings(tab) == ["88% of capacity", "62,500 fans"] and tab.is_checked("Polls is off")
+      expect tab.is_visible("With 1 feature ticked off") and tab.count(css(".due")) == 0
+    }
+
+    expect eve.texts(css(".ticked")) == ["eve, 9:00 AM"]
+    expect sam.texts(css(".ticked")) == ["eve, 9:00 AM, for Derby"]
+    lines = deeds(team.pat)
+    sam_client.send(Server.duty.tick(cup, team.id("Polls"), true))
+    expect deeds(team.pat) == lines
+      and team.pat.send(Server.matches.one(cup)).game.ticked_ids.is_empty()
+
+    tick_off(sam, ["Chat"])
+    for tab in [copy eve, copy sam] {
+      expect tab.texts(css(".stranded")) == ["Reactions is still on, but can't work without Chat."]
+    }
+
+    sam.click("Polls is off")
+    wait(15s)
+    for tab in [copy eve, copy sam] {
+      expect not tab.is_checked("Polls is off") and readings(tab)[0] == "64% of capacity"
+    }
+
+    expect eve.texts(css(".entries p"))[0] == "sam switched Polls back on"
+    expect sam.texts(css(".entries p"))[0] == "sam switched off Chat"
+
+    (ed, _) = invited("ed", :engineer)
+    for id in [copy derby, copy cup] {
+      expect ed.send(Server.duty.tick(id, team.id("Chat"), false)) fails e and e.kind is :forbidden
+      expect ed.open_tab("/matches/{id}").is_disabled("Chat is off")
+    }
+
+    expect sam_client.send(Server.matches.delete(cup, Seen.of(fixture("Cup", 40_000)))) fails e
+      and e.message.starts_with("Switch everything back on")
+    team.eve.send(Server.matches.delete(derby, Seen.of(fixture("Derby", 40_000))))
+  })
+}
+
+test "on another match's screen, an engineer on duty can clear a tick but not make one" {
+  play(() => {
+    Saturday { sam_client, derby, eve, .. } = Saturday()
+    tick_off(eve, ["Polls", "Reactions"])
+    tab = sam_client.open_tab("/matches/{derby}")
+    tab.click("Polls is off")
+    expect not tab.is_checked("Polls is off") and tab.is_disabled("Polls is off")
+    call_full_time(eve)
+    tab.click("Reactions is back on")
+    expect tab.is_visible("This match has left nothing switched off.")
+  })
+}
+
+test "duty for a finished match doesn't cover another's tick, though it's warned of" {
+  play(() => {
+    Saturday { team, derby, eve, sam, .. } = Saturday()
+    tick_off(sam, ["Chat"])
+    call_full_time(eve)
+    expect eve.texts(css(".stranded")) == ["Reactions is still on, but can't work without Chat."]
+    expect eve.is_visible("This match has left nothing switched off.")
+    expect team.tick(derby, "Chat", is_off: false) fails e and e.kind is :forbidden
+  })
+}
+
+test "every open match asks for a feature that has become essential, even one that a finished match left off" {
+  play(() => {
+    Saturday { team, eve, sam, .. } = Saturday()
+    tick_off(eve, ["Polls"])
+    call_full_time(eve)
+    expect sam.is_checked("Polls is off") and sam.count(css(".restore")) == 0
+    team.set_essential("Polls", true)
+    wait(15s)
+    expect sam.texts(css(".restore strong, .restore .ticked"))
+      == ["Polls", "eve, 9:00 AM, for Derby"]
+    sam.click("Polls is back on")
+    expect sam.count(css(".restore")) == 0
+  })
+}
+
+// ## Switching back on
 
 // Each feature under "Leave off for now", and why it waits.
 fn held(tab: BrowserTab) -> Text { tab.texts(css(".held strong, .held .warning")).join(": ") }

@@ -40,7 +40,7 @@ fn World.send(self, model: Model, person: Person, action: Action) {
       shown = listed.first_where(it => it.id == @id(item)) else @features[Int(item)]
       client.send(Server.features.remove(Seen.of(shown)))
     }
-    :at(game, deed) => @send_for_match(client, game, model.games.get(game) else PlainMatch {}, deed)
+    :at(game, deed) => @send_for_match(client, model, game, deed)
   }
 }
 
@@ -53,13 +53,8 @@ fn change(client: TestClient, id: Text, was: Fixture, now: Fixture) {
   _ = client.send(Server.matches.update(id, Edit.of(was, now)))
 }
 
-fn World.send_for_match(
-  self,
-  client: TestClient,
-  game: Game,
-  plain: PlainMatch,
-  deed: MatchAction,
-) {
+fn World.send_for_match(self, client: TestClient, model: Model, game: Game, deed: MatchAction) {
+  plain = model.games.get(game) else PlainMatch {}
   (id, shown) = (@match_ids[Int(game)], as_typed(game, plain))
   match deed {
     :go_on_duty => {
@@ -71,7 +66,8 @@ fn World.send_for_match(
     :forecast(turnout) =>
       change(client, id, shown, Fixture { ..shown, expected_crowd: turnout.fans })
     :move(slot) => change(client, id, shown, as_typed(game, PlainMatch { ..plain, slot }))
-    :flip(item) => client.send(Server.duty.tick(id, @id(item), not plain.off.has(item)))
+    :flip(item) => client.send(Server.duty.tick(id, @id(item), model.owner(item) is none))
+    :tick_again(item) => client.send(Server.duty.tick(id, @id(item), true))
     :whistle if plain.kept is none => client.send(Server.duty.call_full_time(id))
     :whistle => client.send(Server.duty.reopen(id))
     :delete => client.send(Server.matches.delete(id, Seen.of(shown)))
@@ -99,7 +95,13 @@ fn World.expect_to_show(self, model: Model) {
       expect day.counted_total == plain.count.map(_ => model.counted())
     }
 
-    expect day.game.ticks.map(it => it.feature_id).sorted() == plain.off.map(it => @id(it)).sorted()
+    expect day.game.ticked_ids.sorted() == plain.off.map(it => @id(it)).sorted()
+    all_off = Item.all.filter_map(item => {
+      owner = try model.owner(item)
+      (@id(item), if owner == game { none } else { some(Text(owner.name)) })
+    })
+
+    expect day.ticks.map(it => (it.feature_id, it.other_match)).sorted_by(it => it.0) == all_off
   }
 }
 
@@ -138,7 +140,9 @@ test "a long match day, with a handover after full time, agrees with the model" 
   compare([
     (:eve, :at(:derby, :count(:high))),
     (:eve, :at(:derby, :flip(:polls))),
-    (:eve, :at(:cup, :flip(:polls))),
+    (:eve, :at(:cup, :tick_again(:polls))),
+    (:eve, :at(:final, :move(:late))),
+    (:eve, :at(:final, :count(:low))),
     (:eve, :at(:derby, :flip(:chat))),
     (:pat, :flip_essential(:reactions)),
     (:al, :at(:derby, :forecast(:low))),
@@ -150,6 +154,7 @@ test "a long match day, with a handover after full time, agrees with the model" 
     (:al, :at(:derby, :step_down)),
     (:eve, :at(:derby, :go_on_duty)),
     (:eve, :at(:derby, :flip(:polls))),
+    (:eve, :at(:cup, :flip(:polls))),
     (:pat, :remove(:polls)),  // This is refused, since it's still off for the cup.
     (:eve, :at(:cup, :flip(:polls))),
     (:pat, :remove(:polls)),

@@ -84,6 +84,31 @@ pub fn State.finish(self, id: Text, saved: SavedMatch) -> Finish {
   Finish { features, ranking, basis: SavedBasis(@schedule().basis(saved.booking(id))) }
 }
 
+// A feature has one real switch, whichever match ticked it off.
+pub fn State.is_off(self, feature_id: Text) -> Bool {
+  claim result == any match_id: Text { @ticks.row((match_id, feature_id)) is not none }
+
+  @ticks.all().keys().any(key => key.1 == feature_id)
+}
+
+// Whether someone is on duty for a match that hasn't finished.
+pub fn State.has_open_duty(self, user_id: Text) -> Bool {
+  claim result == any id: Text {
+    @matches.row(id)?.on_duty == user_id and @finishes.row(id) is none
+  }
+
+  @matches.all().to_list().any(((id, saved)) => saved.on_duty == user_id and not @finishes.has(id))
+}
+
+// Whether someone is on duty for a match that has ticked this feature off.
+pub fn State.has_duty_for(self, user_id: Text, feature_id: Text) -> Bool {
+  claim result == any id: Text {
+    @matches.row(id)?.on_duty == user_id and @ticks.row((id, feature_id)) is not none
+  }
+
+  @ticks.all().keys().any(key => key.1 == feature_id and @matches.get(key.0)?.on_duty == user_id)
+}
+
 pub fn State.protects(self, feature_id: Text) -> Bool {
   // The route and the rule for ticks both call this, so only this would notice it looking at the
   // wrong features.
@@ -204,6 +229,18 @@ pub State is saved_state.Stored {
       rules.duty_ticks(before, after, tx.user_id, role),
     )
     proved require kept_ticks
+
+    kept_clearing = tx.keeps_rule(
+      "a tick is only cleared by the engineer on duty for an open match, or for one that has it off",
+      rules.duty_clears(before, after, tx.user_id, role),
+    )
+    proved require kept_clearing
+
+    kept_switches = tx.keeps_rule(
+      "a feature only gets a tick while it has none, and loses all of them at once",
+      rules.one_tick_for_each_switch(before, after),
+    )
+    proved require kept_switches
 
     kept_protection = tx.keeps_rule(
       "nothing that has to stay on is ticked off",

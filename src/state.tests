@@ -233,6 +233,41 @@ test "only the engineer on duty ticks, in their own name" {
   expect not is_allowed("ed", :admin, db => db.ticks.remove(("derby", "quiz")))
 }
 
+// Each of the others is on duty for one match, but for Ed. The quiz was saved as ticked off for
+// both the derby and the semi, which has finished.
+fn with_two_ticks() -> State {
+  var db = sample()
+  for (id, person) in [("cup", "sam"), ("semi", "fay"), ("heat", "hal")] {
+    db.matches.put(id, SavedMatch { ..a_match(), on_duty: person })
+  }
+
+  tick(edit db, "quiz", "fay", match_id: "semi")
+  for id in ["semi", "heat"] { db.finishes.put(id, finish_of(db, id)) }
+  db
+}
+
+test "a tick is cleared by whoever is on duty for an open match, or for one that has it off" (
+  role: Role,
+) {
+  (before, person) = (with_two_ticks(), each("eve", "sam", "fay", "hal", "ed"))
+  var after = copy before
+  after.ticks.remove(("derby", "quiz"))
+  after.history.insert("new", entry_by(person))
+  expect not passes(before, after, person, role)
+  after.ticks.remove(("semi", "quiz"))
+  expect passes(before, after, person, role)
+    == (person is "eve" | "sam" | "fay" and role is :engineer | :admin)
+}
+
+test "a feature only gets a tick while it has none" {
+  expect not is_allowed("eve", :engineer, db => tick(edit db, "quiz", "eve", match_id: "replay"))
+  later = SavedTick { user_id: "eve", at: Moment.epoch() + 1s }
+  expect not is_allowed("eve", :engineer, db => db.ticks.put(("derby", "quiz"), later))
+  expect not is_allowed("eve", :engineer, db => {
+    for id in ["derby", "replay"] { tick(edit db, "polls", "eve", match_id: id) }
+  })
+}
+
 test "nothing that has to stay on is ticked off" {
   expect not is_allowed("eve", :engineer, db => tick(edit db, each("scores", "feed"), "eve"))
 }

@@ -81,7 +81,7 @@ def play_match(feature_ids):
     call("duty/call_full_time", id=match_id)
     day = call("matches/one", id=match_id)
     assert [feature["id"] for feature in day["features"]] == feature_ids
-    assert len(day["game"]["ticks"]) == 200 and day["game"]["is_finished"]
+    assert len(day["ticks"]) == 200 and day["game"]["is_finished"]
 
 
 with tempfile.TemporaryDirectory() as folder:

@@ -1,12 +1,11 @@
 // A match's cuts, in the order that they're made, with a tick for each real switch.
-import locale
 import ../../share/dependencies { Feature, dependents_first, names_of }
 import ../../share/plans { Plan, Step }
 import ../../share/progress
 import ../../src/duty
 import ../../src/matches { MatchDay }
 import ./duty_desk { ids_off }
-import ./switch_alerts { OtherMatches }
+import ./switch_alerts { TickedBy }
 
 pub view Checklist(day: MatchDay, plan: Plan) {
   <section class="stack planned">
@@ -57,7 +56,7 @@ view Ceiling(day: MatchDay, plan: Plan) {
 
 view StepCard(day: MatchDay, step: Step, number: Int) {
   live saving = step.saving(day.basis.total.crowd())
-  live is_done = not day.game.is_finished and progress.is_done(step, ids_off(day.game))
+  live is_done = not day.game.is_finished and progress.is_done(step, ids_off(day))
   live is_due =
     not day.game.is_finished and not @is_done and (day.counted_total else 0) >= step.from_crowd
 
@@ -86,17 +85,18 @@ view StepCard(day: MatchDay, step: Step, number: Int) {
 
 // The box shows a tick at once, and goes back if that can't be saved.
 view Switch(day: MatchDay, feature: Feature, step: Step) {
-  live tick = day.game.ticks.first_where(it => it.feature_id == feature.id)
+  live tick = day.ticks.first_where(it => it.feature_id == feature.id)
   live pending = Server.duty.tick.pending.last_where(
     call => call.args.id == day.game.id and call.args.feature_id == feature.id
   )?.args.is_off
+  live is_off = @pending else (@tick is not none)
 
   <label>
     <input
       type="checkbox"
       aria-label="{feature.name} is off"
-      checked={@pending else (@tick is not none)}
-      disabled={not day.game.is_my_duty}
+      checked={@is_off}
+      disabled={not (if @is_off { day.may_clear } else { day.game.is_my_duty })}
       on.change={Server.duty.tick(day.game.id, feature.id, checked)}
     />
     <SwitchText day={day} feature={feature} step={step}/>
@@ -104,7 +104,7 @@ view Switch(day: MatchDay, feature: Feature, step: Step) {
   if @pending is not none {
     <small class="muted">"Saving…"</small>
   } else if @tick is some(tick) {
-    <small class="success ticked">"{tick.person}, {locale.moment_time(tick.at)}"</small>
+    <TickedBy tick={tick}/>
   }
 }
 
@@ -118,6 +118,5 @@ view SwitchText(day: MatchDay, feature: Feature, step: Step) {
       <small>"Goes too, since it needs {@needed.join(", ")}"</small>
     }
     if not feature.is_ranked { <small class="warning">"Not ranked yet"</small> }
-    if not day.game.is_finished { <OtherMatches day={day} feature_id={feature.id}/> }
   </span>
 }

@@ -7,7 +7,7 @@ import ../../share/progress
 import ../../src/duty
 import ../../src/matches { Match, MatchDay }
 
-pub fn ids_off(game: Match) -> List<Text> { game.ticks.map(tick => tick.feature_id) }
+pub fn ids_off(day: MatchDay) -> List<Text> { day.ticks.map(tick => tick.feature_id) }
 
 pub view DutyDesk(day: MatchDay, is_engineer: Bool) {
   <div class="card desk" role="group" aria-label="Match day">
@@ -109,7 +109,7 @@ view CrowdNow(day: MatchDay) {
 }
 
 view LoadNow(day: MatchDay) {
-  live demand = progress.demand_now(day.features, ids_off(day.game))
+  live demand = progress.demand_now(day.features, ids_off(day))
   live capacity = day.basis.capacity
 
   <div>
@@ -128,14 +128,12 @@ view LoadNow(day: MatchDay) {
   <div>
     <h2>"Room for"</h2>
     <p class="reading">
-      if progress.room_for(day.features, ids_off(day.game), @capacity) is some(crowd) {
+      if progress.room_for(day.features, ids_off(day), @capacity) is some(crowd) {
         "{crowd.with_commas()} fans"
       } else {
         "Any crowd"
       }
     </p>
-    <small class="muted">
-      "With {day.game.ticks.size.with_noun("feature", "features")} ticked off"
-    </small>
+    <small class="muted">"With {day.ticks.size.with_noun("feature", "features")} ticked off"</small>
   </div>
 }

@@ -78,11 +78,11 @@ view FirstSteps(is_admin: Bool) {
 view Reminders(all_features: [Feature], finished: [Match]) {
   live unranked = all_features.count(it => not it.is_ranked and not it.is_essential)
 
-  for game in finished if not game.ticks.is_empty() {
+  for game in finished if not game.ticked_ids.is_empty() {
     <p class="alert danger">
       <span>
         <a href="/matches/{game.id}">{game.fixture.name}</a>
-        " has finished, with {game.ticks.size.with_noun("feature", "features")} still off."
+        " has finished, with {game.ticked_ids.size.with_noun("feature", "features")} still off."
       </span>
     </p>
   }
@@ -113,7 +113,7 @@ view MatchCard(game: Match, basis: Basis, plan: Plan, has_features: Bool) {
         <span class="badge">"No features yet"</span>
       }
       <small class="end muted duty">
-        if not game.ticks.is_empty() { "{game.ticks.size} off · " }
+        if not game.ticked_ids.is_empty() { "{game.ticked_ids.size} off · " }
         "{game.on_duty?.name else "Nobody"} on duty"
       </small>
     </div>

@@ -1,13 +1,14 @@
 // What's wrong with the real switches, and needs someone's attention.
+import locale
 import ../../share/dependencies { names_of }
 import ../../share/overlaps { Comeback, comebacks, other_plans }
 import ../../share/progress
 import ../../src/duty
-import ../../src/matches { MatchDay }
+import ../../src/matches { MatchDay, Tick }
 import ./duty_desk { ids_off }
 
 pub view SwitchAlerts(day: MatchDay) {
-  for row in progress.stranded(day.features_now, ids_off(day.game)) key row.feature.id {
+  for row in progress.stranded(day.features_now, ids_off(day)) key row.feature.id {
     missing = names_of(day.features_now, row.missing).join(", ")
     <p class="alert danger stranded" role="alert">
       "{row.feature.name} is still on, but can't work without {missing}."
@@ -18,7 +19,8 @@ pub view SwitchAlerts(day: MatchDay) {
 
 view RestoreList(day: MatchDay) {
   live game = day.game
-  live listed = progress.to_restore(day.features_now, ids_off(@game), @game.is_finished)
+  live off = if @game.is_finished { @game.ticked_ids } else { ids_off(day) }
+  live listed = progress.to_restore(day.features_now, @off, @game.is_finished)
   live planned = other_plans(day.features_now, day.neighbours)
   live rows = comebacks(day.features_now, @listed, day.other_ticks, @planned)
   live ready = @rows.filter(it => it.is_ready())
@@ -66,13 +68,16 @@ view Comebacks(day: MatchDay, rows: [Comeback]) {
           if row.needed_off_by is some(name) {
             <small class="warning">"{name} still needs it off"</small>
           }
-          if row.waits_for is some(tick) and tick.feature_id != feature.id {
+          if row.waits_for is some(tick) {
             need = names_of(day.features_now, [tick.feature_id]).join(", ")
             <small class="warning">"Needs {need}, which is ticked off for {tick.match_name}"</small>
           }
-          <OtherMatches day={day} feature_id={feature.id}/>
+          if day.ticks.first_where(it => it.feature_id == feature.id) is some(tick)
+              and tick.other_match is not none {
+            <TickedBy tick={tick}/>
+          }
         </div>
-        if day.game.is_my_duty {
+        if day.may_clear {
           <button
             class.ghost={not row.is_ready()}
             aria-label="{feature.name} is back on{caveat}"
@@ -86,10 +91,9 @@ view Comebacks(day: MatchDay, rows: [Comeback]) {
   </ul>
 }
 
-pub view OtherMatches(day: MatchDay, feature_id: Str) {
-  live names = day.other_ticks.filter(it => it.feature_id == feature_id).map(it => it.match_name)
-
-  if not @names.is_empty() {
-    <small class="warning">"Ticked off for {@names.join(", ")}"</small>
-  }
+pub view TickedBy(tick: Tick) {
+  <small class="success ticked">
+    "{tick.person}, {locale.moment_time(tick.at)}"
+    if tick.other_match is some(name) { ", for {name}" }
+  </small>
 }
