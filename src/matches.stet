@@ -90,6 +90,12 @@ export query list(user: User, db: State) -> List<Match> {
   all.sorted_by(it => it.fixture.kickoff)
 }
 
+// In the order of `list`.
+fn finished_with_ticks(db: State, user: User, apart_from: Text) -> List<Match> {
+  ids = db.finishes.all().keys().filter(id => id != apart_from and db.ticks.count_under(id) > 0)
+  ids.map(id => shown(db, user, id, access.any_match(db, id))).sorted_by(it => it.fixture.kickoff)
+}
+
 // All that a match's screen needs, from one moment. `features` are the plan's, which stop changing
 // at full time. The real switches outlast that, so advice about those goes by `features_now`.
 pub data MatchDay {
@@ -101,6 +107,7 @@ pub data MatchDay {
   ticks: List<Tick>,
   may_clear: Bool,  // Whether this user may clear the ticks that the screen lists.
   other_ticks: List<OtherTick>,
+  left_off: List<Match>,  // Once it has finished, the other finished matches that still have ticks.
   neighbours: List<Neighbour>,  // There are none unless it has finished, with something still off.
 }
 
@@ -125,6 +132,7 @@ export query one(user: User, db: State, id: Text) -> MatchDay {
         match_name: access.any_match(db, match_id).name,
         is_finished: db.finishes.has(match_id),
       }),
+    left_off: if game.is_finished { finished_with_ticks(db, user, apart_from: id) } else { [] },
     neighbours: if is_restoring { schedule.neighbours(saved.booking(id)) } else { [] },
   }
 }

@@ -354,3 +354,26 @@ test "a later match only holds a feature once it's counted, and the first such m
     expect held(eve) == "Polls: Older still needs it off"
   })
 }
+
+test "the last match to finish is reminded of what an earlier one has left off" {
+  play(() => {
+    Saturday { derby, eve, sam, .. } = Saturday(cup_fans: 55_000)
+    tick_off(eve, ["Polls"])
+    call_full_time(eve)
+    expect sam.count(css(".left-off")) == 0
+    call_full_time(sam)
+    expect sam.texts(css(".left-off")) == ["Derby has finished, with 1 feature still off."]
+    expect sam.attribute(css(".left-off a"), "href") == "/matches/{derby}"
+    expect eve.texts(css(".restore strong")) == ["Polls"] and eve.count(css(".left-off")) == 0
+
+    eve.click("Reopen")
+    eve.click("Reopen match")
+    wait(15s)
+    expect planned_with(eve) == ""
+      and eve.texts(css(".chart [role=status] strong")) == ["40,000 fans"]
+    expect planned_with(sam) == ""
+      and sam.texts(css(".chart [role=status] strong")) == ["55,000 fans"]
+    expect sam.is_visible("The plan had 1 feature off, and 120 req/s to spare.")
+    expect sam.count(css(".left-off")) == 0
+  })
+}

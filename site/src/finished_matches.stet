@@ -1,4 +1,4 @@
-// The table of matches that are over.
+// The matches that are over, and what they've left off.
 import fields
 import locale
 import extra/data_table
@@ -38,4 +38,15 @@ pub view FinishedMatches(games: [Match]) {
       }
     </data_table.DataTable>
   </section>
+}
+
+pub view LeftOff(finished: [Match]) {
+  for game in finished if not game.ticked_ids.is_empty() {
+    <p class="alert danger left-off">
+      <span>
+        <a href="/matches/{game.id}">{game.fixture.name}</a>
+        " has finished, with {game.ticked_ids.size.with_noun("feature", "features")} still off."
+      </span>
+    </p>
+  }
 }

@@ -7,7 +7,7 @@ import ../../share/plans { Plan, Planner }
 import ../../src/account
 import ../../src/features
 import ../../src/matches { Match }
-import ./finished_matches { FinishedMatches }
+import ./finished_matches { FinishedMatches, LeftOff }
 import ./layout { Shell }
 import ./match_form { MatchDialog }
 import ./together { PlannedWith, booking_of, schedule_of }
@@ -78,14 +78,7 @@ view FirstSteps(is_admin: Bool) {
 view Reminders(all_features: [Feature], finished: [Match]) {
   live unranked = all_features.count(it => not it.is_ranked and not it.is_essential)
 
-  for game in finished if not game.ticked_ids.is_empty() {
-    <p class="alert danger">
-      <span>
-        <a href="/matches/{game.id}">{game.fixture.name}</a>
-        " has finished, with {game.ticked_ids.size.with_noun("feature", "features")} still off."
-      </span>
-    </p>
-  }
+  <LeftOff finished={finished}/>
   if @unranked > 0 {
     <p class="alert warning">
       <span>

@@ -6,6 +6,7 @@ import ../../share/progress
 import ../../src/duty
 import ../../src/matches { MatchDay, Tick }
 import ./duty_desk { ids_off }
+import ./finished_matches { LeftOff }
 
 pub view SwitchAlerts(day: MatchDay) {
   for row in progress.stranded(day.features_now, ids_off(day)) key row.feature.id {
@@ -15,6 +16,7 @@ pub view SwitchAlerts(day: MatchDay) {
     </p>
   }
   <RestoreList day={day}/>
+  <LeftOff finished={day.left_off}/>
 }
 
 view RestoreList(day: MatchDay) {
