@@ -67,14 +67,19 @@ def add_features():
     return ids
 
 
-def play_match(feature_ids):
+def add_match(number):
+    """A season's matches a minute apart, which are all each other's partners."""
     fixture = {
-        "name": "Final",
-        "kickoff": "2027-05-29T19:00:00Z",
+        "name": f"Match {number}".ljust(80, "x"),
+        "kickoff": f"2027-05-29T{number // 60:02}:{number % 60:02}:00Z",
+        "busy_minutes": 1_440,
         "expected_crowd": BILLION,
-        "capacity": BILLION,
+        "capacity": BILLION - number,
     }
-    match_id = call("matches/add", fixture=fixture)
+    return call("matches/add", fixture=fixture)
+
+
+def play_match(match_id, feature_ids):
     call("duty/start", id=match_id, seen=None)
     for feature_id in feature_ids:
         call("duty/tick", id=match_id, feature_id=feature_id, is_off=True)
@@ -82,6 +87,13 @@ def play_match(feature_ids):
     day = call("matches/one", id=match_id)
     assert [feature["id"] for feature in day["features"]] == feature_ids
     assert len(day["ticks"]) == 200 and day["game"]["is_finished"]
+    basis = day["basis"]
+    assert basis["total"]["fans"] == 400 * BILLION and basis["capacity"] == BILLION - 399
+    assert len(basis["partners"]) == len(day["neighbours"]) == 399
+
+    # The list mustn't grow with the square of the season, as it would if it named partners.
+    listed = call("matches/list")
+    assert len(listed) == 400 and len(json.dumps(listed)) < 200_000
 
 
 with tempfile.TemporaryDirectory() as folder:
@@ -90,7 +102,8 @@ with tempfile.TemporaryDirectory() as folder:
     try:
         wait_for_server()
         call("account/sign_in", email=EMAIL, password=PASSWORD)
-        play_match(add_features())
+        season = [add_match(number) for number in range(400)]
+        play_match(season[0], add_features())
     finally:
         server.terminate()
         server.wait()
