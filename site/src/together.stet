@@ -22,7 +22,7 @@ pub view PlannedWith(basis: Basis) {
   (fans, capacity) = (basis.total.crowd().with_commas(), basis.capacity.with_commas())
 
   if not basis.partners.is_empty() {
-    <p class="alert partners">
+    <p class="partners">
       "Planned with {basis.partners.join(", ")}: {fans} fans in all, with a capacity of {capacity}."
     </p>
   }
