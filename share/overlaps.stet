@@ -10,6 +10,13 @@ pub data OtherTick { feature_id: Text, match_name: Text, is_finished: Bool }
 pub data OtherPlan { match_name: Text, ids: List<Text> }
 
 pub fn other_plans(features: [Feature], neighbours: [Neighbour]) -> List<OtherPlan> {
+  claim result.map(it => it.match_name) == neighbours.map(it => it.name)
+  claim every at in 0..neighbours.size {
+    if Planner(features).plan(neighbours[at].crowd, neighbours[at].capacity).ids() returns ids {
+      result[at].ids == ids
+    }
+  }
+
   if neighbours.is_empty() { return [] }  // That's usual, and a planner is slow to make.
   planner = Planner(features)
   neighbours.map(it => OtherPlan {

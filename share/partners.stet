@@ -2,6 +2,8 @@
 import ./plans { Planner, fits, rate_left }
 import ./units { Capacity, Crowd, Minutes, max_crowd }
 
+part proofs/partners
+
 // What a match asks of the servers. `count` is its latest.
 pub data Booking {
   key id: Text,
@@ -107,11 +109,35 @@ pub fn Schedule.new(bookings: [Booking]) -> Schedule {
 }
 
 fn Schedule.busiest(self, booking: Booking) -> Int {
+  require @open.has(booking)
+  claim every moment: Moment {
+    if is_in_spell(booking, moment) { result >= fans_at(@open, moment) }
+  }
+
+  claim any moment: Moment {
+    is_in_spell(booking, moment) and result == fans_at(@open, moment)
+  }
+
   var most = 0
   for at, other in @open {
+    invariant every it in @open[..at] {
+      if is_in_spell(booking, it.kickoff) { most >= fans_at(@open, it.kickoff) }
+    }
+
+    invariant most == 0 or any moment: Moment {
+      is_in_spell(booking, moment) and most == fans_at(@open, moment)
+    }
+
     if booking.is_busy_at(other.kickoff) { most = max(most, @at_kickoff[at]) }
   }
 
+  prove every moment: Moment {
+    if is_in_spell(booking, moment) { most >= fans_at(@open, moment) }
+  } by {
+    if is_in_spell(booking, moment) { crowds_peak_at_a_kickoff(@open, booking, moment) }
+  }
+
+  prove is_in_spell(booking, booking.kickoff) and fans_at(@open, booking.kickoff) >= 0
   most
 }
 

@@ -83,7 +83,19 @@ fn switch_off(edit db: State, edit tx: Tx, id: Text, feature_id: Text) {
 // Old data can have a tick for each of several matches.
 fn switch_on(edit db: State, edit tx: Tx, feature_id: Text) {
   name = access.feature(db, feature_id).name
-  for key in db.ticks.all().keys() {
+  spec was = db
+  keys = db.ticks.all().keys()
+  for done, key in keys {
+    invariant db.history.size() > was.history.size() or identical(db, was)
+    invariant every other: (Text, Text) {
+      db.ticks.row(other)
+        == if other.1 == feature_id and keys[..done].has(other) {
+          none
+        } else {
+          was.ticks.row(other)
+        }
+    }
+
     if key.1 != feature_id { continue }
     db.ticks.remove(key)
     history.record(edit db, edit tx, "switched {name} back on", match_id: key.0)

@@ -6,7 +6,7 @@ import server/store
 import ./catalog { Catalog }
 import ./records { Finish, Ranking, SavedBasis, SavedEntry, SavedFeature, SavedMatch, SavedTick }
 import ../share/dependencies { is_protected }
-import ../share/partners { Basis, Schedule }
+import ../share/partners { Basis, Booking, Schedule }
 import ../share/roles { Role }
 import ./rules
 
@@ -62,9 +62,38 @@ pub fn State.catalog(self) -> Catalog {
   Catalog { features: Map.of(@features.all().to_list(), row => row), ranking: @ranking }
 }
 
-pub fn State.schedule(self) -> Schedule {
+pub fn State.schedule(self) -> Schedule { Schedule(@open_bookings()) }
+
+fn State.open_bookings(self) -> List<Booking> {
   open = @matches.all().to_list().filter(((id, _)) => not @finishes.has(id))
-  Schedule(open.map(((id, saved)) => saved.booking(id)))
+  open.map(((id, saved)) => saved.booking(id))
+}
+
+// The schedule has each match that hasn't finished, once, and no others.
+pub proof fn schedule_has_the_open_matches(db: State) {
+  require db.schedule() returns _
+
+  spec open = db.schedule().open
+  claim open.all_distinct(it => it.id)
+  claim every id: Text {
+    if db.matches.row(id) is some(saved) and db.finishes.row(id) is none {
+      open.has(saved.booking(id))
+    }
+  }
+
+  claim every it in open {
+    db.finishes.row(it.id) is none and db.matches.row(it.id)?.booking(it.id) == it
+  }
+
+  bookings = db.open_bookings()
+  prove is_permutation(open, bookings)
+  prove db.matches.entries().all_distinct(row => row.0)
+  prove bookings.all_distinct(it => it.id)
+  prove every id: Text {
+    if db.matches.row(id) is some(saved) and db.finishes.row(id) is none {
+      db.matches.entries().has((id, saved)) and bookings.has(saved.booking(id))
+    }
+  }
 }
 
 // What a match's plan was for at full time, or none if it's open.
@@ -88,7 +117,9 @@ pub fn State.finish(self, id: Text, saved: SavedMatch) -> Finish {
 pub fn State.is_off(self, feature_id: Text) -> Bool {
   claim result == any match_id: Text { @ticks.row((match_id, feature_id)) is not none }
 
-  @ticks.all().keys().any(key => key.1 == feature_id)
+  (match_id, _) = @ticks.all().keys().first_where(key => key.1 == feature_id) else return false
+  prove @ticks.row((match_id, feature_id)) is not none
+  true
 }
 
 // Whether someone is on duty for a match that hasn't finished.
