@@ -105,6 +105,14 @@ pub fn Model.basis(self, game: Game) -> PlainBasis {
   (crowd, capacity, names)
 }
 
+// The name, crowd and capacity of each plan that a finished match's own ticks may have to wait for.
+pub fn Model.neighbours(self, game: Game) -> List<(Text, Int, Int)> {
+  ours = @games[game]
+  if ours.kept is none or ours.off.is_empty() { return [] }
+  near = @open().filter(it => it.1.count is not none or it.1.meets(ours))
+  near.map(((other, _)) => (Text(other.name), @basis(other).0, @basis(other).1))
+}
+
 // The match that ticked this feature off, if it's off.
 pub fn Model.owner(self, item: Item) -> Game? {
   Game.all.filter(game => @games.get(game) is some(plain) and plain.off.has(item)).first()

@@ -181,7 +181,9 @@ test "two matches' lists get everything working, and spare the later one's cuts"
     var off = for_cup + tick_drawn(team, derby, drawn, it => it.is_off)
 
     team.eve.send(Server.duty.call_full_time(derby))
-    expect not work_down(team, derby, edit off).any(name => for_cup.has(name))
+    planned = team.pat.open_tab("/matches/{cup}").texts(css(".planned strong"))
+    expect not planned.is_empty()
+    expect not work_down(team, derby, edit off).any(name => (for_cup + planned).has(name))
 
     // Each may have to wait for the other, but never for good.
     team.eve.send(Server.duty.call_full_time(cup))

@@ -95,6 +95,8 @@ fn World.expect_to_show(self, model: Model) {
       expect day.counted_total == plain.count.map(_ => model.counted())
     }
 
+    expect day.neighbours.map(it => (it.name, Int(it.crowd), Int(it.capacity)))
+      == model.neighbours(game)
     expect day.game.ticked_ids.sorted() == plain.off.map(it => @id(it)).sorted()
     all_off = Item.all.filter_map(item => {
       owner = try model.owner(item)
