@@ -71,9 +71,11 @@ Neither the brief nor a ticket settles this. It says what the app does until the
 - A match's own crowd is the expected one, or its latest count if that's larger. Its plan is for the busiest moment of its spell, adding up the own crowds of the open matches that are busy then.
 - The counted total adds up all open matches' latest counts. Once a match is counted, its "Load now" and "Due now" go by that total, and so does its plan if that's larger. Its desk then shows the total, if it has partners.
 - A plan and its desk use the lowest capacity among the match and its partners. The match's "Expected crowd" and "Server capacity", and the crowd beside the date on its card, are still its own.
+- "The crowd is larger than expected" goes by the match's own count, and gives the plan's total. The table of finished matches gives that total too.
 - A total over a billion fans counts as a billion. The match's screen and its card warn of that, and its screen still does after full time.
 - A match that finished before matches had partners keeps its lone plan. Reopening plans a match afresh.
 - Every open match's checklist, desk and alerts go by all the ticks, even a finished match's. Another match's tick shows who made it, when, and for which match.
+- An engineer who may clear any tick can do that from any match's screen, but only ticks off from their own.
 - A feature that was saved as ticked off for several matches shows its earliest tick. Clearing it adds a line to each of their logs.
 - A feature that waits for a plan names the first match that still needs it off, in the order of partners.
 - A finished match's screen has the first screen's reminders of what other finished matches have left off.

@@ -2,10 +2,13 @@
 
 A web app for the team behind a live scores app. It works out which features to switch off, in an agreed order, as a match's crowd grows.
 
-- **Engineers** enter each feature's load and what it needs, and each match's expected crowd and server capacity.
+- **Engineers** enter each feature's load and what it needs, and each match's expected crowd, its server capacity and how long it's busy for.
 - **The product lead** drags the features into order and marks a few as essential, and sees what that means for a coming match.
 - **Each match gets a plan:** what to switch off, the crowd at which each cut becomes necessary, and any shortfall.
+- **Matches that overlap are planned together,** for the busiest moment and the lowest capacity, and they share one tick for each real switch.
 - **The engineer on duty** enters the real crowd, sees which cuts are due, and ticks off the switches while the others watch. After full time they get a list of what to switch back on, and what to leave off for another match.
+
+Fans who linger after full time aren't counted: a finished match's crowd counts for no other. A match that has been counted counts until its full time, however long ago it kicked off, so remember to call it.
 
 ## Starting it
 
@@ -15,7 +18,7 @@ Sign in at http://127.0.0.1:8081, and invite a product lead and some engineers f
 
 Each person needs a name of their own, since the history goes by it. Capitals, extra spaces and invisible characters don't make a name different, but look-alike letters from other alphabets do count as different.
 
-An admin can't change the ranking, but does choose who the product leads are, and can demote or disable any other admin. The history shows each of those changes to everyone. NOTES.md has who may do what, the rules, and an open question about matches that overlap.
+An admin can't change the ranking, but does choose who the product leads are, and can demote or disable any other admin. The history shows each of those changes to everyone. NOTES.md has who may do what, the rules, and an open question about the cards.
 
 ## What's proved, and what's tested
 
@@ -32,12 +35,21 @@ An admin can't change the ranking, but does choose who the product leads are, an
 - The shortfall is the least extra capacity with which the load would fit. There is one exactly from the crowd at which nothing is left to cut.
 - "Switch off 3 features" counts the features of the cuts that are made, each once.
 
+**Proved of matches that are planned together:**
+- With a match's cuts made, the load of all the open matches that are busy fits each of their capacities at every moment of its spell, or a shortfall is reported. That's for totals up to a billion.
+- Its total is that of the busiest moment of its spell, or the counted total if it's counted and that's larger. Over a billion, it counts as a billion.
+- Its partners are just the open matches that share a moment with it, or are counted along with it. They're named by kick-off, and its capacity is the lowest of theirs and its own. That ties go oldest first is only tested.
+- A match with no partners is planned for its own crowd and capacity.
+- The server's schedule has each open match once, and no finished one.
+- A finished match's crowd, capacity and partners come from its own saved rows alone.
+
 **Proved of match day's lists and figures:**
+- The features that the server sends as off are those that any match has ticked, each once, whichever match is asked for. That it's the earliest tick that shows is only tested.
 - Each cut lists just its own features. Working down the plan never leaves a feature on without one that it needs, unless the two are in a circle.
-- After full time, the list for switching back on has every feature that's off, once. Before then, it has just those that have to stay on. It's in the reverse of the order of cuts, and each feature comes after what it directly needs, circles apart. That it also comes after what it needs through a feature that's still on is only tested.
-- That list doesn't ask for a feature that an unfinished match has ticked off, unless it has to stay on. A feature only waits if another match has it off, or something that it needs. That it does wait for such a need, and never for good, is only tested.
-- A feature is warned of exactly when this match hasn't ticked it off, but has ticked off one that it needs, however indirectly. The warning names at least one feature, and only ones that are ticked off and needed. That they're just the nearest ones is only tested.
-- "Load now" adds up the features that this match hasn't ticked off, and "Room for" is the largest crowd that fits with those. With the first cuts ticked off, there's room for one fan fewer than the next cut's crowd. With the whole plan ticked off, the load at its crowd is what it promised.
+- After full time, the list for switching back on has each of the ticked-off features that it's given, once. Before then, it has just those that have to stay on. It's in the reverse of the order of cuts, and each feature comes after what it directly needs, circles apart. That it also comes after what it needs through a feature that's still on is only tested.
+- A feature on that list waits if it's in the plan, reserve apart, of an open match that's counted or overlaps this one, and the first such match is named. It also waits for a need that an open match has off, unless that has to stay on. It waits for nothing but such a plan, or a need that another match has off. That it does wait for a finished match's need, and never for good, is only tested.
+- A feature is warned of exactly when it isn't ticked off, but needs one that is, however indirectly. The warning names at least one feature, and only ones that are ticked off and needed. That they're just the nearest ones is only tested.
+- "Load now" adds up the features that aren't ticked off, and "Room for" is the largest crowd that fits with those. With the first cuts ticked off, there's room for one fan fewer than the next cut's crowd. With the whole plan ticked off, the load at its crowd is what it promised.
 
 **Proved of the ranking:**
 - A move puts a feature just before the chosen one, or else last. It's there once, and the others keep their order.
@@ -47,18 +59,20 @@ An admin can't change the ranking, but does choose who the product leads are, an
 - Nobody is given a name that compares equal to another account's, though two that were saved alike can stay so. That the comparison ignores capitals, spaces and invisible characters is only tested.
 - Only a product lead's account changes the ranking or what's essential, and nobody removes an essential feature. Engineers can still affect what's cut, by changing a feature's needs or its name.
 - Only an engineer or an admin adds or edits a feature, or changes a match.
-- A feature isn't removed while it's needed or switched off, and a match isn't deleted while it has one off, or while someone else is on duty for it.
+- A feature isn't removed while it's needed or switched off, and a match isn't deleted while it has a tick of its own, or while someone else is on duty for it.
 - Nobody is put on duty by someone else, and only an admin takes someone else off duty without taking over.
-- Only the engineer on duty counts the crowd, ticks a switch, calls full time or reopens a match.
+- Only the engineer on duty counts the crowd, ticks off a switch, calls full time or reopens a match.
+- A tick is only cleared by an engineer who is on duty for an open match, or for one that has ticked that feature off.
+- A feature only gets a tick while it has none, and loses all of its ticks at once.
 - Nobody ticks off a feature that's essential at the time, or needed by one that is, however indirectly. An earlier tick stays.
-- What's kept at full time is the features and the ranking of that moment, in the same order.
-- While a match is finished, its figures and those features stay the same, and nothing more is ticked off.
-- Each change to a feature, the ranking, a match, a switch or someone else's name adds a line to the history under its maker's account, and nothing there is edited or removed. That covers a new invitation and a withdrawal. What the line says is only tested.
+- What's kept at full time is the features and the ranking of that moment, in the same order, and the crowd, capacity and partners that it was planned for.
+- While a match is finished, its figures and all that was kept stay the same, and nothing more is ticked off for it.
+- Each change to a feature, the ranking, a match, a switch or someone else's name adds a line to the history under its maker's account, and nothing there is edited or removed. That covers a new invitation and a withdrawal. What the line says, and whose log it's in, is only tested.
 
 **Where the proofs stop:**
 - They're about calls that return. The search through needs is proved to end, but that the planner never overflows or panics is only tested, up to the largest input.
-- They end at the functions in share/. That the routes and screens pass those the right values, and save or show their answers, is only tested.
-- The safe orders and the duty desk's figures are about one match's ticks, and know nothing of a switch that another match has thrown.
+- They end at the functions in share/, and the few on the server that are named above. That the routes and screens pass those the right values, and save or show their answers, is only tested. That includes which ticks each list is given, and the schedule that the cards and the ranking screen make from the list of matches.
+- The claims about partners start from a match's figures as `SavedMatch.booking` copies them, which is only tested.
 - The count and the safe orders suppose that no two features share an id, which is proved of the server's list.
 - The claims share two one-line helpers with the code, `is_cut` and `needs_any`. Generated plans are also compared with a plain planner that uses neither.
 - A server that refused everything would keep the rules about changes. That it accepts what's allowed, and saves what was asked for, is only tested, by examples and against a plain model.
@@ -72,11 +86,12 @@ An admin can't change the ranking, but does choose who the product leads are, an
 - That visitors see nothing, and only admins see email addresses. Two scenes are each played with two different addresses, and what outsiders are sent has to be the same. Everyone who is signed in may read every plan, so no table is private.
 - That a change of role, a disabling, an enabling or a repeated invitation adds its line, and that nothing else does. The store's rules can't see those, so generated steps are compared with a plain list of accounts.
 - That someone who is disabled or demoted comes off duty.
+- That data from before matches had partners opens, with its finished plans still alone. src/before_partners/ is a store that the build of that time wrote.
 - What happens with stale screens, people acting at once, lost replies and crashes.
 
 ## Finding your way around
-- share/ is the planner, which the page and the server both use. Read dependencies, cuts, plans, progress and overlaps, in that order. share/proofs/ has their lemmas.
-- src/ is the server. state.stet and rules.stet have the saved data and its rules, and access.stet has who may do what. Its .tests files also drive the page, model.tests is the plain model, and roster.tests has the one for accounts.
+- share/ is the planner, which the page and the server both use. Read dependencies, cuts, plans, partners, progress and overlaps, in that order. share/proofs/ has their lemmas.
+- src/ is the server. state.stet and rules.stet have the saved data and its rules, and access.stet has who may do what. Its .tests files also drive the page, saturday.tests has matches that overlap, model.tests is the plain model, and roster.tests has the one for accounts.
 - site/ is the page, which starts in site/src/app.stet.
 
 The page uses Stet's look, data tables, sortable list, MultiSelect, dialogs, menus and toasts. It leaves tree_view, since a feature can need several others, and tabs and tooltips, since the engineer on duty should see everything without switching or hovering. It leaves shortcuts, since a tick should be deliberate. The plan and the history are lists and not data tables, as their order mustn't change. Stet has no chart, so that's drawn in SVG.
