@@ -3,7 +3,7 @@
 ## Open questions
 Neither the brief nor a ticket settles this. It says what the app does until the owner decides.
 
-- **Should a card on the first screen count every feature that's off?** Its "1 off" counts just the ticks that its own match made, while that match's checklist and desk go by all of them. The alternative puts the same number on every card of the season.
+- **Should "Full time for all" finish a match that someone else is on duty for, or that nobody is?** Its ticket says that it finishes the other open matches with the same kick-off, but only a match's engineer on duty may call its full time. That rule stands, so those matches aren't named and stay open. An engineer who wants them all takes over first.
 
 ## Rules that must always hold
 ### Who may do what
@@ -20,6 +20,7 @@ Neither the brief nor a ticket settles this. It says what the app does until the
 - Only an engineer can enter a feature's load and what it needs, or change a match.
 - Only a product lead can remove a ranked feature, since that changes the ranking. Nobody can remove an essential one.
 - Only the engineer on duty can count a match's crowd or tick off a switch for it, and the tick is in their own name.
+- Only a match's engineer on duty can call its full time, whether alone or with others.
 - The engineer on duty for any open match may clear any tick. Duty for a finished match only covers the features that it ticked off.
 - Nobody is put on duty by someone else. Only an admin can take someone else off duty without taking over.
 
@@ -45,6 +46,9 @@ Neither the brief nor a ticket settles this. It says what the app does until the
 - A feature can't be removed while another needs it, or while it's switched off.
 - A match can't be deleted while it has a tick of its own, or while someone else is on duty for it.
 - Full time keeps the features and the ranking of that moment, and the plan's crowd, capacity and partners' names.
+- The matches that one "Full time for all" finishes all finish together, or none does, even if the server crashes.
+- Each of them keeps exactly the plan that "Full time" would have kept for it at that moment, so its partners include those that finish with it.
+- A match that the question didn't name is never finished.
 - After full time a match's figures and plan stay as they were, whatever is done to another match, and its switches can only go back on.
 - Every change to a feature, the ranking, a match or a switch is in the history, which nobody can rewrite.
 - Every invitation, withdrawal, change of role, disabling and enabling is in the history, and only admins see email addresses.
@@ -75,6 +79,7 @@ Neither the brief nor a ticket settles this. It says what the app does until the
 - A total over a billion fans counts as a billion. The match's screen and its card warn of that, and its screen still does after full time.
 - A match that finished before matches had partners keeps its lone plan. Reopening plans a match afresh.
 - Every open match's checklist, desk and alerts go by all the ticks, even a finished match's. Another match's tick shows who made it, when, and for which match.
+- A card's "1 off" counts just the ticks that its own match made.
 - An engineer who may clear any tick can do that from any match's screen, but only ticks off from their own.
 - A feature that was saved as ticked off for several matches shows its earliest tick. Clearing it adds a line to each of their logs.
 - A feature that waits for a plan names the first match that still needs it off, in the order of partners.
@@ -85,6 +90,9 @@ Neither the brief nor a ticket settles this. It says what the app does until the
 - Any engineer may take over duty. Someone who is disabled, or stops being an engineer, comes off duty for their open matches.
 - Features are listed to go back on in the reverse of the order of cuts. That list and the warnings go by the features and the ranking as they are now, even after full time.
 - A match stays open past its kick-off until full time is called, and the engineer on duty can reopen it. A kick-off may be in the past.
+- "Full time for all" is for the open matches with exactly this one's kick-off that the engineer is on duty for, whatever their counts and "Busy for". It's offered when there are at least two, and asks first, naming them oldest first. Each gets its usual line in its log.
+- A named match that has since finished, been deleted, moved to another kick-off or left that engineer's duty is passed over, even if it's the one whose screen asked. The rest still finish. If all that are left are no longer theirs, they're told so.
+- "Reopen" reopens one match, even if it finished with others.
 - Reopening asks first, since the plan that was kept at full time is then lost. Cancelling changes nothing.
 - A match that has finished can't be deleted. Finished matches are kept for ever, with no cap.
 - The history says which of a match's or a feature's details an edit changed. It gives a kick-off in UTC. The line for a new match says how long it's busy, unless that's 120 minutes.

@@ -18,7 +18,7 @@ Sign in at http://127.0.0.1:8081, and invite a product lead and some engineers f
 
 Each person needs a name of their own, since the history goes by it. Capitals, extra spaces and invisible characters don't make a name different, but look-alike letters from other alphabets do count as different.
 
-An admin can't change the ranking, but does choose who the product leads are, and can demote or disable any other admin. The history shows each of those changes to everyone. NOTES.md has who may do what, the rules, and an open question about the cards.
+An admin can't change the ranking, but does choose who the product leads are, and can demote or disable any other admin. The history shows each of those changes to everyone. NOTES.md has who may do what, the rules, and an open question about full time.
 
 ## What's proved, and what's tested
 
