@@ -89,6 +89,23 @@ pub fn match_on_duty(db: State, user: User, id: Str) -> SavedMatch {
   saved
 }
 
+// Those of the `named` matches that are still open at this kick-off, and still `user`'s to finish.
+pub fn matches_to_finish(
+  db: State,
+  user: User,
+  kickoff: Moment,
+  named: [Text],
+) -> List<(Text, SavedMatch)> {
+  permit(user, :engineering)
+  due = db.open_at(kickoff).filter(((id, _)) => named.has(id))
+  theirs = due.filter(((_, saved)) => is_on_duty(user, saved))
+  if theirs.is_empty() and not due.is_empty() {
+    fail calls.forbidden("Only the engineer on duty can call full time, and that isn't you.")
+  }
+
+  theirs
+}
+
 pub fn may_clear_any_tick(db: State, user: User) -> Bool {
   may(user, :engineering) and db.has_open_duty(user.id)
 }

@@ -135,11 +135,14 @@ fn use_the_app(name: Str, engineer: TestClient, lead: TestClient, leaver: TestCl
   lead.send(Server.ranking.move(chat, none))
   lead.send(Server.ranking.move(quiz, chat))
 
-  id = engineer.send(Server.matches.add(fixture("{name} derby", 60_000)))
+  derby = fixture("{name} derby", 60_000)
+  id = engineer.send(Server.matches.add(derby))
   engineer.send(Server.duty.start(id, Seen.of(none)))
   engineer.send(Server.duty.step_down(id))
   engineer.send(Server.duty.start(id, Seen.of(none)))
   engineer.send(Server.duty.call_full_time(id))
+  engineer.send(Server.duty.reopen(id))
+  engineer.send(Server.duty.call_full_time_for_all(derby.kickoff, [id]))
   engineer.send(Server.duty.reopen(id))
   engineer.send(Server.duty.count_crowd(id, 55_000))
   engineer.send(Server.duty.tick(id, quiz, true))

@@ -5,7 +5,7 @@ import ../share/units { Crowd }
 import ./access
 import ./account
 import ./history
-import ./records { SavedCount, SavedMatch, SavedTick }
+import ./records { Finish, SavedCount, SavedMatch, SavedTick }
 import ./state { State }
 
 // `seen` is the id of whoever was shown as on duty, so that nobody takes over without knowing it.
@@ -118,7 +118,27 @@ fn check_may_go_off(db: State, id: Text, feature_id: Text) {
 export mutation call_full_time(user: User, edit db: State, edit tx: Tx, id: Text) {
   saved = access.match_on_duty(db, user, id)
   if db.finishes.has(id) { return }
-  db.finishes.insert(id, db.finish(id, saved))
+  end_match(edit db, edit tx, id, db.finish(id, saved))
+}
+
+// `kickoff` and `named` are what the question was about, since the screen may be stale.
+export mutation call_full_time_for_all(
+  user: User,
+  edit db: State,
+  edit tx: Tx,
+  kickoff: Moment,
+  named: List<Text>,
+) {
+  due = access.matches_to_finish(db, user, kickoff, named)
+
+  // Every plan is worked out before any match finishes, since that would shrink the others'.
+  schedule = db.schedule()
+  finishes = due.map(((id, saved)) => (id, db.finish_by(schedule, id, saved)))
+  for (id, finish) in take finishes { end_match(edit db, edit tx, id, finish) }
+}
+
+fn end_match(edit db: State, edit tx: Tx, id: Text, take finish: Finish) {
+  db.finishes.insert(id, finish)
   history.record(edit db, edit tx, "called full time", match_id: id)
 }
 

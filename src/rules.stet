@@ -150,11 +150,14 @@ pub fn full_time_keeps_the_plan(before: State, after: State) -> Bool {
   })
 }
 
+// The schedule is slow to work out, so that's done once, and only if a match has finished.
 pub fn full_time_keeps_the_basis(before: State, after: State) -> Bool {
+  if after.finishes.all_changes(before.finishes, (_, _, now) => now is none) { return true }
+  schedule = before.schedule()
   after.finishes.all_changes(before.finishes, (id, was, now) => {
     kept = now else return true
     saved = before.matches.get(id) else return false
-    was is none and kept.basis?.restored() == before.schedule().basis(saved.booking(id))
+    was is none and kept.basis?.restored() == schedule.basis(saved.booking(id))
   })
 }
 

@@ -96,6 +96,13 @@ pub proof fn schedule_has_the_open_matches(db: State) {
   }
 }
 
+// The open matches with exactly this kick-off, by id, which puts the oldest first.
+pub fn State.open_at(self, kickoff: Moment) -> List<(Text, SavedMatch)> {
+  @matches.all()
+    .to_list()
+    .filter(((id, saved)) => saved.kickoff == kickoff and not @finishes.has(id))
+}
+
 // What a match's plan was for at full time, or none if it's open.
 pub fn State.kept_basis(self, id: Text, saved: SavedMatch) -> Basis? {
   // It goes by that match's own rows, which stay as they were, and so by no other match.
@@ -109,8 +116,13 @@ pub fn State.kept_basis(self, id: Text, saved: SavedMatch) -> Basis? {
 
 // What full time would keep of an open match.
 pub fn State.finish(self, id: Text, saved: SavedMatch) -> Finish {
+  @finish_by(@schedule(), id, saved)
+}
+
+// The same, for a caller with several matches, since the schedule is slow to work out.
+pub fn State.finish_by(self, schedule: Schedule, id: Text, saved: SavedMatch) -> Finish {
   Catalog { features, ranking } = @catalog()
-  Finish { features, ranking, basis: SavedBasis(@schedule().basis(saved.booking(id))) }
+  Finish { features, ranking, basis: SavedBasis(schedule.basis(saved.booking(id))) }
 }
 
 // A feature has one real switch, whichever match ticked it off.
@@ -171,6 +183,9 @@ pub const store_options: saved_state.Options = saved_state.Options {
     // So that an admin who leaves can be removed by another.
     top_role: Role.admin.rank(),
   },
+  // A kick-off's matches finish in one change, each with its own copy of the features. For 400
+  // matches and 200 features, that can be more than the usual 64 MiB.
+  max_change_bytes: 256 << 20,
 }
 
 pub State is saved_state.Stored {

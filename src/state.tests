@@ -325,6 +325,19 @@ test "full time keeps the plan's crowd, capacity and partners" {
   expect not may_keep(kept => { kept.basis = SavedBasis { ..basis, partners: [] } })
 }
 
+test "matches that finish together keep the plans from before any of them did" {
+  in_turn = each(true, false)
+  is_saved = is_allowed("eve", :engineer, db => {
+    db.finishes.put("derby", finish_of(db, "derby"))
+    db.finishes.put(
+      "replay",
+      if in_turn { finish_of(db, "replay") } else { finish_of(sample(), "replay") },
+    )
+  })
+
+  expect is_saved == not in_turn
+}
+
 test "a finished match stays as it was" {
   expect is_allowed("eve", :engineer, db => db.matches.put("final", a_match()))
   larger = SavedMatch { ..a_match(), capacity: 200 }

@@ -67,11 +67,11 @@ def add_features():
     return ids
 
 
-def add_match(number):
-    """A season's matches a minute apart, which are all each other's partners."""
+def add_match(number, kickoff=None):
+    """A season's matches, which are all each other's partners. By default they're a minute apart."""
     fixture = {
         "name": f"Match {number}".ljust(80, "x"),
-        "kickoff": f"2027-05-29T{number // 60:02}:{number % 60:02}:00Z",
+        "kickoff": kickoff or f"2027-05-29T{number // 60:02}:{number % 60:02}:00Z",
         "busy_minutes": 1_440,
         "expected_crowd": BILLION,
         "capacity": BILLION - number,
@@ -96,6 +96,20 @@ def play_match(match_id, feature_ids):
     assert len(listed) == 400 and len(json.dumps(listed)) < 200_000
 
 
+def finish_a_kickoff():
+    """A whole season at one kick-off, which is over 64 MiB to save in one change."""
+    kickoff = "2027-06-05T15:00:00Z"
+    ids = [add_match(number, kickoff) for number in range(400)]
+    for match_id in ids:
+        call("duty/start", id=match_id, seen=None)
+    call("duty/call_full_time_for_all", kickoff=kickoff, named=ids)
+    assert sum(game["is_finished"] for game in call("matches/list")) == 401
+    for match_id in [ids[0], ids[-1]]:
+        day = call("matches/one", id=match_id)
+        assert day["basis"]["total"]["fans"] == 400 * BILLION
+        assert len(day["basis"]["partners"]) == 399 and len(day["features"]) == 200
+
+
 with tempfile.TemporaryDirectory() as folder:
     settings = {"DATA": f"{folder}/data", "ADMIN_EMAIL": EMAIL, "ADMIN_PASSWORD": PASSWORD}
     server = subprocess.Popen([os.environ["PROGRAM"]], env=os.environ | settings)
@@ -104,6 +118,7 @@ with tempfile.TemporaryDirectory() as folder:
         call("account/sign_in", email=EMAIL, password=PASSWORD)
         season = [add_match(number) for number in range(400)]
         play_match(season[0], add_features())
+        finish_a_kickoff()
     finally:
         server.terminate()
         server.wait()
