@@ -89,6 +89,11 @@ pub fn match_on_duty(db: State, user: User, id: Str) -> SavedMatch {
   saved
 }
 
+// The open matches at this kick-off that `user` may call full time for, oldest first.
+pub fn matches_on_duty_at(db: State, user: User, kickoff: Moment) -> List<(Text, SavedMatch)> {
+  db.open_at(kickoff).filter(((_, saved)) => is_on_duty(user, saved))
+}
+
 // Those of the `named` matches that are still open at this kick-off, and still `user`'s to finish.
 pub fn matches_to_finish(
   db: State,
@@ -97,9 +102,8 @@ pub fn matches_to_finish(
   named: [Text],
 ) -> List<(Text, SavedMatch)> {
   permit(user, :engineering)
-  due = db.open_at(kickoff).filter(((id, _)) => named.has(id))
-  theirs = due.filter(((_, saved)) => is_on_duty(user, saved))
-  if theirs.is_empty() and not due.is_empty() {
+  theirs = matches_on_duty_at(db, user, kickoff).filter(((id, _)) => named.has(id))
+  if theirs.is_empty() and db.open_at(kickoff).any(((id, _)) => named.has(id)) {
     fail calls.forbidden("Only the engineer on duty can call full time, and that isn't you.")
   }
 

@@ -96,6 +96,16 @@ fn finished_with_ticks(db: State, user: User, apart_from: Text) -> List<Match> {
   ids.map(id => shown(db, user, id, access.any_match(db, id))).sorted_by(it => it.fixture.kickoff)
 }
 
+pub data MatchName { id: Text, name: Text }
+
+// What "Full time for all" would finish for this user, oldest first. There are none if that would
+// be only this match, or wouldn't include it.
+fn ending_together(db: State, user: User, id: Text, kickoff: Moment) -> List<MatchName> {
+  theirs = access.matches_on_duty_at(db, user, kickoff)
+  if theirs.size < 2 or not theirs.any(it => it.0 == id) { return [] }
+  theirs.map(((match_id, saved)) => MatchName { id: match_id, name: saved.name })
+}
+
 // All that a match's screen needs, from one moment. `features` are the plan's, which stop changing
 // at full time. The real switches outlast that, so advice about those goes by `features_now`.
 pub data MatchDay {
@@ -109,6 +119,7 @@ pub data MatchDay {
   other_ticks: List<OtherTick>,
   left_off: List<Match>,  // Once it has finished, the other finished matches that still have ticks.
   neighbours: List<Neighbour>,  // There are none unless it has finished, with something still off.
+  ending_together: List<MatchName>,
 }
 
 export query one(user: User, db: State, id: Text) -> MatchDay {
@@ -134,6 +145,7 @@ export query one(user: User, db: State, id: Text) -> MatchDay {
       }),
     left_off: if game.is_finished { finished_with_ticks(db, user, apart_from: id) } else { [] },
     neighbours: if is_restoring { schedule.neighbours(saved.booking(id)) } else { [] },
+    ending_together: ending_together(db, user, id, saved.kickoff),
   }
 }
 

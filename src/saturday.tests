@@ -217,7 +217,7 @@ test "full time keeps a plan's crowd, capacity and partners, and reopening plans
 
 // ## One tick for each real switch
 
-fn tick_off(tab: BrowserTab, names: [Str]) {
+pub fn tick_off(tab: BrowserTab, names: [Str]) {
   for name in names { tab.click("{name} is off") }
   wait(15s)
 }
@@ -308,7 +308,7 @@ test "every open match asks for a feature that has become essential, even one th
 // ## Switching back on
 
 // Each feature under "Leave off for now", and why it waits.
-fn held(tab: BrowserTab) -> Text { tab.texts(css(".held strong, .held .warning")).join(": ") }
+pub fn held(tab: BrowserTab) -> Text { tab.texts(css(".held strong, .held .warning")).join(": ") }
 
 test "a feature waits while it's in the plan of an open match that overlaps" {
   play(() => {

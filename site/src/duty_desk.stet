@@ -5,7 +5,8 @@ import widgets/relative_time { RelativeTime }
 import ../../share/plans
 import ../../share/progress
 import ../../src/duty
-import ../../src/matches { Match, MatchDay }
+import ../../src/matches { Match, MatchDay, MatchName }
+import ./full_time_for_all { FullTimeForAll }
 
 pub fn ids_off(day: MatchDay) -> List<Text> { day.ticks.map(tick => tick.feature_id) }
 
@@ -14,7 +15,9 @@ pub view DutyDesk(day: MatchDay, is_engineer: Bool) {
     <div>
       <h2>"On duty"</h2>
       <p class="reading">{day.game.on_duty?.name else "Nobody yet"}</p>
-      if is_engineer { <DutyButtons game={day.game}/> }
+      if is_engineer {
+        <DutyButtons game={day.game} ending_together={day.ending_together}/>
+      }
     </div>
     if not day.game.is_finished {
       <CrowdNow day={day}/>
@@ -23,7 +26,7 @@ pub view DutyDesk(day: MatchDay, is_engineer: Bool) {
   </div>
 }
 
-view DutyButtons(game: Match) {
+view DutyButtons(game: Match, ending_together: [MatchName]) {
   live decision = calls.deciding_on(game.on_duty?.id)
 
   <div class="row screen-only">
@@ -62,6 +65,7 @@ view DutyButtons(game: Match) {
         >
           "Full time"
         </button>
+        <FullTimeForAll kickoff={game.fixture.kickoff} ending_together={ending_together}/>
       }
       <button class="ghost" on.click={await Server.duty.step_down(game.id)}>"Go off duty"</button>
     }
