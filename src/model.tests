@@ -26,6 +26,7 @@ pub table Slot | first: Int | hours: Int | capacity: Int {
   usual        | 15         | 2          | 1_000
   long         | 14         | 4          | 1_200
   late         | 17         | 1          | 800
+  short        | 15         | 1          | 900
 }
 
 // A plan's crowd, capacity and partners' names.
@@ -41,6 +42,7 @@ pub type MatchAction =
   | flip(Item)        // Switches it off if it's on, and on if it's off.
   | whistle           // Calls full time, or reopens the match.
   | delete
+  | whistle_for_all(unnamed: Game?)  // At this match's kick-off, and naming all the rest.
 
 pub type Action =
   | rank(Item, next: Item?)
@@ -113,6 +115,18 @@ pub fn Model.neighbours(self, game: Game) -> List<(Text, Int, Int)> {
   near.map(((other, _)) => (Text(other.name), @basis(other).0, @basis(other).1))
 }
 
+// The open matches at this one's kick-off, oldest first. A deleted one's is the usual.
+fn Model.open_with(self, game: Game) -> List<Game> {
+  slot = @games.get(game)?.slot else Slot.usual
+  @open().filter(it => it.1.slot.first == slot.first).map(it => it.0)
+}
+
+// The matches that "Full time for all" names, if this person is offered it on this one's screen.
+pub fn Model.question(self, person: Person, game: Game) -> List<Game> {
+  theirs = @open_with(game).filter(it => @games[it].on_duty == person)
+  if theirs.has(game) and theirs != [game] { theirs } else { [] }
+}
+
 // The match that ticked this feature off, if it's off.
 pub fn Model.owner(self, item: Item) -> Game? {
   Game.all.filter(game => @games.get(game) is some(plain) and plain.off.has(item)).first()
@@ -129,6 +143,10 @@ pub fn Model.allows(self, person: Person, action: Action) -> Bool {
       may_remove = person is :pat or (person is :eve | :al and not @ranked.has(item))
       is_in_use = @items.any(it => it.need == item.title) or @owner(item) is not none
       may_remove and @items.has(item) and not @essential.has(item) and not is_in_use
+    }
+    :at(game, :whistle_for_all(unnamed)) => {
+      left = @open_with(game).filter(it => it != unnamed)
+      person is :eve | :al and (left.is_empty() or left.any(it => @games[it].on_duty == person))
     }
     :at(game, deed) => {
       plain = @games.get(game) else return false
@@ -152,6 +170,7 @@ fn Model.allows_engineer(self, plain: PlainMatch, person: Person, deed: MatchAct
       is_on_duty and is_open and @items.has(item) and not has_to_stay
     }
     :delete => is_open and plain.off.is_empty() and (is_on_duty or plain.on_duty is none)
+    :whistle_for_all(_) => never
   }
 }
 
@@ -165,6 +184,15 @@ pub fn Model.apply(edit self, person: Person, action: Action) {
     :remove(item) => {
       @items.retain(it => it != item)
       @ranked.retain(it => it != item)
+    }
+    :at(game, :whistle_for_all(unnamed)) => {
+      before = copy self
+      for other in before.open_with(game) {
+        if other == unnamed or before.games[other].on_duty != person { continue }
+        var alone = copy before
+        alone.apply(person, :at(other, :whistle))
+        @games[other] = alone.games[other]
+      }
     }
     :at(game, deed) => {
       (lineup, basis) = (@lineup(), @basis(game))
@@ -182,6 +210,7 @@ pub fn Model.apply(edit self, person: Person, action: Action) {
           @games[game].kept_basis = basis
         }
         :delete => @games.retain((other, _) => other != game)
+        :whistle_for_all(_) => never
       }
     }
   }

@@ -71,6 +71,10 @@ fn World.send_for_match(self, client: TestClient, model: Model, game: Game, deed
     :whistle if plain.kept is none => client.send(Server.duty.call_full_time(id))
     :whistle => client.send(Server.duty.reopen(id))
     :delete => client.send(Server.matches.delete(id, Seen.of(shown)))
+    :whistle_for_all(unnamed) => {
+      named = Game.all.filter(it => it != unnamed).map(it => @match_ids[Int(it)])
+      client.send(Server.duty.call_full_time_for_all(shown.kickoff, named))
+    }
   }
 }
 
@@ -104,6 +108,12 @@ fn World.expect_to_show(self, model: Model) {
     })
 
     expect day.ticks.map(it => (it.feature_id, it.other_match)).sorted_by(it => it.0) == all_off
+
+    // Whoever is on duty is asked, as nobody else is offered it.
+    asker = plain.on_duty else Person.eve
+    offered = @people[Int(asker)].send(Server.matches.one(day.game.id)).ending_together
+    expect offered.map(it => it.name) == model.question(asker, game).map(it => Text(it.name))
+    expect day.ending_together.is_empty()
   }
 }
 
@@ -162,5 +172,19 @@ test "a long match day, with a handover after full time, agrees with the model" 
     (:pat, :remove(:polls)),
     (:eve, :at(:derby, :whistle)),
     (:al, :at(:cup, :delete)),
+  ])
+}
+
+test "a kick-off that two engineers share agrees with the model" {
+  compare([
+    (:eve, :at(:cup, :move(:short))),
+    (:eve, :at(:cup, :count(:high))),
+    (:al, :at(:final, :go_on_duty)),
+    (:eve, :at(:derby, :whistle_for_all(none))),
+    (:eve, :at(:derby, :whistle)),
+    (:eve, :at(:cup, :whistle)),
+    (:al, :at(:derby, :go_on_duty)),
+    (:al, :at(:cup, :whistle_for_all(:final))),
+    (:al, :at(:derby, :whistle_for_all(:cup))),
   ])
 }
