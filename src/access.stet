@@ -101,6 +101,21 @@ pub fn matches_to_finish(
   kickoff: Moment,
   named: [Text],
 ) -> List<(Text, SavedMatch)> {
+  claim if succeeds {
+    result.all_distinct(it => it.0) and every id: Text {
+      result.any(it => it.0 == id)
+        == (db.matches.row(id) is some(saved)
+          and db.finishes.row(id) is none
+          and named.has(id)
+          and saved.kickoff == kickoff
+          and saved.on_duty == user.id)
+    }
+  }
+
+  claim if succeeds {
+    every (id, saved) in result { identical(db.matches.row(id), some(saved)) }
+  }
+
   permit(user, :engineering)
   theirs = matches_on_duty_at(db, user, kickoff).filter(((id, _)) => named.has(id))
   if theirs.is_empty() and db.open_at(kickoff).any(((id, _)) => named.has(id)) {

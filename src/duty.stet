@@ -129,12 +129,56 @@ export mutation call_full_time_for_all(
   kickoff: Moment,
   named: List<Text>,
 ) {
+  // Just the named matches that are still open at that kick-off, and this user's duty, finish. Each
+  // keeps what "Full time" would have kept. No other match gains, loses or changes a kept plan.
+  spec was = old db
+  claim if succeeds {
+    every id: Text {
+      if was.matches.row(id) is some(saved)
+          and was.finishes.row(id) is none
+          and named.has(id)
+          and saved.kickoff == kickoff
+          and saved.on_duty == user.id {
+        db.finishes.row(id) is some(kept)
+          and if was.finish(id, saved) returns alone { identical(kept, alone) }
+      } else {
+        db.finishes.row(id) == was.finishes.row(id)
+      }
+    }
+  }
+
+  claim identical(db.matches, was.matches) and identical(db.ticks, was.ticks)
+
   due = access.matches_to_finish(db, user, kickoff, named)
 
   // Every plan is worked out before any match finishes, since that would shrink the others'.
   schedule = db.schedule()
   finishes = due.map(((id, saved)) => (id, db.finish_by(schedule, id, saved)))
-  for (id, finish) in take finishes { end_match(edit db, edit tx, id, finish) }
+
+  // The store's rules about what's kept need to know this of each.
+  spec planned = finishes
+  prove every (id, kept) in planned {
+    was.matches.row(id) is some(saved)
+      and was.finishes.row(id) is none
+      and kept.basis?.restored() == schedule.basis(saved.booking(id))
+      and kept.ranking == was.ranking
+      and kept.features.map((feature_id, feature) => (feature_id, feature))
+        == was.features.entries()
+  }
+
+  for done, (id, finish) in take finishes {
+    invariant db.history.size() > was.history.size() or identical(db, was)
+    invariant every at in 0..done {
+      identical(db.finishes.row(planned[at].0), some(planned[at].1))
+    }
+
+    invariant every other: Text {
+      planned[..done].any(it => it.0 == other)
+        or identical(db.finishes.row(other), was.finishes.row(other))
+    }
+
+    end_match(edit db, edit tx, id, finish)
+  }
 }
 
 fn end_match(edit db: State, edit tx: Tx, id: Text, take finish: Finish) {

@@ -98,6 +98,20 @@ pub proof fn schedule_has_the_open_matches(db: State) {
 
 // The open matches with exactly this kick-off, by id, which puts the oldest first.
 pub fn State.open_at(self, kickoff: Moment) -> List<(Text, SavedMatch)> {
+  claim result.all_distinct(it => it.0)
+  claim every (id, saved) in result {
+    identical(@matches.row(id), some(saved))
+      and saved.kickoff == kickoff
+      and @finishes.row(id) is none
+  }
+
+  claim every id: Text {
+    if @matches.row(id) is some(saved) and saved.kickoff == kickoff and @finishes.row(id) is none {
+      result.has((id, saved))
+    }
+  }
+
+  prove @matches.entries().all_distinct(row => row.0)
   @matches.all()
     .to_list()
     .filter(((id, saved)) => saved.kickoff == kickoff and not @finishes.has(id))
@@ -121,6 +135,10 @@ pub fn State.finish(self, id: Text, saved: SavedMatch) -> Finish {
 
 // The same, for a caller with several matches, since the schedule is slow to work out.
 pub fn State.finish_by(self, schedule: Schedule, id: Text, saved: SavedMatch) -> Finish {
+  claim result.ranking == @ranking
+  claim result.features.map((feature_id, feature) => (feature_id, feature)) == @features.entries()
+  claim result.basis?.restored() == schedule.basis(saved.booking(id))
+
   Catalog { features, ranking } = @catalog()
   Finish { features, ranking, basis: SavedBasis(schedule.basis(saved.booking(id))) }
 }
