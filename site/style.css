@@ -24,7 +24,7 @@
 .titled small { color: var(--muted-foreground); font-weight: 400; white-space: normal }
 .titled small.success { color: var(--success) }
 .titled small.warning { color: var(--warning) }
-.ticked, .left-off { overflow-wrap: anywhere }
+.ticked, .left-off, dialog.confirm { overflow-wrap: anywhere }
 .row-buttons { display: flex; justify-content: end; gap: 0.25rem }
 .entries li { flex-wrap: nowrap; align-items: start; overflow-wrap: anywhere }
 

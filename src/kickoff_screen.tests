@@ -162,6 +162,30 @@ test "the question names only the matches that the engineer is on duty for" {
   })
 }
 
+test "kick-offs have to be exactly the same, even within a second" {
+  play(() => {
+    day = Kickoff()
+    [first, _] = ["First", "Second"].map(name => {
+      add(day, fixture(name, 0, "2027-03-06T15:00:00.000001Z"))
+    }) else never
+
+    tab = screen(day, first)
+    ask(tab, "Call full time for First, Second?")
+    accept(tab)
+    expect day.kept_crowds() == [none, none, none, 120_000, 120_000]
+  })
+}
+
+test "the question fits a phone, however long the names are" {
+  play(() => {
+    day = Kickoff()
+    tab = screen(day, add(day, fixture("x".repeat(80), 0)))
+    tab.resize(390, 800)
+    tab.click("Full time for all")
+    expect not tab.overflows_horizontally(css("dialog"))
+  })
+}
+
 // ## While the question is open
 
 test "a match that finishes meanwhile keeps its plan, and one that's added stays open" {
@@ -242,19 +266,5 @@ test "going back cancels the question, and a reply that's lost doesn't call full
     tab.set_network(:lost_reply(1))
     accept(tab)
     expect tab.is_visible(kept(3, 400)) and day.whistles() == [1, 1, 1]
-  })
-}
-
-test "kick-offs have to be exactly the same, even within a second" {
-  play(() => {
-    day = Kickoff()
-    [first, _] = ["First", "Second"].map(name => {
-      add(day, fixture(name, 0, "2027-03-06T15:00:00.000001Z"))
-    }) else never
-
-    tab = screen(day, first)
-    ask(tab, "Call full time for First, Second?")
-    accept(tab)
-    expect day.kept_crowds() == [none, none, none, 120_000, 120_000]
   })
 }
