@@ -7,8 +7,11 @@ A web app for the team behind a live scores app. It works out which features to 
 - **Each match gets a plan:** what to switch off, the crowd at which each cut becomes necessary, and any shortfall.
 - **Matches that overlap are planned together,** for the busiest moment and the lowest capacity, and they share one tick for each real switch.
 - **The engineer on duty** enters the real crowd, sees which cuts are due, and ticks off the switches while the others watch. After full time they get a list of what to switch back on, and what to leave off for another match.
+- **"Full time for all"** finishes every match at one kick-off that the engineer is on duty for, and each keeps the plan that it had just before.
 
 Fans who linger after full time aren't counted: a finished match's crowd counts for no other. A match that has been counted counts until its full time, however long ago it kicked off, so remember to call it.
+
+Each finished match keeps its own copy of the features. "Full time for all" is tested with 400 matches and 200 features. A click that would need more than 256 MiB, as 1,000 such matches do, is refused and finishes none.
 
 ## Starting it
 
@@ -42,6 +45,13 @@ An admin can't change the ranking, but does choose who the product leads are, an
 - A match with no partners is planned for its own crowd and capacity.
 - The server's schedule has each open match once, and no finished one.
 - A finished match's crowd, capacity and partners come from its own saved rows alone.
+
+**Proved of "Full time for all",** when the server accepts it:
+- It finishes just the matches that the request names, and that are still open, at that kick-off and the caller's duty. It finishes every one of those.
+- Each keeps exactly what "Full time" would have kept for it at that moment.
+- No other match's kept plan changes, and nor do any match's figures or ticks.
+
+That's one change to the store, so a crash saves all of it or none, which is only tested. So are which matches the question names, their order, that the page sends just those, and the line in each log.
 
 **Proved of match day's lists and figures:**
 - The features that the server sends as off are those that any match has ticked, each once, whichever match is asked for. That it's the earliest tick that shows is only tested.
@@ -91,7 +101,7 @@ An admin can't change the ranking, but does choose who the product leads are, an
 
 ## Finding your way around
 - share/ is the planner, which the page and the server both use. Read dependencies, cuts, plans, partners, progress and overlaps, in that order. share/proofs/ has their lemmas.
-- src/ is the server. state.stet and rules.stet have the saved data and its rules, and access.stet has who may do what. Its .tests files also drive the page, saturday.tests has matches that overlap, model.tests is the plain model, and roster.tests has the one for accounts.
+- src/ is the server. state.stet and rules.stet have the saved data and its rules, and access.stet has who may do what. Its .tests files also drive the page, saturday.tests has matches that overlap, kickoff.tests and kickoff_screen.tests have "Full time for all", model.tests is the plain model, and roster.tests has the one for accounts.
 - site/ is the page, which starts in site/src/app.stet.
 
 The page uses Stet's look, data tables, sortable list, MultiSelect, dialogs, menus and toasts. It leaves tree_view, since a feature can need several others, and tabs and tooltips, since the engineer on duty should see everything without switching or hovering. It leaves shortcuts, since a tick should be deliberate. The plan and the history are lists and not data tables, as their order mustn't change. Stet has no chart, so that's drawn in SVG.
