@@ -38,35 +38,38 @@ An admin can't change the ranking, but does choose who the product leads are, an
 - The shortfall is the least extra capacity with which the load would fit. There is one exactly from the crowd at which nothing is left to cut.
 - "Switch off 3 features" counts the features of the cuts that are made, each once.
 
-**Proved of matches that are planned together:**
-- With a match's cuts made, the load of all the open matches that are busy fits each of their capacities at every moment of its spell, or a shortfall is reported. That's for totals up to a billion.
-- Its total is that of the busiest moment of its spell, or the counted total if it's counted and that's larger. Over a billion, it counts as a billion.
-- Its partners are just the open matches that share a moment with it, or are counted along with it. They're named by kick-off, and its capacity is the lowest of theirs and its own. That ties go oldest first is only tested.
-- A match with no partners is planned for its own crowd and capacity.
-- The server's schedule has each open match once, and no finished one.
-- A finished match's crowd, capacity and partners come from its own saved rows alone.
+**Proved of matches that are planned together.** A match is open until its full time, and its crowd is the expected one, or its latest count if that's larger.
+- For as long as a match is busy, its cuts make the load of all the busy open matches fit each of their capacities, or a shortfall is reported. That's for totals up to a billion fans.
+- Its total is the sum of those crowds at its busiest moment. Once it's counted, the sum of all the open matches' counts is used if that's larger. A total over a billion counts as a billion.
+- Its partners are just the open matches that overlap it, and, once it's counted, the other counted ones. They're named in order of kick-off, and its capacity is the lowest of theirs and its own.
+- With no partners, its total and its capacity are just its own.
+- The server plans with each open match once, and with no finished one.
+- A finished match's total, capacity and partners don't depend on any other match.
 
 **Proved of "Full time for all",** when the server accepts it:
-- It finishes just the matches that the request names, and that are still open, at that kick-off and the caller's duty. It finishes every one of those.
+- It finishes a match exactly when the request names it, it's still open, it still has that kick-off, and the caller is on duty for it.
 - Each keeps exactly what "Full time" would have kept for it at that moment.
 - No other match's kept plan changes, and nor do any match's figures or ticks.
 
-That's one change to the store, so a crash saves all of it or none, which is only tested. So are which matches the question names, their order, that the page sends just those, and the line in each log.
+It's only tested that a crash finishes all of them or none, that the question names the right matches and the page sends just those, and that each log gets its line.
 
 **Proved of match day's lists and figures:**
 - The features that the server sends as off are those that any match has ticked, each once, whichever match is asked for. That it's the earliest tick that shows is only tested.
 - Each cut lists just its own features. Working down the plan never leaves a feature on without one that it needs, unless the two are in a circle.
-- After full time, the list for switching back on has each of the ticked-off features that it's given, once. Before then, it has just those that have to stay on. It's in the reverse of the order of cuts, and each feature comes after what it directly needs, circles apart. That it also comes after what it needs through a feature that's still on is only tested.
-- A feature on that list waits if it's in the plan, reserve apart, of an open match that's counted or overlaps this one, and the first such match is named. It also waits for a need that an open match has off, unless that has to stay on. It waits for nothing but such a plan, or a need that another match has off. That it does wait for a finished match's need, and never for good, is only tested.
+- After full time, the list for switching back on has each of the match's ticked-off features, once. Before then, it has just the ticked-off ones that are essential, or needed by one that is.
+- That list is in the reverse of the order of cuts, and each feature comes after what it directly needs, unless the two are in a circle. That it also comes after what it needs through a feature that's still on is only tested.
+- A feature on that list is given a reason to wait only in the two cases below. That a reason then puts it under "Leave off for now", and that nothing waits for good, is only tested.
+  - An open match that's counted, or that overlaps this one, has it among its cuts, and not just in reserve. The first such match is named.
+  - Another match has ticked off something that it needs. That it always gets this reason is proved if that match is open, and a plan may cut what it ticked off. Otherwise that's only tested.
 - A feature is warned of exactly when it isn't ticked off, but needs one that is, however indirectly. The warning names at least one feature, and only ones that are ticked off and needed. That they're just the nearest ones is only tested.
-- "Load now" adds up the features that aren't ticked off, and "Room for" is the largest crowd that fits with those. With the first cuts ticked off, there's room for one fan fewer than the next cut's crowd. With the whole plan ticked off, the load at its crowd is what it promised.
+- "Load now" adds up the features that aren't ticked off, and "Room for" is the largest crowd that fits with those. With the first cuts ticked off, there's room for one fan fewer than the next cut's crowd. With the whole plan ticked off, the load at its crowd is what it promised. "Load now" goes by counts alone, so it leaves out a partner that hasn't been counted.
 
 **Proved of the ranking:**
 - A move puts a feature just before the chosen one, or else last. It's there once, and the others keep their order.
-- The server's list has each saved feature once, with its load and its needs. They're in the order of the ranking, and then oldest first.
+- The server's list has each saved feature once, with its load and its needs. They're in the order of the ranking, with any that aren't ranked last.
 
 **Proved of every change that the server can save:**
-- Nobody is given a name that compares equal to another account's, though two that were saved alike can stay so. That the comparison ignores capitals, spaces and invisible characters is only tested.
+- Nobody is given a name that compares equal to another account's, though two that were saved alike can stay so. That the comparison ignores capitals, spaces and invisible characters is only tested, and it misses a few invisible ones (REVIEWS.md, bug 1).
 - Only a product lead's account changes the ranking or what's essential, and nobody removes an essential feature. Engineers can still affect what's cut, by changing a feature's needs or its name.
 - Only an engineer or an admin adds or edits a feature, or changes a match.
 - A feature isn't removed while it's needed or switched off, and a match isn't deleted while it has a tick of its own, or while someone else is on duty for it.
@@ -81,18 +84,19 @@ That's one change to the store, so a crash saves all of it or none, which is onl
 
 **Where the proofs stop:**
 - They're about calls that return. The search through needs is proved to end, but that the planner never overflows or panics is only tested, up to the largest input.
-- They end at the functions in share/, and the few on the server that are named above. That the routes and screens pass those the right values, and save or show their answers, is only tested. That includes which ticks each list is given, and the schedule that the cards and the ranking screen make from the list of matches.
-- The claims about partners start from a match's figures as `SavedMatch.booking` copies them, which is only tested.
-- The count and the safe orders suppose that no two features share an id, which is proved of the server's list.
+- They cover the calculations. That each is given the right values, and that its answer is saved or shown, is only tested. That includes copying a match's saved figures, choosing the ticks for each list, and which matches the cards and the ranking screen plan with.
+- A match's cuts are proved to be enough. That they're no more than it needs depends on the planner being given just its total and capacity, which is only tested.
+- "Oldest first" is only tested, both for features that aren't ranked and for matches with the same kick-off.
+- "Switch off 3 features" and the safe orders for switching suppose that no two features share an id, which is proved of the server's list.
 - The claims share two one-line helpers with the code, `is_cut` and `needs_any`. Generated plans are also compared with a plain planner that uses neither.
 - A server that refused everything would keep the rules about changes. That it accepts what's allowed, and saves what was asked for, is only tested, by examples and against a plain model.
 - Those rules take the store's library at its word, and say nothing of rows that another release saved.
 - A finished match's plan is worked out afresh from what was kept, so a change to the planner would change it.
 
-**Checked on every change:** whatever is needed, ranked or ticked exists, no feature needs itself, is ranked twice or is given another's name, no person's new name sets the direction of its text, and only an admin sets someone else's name.
+**Checked on every change:** whatever is needed, ranked or ticked exists, no feature needs itself, is ranked twice or is given another's name, no person's new name sets the direction of its text, and only an admin sets someone else's name. Two features' names can pass that check and still read the same (REVIEWS.md, bug 2).
 
 **Only tested:**
-- All that the screens show, including the chart, the percentages, the notes on the ranking and the words in the history.
+- All that the screens show, including "Due now", "Never cut", the chart, the percentages, the notes on the ranking and the words in the history.
 - That visitors see nothing, and only admins see email addresses. Two scenes are each played with two different addresses, and what outsiders are sent has to be the same. Everyone who is signed in may read every plan, so no table is private.
 - That a change of role, a disabling, an enabling or a repeated invitation adds its line, and that nothing else does. The store's rules can't see those, so generated steps are compared with a plain list of accounts.
 - That someone who is disabled or demoted comes off duty.
