@@ -34,3 +34,39 @@ Each of these follows a ticket, NOTES.md or README.md, but could hurt. The worst
 3. **Should "Load now" say that a partner hasn't been counted?** Derby and Cup both have 40,000 fans, and only Derby is counted. Its desk shows "80% of capacity" and no cut is due now, while the real load is 160%. The plan above it does say to switch off 3 features.
 4. **The open question in NOTES.md has a cost.** eve is on duty for Derby and Cup, and sam for Shield. eve calls "Full time for all", and then sam calls full time. Shield keeps "The plan had 0 features off", though it was planned with 3 off. That's the spoiled record that the ticket set out to end.
 5. **Should an engineer be able to rename an essential feature?** eve swaps the names of Scores and Polls. A match of 55,000 then says to switch off "Scores", and lists "Polls" as essential. You've settled that edits need no approval, and the history does show these.
+
+## 2027-01-08, a second review, of f3990ff
+
+Two more bugs, both in how the page takes input. The first leads to a plan that cuts what an essential feature needs. The code is the same as in the review above, so its bugs and questions stand, and the numbers here follow on from them. The examples use the same features and matches.
+
+### What I tried
+I looked where the first review didn't, on the built server, with the page in Chromium. Only the first of these found a bug.
+- Filling in the forms by keyboard and by mouse, and selecting text on the checklist.
+- Numbers typed in German, French and Arabic browsers. One that could be read two ways is refused.
+- Unsaved typing through a reload, Back and a move to another match. Two engineers changing one feature's needs, and Back while a question is open.
+- Dragging in the ranking while it's changed elsewhere, and on a slow network.
+- Inviting taken and odd addresses, and using a link that was replaced, disabled or withdrawn. Demoting and disabling someone whose screens are open, two admins disabling each other at once, and restarts with other values of ADMIN_EMAIL.
+- Ten matches in ten tabs of one browser, and ticks during a 50-second outage. The page said that those weren't saved, and the boxes went back.
+- 200 features near the largest load, with crowds and capacities at both limits. Every cut's crowd and saving on the screen agreed with exact arithmetic.
+- Paging the history while it grows, after 240 counts from four callers at once. A phone's width, the print style and made-up addresses.
+- A second server on the same data, and a data file that's damaged, missing or cut short. The server refuses to start, except that a file cut short after a kill opens without its later changes. That's the store's own recovery from a crash, so I didn't count it.
+
+### Bugs
+**3. A need that's typed in the form is dropped without a word, and the plan then cuts it.**
+- Input: Polls, Feed, Chat and Reactions exist and are ranked. eve clicks "Add a feature", and types "Scores", Tab, "3", Tab, "Feed", Tab, "flagctl off scores", Enter. Just before Enter, "Needs" reads "Feed", and looks like the other filled fields. pat marks Scores as essential, and Derby expects 70,000.
+- Right answer: Scores is saved as needing Feed, or the form stays open and says that Feed hasn't been chosen. SPEC.md has engineers enter what a feature depends on, and says that the plan "never cuts an essential feature or anything one needs". Derby should cut Polls, Reactions and Chat.
+- What it did: the form closed with no message, and Scores was saved with no needs. The only sign is a dash in the table's "Needs" column. Derby says "Switch off 2 features and the load fits", and they're Polls and **Feed**. eve can tick off Feed, and nothing warns that Scores is broken.
+- It's the same with the Save button, and when editing. Open Scores, type "Feed" under "Needs" and click Save: the form closes, and nothing has changed. The need is saved if it's clicked in the list, or if Enter is pressed while still in that field.
+
+**4. Selecting a switch's instructions, to copy them, ticks the switch off or clears its tick.**
+- Input: Polls' "How to switch it off" is "flagctl set polls_enabled false". Derby is counted at 55,000, so it's at 110% and Polls is due now. eve, who is on duty, triple-clicks that line on the checklist to copy it.
+- Right answer: the line is selected, and no tick changes. NOTES.md says that a tick records what someone did, and README.md that it should be deliberate. She hasn't thrown the switch yet.
+- What it did: the line was selected, and Polls was ticked off. "Due now" went, "Load now" fell to 88%, and the log says "eve switched off Polls". That happened three times out of three. She can see the tick and undo it, but everyone else is shown it meanwhile, and the log keeps it.
+- It also undoes a real tick. With Polls ticked off for Derby, sam triple-clicks the line on Cup's screen, where he's on duty. Polls ends up shown as on, and the history gains three false lines, starting with "sam switched Polls back on" in Derby's log. Dragging across the text changes nothing.
+
+### For the owner to decide
+Each of these follows a ticket or NOTES.md, but could hurt. The worst is first.
+
+6. **Should full time keep the plan for the largest count?** Derby expects 40,000 and is counted at 70,000, so eve makes all three cuts. As fans leave she counts 30,000, and then calls full time. Derby keeps "The plan had 0 features off" and "Nothing needs to go off", for 40,000 fans. So counting to the end spoils the record of just the matches that outgrew their plan.
+7. **Should reopening a match bring its old count back?** Today's match is counted at 40,000, and is at 80%. sam reopens last week's Derby, whose last count was 30,000. Today's desk at once shows 140%, with both cuts due now. "Reopen this match?" warns only of losing Derby's own plan.
+8. **Should the table of finished matches keep who was on duty at full time?** eve runs Derby and calls full time. sam takes over to switch things back on, and the table then gives sam as on duty for Derby. When he goes off duty it gives nobody. Only the log still shows that it was eve.
