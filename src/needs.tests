@@ -14,6 +14,10 @@ fn asks_to_choose(tab: BrowserTab) -> Bool {
   tab.texts(css(".field:has(#needs) .field-error")) == [not_chosen]
 }
 
+fn chips(tab: BrowserTab) -> List<Text> {
+  tab.texts(css("dialog .chip")).map(it => it.replace(" ×", ""))
+}
+
 test "a need that's typed but not chosen stops the save, until it's chosen" {
   play(() => {
     team = Team()
@@ -51,7 +55,7 @@ test "Enter doesn't get past it, clearing it does, and Cancel forgets it" {
     tab.press_in(each(css("#needs"), "How to switch it off"), "enter")
     expect asks_to_choose(tab) and deeds(team.pat) == lines
     expect ["Name", "Load per 1,000 fans"].map(it => tab.value(it)) == ["Quiz", "1"]
-    expect tab.texts(css("dialog .chip")) == ["Polls"] and tab.value(css("#needs")) == "Fede"
+    expect chips(tab) == ["Polls"] and tab.value(css("#needs")) == "Fede"
 
     tab.type(css("#needs"), "")
     tab.click("Save")
@@ -62,7 +66,70 @@ test "Enter doesn't get past it, clearing it does, and Cancel forgets it" {
     tab.click("Cancel")
     tab.click("Edit Quiz")
     expect tab.value(css("#needs")) == "" and not tab.is_visible(not_chosen)
-    expect tab.texts(css("dialog .chip")) == ["Polls"]
+    expect chips(tab) == ["Polls"]
     expect team.feature("Quiz").needs == [team.id("Polls")]
+  })
+}
+
+// ## Any way of using the field
+
+table Words | typed: Str {
+  nothing   | ""
+  spaces    | "  "
+  whole     | "Feed"
+  part      | " cha"
+  misspelt  | "Fede"
+  two       | "Feed, Chat"
+}
+
+type Key = enter | tab | down | backspace | space
+type Move = type(Words) | paste(Words) | press(Key) | click_first | close_list | leave | save
+
+fn make(tab: BrowserTab, move: Move) {
+  match move {
+    :type(words) => tab.type(css("#needs"), words.typed)
+    :paste(words) => tab.paste(css("#needs"), words.typed)
+    :press(key) => tab.press_in(css("#needs"), key.name)
+    :click_first => {
+      tab.click(css("#needs"))
+      if tab.texts(css("dialog [role=option]")).first() is some(name) {
+        tab.click(role(:option, name))
+      }
+    }
+    :close_list => if tab.attribute(css("#needs"), "aria-expanded") == "true" {
+      tab.press("escape")
+    }
+    :leave => tab.focus("Name")
+    :save => {
+      tab.focus("Name")  // The open list may be over the button.
+      tab.click("Save")
+    }
+  }
+}
+
+test "the form closes only by saving all that Needs shows, and only typing keeps it open" (
+  is_new: Bool,
+  moves: [Move; 5],
+) {
+  set_time_limit(5m)
+  play(() => {
+    team = Team()
+    if not is_new { team.add("Quiz", 1, needs: ["Polls"]) }
+    (tab, lines) = (team.eve.open_tab("/features"), deeds(team.pat))
+    tab.click(if is_new { "Add a feature" } else { "Edit Quiz" })
+    tab.type("Name", "Quiz")
+    tab.type("Load per 1,000 fans", "2")
+    for move in moves[..] + [Move.save] {
+      (chosen, typing) = (chips(tab), tab.value(css("#needs")).trim())
+      make(tab, move)
+      if not tab.is_visible("Save") {
+        expect typing == "" and team.feature("Quiz").needs == chosen.map(name => team.id(name))
+        return
+      }
+
+      expect deeds(team.pat) == lines
+      if move is :save { expect typing != "" and asks_to_choose(tab) }
+      if tab.value(css("#needs")).trim() == "" { expect not tab.is_visible(not_chosen) }
+    }
   })
 }
