@@ -39,6 +39,7 @@ Neither the brief nor a ticket settles this. It says what the app does until the
 - The duty desk's figures agree with the plan's whenever the same features are off.
 
 ### The records
+- Saving a feature never drops a need that its form shows.
 - Nobody is given someone else's name, whatever its capitals, spaces or invisible characters.
 - No two open matches disagree on whether a feature is off. Ticking off what's already off changes nothing, and clearing a feature clears every tick that was saved for it.
 - A tick belongs to the match that made it, and clearing it goes in that match's log, whoever does it.
@@ -61,6 +62,7 @@ Neither the brief nor a ticket settles this. It says what the app does until the
 - Those lines give names and no addresses, and are in no match's log. Taking someone off duty has its own line, which is in that match's log.
 - Two accounts that were saved with one name both keep it, and work as any others do.
 - There can be up to 200 features, each with its own name, and each needing up to 10 others. Capitals, extra spaces and invisible characters don't make a name different.
+- While "Needs" holds typing that hasn't been chosen, other than spaces, the feature's form saves nothing and says so at that field. That's so even if the typing is a feature's whole name.
 - Load is in requests a second, for both features and capacity.
 - A load is from 0.01 to 100,000 requests a second per 1,000 fans. A crowd or a capacity is at most a billion.
 - Loads are worked out exactly, and shown rounded up to a whole request.

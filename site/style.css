@@ -38,6 +38,9 @@
 @media (width < 60rem) { .with-aside { grid-template-columns: minmax(0, 1fr) } }
 @media print { .screen-only { display: none } }
 
+/* This message is put among the chips, where it would squeeze the typing. */
+#needs ~ .field-error { flex-basis: 100% }
+
 /* A place in the ranking or a plan, like the number on a shirt. */
 .place {
   display: grid;

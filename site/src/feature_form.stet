@@ -38,11 +38,7 @@ pub view FeatureDialog(feature: Feature?, all: [Feature], on.close) {
         value={edit @draft.rate}
         required
       />
-      <NeedsPicker
-        others={all.filter(it => it.id != feature?.id)}
-        ids={@draft.needs.value() else []}
-        on.change={@draft.needs.set(value)}
-      />
+      <NeedsPicker others={all.filter(it => it.id != feature?.id)} needs={edit @draft.needs}/>
       <Field
         label="How to switch it off"
         hint="Optional. The engineer on duty sees this beside the tick."
@@ -56,10 +52,11 @@ pub view FeatureDialog(feature: Feature?, all: [Feature], on.close) {
   </dialog.Dialog>
 }
 
-view NeedsPicker(others: [Feature], ids: [Text], on.change: List<Text>) {
+// The draft has only what's been chosen, so any other typing stops the form, or it would be lost.
+view NeedsPicker(others: [Feature], edit needs: Draft<List<Text>>) {
   var search = ""
   live options = others.map(it => Option { value: it.id, label: it.name })
-  live chosen = ids.map(id => Option {
+  live chosen = (@needs.value() else []).map(id => Option {
     value: id,
     label: others.first_where(it => it.id == id)?.name else "A removed feature",
   })
@@ -68,10 +65,12 @@ view NeedsPicker(others: [Feature], ids: [Text], on.change: List<Text>) {
     <label for="needs">"Needs"</label>
     <MultiSelect
       id="needs"
+      form-part={edit @needs}
+      form-problem={if not @search.is_blank() { "Choose a feature from the list, or clear this." }}
       chosen={@chosen}
       options={@options.filter(it => text_search.contains(it.label, @search))}
       on.search={@search = value}
-      on.change={on.change(value.map(it => it.value))}
+      on.change={@needs.set(value.map(it => it.value))}
     />
     <small class="muted">"If any of these is switched off, this feature goes off with it."</small>
   </div>
