@@ -42,6 +42,7 @@ Neither the brief nor a ticket settles this. It says what the app does until the
 - Saving a feature never drops a need that its form shows.
 - Nobody is given someone else's name, whatever its capitals, spaces or invisible characters.
 - No two open matches disagree on whether a feature is off. Ticking off what's already off changes nothing, and clearing a feature clears every tick that was saved for it.
+- Reading or copying from the checklist never changes a tick. Only its box does, by a click, a tap or Space.
 - A tick belongs to the match that made it, and clearing it goes in that match's log, whoever does it.
 - Nobody can tick off an essential feature, or anything that one needs.
 - A feature can't be removed while another needs it, or while it's switched off.

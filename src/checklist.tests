@@ -76,3 +76,15 @@ test "no click on the checklist changes a tick, unless it's on a box" {
     }
   })
 }
+
+test "on a phone, a box is big enough for a finger, and a tap on its words does nothing" {
+  play(() => {
+    Saturday { eve, .. } = Saturday()
+    eve.resize(390, 800)
+    expect eve.bounding_boxes(css(".step input")).all(box => box.width >= 44 and box.height >= 44)
+    eve.tap(css(".step strong", text: "Polls"))
+    expect not eve.is_checked("Polls is off")
+    eve.tap("Polls is off")
+    expect eve.is_checked("Polls is off")
+  })
+}

@@ -28,15 +28,12 @@ li + li { border-top: 1px solid var(--border) }
 
 @media (width < 40rem) { .step { grid-template-columns: minmax(0, 1fr) } }
 
-label {
-  display: flex;
-  flex: 1 1 12rem;
-  align-items: center;
-  gap: 0.75rem;
-  color: inherit;
-  opacity: 1;
-}
+.switch-line { display: flex; flex: 1 1 12rem; align-items: center; gap: 0.75rem }
 input { flex: none; width: 1.5rem; height: 1.5rem; margin: 0 }
+
+/* Only the box takes a tap, so it has to be big enough for a finger. */
+@media (width < 40rem), (any-pointer: coarse) { input { width: 2.75rem; height: 2.75rem } }
+
 .status { font-weight: 650; color: var(--destructive) }
 .step.due { border-color: var(--destructive) }
 .step.due .when { background: var(--destructive-soft) }

@@ -91,7 +91,8 @@ view Switch(day: MatchDay, feature: Feature, step: Step) {
   )?.args.is_off
   live is_off = @pending else (@tick is not none)
 
-  <label>
+  // This isn't a label, since selecting a label's words would tick its box.
+  <div class="switch-line">
     <input
       type="checkbox"
       aria-label="{feature.name} is off"
@@ -100,7 +101,7 @@ view Switch(day: MatchDay, feature: Feature, step: Step) {
       on.change={Server.duty.tick(day.game.id, feature.id, checked)}
     />
     <SwitchText day={day} feature={feature} step={step}/>
-  </label>
+  </div>
   if @pending is not none {
     <small class="muted">"Saving…"</small>
   } else if @tick is some(tick) {
