@@ -1,0 +1,55 @@
+// "Load now" goes by counts alone, so it has to name each partner that has none.
+import calls { Seen }
+import test_tabs { BrowserTab, css, wait }
+import server/scenarios
+import ./duty
+import ./main { play }
+import ./matches
+import ./saturday { Saturday, at, call_full_time, count, readings }
+import ./team { fixture }
+
+with scenarios, test_tabs
+
+// The figure, and then any warning.
+fn load_now(tab: BrowserTab) -> List<Text> { readings(tab)[..1] + tab.texts(css(".desk .warning")) }
+
+test "the desk names the partners that aren't counted, until each is, even at nobody" {
+  play(() => {
+    Saturday { team, eve, sam, derby, .. } = Saturday()
+    shield = team.eve.send(Server.matches.add(fixture("Shield", 20_000, at("16:00"))))
+    _ = team.eve.send(Server.matches.add(fixture("Late", 20_000, at("19:00"))))
+    team.eve.send(Server.duty.start(shield, Seen.of(none)))
+    tab = if each(true, false) { copy eve } else { team.pat.open_tab("/matches/{derby}") }
+    wait(15s)
+    expect load_now(tab) == ["Unknown"]
+
+    count(eve, 40_000)
+    expect load_now(tab) == ["80% of capacity", "Not counted yet, so left out: Cup, Shield."]
+    expect tab.count(css(".due")) == 0
+
+    count(sam, 40_000)
+    expect load_now(tab) == ["160% of capacity", "Not counted yet, so left out: Shield."]
+    expect tab.count(css(".due")) == 2
+
+    team.eve.send(Server.duty.count_crowd(shield, 0))
+    wait(15s)
+    expect load_now(tab) == ["160% of capacity"]
+  })
+}
+
+test "a partner that isn't counted is named only while it's open" {
+  play(() => {
+    Saturday { eve, sam, .. } = Saturday()
+    warned: List<Text> = ["80% of capacity", "Not counted yet, so left out: Cup."]
+    count(eve, 40_000)
+    expect load_now(eve) == warned and load_now(sam) == ["Unknown"]
+
+    call_full_time(sam)
+    expect load_now(eve) == ["80% of capacity"]
+
+    sam.click("Reopen")
+    sam.click("Reopen match")
+    wait(15s)
+    expect load_now(eve) == warned
+  })
+}
