@@ -107,6 +107,11 @@ pub fn Model.basis(self, game: Game) -> PlainBasis {
   (crowd, capacity, names)
 }
 
+// The names of an open match's partners that have no count.
+pub fn Model.uncounted(self, game: Game) -> List<Text> {
+  @basis(game).2.filter(name => @games[Game.from_name(name) else never].count is none)
+}
+
 // The name, crowd and capacity of each plan that a finished match's own ticks may have to wait for.
 pub fn Model.neighbours(self, game: Game) -> List<(Text, Int, Int)> {
   ours = @games[game]

@@ -44,7 +44,7 @@ fn World.send(self, model: Model, person: Person, action: Action) {
   }
 }
 
-fn as_typed(game: Game, plain: PlainMatch) -> Fixture {
+pub fn as_typed(game: Game, plain: PlainMatch) -> Fixture {
   typed = fixture(game.name, plain.expected, "2027-03-06T{plain.slot.first}:00:00Z")
   Fixture { ..typed, busy_minutes: 60 * plain.slot.hours, capacity: plain.slot.capacity }
 }

@@ -5,8 +5,10 @@ import server/scenarios
 import ./duty
 import ./main { play }
 import ./matches
+import ./model { Game, Model, PlainMatch, Slot }
 import ./saturday { Saturday, at, call_full_time, count, readings }
-import ./team { fixture }
+import ./server { as_typed }
+import ./team { Team, fixture }
 
 with scenarios, test_tabs
 
@@ -51,5 +53,44 @@ test "a partner that isn't counted is named only while it's open" {
     sam.click("Reopen match")
     wait(15s)
     expect load_now(eve) == warned
+  })
+}
+
+data DrawnMatch { slot: Slot, count: DrawnCount?, is_finished: Bool }
+type DrawnCount = Int where 0 <= it <= 2  // in tens of thousands
+
+test "every partner is either in the figure or named beside it" (drawn: [DrawnMatch; 3]) {
+  set_time_limit(5m)
+  play(() => {
+    team = Team()
+    var model = Model {}, ids = List<Text>()
+    for place, game in Game.all {
+      plain = PlainMatch {
+        slot: drawn[place].slot,
+        count: drawn[place].count.map(it => it * 10_000),
+      }
+
+      model.games[game] = plain
+      id = team.eve.send(Server.matches.add(as_typed(game, plain)))
+      team.eve.send(Server.duty.start(id, Seen.of(none)))
+      if plain.count is some(crowd) { team.eve.send(Server.duty.count_crowd(id, crowd)) }
+      if drawn[place].is_finished {
+        team.eve.send(Server.duty.call_full_time(id))
+        model.apply(:eve, :at(game, :whistle))
+      }
+
+      ids.push(id)
+    }
+
+    for game, plain in model.games {
+      tab = team.pat.open_tab("/matches/{ids[Int(game)]}")
+      has_figure = plain.kept is none and plain.count is not none
+      load = 20 * model.counted() / 1_000
+      expect tab.is_visible("An estimate of {load.with_commas()} req/s") == has_figure
+
+      names = if has_figure { model.uncounted(game).join(", ") } else { "" }
+      expect tab.texts(css(".desk .warning")).join("")
+        == if names == "" { "" } else { "Not counted yet, so left out: {names}." }
+    }
   })
 }
