@@ -36,6 +36,7 @@ Neither the brief nor a ticket settles this. It says what the app does until the
 - Working down the plan, or the list for switching back on, strands no feature at any switch, except within a circle.
 - After full time, every feature that the match ticked off is listed to go back on. It's marked to wait while it's in the plan, reserve apart, of an open match that's counted or overlaps this one, or while another match has off something that it needs.
 - A feature is warned of exactly when it's on and any match has ticked off something that it needs, however indirectly.
+- "Load now" never leaves out a partner without naming it.
 - The duty desk's figures agree with the plan's whenever the same features are off.
 
 ### The records
@@ -77,6 +78,7 @@ Neither the brief nor a ticket settles this. It says what the app does until the
 - Two open matches are partners if their spells overlap, or if both have been counted. Today's date and time play no part. Partners are named by kick-off, and then oldest first.
 - A match's own crowd is the expected one, or its latest count if that's larger. Its plan is for the busiest moment of its spell, adding up the own crowds of the open matches that are busy then.
 - The counted total adds up all open matches' latest counts. Once a match is counted, its "Load now" and "Due now" go by that total, and so does its plan if that's larger. Its desk then shows the total, if it has partners.
+- Whenever "Load now" gives a figure, it warns everyone of each partner that has no count, in the order of partners. A count of 0 is a count. The warning changes no figure, and makes nothing due.
 - A plan and its desk use the lowest capacity among the match and its partners. The match's "Expected crowd" and "Server capacity", and the crowd beside the date on its card, are still its own.
 - "The crowd is larger than expected" goes by the match's own count, and gives the plan's total. The table of finished matches gives that total too.
 - A total over a billion fans counts as a billion. The match's screen and its card warn of that, and its screen still does after full time.

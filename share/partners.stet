@@ -174,6 +174,23 @@ pub fn Schedule.basis(self, booking: Booking) -> Basis {
   Basis { total: Total { fans }, capacity, partners }
 }
 
+// Returns the names of the partners that the counted total leaves out, in the schedule's order.
+pub fn Schedule.uncounted(self, booking: Booking) -> List<Text> {
+  claim result
+    == @open.filter(it => are_partners(booking, it) and it.count is none).map(it => it.name)
+
+  // The harm that must never happen is that a crowd which is busy with this one goes unmentioned.
+  claim every moment: Moment {
+    every other in @open {
+      if other.id != booking.id and is_in_spell(booking, moment) and is_in_spell(other, moment) {
+        other.count is not none or result.has(other.name)
+      }
+    }
+  }
+
+  @open.filter(it => booking.is_partner_of(it) and it.count is none).map(it => it.name)
+}
+
 // An open match whose cuts a finished one has to leave alone, and what it's planned for.
 pub data Neighbour { name: Text, crowd: Crowd, capacity: Capacity }
 

@@ -4,7 +4,6 @@ import server/scenarios
 import ./history { deeds, deeds_since }
 import ./main { play }
 import ./saturday { Saturday, count, readings }
-import ./team
 import ./duty
 
 with scenarios, test_tabs

@@ -112,6 +112,7 @@ pub data MatchDay {
   game: Match,
   basis: Basis,
   counted_total: Crowd?,  // This is none until the match has been counted itself.
+  uncounted: List<Text>,  // While it's open, the names of the partners that that total leaves out.
   features: List<Feature>,
   features_now: List<Feature>,
   ticks: List<Tick>,
@@ -131,6 +132,7 @@ export query one(user: User, db: State, id: Text) -> MatchDay {
     game,
     basis: db.kept_basis(id, saved) else schedule.basis(saved.booking(id)),
     counted_total: saved.count.map(_ => schedule.counted.crowd()),
+    uncounted: if game.is_finished { [] } else { schedule.uncounted(saved.booking(id)) },
     features: db.finishes.read(id, it => catalog.kept_at(it).in_order()) else features_now,
     features_now,
     ticks: ticks_seen_from(db, id),

@@ -97,6 +97,7 @@ fn World.expect_to_show(self, model: Model) {
     expect day.game.kept_crowd == plain.kept.map(_ => plain.kept_basis.0)
     if plain.kept is none {
       expect day.counted_total == plain.count.map(_ => model.counted())
+      expect day.uncounted == model.uncounted(game)
     }
 
     expect day.neighbours.map(it => (it.name, Int(it.crowd), Int(it.capacity)))

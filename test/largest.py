@@ -81,6 +81,8 @@ def add_match(number, kickoff=None):
 
 def play_match(match_id, feature_ids):
     call("duty/start", id=match_id, seen=None)
+    call("duty/count_crowd", id=match_id, crowd=BILLION)
+    assert len(call("matches/one", id=match_id)["uncounted"]) == 399
     for feature_id in feature_ids:
         call("duty/tick", id=match_id, feature_id=feature_id, is_off=True)
     call("duty/call_full_time", id=match_id)

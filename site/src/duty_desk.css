@@ -21,6 +21,7 @@ h2 { margin: 0; font-size: 0.875rem; font-weight: 400; color: var(--muted-foregr
   line-height: 1.2;
   overflow-wrap: anywhere;
 }
+.uncounted { font-weight: 600; overflow-wrap: anywhere }
 form { flex-wrap: nowrap; align-items: start }
 form > div { flex: 1; min-width: 0 }
 

@@ -124,6 +124,11 @@ view LoadNow(day: MatchDay) {
         "{plans.percent(load, @capacity).with_commas()}% of capacity"
       </p>
       <small class="muted">"An estimate of {load.with_commas()} req/s"</small>
+      if not day.uncounted.is_empty() {
+        <small class="warning uncounted">
+          "Not counted yet, so left out: {day.uncounted.join(", ")}."
+        </small>
+      }
     } else {
       <p class="reading">"Unknown"</p>
       <small class="muted">"Until the crowd is counted"</small>
