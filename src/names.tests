@@ -1,11 +1,14 @@
-// The history knows people by their names, so nobody may be given someone else's.
+// The history knows people by their names, and the engineer on duty knows switches by theirs. So
+// no name may read as another's, or as nothing.
 import tasks
-import test_tabs { css }
+import test_tabs { BrowserTab, css }
 import server/scenarios { checkpoint, start, wait }
 import ./account { signed_in }
 import ./history { deeds }
 import ./main { play }
+import ./matches
 import ./people { invited }
+import ./team { Team }
 
 with scenarios
 
@@ -72,5 +75,89 @@ test "a name can't be turned round to read as someone else's" {
     expect deeds(admin)[0] == "Admin invited tap as a product lead"
     expect admin.send(Server.people.invite("\u{202e} ", "third@example.com", :viewer)) fails e
       and e.message == "Enter a name."
+  })
+}
+
+const unseen: List<Text> = ["\u{fff9}", "\u{fffc}", "\u{2800}"]
+
+// A dialog's first field, with any message.
+fn name_field(tab: BrowserTab) -> Text { tab.texts(css("dialog .field"))[0] }
+
+test "a character that isn't drawn doesn't make a person's name, or make it new" with test_tabs {
+  play(() => {
+    (admin, _) = (signed_in("admin"), invited("pat", :product_lead))
+    (lines, since) = (deeds(admin), checkpoint())
+    tab = admin.open_tab("/people")
+    tab.click("Invite someone")
+    tab.type("Their email", "other@example.com")
+    tab.click(css("input[value=viewer]"))
+    for mark in unseen {
+      tab.type("Their name", "pat{mark}")
+      tab.click("Invite")
+      expect name_field(tab) == "Their name There's already someone called pat."
+    }
+
+    tab.type("Their name", "\u{2800}")
+    tab.click("Invite")
+    expect name_field(tab) == "Their name Enter a name."
+    wait(20s)
+    expect deeds(admin) == lines and since.outgoing_calls("MAIL").is_empty()
+
+    tab.type("Their name", "Zoë")
+    tab.click("Invite")
+    expect deeds(admin)[0] == "Admin invited Zoë as a viewer"
+  })
+}
+
+test "a feature can't be given a name that reads as another's, or as nothing" with test_tabs {
+  play(() => {
+    team = Team()
+    (tab, lines) = (team.eve.open_tab("/features"), deeds(team.pat))
+    tab.click(each("Add a feature", "Edit Polls"))
+    tab.type("Load per 1,000 fans", "1")
+    for mark in unseen {
+      tab.type("Name", "Chat{mark}")
+      tab.click("Save")
+      expect name_field(tab) == "Name There's already a feature called Chat."
+    }
+
+    for blank in ["\u{200b}", "\u{2800}", "\u{202e}"] {
+      tab.type("Name", blank)
+      tab.click("Save")
+      expect name_field(tab) == "Name Enter a name."
+    }
+
+    expect deeds(team.pat) == lines
+  })
+}
+
+test "a match can't be given a name that reads as nothing" with test_tabs {
+  play(() => {
+    team = Team()
+    (id, is_new) = (team.add_match("Derby", 40_000), each(true, false))
+    (tab, lines) = (team.eve.open_tab(if is_new { "/" } else { "/matches/{id}" }), deeds(team.pat))
+    tab.click(if is_new { "Add a match" } else { "Edit" })
+    tab.type("Kick-off", "2027-03-06T15:00")
+    for field in ["Busy for", "Expected crowd", "Server capacity"] { tab.type(field, "100") }
+    for blank in ["\u{200b}", "\u{2800}", "\u{202e}"] {
+      tab.type("Match", blank)
+      tab.click("Save")
+      expect name_field(tab) == "Match Enter a name."
+    }
+
+    expect deeds(team.pat) == lines
+  })
+}
+
+test "a feature's or a match's name can't be turned round, and is otherwise saved as typed" {
+  play(() => {
+    team = Team()
+    team.add("\u{202e}tahC", 1)
+    expect deeds(team.pat)[0] == "eve added tahC, with a load of 1.00"
+    for name in ["Café", "Quiz 🎉", "צ'אט"] { team.add(name, 1) }
+    expect team.order()[5..] == ["tahC", "Café", "Quiz 🎉", "צ'אט"]
+
+    id = team.add_match("\u{202e}ybreD", 40_000)
+    expect team.pat.send(Server.matches.one(id)).game.fixture.name == "ybreD"
   })
 }
