@@ -1,5 +1,6 @@
 // The history knows people by their names, and the engineer on duty knows switches by theirs. So
 // no name may read as another's, or as nothing.
+import calls { Edit }
 import tasks
 import test_tabs { BrowserTab, css }
 import server/scenarios { checkpoint, start, wait }
@@ -8,7 +9,7 @@ import ./history { deeds }
 import ./main { play }
 import ./matches
 import ./people { invited }
-import ./team { Team }
+import ./team { Team, fixture }
 
 with scenarios
 
@@ -159,5 +160,71 @@ test "a feature's or a match's name can't be turned round, and is otherwise save
 
     id = team.add_match("\u{202e}ybreD", 40_000)
     expect team.pat.send(Server.matches.one(id)).game.fixture.name == "ybreD"
+  })
+}
+
+// ## Any name, by any route
+
+// `seen` is what a piece counts as, and `kept` is what's saved of it.
+table Piece | typed: Str | seen: Str | kept: Str {
+  word      | "Pat"      | "pat"     | "Pat"
+  tab       | "\t"       | " "       | "\t"
+  braille   | "\u{2800}" | " "       | "\u{2800}"
+  joiner    | "\u{200d}" | ""        | "\u{200d}"
+  control   | "\u{1f}"   | ""        | "\u{1f}"
+  format    | "\u{fff9}" | ""        | "\u{fff9}"
+  object    | "\u{fffc}" | ""        | "\u{fffc}"
+  override  | "\u{202e}" | ""        | ""
+  isolate   | "\u{2067}" | ""        | ""
+}
+
+type Route = invite | add_feature | rename_feature | add_match | rename_match
+
+// Gives the name by this route, and returns it as it was saved.
+fn give(team: Team, route: Route, name: Str) -> Text {
+  match route {
+    :invite => {
+      admin = signed_in("admin")
+      admin.send(Server.people.invite(name, "other@example.com", :viewer))
+      admin.send(Server.people.list()).last()?.name else never
+    }
+    :add_feature => {
+      team.add(name, 1)
+      team.order().last() else never
+    }
+    :rename_feature => {
+      team.change("Polls", it => { it.name = name })
+      team.order()[0]
+    }
+    :add_match => team.pat.send(Server.matches.one(team.add_match(name, 1))).game.fixture.name
+    :rename_match => {
+      id = team.add_match("Derby", 1)
+      _ = team.eve.send(Server.matches.update(id, Edit.of(fixture("Derby", 1), fixture(name, 1))))
+      team.pat.send(Server.matches.one(id)).game.fixture.name
+    }
+  }
+}
+
+test "a name is refused if it's blank or taken, and else loses only what sets its direction" (
+  route: Route,
+  pieces: [Piece; 3],
+) {
+  typed = pieces.map(it => it.typed).join("")
+
+  // The names' types refuse these, so they can't be sent.
+  if typed.trim() == "" or (route is :invite and typed.is_blank()) { return }
+  play(() => {
+    team = Team()
+    team.add("pat", 1)
+    _ = team.add_match("pat", 1)
+    (seen, kept) = (pieces.map(it => it.seen).join(""), pieces.map(it => it.kept).join(""))
+    if seen.trim() == "" {
+      expect give(team, route, typed) fails e and e.message == "Enter a name."
+    } else if seen.trim() == "pat" and route is not :add_match | :rename_match {
+      expect give(team, route, typed) fails e and e.message.ends_with("called pat.")
+    } else {
+      is_trimmed = route is :add_feature | :rename_feature
+      expect give(team, route, typed) == if is_trimmed { kept.trim() } else { kept[..] }
+    }
   })
 }

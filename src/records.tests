@@ -19,6 +19,36 @@ test "no kind of space, and nothing invisible, makes a name a different one" {
   }
 }
 
+// Every character that has one of these properties, by Unicode's own lists.
+fn chars_with(properties: [Str]) -> Set<Char> {
+  var found = Set<Char>()
+  for property in properties {
+    for range in (unicode.property_ranges(property) else never).chunks(2) {
+      for code in range[0]..=range[1] { found.add(Char.of(code) else never) }
+    }
+  }
+
+  found
+}
+
+test "just the spaces count as a space, and just the other invisible characters as nothing" {
+  set_time_limit(2m)
+  var spaces = chars_with(["White_Space"])
+  var invisible = chars_with(["Default_Ignorable_Code_Point", "Cc", "Cf"])
+  spaces.add('\u{2800}')
+  invisible.add('\u{fffc}')
+  for char in chars_where(it => invisible.has(it) or unicode.category(it) is not :unassigned) {
+    key = name_key("1{char}2")
+    expect (key == "1 2") == spaces.has(char)
+    expect (key == "12") == (invisible.has(char) and not spaces.has(char))
+    expect name_key("{char}").is_empty() == (spaces.has(char) or invisible.has(char))
+  }
+}
+
+test "the characters that set the direction of text are Unicode's" {
+  expect Set.of(chars_where(sets_direction)) == chars_with(["Bidi_Control"])
+}
+
 test "names that read differently stay different" {
   names: List<Text> = [
     "Fan quiz", "Fanquiz", "Fan quiz 2", "Fan-quiz", "Fán quiz", "投票", "😀", "⚽",

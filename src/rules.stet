@@ -4,7 +4,7 @@ import ../share/roles { Role }
 import ./records { SavedMatch }
 import ./state { State }
 
-// ## People
+// ## Names
 
 pub fn new_user_names_differ(before: State, after: State) -> Bool {
   after.names.all_new_values(
@@ -14,12 +14,15 @@ pub fn new_user_names_differ(before: State, after: State) -> Bool {
   )
 }
 
-pub fn new_user_names_read_as_compared(before: State, after: State) -> Bool {
-  after.names.all_new_values(
-    before.names,
-    name => name,
-    name => not name.chars.any(records.sets_direction),
-  )
+// This isn't part of the names' types, since some that were saved earlier would fail it.
+pub fn new_names_are_legible(before: State, after: State) -> Bool {
+  after.names.all_new_values(before.names, name => name, name => is_legible(name))
+    and after.features.all_new_values(before.features, it => it.name, name => is_legible(name))
+    and after.matches.all_new_values(before.matches, it => it.name, name => is_legible(name))
+}
+
+fn is_legible(name: Str) -> Bool {
+  not records.name_key(name).is_empty() and not name.chars.any(records.sets_direction)
 }
 
 // ## Features and the ranking

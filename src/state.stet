@@ -230,8 +230,8 @@ pub State is saved_state.Stored {
     proved require kept_names
 
     tx.guard_rule(
-      "nobody is given a name that sets its own direction",
-      rules.new_user_names_read_as_compared(before, after),
+      "no person, feature or match is given a name that's blank or sets its own direction",
+      rules.new_names_are_legible(before, after),
     )
     tx.guard_rule("no feature is given another's name", rules.new_names_differ(before, after))
 

@@ -70,10 +70,22 @@ test "nobody is given someone else's name, but two who were saved alike can keep
   expect passes(before, after, "al", :admin) == (id == "twin" or name == "Pat B")
 }
 
-test "nobody is given a name that sets its own direction" {
+// Whether a person, a feature or a match may be given this name, whether it's new or renamed.
+fn may_be_called(name: Str) -> Bool {
+  is_allowed("al", :admin, db => match each("person", "feature", "match") {
+    "person" => db.names.put("new", name)
+    "feature" => db.features.put(each("new", "polls"), SavedFeature { name, rate: 1 })
+    else => db.matches.put(each("new", "friendly"), SavedMatch { ..a_match(), name })
+  })
+}
+
+test "no person, feature or match is given a name that sets its own direction" {
   mark = each("\u{202e}", "\u{202b}", "\u{2067}", "\u{200f}", "\u{61c}", "\u{200d}", "")
-  expect is_allowed("al", :admin, db => db.names.put("new", "{mark}tap"))
-    == (mark is "\u{200d}" | "")
+  expect may_be_called("{mark}tap") == (mark is "\u{200d}" | "")
+}
+
+test "nor one that has only spaces and invisible characters" {
+  expect not may_be_called(each("\u{ad}", "\u{2800}", "\u{fffc} \u{fff9}", "\u{7}"))
 }
 
 test "only an engineer can enter a feature" (role: Role) {
