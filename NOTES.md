@@ -42,6 +42,7 @@ Neither the brief nor a ticket settles this. It says what the app does until the
 ### The records
 - Saving a feature never drops a need that its form shows.
 - Nobody is given someone else's name, whatever its capitals, spaces or invisible characters.
+- No person, feature or match is given a name that has only spaces and invisible characters, or that sets the direction of its text.
 - No two open matches disagree on whether a feature is off. Ticking off what's already off changes nothing, and clearing a feature clears every tick that was saved for it.
 - Reading or copying from the checklist never changes a tick. Only its box does, by a click, a tap or Space.
 - A tick belongs to the match that made it, and clearing it goes in that match's log, whoever does it.
@@ -58,7 +59,10 @@ Neither the brief nor a ticket settles this. It says what the app does until the
 
 ## Other rules
 - People's names are compared as features' names are. A name is taken whether its account is active, disabled or only invited, and withdrawing an invitation frees it.
-- A person's name is saved without any invisible characters that set the direction of text, since those could have "tap" drawn as "pat". Everyone sees it otherwise as it was typed, even if that's an email address.
+- In a name, all white space counts as a space, and so does U+2800. The invisible characters are Unicode's default-ignorable ones, every other control or format character, and U+FFFC.
+- A person's, feature's or match's name is saved without the characters that set the direction of text, since those could have "tap" drawn as "pat". A feature's also loses any white space at its ends. Everyone sees it otherwise as it was typed, even if that's an email address.
+- Matches may share a name.
+- A name that's already saved stays as it is, even if it would now be refused, and an edit that leaves it alone keeps it. A feature whose name is changed at all needs one that no other has.
 - An address that hasn't accepted can be invited again, under its own name or a free one.
 - An invitation, a withdrawal, a change of role, a disabling or an enabling adds one line in the admin's name, and inviting again adds another. Anything else that changes nothing adds none, and nor does a refusal or an admin who is added from the settings.
 - Those lines give names and no addresses, and are in no match's log. Taking someone off duty has its own line, which is in that match's log.

@@ -18,16 +18,6 @@ pub fn namesake(db: State, name: Str) -> UserName? {
   db.names.all_with_key(it => it.name, records.name_key(name)).values().first()
 }
 
-// Returns the name to save, which is drawn in the order that it's compared in.
-pub fn straightened(typed: Str) -> UserName {
-  var name = ""
-  for char in typed.chars {
-    if not records.sets_direction(char) { name.push_char(char) }
-  }
-
-  UserName.of(name) else fail calls.invalid("Enter a name.", field: "name")
-}
-
 // Who is signed in, and what the page should offer them.
 pub data Me { name: Text, role: Role, is_engineer: Bool, is_product_lead: Bool, is_admin: Bool }
 
@@ -56,7 +46,7 @@ export mutation join(
 
   if not anyone_may_join { fail calls.forbidden("You need an invitation to join.") }
   account_mail.check_can_send()
-  saved_name = straightened(name)
+  saved_name = records.legible_name(name)
   backend.sign_up_with_code(edit session, email, password, code, database, (draft, user) => {
     if namesake(draft.state, saved_name) is not none {
       fail error.with_field(error.bad_request("someone already has that name"), "name")

@@ -75,17 +75,22 @@ export mutation remove(user: User, edit db: State, edit tx: Tx, seen: Seen<Featu
 // Returns the row to save, or refuses details that don't agree with the other features.
 fn checked(db: State, id: Str, details: Details) -> SavedFeature {
   Details { name, rate, needs, instructions } = details
-  check_name(db, id, name)
+  saved_name = checked_name(db, id, name)
   check_needs(db, id, needs)
-  SavedFeature { name: unicode.trim(name), rate, needs, instructions }
+  SavedFeature { name: saved_name, rate, needs, instructions }
 }
 
-// Two features with one name could get the wrong switch thrown.
-fn check_name(db: State, id: Str, name: Str) {
+// Two features with one name could get the wrong switch thrown. A name that's left alone stays as
+// it was saved, even if it would now be refused.
+fn checked_name(db: State, id: Str, typed: Str) -> Name {
+  if db.features.get(id) is some(saved) and saved.name == unicode.trim(typed) { return saved.name }
+  name = records.legible_name(typed)
   namesakes = db.features.all_with_key(it => it.name, records.name_key(name)).to_list()
-  if namesakes.any(((other_id, _)) => other_id == id) { return }
-  (_, other) = namesakes.first() else return
-  fail calls.invalid("There's already a feature called {other.name}.", field: "name")
+  if namesakes.first_where(((other_id, _)) => other_id != id) is some((_, other)) {
+    fail calls.invalid("There's already a feature called {other.name}.", field: "name")
+  }
+
+  unicode.trim(name)
 }
 
 fn check_needs(db: State, id: Str, needs: [Text]) {

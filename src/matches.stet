@@ -10,7 +10,7 @@ import ./access
 import ./account
 import ./catalog
 import ./history
-import ./records { Name, SavedMatch }
+import ./records { Name, SavedMatch, legible_name }
 import ./state { State }
 
 // What an engineer types.
@@ -153,7 +153,8 @@ export query one(user: User, db: State, id: Text) -> MatchDay {
 
 export mutation add(user: User, edit db: State, edit tx: Tx, fixture: Fixture) -> Text {
   access.permit(user, :engineering)
-  Fixture { name, kickoff, busy_minutes, expected_crowd, capacity } = fixture
+  Fixture { kickoff, busy_minutes, expected_crowd, capacity, .. } = fixture
+  name = legible_name(fixture.name)
   id = tx.new_id()
   db.matches.insert(id, SavedMatch { name, kickoff, busy_minutes, expected_crowd, capacity })
   history.record(edit db, edit tx, "added the match, {figures(fixture)}", match_id: id)
@@ -168,7 +169,10 @@ export mutation update(
   change: Edit<Fixture>,
 ) -> Fixture {
   saved = access.match_to_edit(db, user, id)
-  fixture = change.over(Fixture(saved))
+  var fixture = change.over(Fixture(saved))
+
+  // A name that's left alone stays as it was saved, even if it would now be refused.
+  if fixture.name != saved.name { fixture.name = legible_name(fixture.name) }
   if fixture != Fixture(saved) {
     Fixture { name, kickoff, busy_minutes, expected_crowd, capacity } = fixture
     db.matches.put(id, SavedMatch {

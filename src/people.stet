@@ -15,7 +15,7 @@ import ./account_mail
 import ../share/roles { Role }
 import ./duty
 import ./history
-import ./records { name_key }
+import ./records { legible_name, name_key }
 import ./state { database, State }
 
 // If the role went to whoever joined first, a stranger could take over a new server. If no admin
@@ -73,7 +73,7 @@ export query list(staff: Staff) -> List<Person> {
 // and Invitation's `save` is the transaction.
 export mutation invite(_: Staff, name: UserName, email: Text, role: Role) -> After<Invitation, ()> {
   account_mail.check_can_send()
-  After(Invitation { name: account.straightened(name), email, role })
+  After(Invitation { name: legible_name(name), email, role })
 }
 
 data Invitation { name: UserName, email: Text, role: Role }
