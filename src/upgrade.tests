@@ -25,14 +25,14 @@ fn play_on_old_data(scene: fn()) {
 }
 
 // A scene can't check a password that was saved outside it, so they choose theirs again.
-fn returning(name: Str) -> TestClient {
+pub fn returning(name: Str) -> TestClient {
   since = checkpoint()
   anonymous().send(Server.reset.send_link("{name}@example.com"))
   anonymous().send(Server.reset.set_password(mailed_code(name, since), "a-password"))
   signed_in(name)
 }
 
-fn open_match(client: TestClient, name: Str) -> BrowserTab {
+pub fn open_match(client: TestClient, name: Str) -> BrowserTab {
   id = client.send(Server.matches.list()).first_where(it => it.fixture.name == name)?.id else never
   client.open_tab("/matches/{id}")
 }
