@@ -1,9 +1,7 @@
 # Notes
 
 ## Open questions
-Neither the brief nor a ticket settles this. It says what the app does until the owner decides.
-
-- **Should "Full time for all" finish a match that someone else is on duty for, or that nobody is?** Its ticket says that it finishes the other open matches with the same kick-off, but only a match's engineer on duty may call its full time. That rule stands, so those matches aren't named and stay open. An engineer who wants them all takes over first.
+There are none.
 
 ## Rules that must always hold
 ### Who may do what
@@ -66,7 +64,7 @@ Neither the brief nor a ticket settles this. It says what the app does until the
 - An address that hasn't accepted can be invited again, under its own name or a free one.
 - An invitation, a withdrawal, a change of role, a disabling or an enabling adds one line in the admin's name, and inviting again adds another. Anything else that changes nothing adds none, and nor does a refusal or an admin who is added from the settings.
 - Those lines give names and no addresses, and are in no match's log. Taking someone off duty has its own line, which is in that match's log.
-- Two accounts that were saved with one name both keep it, and work as any others do.
+- Two accounts that were saved with one name both keep it, and work as any others do. One that hasn't accepted can be invited again under any spelling of it.
 - There can be up to 200 features, each with its own name, and each needing up to 10 others. Capitals, extra spaces and invisible characters don't make a name different.
 - While "Needs" holds typing that hasn't been chosen, other than spaces, the feature's form saves nothing and says so at that field. That's so even if the typing is a feature's whole name.
 - Load is in requests a second, for both features and capacity.
@@ -99,7 +97,7 @@ Neither the brief nor a ticket settles this. It says what the app does until the
 - Any engineer may take over duty. Someone who is disabled, or stops being an engineer, comes off duty for their open matches.
 - Features are listed to go back on in the reverse of the order of cuts. That list and the warnings go by the features and the ranking as they are now, even after full time.
 - A match stays open past its kick-off until full time is called, and the engineer on duty can reopen it. A kick-off may be in the past.
-- "Full time for all" is for the open matches with exactly this one's kick-off that the engineer is on duty for, whatever their counts and "Busy for". It's offered when there are at least two, and asks first, naming them oldest first. Each gets its usual line in its log.
+- "Full time for all" is for the open matches with exactly this one's kick-off that the engineer is on duty for, whatever their counts and "Busy for". It's offered when there are at least two, and asks first, naming them oldest first. Each gets its usual line in its log. A match that someone else is on duty for, or that nobody is, isn't named and stays open.
 - A named match that has since finished, been deleted, moved to another kick-off or left that engineer's duty is passed over, even if it's the one whose screen asked. The rest still finish. If all that are left are no longer theirs, they're told so.
 - "Reopen" reopens one match, even if it finished with others.
 - Reopening asks first, since the plan that was kept at full time is then lost. Cancelling changes nothing.

@@ -6,12 +6,21 @@ A web app for the team behind a live scores app. It works out which features to 
 - **The product lead** drags the features into order and marks a few as essential, and sees what that means for a coming match.
 - **Each match gets a plan:** what to switch off, the crowd at which each cut becomes necessary, and any shortfall.
 - **Matches that overlap are planned together,** for the busiest moment and the lowest capacity, and they share one tick for each real switch.
-- **The engineer on duty** enters the real crowd, sees which cuts are due, and ticks off the switches while the others watch. After full time they get a list of what to switch back on, and what to leave off for another match.
+- **The engineer on duty** enters the real crowd, sees which cuts are due, and ticks off the switches while the others watch. "Load now" goes by counts alone, and names any partner that hasn't been counted. After full time they get a list of what to switch back on, and what to leave off for another match.
 - **"Full time for all"** finishes every match at one kick-off that the engineer is on duty for, and each keeps the plan that it had just before.
 
-Fans who linger after full time aren't counted: a finished match's crowd counts for no other. A match that has been counted counts until its full time, however long ago it kicked off, so remember to call it.
-
-Each finished match keeps its own copy of the features. "Full time for all" is tested with 400 matches and 200 features. A click that would need more than 256 MiB, as 1,000 such matches do, is refused and finishes none.
+## Limits
+- Fans who linger after full time aren't counted: a finished match's crowd counts for no other. A match that has been counted counts until its full time, however long ago it kicked off, so remember to call it.
+- A count can be corrected, but not taken back. A match that's counted by mistake, even at 0, shares its capacity with the other counted ones, until it's finished or deleted.
+- A feature doesn't wait for a match that starts just as this one ends, unless that has been counted. So it may be listed to go back on, though the next plan needs it off.
+- Full time keeps the plan for the latest count or the expected crowd, and not for the largest count. Counting as fans leave can make it show fewer cuts than were made.
+- "Full time for all" leaves open any match that the engineer isn't on duty for. When that one finishes, its kept plan leaves out those that finished first.
+- Reopening a match brings its old count back, which adds to every counted match's load.
+- The table of finished matches shows who is on duty now. Only the log has who was at full time.
+- An engineer can rename any feature, even an essential one, with no approval. The history shows it.
+- Names are compared without their capitals, extra spaces and invisible characters. Other look-alikes, such as letters from other alphabets, count as different.
+- Names that were saved under looser rules stay as they are, even if they're blank, alike or turned round. A feature or an open match can be renamed.
+- Each finished match keeps its own copy of the features. "Full time for all" is tested with 400 matches and 200 features. A click that would need more than 256 MiB, as 1,000 such matches do, is refused and finishes none.
 
 ## Starting it
 
@@ -19,9 +28,9 @@ Each finished match keeps its own copy of the features. "Full time for all" is t
 
 Sign in at http://127.0.0.1:8081, and invite a product lead and some engineers from People. `stet run` prints each invitation in place of mailing it, and needs Node 22.15 or later. The server also starts with no settings, but nobody can sign in until it has an admin.
 
-Each person needs a name of their own, since the history goes by it. Capitals, extra spaces and invisible characters don't make a name different, but look-alike letters from other alphabets do count as different.
+Each person needs a name of their own, since the history goes by it.
 
-An admin can't change the ranking, but does choose who the product leads are, and can demote or disable any other admin. The history shows each of those changes to everyone. NOTES.md has who may do what, the rules, and an open question about full time.
+An admin can't change the ranking, but does choose who the product leads are, and can demote or disable any other admin. The history shows each of those changes to everyone. NOTES.md has who may do what, and the rules.
 
 ## What's proved, and what's tested
 
@@ -62,14 +71,15 @@ It's only tested that a crash finishes all of them or none, that the question na
   - An open match that's counted, or that overlaps this one, has it among its cuts, and not just in reserve. The first such match is named.
   - Another match has ticked off something that it needs. That it always gets this reason is proved if that match is open, and a plan may cut what it ticked off. Otherwise that's only tested.
 - A feature is warned of exactly when it isn't ticked off, but needs one that is, however indirectly. The warning names at least one feature, and only ones that are ticked off and needed. That they're just the nearest ones is only tested.
-- "Load now" adds up the features that aren't ticked off, and "Room for" is the largest crowd that fits with those. With the first cuts ticked off, there's room for one fan fewer than the next cut's crowd. With the whole plan ticked off, the load at its crowd is what it promised. "Load now" goes by counts alone, so it leaves out a partner that hasn't been counted.
+- "Load now" adds up the features that aren't ticked off, and "Room for" is the largest crowd that fits with those. With the first cuts ticked off, there's room for one fan fewer than the next cut's crowd. With the whole plan ticked off, the load at its crowd is what it promised.
+- The total for "Load now" adds up the open matches' counts. The list of those that it leaves out has just the partners with no count, in order of kick-off. That the desk shows that list whenever it gives a figure is only tested.
 
 **Proved of the ranking:**
 - A move puts a feature just before the chosen one, or else last. It's there once, and the others keep their order.
 - The server's list has each saved feature once, with its load and its needs. They're in the order of the ranking, with any that aren't ranked last.
 
 **Proved of every change that the server can save:**
-- Nobody is given a name that compares equal to another account's, though two that were saved alike can stay so. That the comparison ignores capitals, spaces and invisible characters is only tested, and it misses a few invisible ones (REVIEWS.md, bug 1).
+- Nobody is given a name that compares equal to another account's, though two that were saved alike can stay so. That the comparison ignores capitals, spaces and invisible characters is only tested, on every character that Unicode has assigned.
 - Only a product lead's account changes the ranking or what's essential, and nobody removes an essential feature. Engineers can still affect what's cut, by changing a feature's needs or its name.
 - Only an engineer or an admin adds or edits a feature, or changes a match.
 - A feature isn't removed while it's needed or switched off, and a match isn't deleted while it has a tick of its own, or while someone else is on duty for it.
@@ -93,14 +103,15 @@ It's only tested that a crash finishes all of them or none, that the question na
 - Those rules take the store's library at its word, and say nothing of rows that another release saved.
 - A finished match's plan is worked out afresh from what was kept, so a change to the planner would change it.
 
-**Checked on every change:** whatever is needed, ranked or ticked exists, no feature needs itself, is ranked twice or is given another's name, no person's new name sets the direction of its text, and only an admin sets someone else's name. Two features' names can pass that check and still read the same (REVIEWS.md, bug 2).
+**Checked on every change:** whatever is needed, ranked or ticked exists, no feature needs itself, is ranked twice or is given another's name, no person, feature or match is given a name that's blank or sets the direction of its text, and only an admin sets someone else's name.
 
 **Only tested:**
 - All that the screens show, including "Due now", "Never cut", the chart, the percentages, the notes on the ranking and the words in the history.
+- That saving a feature never drops a need that its form shows, by drawn typing, keys and clicks. That only its box changes a tick, by clicking all over the checklist.
 - That visitors see nothing, and only admins see email addresses. Two scenes are each played with two different addresses, and what outsiders are sent has to be the same. Everyone who is signed in may read every plan, so no table is private.
 - That a change of role, a disabling, an enabling or a repeated invitation adds its line, and that nothing else does. The store's rules can't see those, so generated steps are compared with a plain list of accounts.
 - That someone who is disabled or demoted comes off duty.
-- That data from before matches had partners opens, with its finished plans still alone. src/before_partners/ is a store that the build of that time wrote.
+- That data from before matches had partners opens, with its finished plans still alone. src/before_partners/ is a store that the build of that time wrote. So is src/odd_names/, whose names would now be refused, and are kept.
 - What happens with stale screens, people acting at once, lost replies and crashes.
 
 ## Finding your way around

@@ -1,5 +1,7 @@
 # Reviews
 
+All four bugs below have been mended, and so has question 3. The owner has settled the other seven questions, and README.md lists them as limits.
+
 ## 2027-01-08, of a577c99
 
 Two bugs, both in names. I found no wrong plan, lost data or way round a role.
