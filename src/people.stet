@@ -34,6 +34,7 @@ pub fn add_first_admin() {
 
 fn free_admin_name(db: State) -> UserName {
   claim account.namesake(db, result) is none
+  claim db.names.count_by(it => it.name, name_key(result)) == 0  // as the store's rule puts it
 
   var name: UserName = "Admin", number = 1
   while account.namesake(db, name) is not none {
