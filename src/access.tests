@@ -2,15 +2,15 @@ import calls { Seen }
 import server/access_test { Customer }
 import server/scenarios { Reply, TestClient, anonymous, as_user, checkpoint }
 import server/two_worlds
-import ./account { joined, mailed_code, signed_in }
+import ./account
+import ./duty
 import ./features { Details }
 import ./main { play }
-import ./people { invited }
-import ./team { fixture }
-import ./ranking
 import ./matches
-import ./duty
-import ./reset
+import ./people
+import ./ranking
+import ./helpers/accounts { choose_password, invited, signed_in }
+import ./helpers/team { fixture }
 
 // This finds each export by itself, and fails if a visitor, a leaver or the wrong role can use it.
 // The whole team works on the same plans, so those are listed as shared.
@@ -84,7 +84,7 @@ test "nor does what a member does give their address away, to any other role" wi
 fn ann_joins(admin: TestClient, mailbox: Str) -> Reply {
   (since, email) = (checkpoint(), "{mailbox}@example.com")
   admin.send(Server.people.invite("Ann", email, :engineer))
-  anonymous().send(Server.reset.set_password(mailed_code(mailbox, since), "a-password"))
+  choose_password(mailbox, since)
   anonymous().post_call(Server.account.sign_in(email, "a-password"))
 }
 
@@ -101,7 +101,7 @@ const not_for_leads = "{not_for_viewers} /_calls/ranking/* /_calls/features/remo
 // This is called for each of two groups of people, on one server. If the test can't make an export
 // work, it prints a line to add here.
 fn set_up_users(name: Str) -> Customer {
-  (signed_out, admin) = (joined("old-{name}"), signed_in("admin"))
+  (signed_out, admin) = (invited("old-{name}").0, signed_in("admin"))
   expect signed_out.post("/_calls/sign_out", "").status() == 204
   (engineer, _) = invited(name, :engineer)
   (lead, _) = invited("lead-{name}", :product_lead)

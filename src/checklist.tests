@@ -1,10 +1,11 @@
 // Only its box changes a tick. The rest of the checklist is there to be read and copied.
 import test_tabs { BoundingBox, BrowserTab, css, wait }
 import server/scenarios
-import ./history { deeds, deeds_since }
-import ./main { play }
-import ./saturday { Saturday, count, readings }
 import ./duty
+import ./main { play }
+import ./helpers/deeds { deeds, deeds_since }
+import ./helpers/saturday { Saturday }
+import ./helpers/screens { count, readings }
 
 with scenarios, test_tabs
 

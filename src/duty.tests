@@ -1,14 +1,14 @@
 import calls { CallErrorKind, Edit }
 import tasks
 import server/scenarios
-import ./account { signed_in }
-import ./history { deeds }
-import ./main { play }
-import ./people { invited }
-import ./team { Team, fixture }
-import ./matches
 import ./features
+import ./main { play }
+import ./matches
+import ./people
 import ./ranking
+import ./helpers/accounts { invited, signed_in }
+import ./helpers/deeds { deeds }
+import ./helpers/team { Team, fixture }
 
 with scenarios
 

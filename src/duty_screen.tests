@@ -2,18 +2,14 @@
 import test_tabs { BrowserTab, css, wait }
 import server/scenarios
 import ./duty
-import ./matches
-import ./history { deeds }
 import ./main { play }
-import ./people { invited }
-import ./team { Team }
+import ./matches
+import ./helpers/accounts { invited }
+import ./helpers/deeds { deeds }
+import ./helpers/screens { count_crowd }
+import ./helpers/team { Team }
 
 with scenarios, test_tabs
-
-pub fn count_crowd(tab: BrowserTab, crowd: Int) {
-  tab.type("Latest count", "{crowd}")
-  tab.click("Update")
-}
 
 test "a count gives the load, and one that's larger than expected extends the plan" {
   play(() => {

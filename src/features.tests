@@ -1,9 +1,9 @@
 import test_tabs { css, role }
 import server/scenarios
-import ./history { deeds }
 import ./main { play }
-import ./people { invited }
-import ./team { Team }
+import ./helpers/accounts { invited }
+import ./helpers/deeds { deeds }
+import ./helpers/team { Team }
 
 with scenarios
 

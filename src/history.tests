@@ -1,18 +1,14 @@
 import calls { Edit }
 import test_tabs { css }
 import server/scenarios { TestClient }
-import ./account { signed_in }
 import ./features { Details }
 import ./main { play }
 import ./matches { Fixture }
-import ./people { id_of, invited }
-import ./team { Team, fixture }
+import ./people
 import ./ranking
-
-// The history as sentences, with the newest first.
-pub fn deeds(person: TestClient) -> List<Text> {
-  person.send(Server.history.latest(none)).items.map(entry => "{entry.person} {entry.deed}")
-}
+import ./helpers/accounts { id_of, invited, signed_in }
+import ./helpers/deeds { deeds, deeds_since }
+import ./helpers/team { Team, fixture }
 
 test "the second page starts where the first one ends" with scenarios, test_tabs {
   play(() => {
@@ -87,12 +83,6 @@ test "the line for an edit to a feature has just what changed" (picks: [Bool; 4]
 }
 
 // ## What admins do to accounts
-
-// The lines that have been added since `earlier` was read, with the oldest first.
-pub fn deeds_since(person: TestClient, earlier: [Text]) -> List<Text> {
-  lines = deeds(person)
-  lines[..lines.size - earlier.size].reversed()
-}
 
 test "invitations and withdrawals are in the history, and a refused one isn't" with scenarios {
   play(() => {

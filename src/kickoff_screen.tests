@@ -3,13 +3,13 @@ import calls { Edit, Seen }
 import test_tabs { BrowserTab, css, wait }
 import server/scenarios
 import ./duty
-import ./history { deeds }
-import ./kickoff { Kickoff }
 import ./main { play }
 import ./matches { Fixture }
-import ./people { invited }
-import ./saturday { at, call_full_time, change, count, held, planned_with, tick_off }
-import ./team { fixture }
+import ./helpers/accounts { invited }
+import ./helpers/deeds { deeds }
+import ./helpers/kickoff { Kickoff }
+import ./helpers/screens { call_full_time, change, count, held, planned_with, reopen, tick_off }
+import ./helpers/team { at, fixture }
 
 with scenarios, test_tabs
 
@@ -31,12 +31,6 @@ fn ask(tab: BrowserTab, question: Str) {
 
 fn accept(tab: BrowserTab) {
   tab.click("Call full time")
-  wait(15s)
-}
-
-fn reopen(tab: BrowserTab) {
-  tab.click("Reopen")
-  tab.click("Reopen match")
   wait(15s)
 }
 

@@ -1,9 +1,14 @@
-// Scenes run the real main on a simulated network, disk and clock. items.tests has examples.
+// Scenes run the real main on a simulated network, disk and clock. helpers/ has what they share.
 import server/scenarios
-import ./account { joined }  // so that stet eval has it
+import ./helpers/accounts { invited, signed_in }  // so that stet eval has them
+import ./helpers/team { Team }                    // so that stet eval has it
 
-// Starts the server and runs a scene. Put any settings that the server needs here, as in "LIMIT=5".
-pub fn play(scene: fn(), files: [(Str, [u8])] = []) {
+// Starts a server with only its admin, and runs a scene. `stet eval` finds this by its signature,
+// so it can't take anything else.
+pub fn play(scene: fn()) { play_on([], scene) }
+
+// The same, on a disk that already has these files.
+pub fn play_on(files: [(Str, [u8])], scene: fn()) {
   settings: [Str] = [
     "ADMIN_EMAIL=admin@example.com",
     "ADMIN_PASSWORD=a-password",

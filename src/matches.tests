@@ -1,10 +1,10 @@
 import test_tabs { css }
 import server/scenarios { anonymous, kill, start }
-import ./history { deeds }
-import ./main { play }
-import ./people { invited }
-import ./team { Team, fixture }
 import ./duty
+import ./main { play }
+import ./helpers/accounts { invited }
+import ./helpers/deeds { deeds }
+import ./helpers/team { Team, fixture }
 
 with scenarios
 

@@ -2,14 +2,14 @@
 // no name may read as another's, or as nothing.
 import calls { Edit }
 import tasks
-import test_tabs { BrowserTab, css }
-import server/scenarios { checkpoint, start, wait }
-import ./account { signed_in }
-import ./history { deeds }
+import test_tabs { BrowserTab, css, wait }
+import server/scenarios { checkpoint, start }
 import ./main { play }
 import ./matches
-import ./people { invited }
-import ./team { Team, fixture }
+import ./people
+import ./helpers/accounts { invited, signed_in }
+import ./helpers/deeds { deeds }
+import ./helpers/team { Team, fixture }
 
 with scenarios
 

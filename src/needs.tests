@@ -1,9 +1,9 @@
 // What's typed under "Needs" in the feature form, and what's then saved.
 import test_tabs { BrowserTab, css, role }
 import server/scenarios
-import ./history { deeds }
 import ./main { play }
-import ./team { Team }
+import ./helpers/deeds { deeds }
+import ./helpers/team { Team }
 
 with scenarios, test_tabs
 

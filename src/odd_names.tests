@@ -5,12 +5,13 @@ import calls { Edit }
 import test_tabs { css }
 import server/scenarios
 import ./account
-import ./history { deeds }
-import ./main { play }
+import ./main { play_on }
 import ./matches { Fixture }
 import ./people
-import ./team { Team }
-import ./upgrade { open_match, returning }
+import ./helpers/accounts { returning }
+import ./helpers/deeds { deeds }
+import ./helpers/screens { open_match }
+import ./helpers/team { Team }
 
 with scenarios, test_tabs
 
@@ -29,11 +30,10 @@ const saved_1: [u8] = embed "odd_names/state.1"
 const saved_end: [u8] = embed "odd_names/state.end"
 
 fn play_on_old_data(scene: fn(Team)) {
-  play(() => scene(Team { eve: returning("eve"), pat: returning("pat") }), files: [
-    ("data/state.0", saved_0),
-    ("data/state.1", saved_1),
-    ("data/state.end", saved_end),
-  ])
+  play_on(
+    [("data/state.0", saved_0), ("data/state.1", saved_1), ("data/state.end", saved_end)],
+    () => scene(Team { eve: returning("eve"), pat: returning("pat") }),
+  )
 }
 
 test "features open with their odd names, and can be mended without changing a finished plan" {

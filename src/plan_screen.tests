@@ -3,8 +3,8 @@ import test_tabs { css, wait }
 import server/scenarios
 import ./features { Details }
 import ./main { play }
-import ./people { invited }
-import ./team { Team }
+import ./helpers/accounts { invited }
+import ./helpers/team { Team }
 
 with scenarios, test_tabs
 

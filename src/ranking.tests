@@ -2,13 +2,13 @@ import calls { Seen }
 import tasks
 import test_tabs { css, wait }
 import server/scenarios
-import ./history { deeds }
-import ./main { play }
-import ./people { invited }
-import ./team { Team, fixture }
-import ./features
 import ./duty
+import ./features
+import ./main { play }
 import ./matches
+import ./helpers/accounts { invited }
+import ./helpers/deeds { deeds }
+import ./helpers/team { Team, fixture }
 
 with scenarios
 

@@ -1,11 +1,11 @@
 // The list for switching back on, which tells an engineer which real switch to throw next.
 import test_tabs { BrowserTab, css, wait }
 import server/scenarios
-import ./main { play }
-import ./team { Team }
 import ../share/dependencies { Feature }
 import ./duty
+import ./main { play }
 import ./matches
+import ./helpers/team { Team }
 
 with scenarios, test_tabs
 

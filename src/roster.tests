@@ -1,11 +1,11 @@
 // Compares People and the history with a plain list of accounts, whatever an admin does to them.
 import server/scenarios { TestClient, anonymous, checkpoint }
 import ../share/roles { Role }
-import ./account { mailed_code, signed_in }
-import ./history { deeds, deeds_since }
 import ./main { play }
-import ./people { invited }
+import ./people
 import ./reset
+import ./helpers/accounts { invited, mailed_code, signed_in }
+import ./helpers/deeds { deeds, deeds_since }
 
 with scenarios
 

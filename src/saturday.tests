@@ -1,68 +1,19 @@
 // Matches that overlap, as their engineers see them. team.tests has the features' figures.
-import calls { Edit, Seen }
-import test_tabs { BrowserTab, css, wait }
-import server/scenarios { TestClient }
+import calls { Seen }
+import test_tabs { css, wait }
+import server/scenarios
 import ./duty
-import ./duty_screen { count_crowd }
-import ./history { deeds }
 import ./main { play }
-import ./matches { Fixture }
-import ./people { invited }
-import ./team { Team, fixture }
+import ./matches
+import ./helpers/accounts { invited }
+import ./helpers/deeds { deeds }
+import ./helpers/saturday { Saturday }
+import ./helpers/screens {
+  call_full_time, change, count, held, loads, planned_with, readings, tick_off,
+}
+import ./helpers/team { at, fixture }
 
 with scenarios, test_tabs
-
-// Eve is on duty for the derby, and Sam for the cup. `eve` and `sam` are their matches' screens.
-pub data Saturday {
-  team: Team,
-  sam_client: TestClient,
-  derby: Text,
-  cup: Text,
-  eve: BrowserTab,
-  sam: BrowserTab,
-}
-
-pub fn at(time: Str) -> Text { "2027-03-06T{time}:00Z" }
-
-pub fn Saturday.new(
-  derby_fans: Int = 40_000,
-  cup_fans: Int = 40_000,
-  cup_at: Str = "15:00",
-) -> Saturday {
-  (team, (sam_client, _)) = (Team(), invited("sam", :engineer))
-  derby = team.start_match(derby_fans)
-  cup = sam_client.send(Server.matches.add(fixture("Cup", cup_fans, at(cup_at))))
-  sam_client.send(Server.duty.start(cup, Seen.of(none)))
-  (eve, sam) = (team.eve.open_tab("/matches/{derby}"), sam_client.open_tab("/matches/{cup}"))
-  Saturday { team, sam_client, derby, cup, eve, sam }
-}
-
-// Each of these waits for the other screens to follow.
-pub fn change(tab: BrowserTab, field: Str, value: Str) {
-  tab.click("Edit")
-  tab.type(field, value)
-  tab.click("Save")
-  wait(15s)
-}
-
-pub fn count(tab: BrowserTab, crowd: Int) {
-  count_crowd(tab, crowd)
-  wait(15s)
-}
-
-pub fn call_full_time(tab: BrowserTab) {
-  tab.click("Full time")
-  tab.click("Call full time")
-  wait(15s)
-}
-
-pub fn planned_with(tab: BrowserTab) -> Text { tab.texts(css(".partners")).join(" ") }
-
-// The load with everything on, and after the plan.
-fn loads(tab: BrowserTab) -> List<Text> { tab.texts(css(".scoreboard dd"))[2..] }
-
-// "Load now" and "Room for".
-pub fn readings(tab: BrowserTab) -> List<Text> { tab.texts(css(".reading"))[2..] }
 
 test "two matches at once are each planned for both crowds, until their spells part" {
   play(() => {
@@ -217,11 +168,6 @@ test "full time keeps a plan's crowd, capacity and partners, and reopening plans
 
 // ## One tick for each real switch
 
-pub fn tick_off(tab: BrowserTab, names: [Str]) {
-  for name in names { tab.click("{name} is off") }
-  wait(15s)
-}
-
 test "both desks go by all the ticks, and either engineer clears one in its own match's log" {
   play(() => {
     Saturday { team, sam_client, derby, cup, eve, sam } = Saturday()
@@ -306,9 +252,6 @@ test "every open match asks for a feature that has become essential, even one th
 }
 
 // ## Switching back on
-
-// Each feature under "Leave off for now", and why it waits.
-pub fn held(tab: BrowserTab) -> Text { tab.texts(css(".held strong, .held .warning")).join(": ") }
 
 test "a feature waits while it's in the plan of an open match that overlaps" {
   play(() => {

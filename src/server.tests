@@ -2,16 +2,16 @@
 // figure. So this compares what it accepts and shows with the model.
 import calls { Edit, Seen }
 import server/scenarios { TestClient }
-import ./main { play }
-import ./model { Action, Game, Item, MatchAction, Model, Person, PlainMatch }
-import ./people { invited }
-import ./team { Team, fixture }
 import ../share/dependencies { Feature }
 import ../share/partners { Basis }
 import ./duty
 import ./features
+import ./main { play }
 import ./matches { Fixture }
 import ./ranking
+import ./helpers/accounts { invited }
+import ./helpers/model { Action, Game, Item, MatchAction, Model, Person, PlainMatch, as_typed }
+import ./helpers/team { Team }
 
 with scenarios
 
@@ -42,11 +42,6 @@ fn World.send(self, model: Model, person: Person, action: Action) {
     }
     :at(game, deed) => @send_for_match(client, model, game, deed)
   }
-}
-
-pub fn as_typed(game: Game, plain: PlainMatch) -> Fixture {
-  typed = fixture(game.name, plain.expected, "2027-03-06T{plain.slot.first}:00:00Z")
-  Fixture { ..typed, busy_minutes: 60 * plain.slot.hours, capacity: plain.slot.capacity }
 }
 
 fn change(client: TestClient, id: Text, was: Fixture, now: Fixture) {

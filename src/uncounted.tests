@@ -5,10 +5,10 @@ import server/scenarios
 import ./duty
 import ./main { play }
 import ./matches
-import ./model { Game, Model, PlainMatch, Slot }
-import ./saturday { Saturday, at, call_full_time, count, readings }
-import ./server { as_typed }
-import ./team { Team, fixture }
+import ./helpers/model { Game, Model, PlainMatch, Slot, as_typed }
+import ./helpers/saturday { Saturday }
+import ./helpers/screens { call_full_time, count, readings }
+import ./helpers/team { Team, at, fixture }
 
 with scenarios, test_tabs
 

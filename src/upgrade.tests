@@ -2,13 +2,12 @@
 // the team's features, and three matches at one kick-off, oldest first: Old, finished, with 70,000
 // fans; Cup, with sam on duty; and Derby, with eve. She ticked off Polls, and a second later so did
 // he.
-import test_tabs { BrowserTab, css, wait }
-import server/scenarios { TestClient, anonymous, checkpoint }
-import ./account { mailed_code, signed_in }
-import ./main { play }
+import test_tabs { css, wait }
+import server/scenarios
+import ./main { play_on }
 import ./matches
-import ./reset
-import ./saturday { call_full_time, planned_with }
+import ./helpers/accounts { returning }
+import ./helpers/screens { call_full_time, open_match, planned_with }
 
 with scenarios, test_tabs
 
@@ -17,24 +16,10 @@ const saved_1: [u8] = embed "before_partners/state.1"
 const saved_end: [u8] = embed "before_partners/state.end"
 
 fn play_on_old_data(scene: fn()) {
-  play(scene, files: [
-    ("data/state.0", saved_0),
-    ("data/state.1", saved_1),
-    ("data/state.end", saved_end),
-  ])
-}
-
-// A scene can't check a password that was saved outside it, so they choose theirs again.
-pub fn returning(name: Str) -> TestClient {
-  since = checkpoint()
-  anonymous().send(Server.reset.send_link("{name}@example.com"))
-  anonymous().send(Server.reset.set_password(mailed_code(name, since), "a-password"))
-  signed_in(name)
-}
-
-pub fn open_match(client: TestClient, name: Str) -> BrowserTab {
-  id = client.send(Server.matches.list()).first_where(it => it.fixture.name == name)?.id else never
-  client.open_tab("/matches/{id}")
+  play_on(
+    [("data/state.0", saved_0), ("data/state.1", saved_1), ("data/state.end", saved_end)],
+    scene,
+  )
 }
 
 test "old matches are busy for 120 minutes, and only the open ones are planned together" {

@@ -1,4 +1,6 @@
 // NOTES.md as a plain model, which shares no code with the server. server.tests compares the two.
+import ../matches { Fixture }
+import ./team { fixture }
 
 // An engineer, an admin, the product lead and a viewer.
 pub type Person = eve | al | pat | vic
@@ -223,4 +225,10 @@ pub fn Model.apply(edit self, person: Person, action: Action) {
 
 fn flip(edit items: List<Item>, item: Item) {
   if items.has(item) { items.retain(it => it != item) } else { items.push(item) }
+}
+
+// What an engineer would type to enter this match.
+pub fn as_typed(game: Game, plain: PlainMatch) -> Fixture {
+  typed = fixture(game.name, plain.expected, "2027-03-06T{plain.slot.first}:00:00Z")
+  Fixture { ..typed, busy_minutes: 60 * plain.slot.hours, capacity: plain.slot.capacity }
 }

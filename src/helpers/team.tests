@@ -2,13 +2,13 @@
 import calls { Edit, Seen }
 import time
 import server/scenarios { TestClient }
-import ../share/dependencies { Feature }
-import ../share/units { Rate }
-import ./features { Details }
-import ./matches { Fixture }
-import ./people { invited }
-import ./ranking
-import ./duty
+import ../../share/dependencies { Feature }
+import ../../share/units { Rate }
+import ../duty
+import ../features { Details }
+import ../matches { Fixture }
+import ../ranking
+import ./accounts { invited }
 
 // Eve is an engineer, and Pat is the product lead.
 pub data Team { eve: TestClient, pat: TestClient }
@@ -75,3 +75,6 @@ pub fn Team.start_match(self, expected_crowd: Int, name: Str = "Derby") -> Text 
 pub fn Team.tick(self, match_id: Str, name: Str, is_off: Bool = true) {
   @eve.send(Server.duty.tick(match_id, @id(name), is_off))
 }
+
+// That time on the day of the usual fixture.
+pub fn at(time: Str) -> Text { "2027-03-06T{time}:00Z" }
