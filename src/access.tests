@@ -10,7 +10,7 @@ import ./matches
 import ./people
 import ./ranking
 import ./helpers/accounts { choose_password, invited, signed_in }
-import ./helpers/team { fixture }
+import ./helpers/team { add_and_go_on_duty, fixture, go_on_duty }
 
 // This finds each export by itself, and fails if a visitor, a leaver or the wrong role can use it.
 // The whole team works on the same plans, so those are listed as shared.
@@ -61,11 +61,8 @@ test "nor does what a member does give their address away, to any other role" wi
       ann = as_user("ann").with_login(login)
       polls = ann.send(Server.features.add(Details { name: "Polls", rate: 1 }))
       [derby, cup] =
-        ["Derby", "Cup tie"].map(name => ann.send(Server.matches.add(fixture(name, 5)))) else never
-      for id in [copy derby, copy cup] {
-        ann.send(Server.duty.start(id, Seen.of(none)))
-        ann.send(Server.duty.tick(id, polls, true))
-      }
+        ["Derby", "Cup tie"].map(name => add_and_go_on_duty(ann, fixture(name, 5))) else never
+      for id in [copy derby, copy cup] { ann.send(Server.duty.tick(id, polls, true)) }
 
       ann_id = ann.send(Server.matches.one(cup)).game.on_duty?.id
       others[1].send(Server.duty.start(cup, Seen.of(ann_id)))
@@ -136,10 +133,9 @@ fn use_the_app(name: Str, engineer: TestClient, lead: TestClient, leaver: TestCl
   lead.send(Server.ranking.move(quiz, chat))
 
   derby = fixture("{name} derby", 60_000)
-  id = engineer.send(Server.matches.add(derby))
-  engineer.send(Server.duty.start(id, Seen.of(none)))
+  id = add_and_go_on_duty(engineer, derby)
   engineer.send(Server.duty.step_down(id))
-  engineer.send(Server.duty.start(id, Seen.of(none)))
+  go_on_duty(engineer, id)
   engineer.send(Server.duty.call_full_time(id))
   engineer.send(Server.duty.reopen(id))
   engineer.send(Server.duty.call_full_time_for_all(derby.kickoff, [id]))

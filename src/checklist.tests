@@ -1,11 +1,11 @@
 // Only its box changes a tick. The rest of the checklist is there to be read and copied.
-import test_tabs { BoundingBox, BrowserTab, css, wait }
+import test_tabs { BoundingBox, BrowserTab, css }
 import server/scenarios
 import ./duty
 import ./main { play }
 import ./helpers/deeds { deeds, deeds_since }
 import ./helpers/saturday { Saturday }
-import ./helpers/screens { count, readings }
+import ./helpers/screens { catch_up, count_crowd, readings, tick_off }
 
 with scenarios, test_tabs
 
@@ -15,7 +15,7 @@ test "clicking a switch's name or instructions changes no tick, but its box does
   play(() => {
     Saturday { team, eve, sam, .. } = Saturday()
     team.change("Polls", it => { it.instructions = command })
-    count(eve, 55_000)
+    count_crowd(eve, 55_000)
     lines = deeds(team.pat)
     for words in [css(".how"), css(".step strong", text: "Polls")] {
       eve.click(words)
@@ -24,15 +24,14 @@ test "clicking a switch's name or instructions changes no tick, but its box does
       expect deeds(team.pat) == lines
     }
 
-    eve.click("Polls is off")
-    wait(15s)
+    tick_off(eve, ["Polls"])
     expect readings(eve)[0] == "88% of capacity"
     sam.click(css(".how"))
     expect sam.is_checked("Polls is off")
     expect deeds_since(team.pat, lines) == ["eve switched off Polls"]
 
     sam.press_in("Polls is off", "space")
-    wait(15s)
+    catch_up()
     expect eve.texts(css(".entries p"))[..3]
       == ["sam switched Polls back on", "eve switched off Polls", "eve counted 55,000 fans"]
   })
@@ -65,7 +64,7 @@ test "no click on the checklist changes a tick, unless it's on a box" {
 
     team.tick(derby, "Reactions")
     sam_client.send(Server.duty.tick(cup, team.id("Polls"), true))
-    count(eve, 70_000)
+    count_crowd(eve, 70_000)
     eve.resize(each(1_280, 390), 800)
 
     lines = deeds(team.pat)

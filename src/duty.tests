@@ -2,13 +2,13 @@ import calls { CallErrorKind, Edit }
 import tasks
 import server/scenarios
 import ./features
-import ./main { play }
+import ./main { play, restart }
 import ./matches
 import ./people
 import ./ranking
 import ./helpers/accounts { invited, signed_in }
 import ./helpers/deeds { deeds }
-import ./helpers/team { Team, fixture }
+import ./helpers/team { Team, add_and_go_on_duty, fixture, go_on_duty }
 
 with scenarios
 
@@ -37,8 +37,8 @@ test "only an engineer can go on duty, and one who is demoted or disabled comes 
     team = Team()
     (id, (ed, ed_id)) = (team.add_match("Cup tie", 60_000), invited("ed", :engineer))
     _ = team.start_match(60_000)
-    expect team.pat.send(Server.duty.start(id, Seen.of(none))) fails e and e.kind is :forbidden
-    ed.send(Server.duty.start(id, Seen.of(none)))
+    expect go_on_duty(team.pat, id) fails e and e.kind is :forbidden
+    go_on_duty(ed, id)
     removals = [Server.people.set_role(ed_id, :viewer), Server.people.set_disabled(ed_id, true)]
     (way, refusal) = each((0, CallErrorKind.forbidden), (1, CallErrorKind.signed_out))
     signed_in("admin").send(removals[way])
@@ -65,11 +65,7 @@ test "of three matches' engineers who tick a feature off at once, or clear it, j
     team = Team()
     (polls, engineers) =
       (team.id("Polls"), ["al", "bo", "cy"].map(name => invited(name, :engineer).0))
-    ids = engineers.map(engineer => {
-      id = team.add_match("Derby", 60_000)
-      engineer.send(Server.duty.start(id, Seen.of(none)))
-      id
-    })
+    ids = engineers.map(engineer => add_and_go_on_duty(engineer, fixture("Derby", 60_000)))
 
     is_off = each(true, false)
     if not is_off { engineers[0].send(Server.duty.tick(ids[0], polls, true)) }
@@ -163,7 +159,7 @@ test "a match can't be deleted from under the engineer on duty" {
     team = Team()
     (id, (ed, _)) = (team.add_match("Derby", 60_000), invited("ed", each(:engineer, :admin)))
     deleting = Server.matches.delete(id, Seen.of(fixture("Derby", 60_000)))
-    team.eve.send(Server.duty.start(id, Seen.of(none)))
+    go_on_duty(team.eve, id)
     team.eve.send(Server.duty.count_crowd(id, 55_000))
     expect ed.send(deleting) fails e
       and e.message == "This match can't be deleted while eve is on duty for it."
@@ -215,8 +211,7 @@ test "a finished match keeps its plan through later changes and a restart" {
     team.eve.send(Server.duty.call_full_time(id))
     team.set_essential("Chat", true)
     team.pat.send(Server.features.remove(Seen.of(team.feature("Polls"))))
-    scenarios.kill()
-    scenarios.start([])
+    restart()
     expect team.pat.send(Server.matches.one(id)).features == as_it_was
     team.eve.send(Server.duty.reopen(id))
     expect team.pat.send(Server.matches.one(id)).features == team.features()

@@ -6,7 +6,7 @@ import ./main { play }
 import ./matches
 import ./helpers/accounts { invited }
 import ./helpers/deeds { deeds }
-import ./helpers/screens { count_crowd }
+import ./helpers/screens { call_full_time, catch_up, count_crowd, reopen, tick_off }
 import ./helpers/team { Team }
 
 with scenarios, test_tabs
@@ -43,8 +43,7 @@ test "every screen goes by a count that's larger than expected, and nothing is d
       == ["70,000 fans", "Switch off 3 features"]
     expect tab.count(css(".due")) == 2
 
-    tab.click("Full time")
-    tab.click("Call full time")
+    call_full_time(tab)
     expect tab.count(css(".step")) == 2 and tab.count(css(".due")) == 0
     tab.click("Matches")
     expect tab.texts(css("td")).last() == "70,000"
@@ -59,7 +58,7 @@ test "when another engineer takes over, the controls go with the duty" {
     expect team.pat.open_tab(address).count(css("main button")) == 0
     expect not ed.is_visible("Update")
     ed.click("Take over")
-    wait(15s)
+    catch_up()
     expect ed.is_visible("Update") and not eve.is_visible("Update")
     expect eve.is_visible("ed took over duty from eve")
     ed.click("Go off duty")
@@ -77,8 +76,7 @@ test "a cut falls due at its crowd, and everyone sees it ticked off" {
     count_crowd(eve, 50_001)
     expect eve.texts(css(".due strong")) == ["Polls"] and eve.is_visible("101% of capacity")
 
-    eve.click("Polls is off")
-    wait(15s)
+    tick_off(eve, ["Polls"])
     expect pat.is_checked("Polls is off") and pat.is_disabled("Chat is off")
     expect pat.texts(css(".done .ticked")) == ["eve, 9:00 AM"] and not pat.is_visible("Due now")
     expect pat.texts(css(".reading")) == ["eve", "50,001 fans", "81% of capacity", "62,500 fans"]
@@ -130,9 +128,8 @@ test "a warning names each ticked-off feature that's in the way, and stays after
       "Quiz is still on, but can't work without Polls, Chat.",
     ]
     expect tab.texts(css(".stranded")) == warnings
-    tab.click("Full time")
-    tab.click("Call full time")
-    expect tab.is_visible("Reopen") and tab.texts(css(".stranded")) == warnings
+    call_full_time(tab)
+    expect tab.texts(css(".stranded")) == warnings
   })
 }
 
@@ -155,16 +152,14 @@ test "full time lists what to switch back on, and names another match that needs
     (id, other) = (team.start_match(60_000), team.start_match(60_000, name: "Cup tie"))
     for match_id in [copy id, other] { team.tick(match_id, "Polls") }
     tab = team.eve.open_tab("/matches/{id}")
-    tab.click("Full time")
-    tab.click("Call full time")
+    call_full_time(tab)
     expect tab.is_visible("The plan had 3 features off, and 400 req/s to spare.")
     expect tab.texts(css(".held .warning")) == ["Cup tie still needs it off"]
     pat = team.pat.open_tab("/matches/{id}")
     expect pat.texts(css(".held strong")) == ["Polls"] and pat.count(css("main button")) == 0
     tab.click("Polls is back on anyway")
     expect tab.is_visible("This match has left nothing switched off.")
-    tab.click("Reopen")
-    tab.click("Reopen match")
+    reopen(tab)
     expect not tab.is_checked("Polls is off")
   })
 }
@@ -183,13 +178,11 @@ test "Reopen asks first, and cancelling keeps the plan from full time" {
     )
 
     if each(true, false) { tab.click("Cancel") } else { tab.press("escape") }
-    wait(15s)
+    catch_up()
     expect team.pat.send(Server.matches.one(id)).game.is_finished and deeds(team.pat) == lines
     expect tab.texts(css(".step"))[0].contains("50,001")
 
-    tab.click("Reopen")
-    tab.click("Reopen match")
-    expect tab.is_visible("Full time") and not tab.is_visible("Reopen")
+    reopen(tab)
     expect tab.texts(css(".step"))[0].contains("58,824")
     expect tab.texts(css(".entries p"))[0] == "eve reopened the match"
   })
@@ -215,7 +208,7 @@ test "no single click on a finished match's screen loses its plan" {
       kept = team.pat.send(Server.matches.one(id)).features
       team.change("Polls", it => { it.instructions = "Before {label}" })
       tab.click(css("main button", text: label))
-      wait(15s)
+      catch_up()
       day = team.pat.send(Server.matches.one(id))
       expect day.game.is_finished and day.features == kept
       tab.close()

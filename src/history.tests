@@ -2,7 +2,7 @@ import calls { Edit }
 import test_tabs { css }
 import server/scenarios { TestClient }
 import ./features { Details }
-import ./main { play }
+import ./main { play, restart }
 import ./matches { Fixture }
 import ./people
 import ./ranking
@@ -118,8 +118,7 @@ test "everyone can see who was product lead for a minute, and who let them"
     ]
     expect deeds_since(team.eve, earlier) == lines
 
-    scenarios.kill()
-    scenarios.start([])
+    restart()
     tab = team.eve.open_tab("/history")
     expect tab.texts(css(".entries p")) == lines.reversed() + earlier
     expect not tab.screen().contains("@")

@@ -9,7 +9,7 @@ import ./matches
 import ./helpers/accounts { invited }
 import ./helpers/deeds { deeds }
 import ./helpers/kickoff { Kickoff }
-import ./helpers/team { at }
+import ./helpers/team { at, go_on_duty }
 
 with scenarios
 
@@ -48,9 +48,7 @@ test "a match that someone else is on duty for, or nobody, stays open even if it
   play(() => {
     day = Kickoff()
     day.team.eve.send(Server.duty.step_down(day.cup))
-    if each(true, false) {
-      invited("sam", :engineer).0.send(Server.duty.start(day.cup, Seen.of(none)))
-    }
+    if each(true, false) { go_on_duty(invited("sam", :engineer).0, day.cup) }
 
     day.team.eve.send(Server.duty.call_full_time_for_all(three_o_clock(), day.ids()))
     expect day.kept_crowds() == [120_000, none, 120_000] and day.whistles() == [1, 0, 1]

@@ -1,28 +1,23 @@
 // "Full time for all", as the people who use it see it.
 import calls { Edit, Seen }
-import test_tabs { BrowserTab, css, wait }
+import test_tabs { BrowserTab, css }
 import server/scenarios
 import ./duty
-import ./main { play }
-import ./matches { Fixture }
+import ./main { play, restart }
+import ./matches
 import ./helpers/accounts { invited }
 import ./helpers/deeds { deeds }
 import ./helpers/kickoff { Kickoff }
-import ./helpers/screens { call_full_time, change, count, held, planned_with, reopen, tick_off }
-import ./helpers/team { at, fixture }
+import ./helpers/screens {
+  call_full_time, catch_up, change, count_crowd, delete_match, held, planned_with, reopen, tick_off,
+}
+import ./helpers/team { at, fixture, go_on_duty }
 
 with scenarios, test_tabs
 
 const all_three = "Call full time for Derby, Cup, Shield?"
 
 fn screen(day: Kickoff, id: Str) -> BrowserTab { day.team.eve.open_tab("/matches/{id}") }
-
-// Adds a match, with Eve on duty.
-fn add(day: Kickoff, game: Fixture) -> Text {
-  id = day.team.eve.send(Server.matches.add(game))
-  day.team.eve.send(Server.duty.start(id, Seen.of(none)))
-  id
-}
 
 fn ask(tab: BrowserTab, question: Str) {
   tab.click("Full time for all")
@@ -31,7 +26,7 @@ fn ask(tab: BrowserTab, question: Str) {
 
 fn accept(tab: BrowserTab) {
   tab.click("Call full time")
-  wait(15s)
+  catch_up()
 }
 
 fn kept(features_off: Int, spare: Int) -> Text {
@@ -49,10 +44,7 @@ test "it asks first, and then all three keep the plan that they shared, through 
     ask(cup, all_three)
     accept(cup)
     expect cup.is_visible(kept(3, 400)) and not cup.is_visible("Full time for all")
-    if each(false, true) {
-      scenarios.kill()
-      scenarios.start([])
-    }
+    if each(false, true) { restart() }
 
     for id in day.ids() {
       tab = screen(day, id)
@@ -69,10 +61,10 @@ test "each keeps its own plan, and a partner with another kick-off is planned af
   play(() => {
     day = Kickoff()
     [derby, cup, shield] = day.ids().map(id => screen(day, id)) else never
-    count(derby, 70_000)
+    count_crowd(derby, 70_000)
     change(cup, "Server capacity", "800")
     change(shield, "Busy for", "180")
-    late = screen(day, add(day, fixture("Late", 55_000, at("17:00"))))
+    late = screen(day, day.team.start_match(55_000, name: "Late", kickoff: at("17:00")))
     ask(derby, all_three)
     accept(derby)
     figures = "150,000 fans in all, with a capacity of 800."
@@ -87,7 +79,7 @@ test "each keeps its own plan, and a partner with another kick-off is planned af
 test "a match a minute later stays open, and ticks stay with their matches" {
   play(() => {
     day = Kickoff()
-    late = screen(day, add(day, fixture("Late", 55_000, at("15:01"))))
+    late = screen(day, day.team.start_match(55_000, name: "Late", kickoff: at("15:01")))
     expect late.is_visible("Full time") and not late.is_visible("Full time for all")
     [derby, cup, shield] = day.ids().map(id => screen(day, id)) else never
     tick_off(derby, ["Polls", "Reactions"])
@@ -145,7 +137,7 @@ test "the question names only the matches that the engineer is on duty for" {
     day = Kickoff()
     (sam, _) = invited("sam", :engineer)
     day.team.eve.send(Server.duty.step_down(day.cup))
-    sam.send(Server.duty.start(day.cup, Seen.of(none)))
+    go_on_duty(sam, day.cup)
     _ = day.team.add_match("Friendly", 10_000)
     expect not screen(day, day.cup).is_visible("Full time for all")
     expect not sam.open_tab("/matches/{day.cup}").is_visible("Full time for all")
@@ -160,7 +152,7 @@ test "kick-offs have to be exactly the same, even within a second" {
   play(() => {
     day = Kickoff()
     [first, _] = ["First", "Second"].map(name => {
-      add(day, fixture(name, 0, "2027-03-06T15:00:00.000001Z"))
+      day.team.start_match(0, name: name, kickoff: "2027-03-06T15:00:00.000001Z")
     }) else never
 
     tab = screen(day, first)
@@ -173,7 +165,7 @@ test "kick-offs have to be exactly the same, even within a second" {
 test "the question fits a phone, however long the names are" {
   play(() => {
     day = Kickoff()
-    tab = screen(day, add(day, fixture("x".repeat(80), 0)))
+    tab = screen(day, day.team.start_match(0, name: "x".repeat(80)))
     tab.resize(390, 800)
     tab.click("Full time for all")
     expect not tab.overflows_horizontally(css("dialog"))
@@ -188,8 +180,8 @@ test "a match that finishes meanwhile keeps its plan, and one that's added stays
     derby = screen(day, day.derby)
     ask(derby, all_three)
     call_full_time(screen(day, day.shield))
-    _ = add(day, fixture("Extra", 20_000))
-    wait(15s)
+    _ = day.team.start_match(20_000, name: "Extra")
+    catch_up()
     expect derby.is_visible(all_three)
     accept(derby)
     expect planned_with(derby)
@@ -203,8 +195,7 @@ test "a match that's deleted or moved meanwhile is passed over" {
     day = Kickoff()
     [derby, cup, shield] = day.ids().map(id => screen(day, id)) else never
     ask(derby, all_three)
-    cup.click("Delete")
-    cup.click("Delete the match")
+    delete_match(cup)
     change(shield, "Kick-off", "2027-03-06T19:00")
     accept(derby)
     expect planned_with(derby) == "" and derby.is_visible(kept(0, 200))
@@ -228,7 +219,7 @@ test "the rest still finish if it's the screen's own match that has to be passed
       else => eve.send(Server.matches.delete(day.derby, Seen.of(derby)))
     }
 
-    wait(15s)
+    catch_up()
     accept(tab)
     expect day.whistles() == [if way == "finished" { 1 } else { 0 }, 1, 1]
   })

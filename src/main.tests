@@ -19,3 +19,9 @@ pub fn play_on(files: [(Str, [u8])], scene: fn()) {
 
   scenarios.run(main, settings: settings, files: files, scene)
 }
+
+// Kills the server, and starts it again on what it had saved.
+pub fn restart() {
+  scenarios.kill()
+  scenarios.start([])
+}

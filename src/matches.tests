@@ -1,7 +1,7 @@
 import test_tabs { css }
-import server/scenarios { anonymous, kill, start }
+import server/scenarios { anonymous }
 import ./duty
-import ./main { play }
+import ./main { play, restart }
 import ./helpers/accounts { invited }
 import ./helpers/deeds { deeds }
 import ./helpers/team { Team, fixture }
@@ -52,8 +52,7 @@ test "a match is added once, even if it's sent again after the server is killed"
     (eve, _) = invited("eve", :engineer)
     same_call = eve.with_header("idempotency-key", "k1")
     _ = same_call.send(Server.matches.add(fixture("Derby", 60_000)))
-    kill()
-    start([])
+    restart()
     _ = same_call.send(Server.matches.add(fixture("Derby", 60_000)))
     expect eve.send(Server.matches.list()).size == 1
   })
@@ -66,8 +65,8 @@ test "each open match shows the gist of its plan, earliest first, even if that h
   play(() => {
     team = Team()
     team.tick(team.start_match(70_000), "Polls")
-    _ = team.eve.send(Server.matches.add(fixture("Final", 250_000, "2027-05-01T19:00:00Z")))
-    _ = team.eve.send(Server.matches.add(fixture("Friendly", 20_000, "2027-02-01T12:00:00Z")))
+    _ = team.add_match("Final", 250_000, "2027-05-01T19:00:00Z")
+    _ = team.add_match("Friendly", 20_000, "2027-02-01T12:00:00Z")
     tab = team.pat.open_tab("/")
     expect tab.texts(css(".fixture h2")) == ["Friendly", "Derby", "Final"]
     expect tab.texts(css(".verdict"))

@@ -5,10 +5,10 @@ import server/scenarios
 import ./duty
 import ./features
 import ./main { play }
-import ./matches
 import ./helpers/accounts { invited }
 import ./helpers/deeds { deeds }
-import ./helpers/team { Team, fixture }
+import ./helpers/screens { catch_up }
+import ./helpers/team { Team }
 
 with scenarios
 
@@ -88,7 +88,7 @@ test "the product lead ranks features, and an engineer's open screen follows" wi
     lead.press_in("Move Reactions", "space")
     lead.press("arrowup")
     lead.press("space")
-    wait(15s)
+    catch_up()
     for tab in [lead, engineer] {
       expect tab.texts(css(".ranked strong")) == ["Feed", "Reactions", "Chat", "Quiz"]
       expect tab.texts(css(".place")) == ["1", "2", "3", "4"]
@@ -104,7 +104,7 @@ test "the ranking shows its effect on a chosen match" with test_tabs {
     team = Team()
     team.eve.send(Server.duty.call_full_time(team.start_match(5, name: "Last week")))
     _ = team.add_match("Derby", 60_000)
-    _ = team.eve.send(Server.matches.add(fixture("Final", 100_000, "2027-05-01T19:00:00Z")))
+    _ = team.add_match("Final", 100_000, "2027-05-01T19:00:00Z")
     tab = team.pat.open_tab("/ranking")
     expect tab.texts(css(".effect"))
       == ["Off from 50,001 fans", "On up to 62,500 fans", "On up to 62,500 fans"]

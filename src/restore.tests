@@ -1,10 +1,11 @@
 // The list for switching back on, which tells an engineer which real switch to throw next.
-import test_tabs { BrowserTab, css, wait }
+import test_tabs { BrowserTab, css }
 import server/scenarios
 import ../share/dependencies { Feature }
 import ./duty
 import ./main { play }
 import ./matches
+import ./helpers/screens { catch_up }
 import ./helpers/team { Team }
 
 with scenarios, test_tabs
@@ -40,7 +41,7 @@ test "a feature isn't asked for while a match that hasn't finished has it off" {
     expect tab.texts(css(".held strong")) == ["Polls"]
 
     team.eve.send(Server.duty.call_full_time(cup))
-    wait(15s)
+    catch_up()
     expect tab.texts(css(".restore strong")) == ["Chat", "Reactions", "Polls"]
   })
 }
@@ -57,7 +58,7 @@ test "a feature isn't asked for while another match has off what it needs" {
     expect tab.texts(css(".held .warning")) == ["Needs Chat, which is ticked off for Cup tie"]
 
     team.tick(cup, "Chat", is_off: false)
-    wait(15s)
+    catch_up()
     expect tab.texts(css(".restore strong")) == ["Reactions"]
   })
 }

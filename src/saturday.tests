@@ -1,15 +1,16 @@
 // Matches that overlap, as their engineers see them. team.tests has the features' figures.
 import calls { Seen }
-import test_tabs { css, wait }
+import test_tabs { css }
 import server/scenarios
 import ./duty
-import ./main { play }
+import ./main { play, restart }
 import ./matches
 import ./helpers/accounts { invited }
 import ./helpers/deeds { deeds }
 import ./helpers/saturday { Saturday }
 import ./helpers/screens {
-  call_full_time, change, count, held, loads, planned_with, readings, tick_off,
+  call_full_time, catch_up, change, count_crowd, delete_match, held, loads, planned_with, readings,
+  reopen, tick_off,
 }
 import ./helpers/team { at, fixture }
 
@@ -50,9 +51,9 @@ test "a plan is for the busiest moment, and the lowest capacity among its own pa
   play(() => {
     Saturday { team, eve, sam, derby, .. } =
       Saturday(derby_fans: 30_000, cup_fans: 32_500, cup_at: "16:30")
-    early_id = team.eve.send(Server.matches.add(fixture("Early", 25_000, at("13:30"))))
+    early_id = team.add_match("Early", 25_000, at("13:30"))
     early = team.pat.open_tab("/matches/{early_id}")
-    wait(15s)
+    catch_up()
     expect planned_with(eve)
       == "Planned with Early, Cup: 62,500 fans in all, with a capacity of 1,000."
     expect eve.texts(css(".planned strong")) == ["Polls"]
@@ -76,7 +77,7 @@ test "a plan is for the busiest moment, and the lowest capacity among its own pa
     expect team.pat.open_tab("/").texts(css(".usage"))[1] == "157% of capacity, or 40% after cuts"
     expect team.pat.open_tab("/ranking?preview={derby}").texts(css(".preview p > *"))
       == ["62,500 fans", "Switch off 3 features"]
-    count(eve, 20_000)
+    count_crowd(eve, 20_000)
     expect readings(eve)[0] == "50% of capacity"
   })
 }
@@ -84,10 +85,10 @@ test "a plan is for the busiest moment, and the lowest capacity among its own pa
 test "a desk goes by the counted total, once its own match is counted" {
   play(() => {
     Saturday { eve, sam, .. } = Saturday()
-    count(eve, 30_000)
+    count_crowd(eve, 30_000)
     expect readings(eve)[0] == "60% of capacity" and readings(sam)[0] == "Unknown"
     expect sam.count(css(".in-all")) == 0
-    count(sam, 25_000)
+    count_crowd(sam, 25_000)
     for tab in [copy eve, copy sam] {
       expect tab.is_visible("55,000 fans in all") and readings(tab)[0] == "110% of capacity"
       expect tab.texts(css(".due strong")) == ["Polls"]
@@ -98,9 +99,9 @@ test "a desk goes by the counted total, once its own match is counted" {
 test "matches that have both been counted are partners, until one finishes" {
   play(() => {
     Saturday { eve, sam, .. } = Saturday(cup_at: "17:00")
-    count(eve, 35_000)
+    count_crowd(eve, 35_000)
     expect planned_with(eve) == "" and planned_with(sam) == "" and eve.count(css(".in-all")) == 0
-    count(sam, 30_000)
+    count_crowd(sam, 30_000)
     for (tab, other) in [(copy eve, "Cup"), (copy sam, "Derby")] {
       expect planned_with(tab)
         == "Planned with {other}: 65,000 fans in all, with a capacity of 1,000."
@@ -120,9 +121,7 @@ test "a shortfall is both matches', and goes when one is deleted" {
       expect tab.has_text(css(".scoreboard .danger"), "Short by 50 req/s")
     }
 
-    sam.click("Delete")
-    sam.click("Delete the match")
-    wait(15s)
+    delete_match(sam)
     expect eve.is_visible("Switch off 3 features and the load fits, with 400 req/s to spare.")
   })
 }
@@ -130,7 +129,7 @@ test "a shortfall is both matches', and goes when one is deleted" {
 test "a total over a billion counts as a billion, with a warning" {
   play(() => {
     Saturday { team, eve, sam, .. } = Saturday(derby_fans: 600_000_000, cup_fans: 600_000_000)
-    for tab in [copy eve, copy sam] { count(tab, 600_000_000) }
+    for tab in [copy eve, copy sam] { count_crowd(tab, 600_000_000) }
     for tab in [copy eve, copy sam] {
       expect planned_with(tab).contains(": 1,000,000,000 fans in all")
       expect tab.has_text(css(".scoreboard"), "Short by 4,999,000 req/s")
@@ -152,16 +151,14 @@ test "full time keeps a plan's crowd, capacity and partners, and reopening plans
     call_full_time(eve)
     change(sam, "Match", "Final")
     change(sam, "Server capacity", "900")
-    count(sam, 70_000)
-    scenarios.kill()
-    scenarios.start([])
+    count_crowd(sam, 70_000)
+    restart()
     tab = team.eve.open_tab("/matches/{derby}")
     expect planned_with(tab) == "Planned with Cup: 95,000 fans in all, with a capacity of 800."
     expect tab.is_visible("The plan had 3 features off, and 325 req/s to spare.")
     expect team.pat.open_tab("/").texts(css("td")).last() == "95,000"
 
-    tab.click("Reopen")
-    tab.click("Reopen match")
+    reopen(tab)
     expect planned_with(tab) == "Planned with Final: 110,000 fans in all, with a capacity of 900."
   })
 }
@@ -171,8 +168,8 @@ test "full time keeps a plan's crowd, capacity and partners, and reopening plans
 test "both desks go by all the ticks, and either engineer clears one in its own match's log" {
   play(() => {
     Saturday { team, sam_client, derby, cup, eve, sam } = Saturday()
-    count(eve, 30_000)
-    count(sam, 25_000)
+    count_crowd(eve, 30_000)
+    count_crowd(sam, 25_000)
     tick_off(eve, ["Polls"])
     for tab in [copy eve, copy sam] {
       expect readings(tab) == ["88% of capacity", "62,500 fans"] and tab.is_checked("Polls is off")
@@ -192,7 +189,7 @@ test "both desks go by all the ticks, and either engineer clears one in its own 
     }
 
     sam.click("Polls is off")
-    wait(15s)
+    catch_up()
     for tab in [copy eve, copy sam] {
       expect not tab.is_checked("Polls is off") and readings(tab)[0] == "64% of capacity"
     }
@@ -243,7 +240,7 @@ test "every open match asks for a feature that has become essential, even one th
     call_full_time(eve)
     expect sam.is_checked("Polls is off") and sam.count(css(".restore")) == 0
     team.set_essential("Polls", true)
-    wait(15s)
+    catch_up()
     expect sam.texts(css(".restore strong, .restore .ticked"))
       == ["Polls", "eve, 9:00 AM, for Derby"]
     sam.click("Polls is back on")
@@ -269,8 +266,7 @@ test "a feature waits while it's in the plan of an open match that overlaps" {
     change(sam, "Expected crowd", "70,000")
     expect eve.texts(css(".held strong")) == ["Chat", "Reactions", "Polls"]
     change(sam, "Match", "Final")
-    scenarios.kill()
-    scenarios.start([])
+    restart()
     tab = team.eve.open_tab("/matches/{derby}")
     expect planned_with(tab) == kept
     expect tab.texts(css(".held .warning")) == List.filled(3, Text("Final still needs it off"))
@@ -285,15 +281,13 @@ test "a later match only holds a feature once it's counted, and the first such m
     tick_off(eve, ["Polls"])
     call_full_time(eve)
     expect eve.texts(css(".restore strong")) == ["Polls"]
-    count(sam, 0)
+    count_crowd(sam, 0)
     expect held(eve) == "Polls: Cup still needs it off"
 
     // Neither of these would need a cut if it were planned alone.
-    for name in ["Older", "Newer"] {
-      _ = team.eve.send(Server.matches.add(fixture(name, 30_000, at("14:00"))))
-    }
+    for name in ["Older", "Newer"] { _ = team.add_match(name, 30_000, at("14:00")) }
 
-    wait(15s)
+    catch_up()
     expect held(eve) == "Polls: Older still needs it off"
   })
 }
@@ -309,9 +303,7 @@ test "the last match to finish is reminded of what an earlier one has left off" 
     expect sam.attribute(css(".left-off a"), "href") == "/matches/{derby}"
     expect eve.texts(css(".restore strong")) == ["Polls"] and eve.count(css(".left-off")) == 0
 
-    eve.click("Reopen")
-    eve.click("Reopen match")
-    wait(15s)
+    reopen(eve)
     expect planned_with(eve) == ""
       and eve.texts(css(".chart [role=status] strong")) == ["40,000 fans"]
     expect planned_with(sam) == ""

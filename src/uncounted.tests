@@ -1,14 +1,12 @@
 // "Load now" goes by counts alone, so it has to name each partner that has none.
-import calls { Seen }
-import test_tabs { BrowserTab, css, wait }
+import test_tabs { BrowserTab, css }
 import server/scenarios
 import ./duty
 import ./main { play }
-import ./matches
 import ./helpers/model { Game, Model, PlainMatch, Slot, as_typed }
 import ./helpers/saturday { Saturday }
-import ./helpers/screens { call_full_time, count, readings }
-import ./helpers/team { Team, at, fixture }
+import ./helpers/screens { call_full_time, catch_up, count_crowd, readings, reopen }
+import ./helpers/team { Team, add_and_go_on_duty, at }
 
 with scenarios, test_tabs
 
@@ -18,23 +16,22 @@ fn load_now(tab: BrowserTab) -> List<Text> { readings(tab)[..1] + tab.texts(css(
 test "the desk names the partners that aren't counted, until each is, even at nobody" {
   play(() => {
     Saturday { team, eve, sam, derby, .. } = Saturday()
-    shield = team.eve.send(Server.matches.add(fixture("Shield", 20_000, at("16:00"))))
-    _ = team.eve.send(Server.matches.add(fixture("Late", 20_000, at("19:00"))))
-    team.eve.send(Server.duty.start(shield, Seen.of(none)))
+    shield = team.start_match(20_000, name: "Shield", kickoff: at("16:00"))
+    _ = team.add_match("Late", 20_000, at("19:00"))
     tab = if each(true, false) { copy eve } else { team.pat.open_tab("/matches/{derby}") }
-    wait(15s)
+    catch_up()
     expect load_now(tab) == ["Unknown"]
 
-    count(eve, 40_000)
+    count_crowd(eve, 40_000)
     expect load_now(tab) == ["80% of capacity", "Not counted yet, so left out: Cup, Shield."]
     expect tab.count(css(".due")) == 0
 
-    count(sam, 40_000)
+    count_crowd(sam, 40_000)
     expect load_now(tab) == ["160% of capacity", "Not counted yet, so left out: Shield."]
     expect tab.count(css(".due")) == 2
 
     team.eve.send(Server.duty.count_crowd(shield, 0))
-    wait(15s)
+    catch_up()
     expect load_now(tab) == ["160% of capacity"]
   })
 }
@@ -43,15 +40,13 @@ test "a partner that isn't counted is named only while it's open" {
   play(() => {
     Saturday { eve, sam, .. } = Saturday()
     warned: List<Text> = ["80% of capacity", "Not counted yet, so left out: Cup."]
-    count(eve, 40_000)
+    count_crowd(eve, 40_000)
     expect load_now(eve) == warned and load_now(sam) == ["Unknown"]
 
     call_full_time(sam)
     expect load_now(eve) == ["80% of capacity"]
 
-    sam.click("Reopen")
-    sam.click("Reopen match")
-    wait(15s)
+    reopen(sam)
     expect load_now(eve) == warned
   })
 }
@@ -71,8 +66,7 @@ test "every partner is either in the figure or named beside it" (drawn: [DrawnMa
       }
 
       model.games[game] = plain
-      id = team.eve.send(Server.matches.add(as_typed(game, plain)))
-      team.eve.send(Server.duty.start(id, Seen.of(none)))
+      id = add_and_go_on_duty(team.eve, as_typed(game, plain))
       if plain.count is some(crowd) { team.eve.send(Server.duty.count_crowd(id, crowd)) }
       if drawn[place].is_finished {
         team.eve.send(Server.duty.call_full_time(id))

@@ -2,12 +2,12 @@
 // the team's features, and three matches at one kick-off, oldest first: Old, finished, with 70,000
 // fans; Cup, with sam on duty; and Derby, with eve. She ticked off Polls, and a second later so did
 // he.
-import test_tabs { css, wait }
+import test_tabs { css }
 import server/scenarios
 import ./main { play_on }
 import ./matches
 import ./helpers/accounts { returning }
-import ./helpers/screens { call_full_time, open_match, planned_with }
+import ./helpers/screens { call_full_time, catch_up, open_match, planned_with }
 
 with scenarios, test_tabs
 
@@ -52,7 +52,7 @@ test "a feature with two old ticks shows the earlier, and one click clears both"
       expect not sam.is_checked("Polls is off")
     }
 
-    wait(15s)
+    catch_up()
     expect not eve.is_checked("Polls is off")
     for tab in [copy eve, copy sam] {
       expect tab.texts(css(".entries p"))[0] == "sam switched Polls back on"

@@ -1,11 +1,8 @@
 // Two matches, each with its own engineer. team.tests has the features' figures.
-import calls { Seen }
 import test_tabs { BrowserTab }
 import server/scenarios { TestClient }
-import ../duty
-import ../matches
 import ./accounts { invited }
-import ./team { Team, at, fixture }
+import ./team { Team, add_and_go_on_duty, at, fixture }
 
 // Eve is on duty for the derby, and Sam for the cup. `eve` and `sam` are their matches' screens.
 pub data Saturday {
@@ -24,8 +21,7 @@ pub fn Saturday.new(
 ) -> Saturday {
   (team, (sam_client, _)) = (Team(), invited("sam", :engineer))
   derby = team.start_match(derby_fans)
-  cup = sam_client.send(Server.matches.add(fixture("Cup", cup_fans, at(cup_at))))
-  sam_client.send(Server.duty.start(cup, Seen.of(none)))
+  cup = add_and_go_on_duty(sam_client, fixture("Cup", cup_fans, at(cup_at)))
   (eve, sam) = (team.eve.open_tab("/matches/{derby}"), sam_client.open_tab("/matches/{cup}"))
   Saturday { team, sam_client, derby, cup, eve, sam }
 }

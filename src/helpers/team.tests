@@ -55,26 +55,44 @@ pub fn Team.set_essential(self, name: Str, is_essential: Bool) {
   @pat.send(Server.ranking.set_essential(@id(name), is_essential))
 }
 
+// ## Matches
+
+// That time on the day that most scenes' matches are played.
+pub fn at(time_of_day: Str) -> Text { "2027-03-06T{time_of_day}:00Z" }
+
+const usual_kickoff = "2027-03-06T15:00:00Z"
+
 // At this capacity, Polls goes from 50,001 fans, and Chat and Reactions from 62,501. What's left
 // fits up to 200,000.
-pub fn fixture(name: Str, expected_crowd: Int, kickoff: Str = "2027-03-06T15:00:00Z") -> Fixture {
+pub fn fixture(name: Str, expected_crowd: Int, kickoff: Str = usual_kickoff) -> Fixture {
   Fixture { name, kickoff: time.parse(kickoff) else never, expected_crowd, capacity: 1_000 }
 }
 
-pub fn Team.add_match(self, name: Str, expected_crowd: Int) -> Text {
-  @eve.send(Server.matches.add(fixture(name, expected_crowd)))
+// This is for a match that nobody is on duty for.
+pub fn go_on_duty(engineer: TestClient, id: Str) {
+  engineer.send(Server.duty.start(id, Seen.of(none)))
+}
+
+pub fn add_and_go_on_duty(engineer: TestClient, game: Fixture) -> Text {
+  id = engineer.send(Server.matches.add(game))
+  go_on_duty(engineer, id)
+  id
+}
+
+pub fn Team.add_match(self, name: Str, expected_crowd: Int, kickoff: Str = usual_kickoff) -> Text {
+  @eve.send(Server.matches.add(fixture(name, expected_crowd, kickoff)))
 }
 
 // Adds a match, with Eve on duty.
-pub fn Team.start_match(self, expected_crowd: Int, name: Str = "Derby") -> Text {
-  id = @add_match(name, expected_crowd)
-  @eve.send(Server.duty.start(id, Seen.of(none)))
-  id
+pub fn Team.start_match(
+  self,
+  expected_crowd: Int,
+  name: Str = "Derby",
+  kickoff: Str = usual_kickoff,
+) -> Text {
+  add_and_go_on_duty(@eve, fixture(name, expected_crowd, kickoff))
 }
 
 pub fn Team.tick(self, match_id: Str, name: Str, is_off: Bool = true) {
   @eve.send(Server.duty.tick(match_id, @id(name), is_off))
 }
-
-// That time on the day of the usual fixture.
-pub fn at(time: Str) -> Text { "2027-03-06T{time}:00Z" }
