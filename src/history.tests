@@ -8,6 +8,7 @@ import ./people
 import ./ranking
 import ./helpers/accounts { id_of, invited, signed_in }
 import ./helpers/deeds { deeds, deeds_since }
+import ./helpers/screens { count_crowd, delete_match }
 import ./helpers/team { Team, fixture }
 
 test "the second page starts where the first one ends" with scenarios, test_tabs {
@@ -26,6 +27,32 @@ test "the second page starts where the first one ends" with scenarios, test_tabs
       "eve added F1, with a load of 1.00",
       "Admin invited eve as an engineer",
     ]
+  })
+}
+
+test "a match's log has only its own entries, and deleting it leads back to the list"
+    with scenarios, test_tabs {
+  play(() => {
+    team = Team()
+    _ = team.start_match(60_000)
+    tab = team.eve.open_tab("/matches/{team.add_match("Friendly", 5)}")
+    expect tab.texts(css(".entries p"))
+      == ["eve added the match, expecting 5 fans with a capacity of 1,000"]
+    delete_match(tab)
+    expect tab.texts(css(".fixture h2")) == ["Derby"]
+  })
+}
+
+test "a long log shows its latest entries, and links to the rest" with scenarios, test_tabs {
+  play(() => {
+    team = Team()
+    tab = team.eve.open_tab("/matches/{team.start_match(60_000)}")
+    for crowd in 2..=6 { count_crowd(tab, crowd) }
+    latest = tab.texts(css(".entries p"))
+    expect latest.size == 6 and latest[0] == "eve counted 6 fans"
+    tab.click("The whole log")
+    expect tab.texts(css(".entries p"))
+      == latest + ["eve added the match, expecting 60,000 fans with a capacity of 1,000"]
   })
 }
 

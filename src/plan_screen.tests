@@ -1,10 +1,10 @@
-// These read a match's plan back from its screen. team.tests works out the figures.
+// These read a match's plan back from its screen. helpers/team.tests works out the figures.
 import test_tabs { css }
 import server/scenarios
 import ./features { Details }
 import ./main { play }
 import ./helpers/accounts { invited }
-import ./helpers/screens { catch_up, delete_match }
+import ./helpers/screens { catch_up }
 import ./helpers/team { Team }
 
 with scenarios, test_tabs
@@ -53,18 +53,6 @@ test "an open plan follows the ranking, and says which features aren't ranked" {
     catch_up()
     expect tab.texts(css(".planned li .titled > *")) == ["Polls", "Video", "Not ranked yet"]
     expect tab.texts(css(".step h3")) == ["From 40,001 fans", "From 47,620 fans"]
-  })
-}
-
-test "a match's log has only its own entries, and deleting it leads back to the list" {
-  play(() => {
-    team = Team()
-    _ = team.start_match(60_000)
-    tab = team.eve.open_tab("/matches/{team.add_match("Friendly", 5)}")
-    expect tab.texts(css(".entries p"))
-      == ["eve added the match, expecting 5 fans with a capacity of 1,000"]
-    delete_match(tab)
-    expect tab.texts(css(".fixture h2")) == ["Derby"]
   })
 }
 

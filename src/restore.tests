@@ -3,12 +3,65 @@ import test_tabs { BrowserTab, css }
 import server/scenarios
 import ../share/dependencies { Feature }
 import ./duty
-import ./main { play }
+import ./main { play, restart }
 import ./matches
-import ./helpers/screens { catch_up }
-import ./helpers/team { Team }
+import ./helpers/saturday { Saturday }
+import ./helpers/screens {
+  call_full_time, catch_up, change, count_crowd, held, planned_with, reopen, tick_off,
+}
+import ./helpers/team { Team, at }
 
 with scenarios, test_tabs
+
+// ## Before full time
+
+test "a feature that becomes needed while it's off has to go back on" {
+  play(() => {
+    team = Team()
+    id = team.start_match(70_000)
+    for name in ["Polls", "Reactions", "Chat"] { team.tick(id, name) }
+    team.set_essential("Reactions", true)
+    tab = team.eve.open_tab("/matches/{id}")
+    expect tab.texts(css(".restore strong")) == ["Chat", "Reactions"]
+    tab.click("Chat is back on")
+    expect tab.texts(css(".restore strong")) == ["Reactions"]
+  })
+}
+
+test "every open match asks for a feature that has become essential, even one that a finished match left off" {
+  play(() => {
+    Saturday { team, eve, sam, .. } = Saturday()
+    tick_off(eve, ["Polls"])
+    call_full_time(eve)
+    expect sam.is_checked("Polls is off") and sam.count(css(".restore")) == 0
+    team.set_essential("Polls", true)
+    catch_up()
+    expect sam.texts(css(".restore strong, .restore .ticked"))
+      == ["Polls", "eve, 9:00 AM, for Derby"]
+    sam.click("Polls is back on")
+    expect sam.count(css(".restore")) == 0
+  })
+}
+
+// ## After full time
+
+test "full time lists what to switch back on, and names another match that needs it off" {
+  play(() => {
+    team = Team()
+    (id, other) = (team.start_match(60_000), team.start_match(60_000, name: "Cup tie"))
+    for match_id in [copy id, other] { team.tick(match_id, "Polls") }
+    tab = team.eve.open_tab("/matches/{id}")
+    call_full_time(tab)
+    expect tab.is_visible("The plan had 3 features off, and 400 req/s to spare.")
+    expect tab.texts(css(".held .warning")) == ["Cup tie still needs it off"]
+    pat = team.pat.open_tab("/matches/{id}")
+    expect pat.texts(css(".held strong")) == ["Polls"] and pat.count(css("main button")) == 0
+    tab.click("Polls is back on anyway")
+    expect tab.is_visible("This match has left nothing switched off.")
+    reopen(tab)
+    expect not tab.is_checked("Polls is off")
+  })
+}
 
 test "after full time, the list and the warnings follow a correction to a feature" {
   play(() => {
@@ -60,6 +113,69 @@ test "a feature isn't asked for while another match has off what it needs" {
     team.tick(cup, "Chat", is_off: false)
     catch_up()
     expect tab.texts(css(".restore strong")) == ["Reactions"]
+  })
+}
+
+test "a feature waits while it's in the plan of an open match that overlaps" {
+  play(() => {
+    Saturday { team, eve, sam, derby, .. } = Saturday(cup_fans: 55_000)
+    tick_off(eve, ["Polls", "Reactions", "Chat"])
+    call_full_time(eve)
+    kept = "Planned with Cup: 95,000 fans in all, with a capacity of 1,000."
+    expect planned_with(eve) == kept
+    expect eve.is_visible("The plan had 3 features off, and 525 req/s to spare.")
+    expect planned_with(sam) == "" and sam.texts(css(".planned strong")) == ["Polls"]
+    expect sam.texts(css(".chart [role=status] strong")) == ["55,000 fans"]
+    expect eve.texts(css(".restore strong")) == ["Chat", "Reactions"]
+    expect held(eve) == "Polls: Cup still needs it off"
+
+    change(sam, "Expected crowd", "70,000")
+    expect eve.texts(css(".held strong")) == ["Chat", "Reactions", "Polls"]
+    change(sam, "Match", "Final")
+    restart()
+    tab = team.eve.open_tab("/matches/{derby}")
+    expect planned_with(tab) == kept
+    expect tab.texts(css(".held .warning")) == List.filled(3, Text("Final still needs it off"))
+    tab.click("Polls is back on anyway")
+    expect tab.texts(css(".held strong")) == ["Chat", "Reactions"]
+  })
+}
+
+test "a later match only holds a feature once it's counted, and the first such match is named" {
+  play(() => {
+    Saturday { team, eve, sam, .. } = Saturday(cup_fans: 55_000, cup_at: "17:00")
+    tick_off(eve, ["Polls"])
+    call_full_time(eve)
+    expect eve.texts(css(".restore strong")) == ["Polls"]
+    count_crowd(sam, 0)
+    expect held(eve) == "Polls: Cup still needs it off"
+
+    // Neither of these would need a cut if it were planned alone.
+    for name in ["Older", "Newer"] { _ = team.add_match(name, 30_000, at("14:00")) }
+
+    catch_up()
+    expect held(eve) == "Polls: Older still needs it off"
+  })
+}
+
+test "the last match to finish is reminded of what an earlier one has left off" {
+  play(() => {
+    Saturday { derby, eve, sam, .. } = Saturday(cup_fans: 55_000)
+    tick_off(eve, ["Polls"])
+    call_full_time(eve)
+    expect sam.count(css(".left-off")) == 0
+    call_full_time(sam)
+    expect sam.texts(css(".left-off")) == ["Derby has finished, with 1 feature still off."]
+    expect sam.attribute(css(".left-off a"), "href") == "/matches/{derby}"
+    expect eve.texts(css(".restore strong")) == ["Polls"] and eve.count(css(".left-off")) == 0
+
+    reopen(eve)
+    expect planned_with(eve) == ""
+      and eve.texts(css(".chart [role=status] strong")) == ["40,000 fans"]
+    expect planned_with(sam) == ""
+      and sam.texts(css(".chart [role=status] strong")) == ["55,000 fans"]
+    expect sam.is_visible("The plan had 1 feature off, and 120 req/s to spare.")
+    expect sam.count(css(".left-off")) == 0
   })
 }
 

@@ -1,4 +1,4 @@
-// Full time for a whole kick-off at once. team.tests has the features' figures.
+// What the server does with a call of "Full time for all".
 import calls { Seen }
 import tasks
 import time
