@@ -1,13 +1,4 @@
-import ./units { Rate }
-
-pub fn feature(
-  id: Str,
-  rate: Rate = 1,
-  needs: List<Text> = [],
-  is_essential: Bool = false,
-) -> Feature {
-  Feature { id, name: id, rate, needs, is_essential }
-}
+import ./samples { feature }
 
 fn order(features: [Feature]) -> List<Text> { all_cuts(features).map(cut => cut.ids.join(" ")) }
 

@@ -1,4 +1,4 @@
-import ./cuts { feature }
+import ./samples { feature }
 
 test "a feature is switched off before anything that it needs" {
   features = [

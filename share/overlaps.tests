@@ -1,5 +1,4 @@
-import ./cuts { feature }
-import ./drawn { Drawn, any_app }
+import ./samples { Drawn, any_app, feature }
 import ./progress { to_restore }
 
 // The ids that a match may switch back on now, if another has `theirs` off.

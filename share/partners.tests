@@ -1,5 +1,5 @@
 // `start` is in minutes.
-pub fn booking(name: Str, start: Int, fans: Crowd, minutes: Minutes = 120) -> Booking {
+fn booking(name: Str, start: Int, fans: Crowd, minutes: Minutes = 120) -> Booking {
   Booking {
     id: name,
     name,

@@ -1,5 +1,4 @@
-import ./cuts { feature }
-import ./drawn { Drawn, any_app }
+import ./samples { Drawn, any_app, feature }
 
 // With a capacity of 1,000, everything fits up to 50,000 fans, and the scores alone up to 200,000.
 fn small_app() -> List<Feature> {

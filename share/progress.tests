@@ -1,5 +1,4 @@
-import ./cuts { feature }
-import ./drawn { Drawn, Position, any_app, app_without_circles }
+import ./samples { Drawn, Position, any_app, app_without_circles, feature }
 
 test "features come back in the reverse of the plan, so what fans value most is first" {
   features = [

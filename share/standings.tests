@@ -1,4 +1,4 @@
-import ./cuts { feature }
+import ./samples { feature }
 
 test "a feature is kept for just the essential ones that need it" {
   found = standings([

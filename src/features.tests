@@ -18,45 +18,6 @@ test "only an engineer can add or edit a feature" {
   })
 }
 
-test "two features can't share a name, however it's typed" {
-  play(() => {
-    team = Team()
-    team.add("Fan quiz", 4)
-    expect team.add(" FAN  quiz", 1) fails e
-      and e.message == "There's already a feature called Fan quiz."
-    expect team.change("Polls", it => { it.name = "chat" }) fails e
-      and e.message == "There's already a feature called Chat."
-  })
-}
-
-test "nor can they if one was pasted with a no-break space or an invisible character" {
-  play(() => {
-    team = Team()
-    team.add("Fan quiz", 4)
-    pasted = each("Fan\u{a0}quiz", "Fan quiz\u{200b}")
-    expect team.add(pasted, 1) fails e and e.message == "There's already a feature called Fan quiz."
-    expect team.change("Polls", it => { it.name = pasted }) fails e
-      and e.message == "There's already a feature called Fan quiz."
-  })
-}
-
-test "a name can't be only spaces, even unusual ones" {
-  expect Name.of(each("", " ", "\u{a0}", "\u{3000}")) is none
-}
-
-test "a feature can't need itself, one that's gone, or the same one twice" {
-  play(() => {
-    team = Team()
-    (polls, chat) = (team.id("Polls"), team.id("Chat"))
-    expect team.change("Polls", it => { it.needs = [polls] }) fails e
-      and e.message == "A feature can't need itself."
-    expect team.change("Polls", it => { it.needs = ["gone"] }) fails e
-      and e.message.contains("has been removed")
-    expect team.change("Polls", it => { it.needs = [chat, chat] }) fails e
-      and e.message.contains("just once")
-  })
-}
-
 test "the history says what an edit changed, and leaves out one that changed nothing" {
   play(() => {
     team = Team()

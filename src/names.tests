@@ -10,8 +10,16 @@ import ./people
 import ./helpers/accounts { invited, signed_in }
 import ./helpers/deeds { deeds }
 import ./helpers/team { Team, fixture }
+import ./records
 
 with scenarios
+
+const unseen: List<Text> = ["\u{fff9}", "\u{fffc}", "\u{2800}"]
+
+// A dialog's first field, with any message.
+fn name_field(tab: BrowserTab) -> Text { tab.texts(css("dialog .field"))[0] }
+
+// ## People
 
 test "an invitation can't take someone's name, even once they're disabled" with test_tabs {
   play(() => {
@@ -26,7 +34,7 @@ test "an invitation can't take someone's name, even once they're disabled" with 
     for name in [" PAT ", "p\u{200b}at"] {
       tab.type("Their name", name)
       tab.click("Invite")
-      expect tab.texts(css("dialog .field"))[0] == "Their name There's already someone called pat."
+      expect name_field(tab) == "Their name There's already someone called pat."
     }
 
     wait(20s)
@@ -79,11 +87,6 @@ test "a name can't be turned round to read as someone else's" {
   })
 }
 
-const unseen: List<Text> = ["\u{fff9}", "\u{fffc}", "\u{2800}"]
-
-// A dialog's first field, with any message.
-fn name_field(tab: BrowserTab) -> Text { tab.texts(css("dialog .field"))[0] }
-
 test "a character that isn't drawn doesn't make a person's name, or make it new" with test_tabs {
   play(() => {
     (admin, _) = (signed_in("admin"), invited("pat", :product_lead))
@@ -108,6 +111,34 @@ test "a character that isn't drawn doesn't make a person's name, or make it new"
     tab.click("Invite")
     expect deeds(admin)[0] == "Admin invited Zoë as a viewer"
   })
+}
+
+// ## Features and matches
+
+test "two features can't share a name, however it's typed" {
+  play(() => {
+    team = Team()
+    team.add("Fan quiz", 4)
+    expect team.add(" FAN  quiz", 1) fails e
+      and e.message == "There's already a feature called Fan quiz."
+    expect team.change("Polls", it => { it.name = "chat" }) fails e
+      and e.message == "There's already a feature called Chat."
+  })
+}
+
+test "nor can they if one was pasted with a no-break space or an invisible character" {
+  play(() => {
+    team = Team()
+    team.add("Fan quiz", 4)
+    pasted = each("Fan\u{a0}quiz", "Fan quiz\u{200b}")
+    expect team.add(pasted, 1) fails e and e.message == "There's already a feature called Fan quiz."
+    expect team.change("Polls", it => { it.name = pasted }) fails e
+      and e.message == "There's already a feature called Fan quiz."
+  })
+}
+
+test "a name can't be only spaces, even unusual ones" {
+  expect records.Name.of(each("", " ", "\u{a0}", "\u{3000}")) is none
 }
 
 test "a feature can't be given a name that reads as another's, or as nothing" with test_tabs {

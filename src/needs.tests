@@ -1,4 +1,4 @@
-// What's typed under "Needs" in the feature form, and what's then saved.
+// What a feature may need, and how the form saves what's typed under "Needs".
 import test_tabs { BrowserTab, css, role }
 import server/scenarios
 import ./main { play }
@@ -6,6 +6,21 @@ import ./helpers/deeds { deeds }
 import ./helpers/team { Team }
 
 with scenarios, test_tabs
+
+test "a feature can't need itself, one that's gone, or the same one twice" {
+  play(() => {
+    team = Team()
+    (polls, chat) = (team.id("Polls"), team.id("Chat"))
+    expect team.change("Polls", it => { it.needs = [polls] }) fails e
+      and e.message == "A feature can't need itself."
+    expect team.change("Polls", it => { it.needs = ["gone"] }) fails e
+      and e.message.contains("has been removed")
+    expect team.change("Polls", it => { it.needs = [chat, chat] }) fails e
+      and e.message.contains("just once")
+  })
+}
+
+// ## In the form
 
 const not_chosen = "Choose a feature from the list, or clear this."
 

@@ -196,7 +196,7 @@ pub fn history_is_honest(before: State, after: State, user_id: Text) -> Bool {
 }
 
 // An invitation or a withdrawal shows here as a change to someone else's name. A rule can't see an
-// account as it was before, so roles and disabling are left to roster.tests.
+// account as it was before, so roles and disabling are left to people_model.tests.
 pub fn is_recorded(before: State, after: State, user_id: Text) -> Bool {
   is_unchanged = after.ranking == before.ranking
     and after.names.all_changes(before.names, (id, _, _) => id == user_id)

@@ -29,14 +29,6 @@ pub fn id_of(staff: TestClient, name: Str) -> Text {
   copy (everyone.first_where(it => it.email == "{name}@example.com") else panic("not listed")).id
 }
 
-// A scene can't check a password that was saved outside it, so they choose theirs again.
-pub fn returning(name: Str) -> TestClient {
-  since = checkpoint()
-  anonymous().send(Server.reset.send_link("{name}@example.com"))
-  choose_password(name, since)
-  signed_in(name)
-}
-
 // Follows the link that has been mailed to them.
 pub fn choose_password(name: Str, since: Checkpoint) {
   anonymous().send(Server.reset.set_password(mailed_code(name, since), "a-password"))

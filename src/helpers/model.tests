@@ -1,4 +1,5 @@
-// NOTES.md as a plain model, which shares no code with the server. server.tests compares the two.
+// NOTES.md as a plain model, which works out all its answers without the server's code.
+// server_model.tests compares the two.
 import ../matches { Fixture }
 import ./team { fixture }
 

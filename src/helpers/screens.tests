@@ -1,12 +1,5 @@
 // What people do on a match's screen, and what they read there.
 import test_tabs { BrowserTab, css, wait }
-import server/scenarios { TestClient }
-import ../matches
-
-pub fn open_match(client: TestClient, name: Str) -> BrowserTab {
-  id = client.send(Server.matches.list()).first_where(it => it.fixture.name == name)?.id else never
-  client.open_tab("/matches/{id}")
-}
 
 // Waits until every open screen has followed other people's changes.
 pub fn catch_up() { wait(15s) }

@@ -1,7 +1,17 @@
-// Generated apps of eight features, with few enough ids that their needs often meet.
-import ./cuts { feature }
+// The features that the planner's tests share.
 import ./dependencies { Feature }
 import ./units { Hundredths, Rate }
+
+pub fn feature(
+  id: Str,
+  rate: Rate = 1,
+  needs: List<Text> = [],
+  is_essential: Bool = false,
+) -> Feature {
+  Feature { id, name: id, rate, needs, is_essential }
+}
+
+// ## Generated apps of eight features, with few enough ids that their needs often meet
 
 pub type Position = Int where 0 <= it < 8
 pub type SmallRate = Int where 1 <= it <= 2_000
