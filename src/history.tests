@@ -8,7 +8,7 @@ import ./people
 import ./ranking
 import ./helpers/accounts { id_of, invited, signed_in }
 import ./helpers/deeds { deeds, deeds_since }
-import ./helpers/screens { count_crowd, delete_match }
+import ./helpers/screens { change, count_crowd, delete_match }
 import ./helpers/team { Team, fixture }
 
 test "the second page starts where the first one ends" with scenarios, test_tabs {
@@ -53,6 +53,32 @@ test "a long log shows its latest entries, and links to the rest" with scenarios
     tab.click("The whole log")
     expect tab.texts(css(".entries p"))
       == latest + ["eve added the match, expecting 60,000 fans with a capacity of 1,000"]
+  })
+}
+
+test "a match's lines keep the name that it had then, even once it's deleted"
+    with scenarios, test_tabs {
+  play(() => {
+    team = Team()
+    address = "/matches/{team.start_match(40_000)}"
+    tab = team.eve.open_tab(address)
+    change(tab, "Match", "Final")
+    tab.click("Go off duty")
+    delete_match(tab)
+
+    tab.click("History")
+    expect tab.texts(css(".entries p"))[..5] == [
+      "eve deleted the match",
+      "eve went off duty",
+      "eve changed the match: name from Derby to Final",
+      "eve went on duty",
+      "eve added the match, expecting 40,000 fans with a capacity of 1,000",
+    ]
+    marks = tab.texts(css(".entries small"))[..5].map(it => Text(it.cut_text(" · ").1 else ""))
+    expect marks == ["Final", "Final", "Final", "Derby", "Derby"]
+
+    tab.visit(address)
+    expect tab.is_visible("There's no such match. It may have been deleted.")
   })
 }
 

@@ -3,7 +3,8 @@
 import calls { Edit }
 import tasks
 import test_tabs { BrowserTab, css, wait }
-import server/scenarios { checkpoint, start }
+import server/scenarios { TestClient, checkpoint, start }
+import ../share/roles { Role }
 import ./main { play }
 import ./matches
 import ./people
@@ -21,16 +22,22 @@ fn name_field(tab: BrowserTab) -> Text { tab.texts(css("dialog .field"))[0] }
 
 // ## People
 
+// Opens the form, and fills in all but the name.
+fn invitation_form(admin: TestClient, role: Role) -> BrowserTab {
+  tab = admin.open_tab("/people")
+  tab.click("Invite someone")
+  tab.type("Their email", "other@example.com")
+  tab.click(css("input[value={role.name}]"))
+  tab
+}
+
 test "an invitation can't take someone's name, even once they're disabled" with test_tabs {
   play(() => {
     (admin, (_, pat_id)) = (signed_in("admin"), invited("pat", :product_lead))
     if each(false, true) { admin.send(Server.people.set_disabled(pat_id, true)) }
     (everyone, lines, since) = (admin.send(Server.people.list()), deeds(admin), checkpoint())
 
-    tab = admin.open_tab("/people")
-    tab.click("Invite someone")
-    tab.type("Their email", "other@example.com")
-    tab.click(css("input[value=product_lead]"))
+    tab = invitation_form(admin, :product_lead)
     for name in [" PAT ", "p\u{200b}at"] {
       tab.type("Their name", name)
       tab.click("Invite")
@@ -91,10 +98,7 @@ test "a character that isn't drawn doesn't make a person's name, or make it new"
   play(() => {
     (admin, _) = (signed_in("admin"), invited("pat", :product_lead))
     (lines, since) = (deeds(admin), checkpoint())
-    tab = admin.open_tab("/people")
-    tab.click("Invite someone")
-    tab.type("Their email", "other@example.com")
-    tab.click(css("input[value=viewer]"))
+    tab = invitation_form(admin, :viewer)
     for mark in unseen {
       tab.type("Their name", "pat{mark}")
       tab.click("Invite")
@@ -191,6 +195,55 @@ test "a feature's or a match's name can't be turned round, and is otherwise save
 
     id = team.add_match("\u{202e}ybreD", 40_000)
     expect team.pat.send(Server.matches.one(id)).game.fixture.name == "ybreD"
+  })
+}
+
+// ## What's saved, and how long it may be
+
+test "only a feature's name loses the spaces at its ends" {
+  play(() => {
+    (team, admin) = (Team(), signed_in("admin"))
+    team.add("  Quiz  ", 1)
+    expect team.order().last() == "Quiz"
+    _ = team.add_match(" Cup ", 40_000)
+    expect team.pat.send(Server.matches.list())[0].fixture.name == " Cup "
+    admin.send(Server.people.invite(" kim ", "kim@example.com", :viewer))
+    expect admin.send(Server.people.list()).last()?.name == " kim "
+    expect deeds(admin)[0] == "Admin invited kim as a viewer"
+  })
+}
+
+test "a feature's or a match's name has up to 80 characters" with test_tabs {
+  play(() => {
+    (team, longest) = (Team(), "é".repeat(80))
+    (address, button, label) = each(
+      ("/features", "Edit Polls", "Name"),
+      ("/matches/{team.add_match("Derby", 1)}", "Edit", "Match"),
+    )
+    tab = team.eve.open_tab(address)
+    tab.click(button)
+    tab.type(label, "{longest}x")
+    tab.click("Save")
+    expect name_field(tab) == "{label} Enter a name of up to 80 characters."
+    tab.type(label, longest)
+    tab.click("Save")
+    expect tab.count(css("dialog")) == 0 and tab.is_visible(longest)
+  })
+}
+
+test "a person's name has up to 100, and its type refuses some blank ones too" with test_tabs {
+  play(() => {
+    (admin, longest) = (signed_in("admin"), "é".repeat(100))
+    tab = invitation_form(admin, :viewer)
+    for name in ["{longest}x", "\u{200b}"] {
+      tab.type("Their name", name)
+      tab.click("Invite")
+      expect name_field(tab) == "Their name Enter a name of up to 100 characters."
+    }
+
+    tab.type("Their name", longest)
+    tab.click("Invite")
+    expect admin.send(Server.people.list()).last()?.name == longest
   })
 }
 

@@ -3,6 +3,7 @@ import test_tabs { BrowserTab, css, role }
 import server/scenarios
 import ./main { play }
 import ./helpers/deeds { deeds }
+import ./helpers/screens { call_full_time, held, tick_off }
 import ./helpers/team { Team }
 
 with scenarios, test_tabs
@@ -17,6 +18,27 @@ test "a feature can't need itself, one that's gone, or the same one twice" {
       and e.message.contains("has been removed")
     expect team.change("Polls", it => { it.needs = [chat, chat] }) fails e
       and e.message.contains("just once")
+  })
+}
+
+test "features in a circle go off together, and neither waits to go back on" {
+  play(() => {
+    team = Team()
+    team.change("Chat", it => { it.needs = [team.id("Reactions")] })
+    tab = team.eve.open_tab("/matches/{team.start_match(70_000)}")
+    expect tab.texts(css(".planned li .titled > *")) == [
+      "Polls",
+      "Chat", "Goes too, since it needs Reactions",
+      "Reactions", "Goes too, since it needs Chat",
+    ]
+
+    tick_off(tab, ["Chat"])
+    expect tab.texts(css(".stranded")) == ["Reactions is still on, but can't work without Chat."]
+    tick_off(tab, ["Reactions"])
+    expect tab.count(css(".stranded")) == 0
+
+    call_full_time(tab)
+    expect tab.texts(css(".restore strong")) == ["Reactions", "Chat"] and held(tab) == ""
   })
 }
 

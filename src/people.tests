@@ -49,6 +49,19 @@ test "an admin can disable another, even the first, but not themselves" with sce
   })
 }
 
+test "People warns while no product lead can sign in" with scenarios, test_tabs {
+  play(() => {
+    (_, tab) = (invited("pat", :product_lead), signed_in("admin").open_tab("/people"))
+    expect tab.count(css(".alert")) == 0
+    tab.click("Change pat@example.com")
+    tab.click("Disable")
+    expect tab.texts(css(".alert")) == ["There's no product lead, so nobody can rank the features."]
+    tab.click("Change pat@example.com")
+    tab.click("Enable")
+    expect tab.count(css(".alert")) == 0
+  })
+}
+
 // Only an earlier release could save these, so a scene can't start from them.
 test "someone who was saved with another's name can keep it, and nobody else gets it" {
   var db = State {}

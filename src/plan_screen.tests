@@ -4,7 +4,8 @@ import server/scenarios
 import ./features { Details }
 import ./main { play }
 import ./helpers/accounts { invited }
-import ./helpers/screens { catch_up }
+import ./helpers/deeds { deeds }
+import ./helpers/screens { catch_up, count_crowd, readings, tick_off }
 import ./helpers/team { Team }
 
 with scenarios, test_tabs
@@ -40,6 +41,52 @@ test "a shortfall is reported until an engineer finds the capacity" {
     tab.type("Server capacity", "1250")
     tab.click("Save")
     expect tab.is_visible("Switch off 3 features and the load fits, with 0 req/s to spare.")
+  })
+}
+
+test "with nothing essential, the plan may cut everything, and then any crowd fits" {
+  play(() => {
+    team = Team()
+    team.set_essential("Scores", false)
+    expect deeds(team.pat)[0] == "pat marked Scores as no longer essential"
+    tab = team.eve.open_tab("/matches/{team.start_match(400_000)}")
+    count_crowd(tab, 400_000)
+    expect tab.texts(css(".planned h3, .planned strong")) == [
+      "From 50,001 fans", "Polls",
+      "From 62,501 fans", "Scores", "Feed",
+      "From 90,910 fans", "Reactions", "Chat",
+    ]
+    expect tab.is_visible("Switch off 5 features and the load fits, with 1,000 req/s to spare.")
+    expect tab.is_visible("Nothing is essential, so the plan may cut everything.")
+    expect tab.count(css(".ceiling")) == 0
+
+    tick_off(tab, ["Polls", "Scores", "Feed", "Reactions", "Chat"])
+    expect readings(tab) == ["0% of capacity", "Any crowd"]
+  })
+}
+
+test "when everything has to stay on, there are no cuts, and only more capacity will do" {
+  play(() => {
+    team = Team()
+    for name in ["Polls", "Reactions"] { team.set_essential(name, true) }
+    tab = team.eve.open_tab("/matches/{team.start_match(60_000)}")
+    expect tab.count(css(".step")) == 0
+    expect tab.is_visible("There's nothing that may be switched off.")
+    expect tab.is_visible(
+      "Short by 200 req/s, even with every possible cut. What has to stay on needs a capacity of 1,200."
+    )
+    expect tab.texts(css(".ceiling"))
+      == ["From 50,001 fans there's nothing left to cut, and only more capacity will do."]
+    expect tab.texts(css(".never-cut li")) == [
+      "Polls Essential",
+      "Feed Needed by Scores",
+      "Chat Needed by Reactions",
+      "Reactions Essential",
+      "Scores Essential",
+    ]
+
+    tab.click("Features")
+    expect tab.texts(css(".stats dd")) == ["20", "0", "20"]
   })
 }
 

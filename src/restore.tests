@@ -7,7 +7,7 @@ import ./main { play, restart }
 import ./matches
 import ./helpers/saturday { Saturday }
 import ./helpers/screens {
-  call_full_time, catch_up, change, count_crowd, held, planned_with, reopen, tick_off,
+  call_full_time, catch_up, change, count_crowd, held, planned_with, readings, reopen, tick_off,
 }
 import ./helpers/team { Team, at }
 
@@ -176,6 +176,47 @@ test "the last match to finish is reminded of what an earlier one has left off" 
       and sam.texts(css(".chart [role=status] strong")) == ["55,000 fans"]
     expect sam.is_visible("The plan had 1 feature off, and 120 req/s to spare.")
     expect sam.count(css(".left-off")) == 0
+  })
+}
+
+test "a reopened match stops waiting for another, and counts that one's ticks again" {
+  play(() => {
+    team = Team()
+    (derby, cup) = (team.start_match(40_000), team.start_match(40_000, name: "Cup"))
+    team.tick(cup, "Chat")
+    team.tick(derby, "Reactions")
+    tab = team.eve.open_tab("/matches/{derby}")
+    tab.click("Full time for all")
+    tab.click("Call full time")
+    reminder: List<Text> = ["Cup has finished, with 1 feature still off."]
+    expect held(tab) == "Reactions: Needs Chat, which is ticked off for Cup"
+    expect tab.texts(css(".left-off")) == reminder
+
+    reopen(tab)
+    expect held(tab) == "" and tab.count(css(".left-off")) == 0 and planned_with(tab) == ""
+    expect tab.is_checked("Reactions is off") and tab.is_checked("Chat is off")
+    expect tab.texts(css(".step li:has(.ticked) strong, .ticked"))
+      == ["Reactions", "eve, 9:00 AM", "Chat", "eve, 9:00 AM, for Cup"]
+    expect readings(tab)[1] == "111,111 fans"
+
+    tab.click("Matches")
+    expect tab.texts(css(".duty")) == ["1 off · eve on duty"]
+    expect tab.texts(css(".left-off")) == reminder
+  })
+}
+
+test "of two needs that other matches have off, the older match's is named" {
+  play(() => {
+    team = Team()
+    team.add("Quiz", 1, needs: ["Polls", "Chat"])
+    [derby, cup, shield] =
+      ["Derby", "Cup", "Shield"].map(name => team.start_match(0, name: name)) else never
+    team.tick(shield, "Chat")
+    team.tick(cup, "Polls")
+    team.tick(derby, "Quiz")
+    team.eve.send(Server.duty.call_full_time(derby))
+    expect held(team.eve.open_tab("/matches/{derby}"))
+      == "Quiz: Needs Polls, which is ticked off for Cup"
   })
 }
 
