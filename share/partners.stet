@@ -39,7 +39,7 @@ fn Booking.is_partner_of(self, other: Booking) -> Bool {
   (@overlaps(other) or (@count is not none and other.count is not none)) and @id != other.id
 }
 
-// ## The ticket's rules, which spell out their own numbers
+// ## What the claims mean by a spell, a partner and a total, with their own numbers spelt out
 
 pub spec fn is_in_spell(booking: Booking, moment: Moment) -> Bool {
   0 <= moment.micros() - booking.kickoff.micros() < booking.busy_minutes * 60_000_000

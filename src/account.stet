@@ -1,10 +1,7 @@
-// Joining, signing in, and a user's own account.
+// Signing in, and a user's own account.
 import calls
-import error
 import server/backend { Password, Session, User }
-import ../share/joining { anyone_may_join }
 import ./access
-import ./account_mail
 import ./records
 import ../share/roles { Role }
 import ./state { database, State }
@@ -31,12 +28,10 @@ export query me(user: User, db: State) -> Me {
   }
 }
 
-// The page calls this twice: the first call mails a code, and the second brings it. Without that, a
-// stranger could take someone's address, and be given their records by staff who go by it. The
-// function that's passed last runs in the transaction that adds the user. It can refuse them or
-// save rows.
+// People join only by invitation, so this just tells anyone who asks. Without its parameters, a
+// request would be refused for having unknown fields instead.
 export mutation join(
-  edit session: Session,
+  edit _: Session,
   name: UserName,
   email: Text,
   password: Password,
@@ -44,16 +39,8 @@ export mutation join(
 ) by anyone {
   safe to repeat
 
-  if not anyone_may_join { fail calls.forbidden("You need an invitation to join.") }
-  account_mail.check_can_send()
-  saved_name = records.legible_name(name)
-  backend.sign_up_with_code(edit session, email, password, code, database, (draft, user) => {
-    if namesake(draft.state, saved_name) is not none {
-      fail error.with_field(error.bad_request("someone already has that name"), "name")
-    }
-
-    draft.state.names.insert(user.id, saved_name)
-  })
+  _ = (name, email, password, code)
+  fail calls.forbidden("You need an invitation to join.")
 }
 
 export mutation sign_in(edit session: Session, email: Text, password: Password) by anyone {

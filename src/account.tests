@@ -1,11 +1,7 @@
 import test_tabs { css, open_tab }
-import server/scenarios { Reply, anonymous, checkpoint }
+import server/scenarios { anonymous, checkpoint }
 import ./main { play }
-import ./helpers/accounts { invited, mailed_code, sign_in_by_form }
-
-fn post_join(name: Str, code: Text?) -> Reply {
-  anonymous().post_call(Server.account.join(name, "{name}@example.com", "a-password", code))
-}
+import ./helpers/accounts { invited, sign_in_by_form }
 
 test "signing in takes the right password, which its owner can change" with scenarios, test_tabs {
   play(() => {
@@ -21,24 +17,21 @@ test "signing in takes the right password, which its owner can change" with scen
   })
 }
 
-test "nobody joins without the code that was mailed to their address" with scenarios {
-  play(() => {
-    since = checkpoint()
-    _ = post_join("ann", none)
-    code = if anyone_may_join { mailed_code("ann", since) } else { "" }
-    refusal = if anyone_may_join { "That code is wrong" } else { "You need an invitation" }
-    expect post_join("bo", code).contains(refusal)
-    expect anonymous().send(Server.account.sign_in("bo@example.com", "a-password")) fails _
-  })
-}
-
 test "a visitor can only sign in, and is told to ask for an invitation" with scenarios, test_tabs {
   play(() => {
     tab = open_tab("/")
     expect tab.texts(css("button")) == ["Sign in"]
     expect tab.is_visible("No account yet? Ask your admin for an invitation.")
-    reply = post_join("ann", none)
+  })
+}
+
+test "a request to join is refused, with or without a code, and makes no account" with scenarios {
+  play(() => {
+    (since, code) = (checkpoint(), each(none, some(Text(""))))
+    reply = anonymous().post_call(Server.account.join("ann", "ann@example.com", "a-password", code))
     expect reply.status() == 403 and reply.contains("You need an invitation to join.")
+    expect anonymous().send(Server.account.sign_in("ann@example.com", "a-password")) fails _
+    expect since.outgoing_calls("MAIL").is_empty()
   })
 }
 
