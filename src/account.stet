@@ -2,17 +2,15 @@
 import calls
 import server/backend { Password, Session, User }
 import ./access
-import ./records
+import ../share/names { UserName, name_key }
 import ../share/roles { Role }
 import ./state { database, State }
-
-pub type UserName = state.UserName
 
 pub fn name_of(db: State, user_id: Str) -> Text { db.names.get(user_id) else "" }
 
 // Returns the name of whoever is called this, in their own spelling.
 pub fn namesake(db: State, name: Str) -> UserName? {
-  db.names.all_with_key(it => it.name, records.name_key(name)).values().first()
+  db.names.all_with_key(it => it.name, name_key(name)).values().first()
 }
 
 // Who is signed in, and what the page should offer them.

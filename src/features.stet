@@ -1,12 +1,12 @@
 // The features that engineers enter.
 import calls { Edit, Seen }
-import unicode
 import server/backend { Tx, User }
 import ../share/dependencies { Feature }
+import ../share/names { Name, name_key, name_to_save }
 import ../share/units { Rate, max_features, max_needs }
 import ./access
 import ./history
-import ./records { Instructions, Name, SavedFeature }
+import ./records { Instructions, SavedFeature }
 import ./state { State }
 
 // What an engineer types.
@@ -75,22 +75,15 @@ export mutation remove(user: User, edit db: State, edit tx: Tx, seen: Seen<Featu
 // Returns the row to save, or refuses details that don't agree with the other features.
 fn checked(db: State, id: Str, details: Details) -> SavedFeature {
   Details { name, rate, needs, instructions } = details
-  saved_name = checked_name(db, id, name)
+  saved_name = name_to_save(:feature, name, db.features.get(id)?.name, it => namesake(db, id, it))
   check_needs(db, id, needs)
   SavedFeature { name: saved_name, rate, needs, instructions }
 }
 
-// Two features with one name could get the wrong switch thrown. A name that's left alone stays as
-// it was saved, even if it would now be refused.
-fn checked_name(db: State, id: Str, typed: Str) -> Name {
-  if db.features.get(id) is some(saved) and saved.name == unicode.trim(typed) { return saved.name }
-  name = records.legible_name(typed)
-  namesakes = db.features.all_with_key(it => it.name, records.name_key(name)).to_list()
-  if namesakes.first_where(((other_id, _)) => other_id != id) is some((_, other)) {
-    fail calls.invalid("There's already a feature called {other.name}.", field: "name")
-  }
-
-  unicode.trim(name)
+// Returns the name of any other feature that's called this, in its own spelling.
+fn namesake(db: State, id: Str, name: Str) -> Text? {
+  alike = db.features.all_with_key(it => it.name, name_key(name)).to_list()
+  alike.first_where(((other_id, _)) => other_id != id)?.1.name
 }
 
 fn check_needs(db: State, id: Str, needs: [Text]) {
@@ -109,12 +102,12 @@ fn differences(db: State, was: SavedFeature, now: SavedFeature) -> Text {
   var parts = List<Text>()
   if now.name != was.name { parts.push("renamed {now.name}") }
   if now.rate != was.rate { parts.push("load from {was.rate} to {now.rate}") }
-  if now.needs != was.needs { parts.push("now needs {names(db, now.needs)}") }
+  if now.needs != was.needs { parts.push("now needs {listed(db, now.needs)}") }
   if now.instructions != was.instructions { parts.push("new instructions") }
   parts.join("; ")
 }
 
-fn names(db: State, ids: [Text]) -> Text {
+fn listed(db: State, ids: [Text]) -> Text {
   if ids.is_empty() { return "nothing" }
   ids.filter_map(id => db.features.get(id)?.name).join(", ")
 }

@@ -3,6 +3,7 @@ import calls { Edit, Seen }
 import time
 import server/backend { Tx, User }
 import ../share/dependencies { Feature }
+import ../share/names { Name, name_to_save }
 import ../share/overlaps { OtherTick }
 import ../share/partners { Basis, Neighbour }
 import ../share/units { Capacity, Crowd, Minutes, usual_minutes }
@@ -10,7 +11,7 @@ import ./access
 import ./account
 import ./catalog
 import ./history
-import ./records { Name, SavedMatch, legible_name }
+import ./records { SavedMatch }
 import ./state { State }
 
 // What an engineer types.
@@ -154,7 +155,7 @@ export query one(user: User, db: State, id: Text) -> MatchDay {
 export mutation add(user: User, edit db: State, edit tx: Tx, fixture: Fixture) -> Text {
   access.permit(user, :engineering)
   Fixture { kickoff, busy_minutes, expected_crowd, capacity, .. } = fixture
-  name = legible_name(fixture.name)
+  name = checked_name(fixture.name, own: none)
   id = tx.new_id()
   db.matches.insert(id, SavedMatch { name, kickoff, busy_minutes, expected_crowd, capacity })
   history.record(edit db, edit tx, "added the match, {figures(fixture)}", match_id: id)
@@ -170,9 +171,7 @@ export mutation update(
 ) -> Fixture {
   saved = access.match_to_edit(db, user, id)
   var fixture = change.over(Fixture(saved))
-
-  // A name that's left alone stays as it was saved, even if it would now be refused.
-  if fixture.name != saved.name { fixture.name = legible_name(fixture.name) }
+  fixture.name = checked_name(fixture.name, own: saved.name)
   if fixture != Fixture(saved) {
     Fixture { name, kickoff, busy_minutes, expected_crowd, capacity } = fixture
     db.matches.put(id, SavedMatch {
@@ -200,6 +199,9 @@ export mutation delete(user: User, edit db: State, edit tx: Tx, id: Text, seen: 
   history.record(edit db, edit tx, "deleted the match", match_id: id)
   db.matches.remove(id)
 }
+
+// Matches may share a name, so none has a namesake.
+fn checked_name(typed: Str, own: Text?) -> Name { name_to_save(:game, typed, own, _ => none) }
 
 // The usual spell goes unsaid, as it does in the lines from before matches had one.
 fn figures(fixture: Fixture) -> Text {

@@ -1,5 +1,4 @@
-// The history knows people by their names, and the engineer on duty knows switches by theirs. So
-// no name may read as another's, or as nothing.
+// Giving names to people, features and matches, by the rule in share/names.stet.
 import calls { Edit }
 import tasks
 import test_tabs { BrowserTab, css, wait }
@@ -8,10 +7,10 @@ import ../share/roles { Role }
 import ./main { play }
 import ./matches
 import ./people
+import ./state { State }
 import ./helpers/accounts { invited, signed_in }
 import ./helpers/deeds { deeds }
 import ./helpers/team { Team, fixture }
-import ./records
 
 with scenarios
 
@@ -117,6 +116,16 @@ test "a character that isn't drawn doesn't make a person's name, or make it new"
   })
 }
 
+// Only an earlier release could save these, so a scene can't start from them.
+test "someone who was saved with another's name can keep it, and nobody else gets it" {
+  var db = State {}
+  db.names.put("first", "pat ")
+  db.names.put("second", "Pat")
+  people.give_name(edit db, each("first", "second"), "pat")
+  expect people.give_name(edit db, "third", "PAT") fails e
+    and e.message == "There's already someone called pat."
+}
+
 // ## Features and matches
 
 test "two features can't share a name, however it's typed" {
@@ -139,10 +148,6 @@ test "nor can they if one was pasted with a no-break space or an invisible chara
     expect team.change("Polls", it => { it.name = pasted }) fails e
       and e.message == "There's already a feature called Fan quiz."
   })
-}
-
-test "a name can't be only spaces, even unusual ones" {
-  expect records.Name.of(each("", " ", "\u{a0}", "\u{3000}")) is none
 }
 
 test "a feature can't be given a name that reads as another's, or as nothing" with test_tabs {

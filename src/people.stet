@@ -10,12 +10,11 @@ import server/backend { After, Staff, Tx }
 import server/members
 import server/password_reset
 import ./account
-import ./account { UserName }
 import ./account_mail
+import ../share/names { UserName, legible_name, name_key, name_to_save }
 import ../share/roles { Role }
 import ./duty
 import ./history
-import ./records { legible_name, name_key }
 import ./state { database, State }
 
 // If the role went to whoever joined first, a stranger could take over a new server. If no admin
@@ -71,7 +70,7 @@ export query list(staff: Staff) -> List<Person> {
 
 // Adds a member, and mails them a link. Until they've used it, inviting them again sends a new one.
 // Checking the mail settings needs a port, which a transaction can't use. So this returns `After`,
-// and Invitation's `save` is the transaction.
+// and Invitation's `save` is the transaction. A name that's blank is refused before that begins.
 export mutation invite(_: Staff, name: UserName, email: Text, role: Role) -> After<Invitation, ()> {
   account_mail.check_can_send()
   After(Invitation { name: legible_name(name), email, role })
@@ -88,14 +87,8 @@ Invitation is backend.Change {
   }
 }
 
-// Refuses a name that's someone else's. Anyone may keep their own, even if saved data has it twice.
-fn give_name(edit db: State, id: Text, name: UserName) {
-  is_own = db.names.get(id) is some(own) and name_key(own) == name_key(name)
-  if not is_own and account.namesake(db, name) is some(taken) {
-    fail calls.invalid("There's already someone called {unicode.trim(taken)}.", field: "name")
-  }
-
-  db.names.put(id, name)
+pub fn give_name(edit db: State, id: Text, name: UserName) {
+  db.names.put(id, name_to_save(:person, name, db.names.get(id), it => account.namesake(db, it)))
 }
 
 // Removes someone who hasn't accepted, which ends their link and frees their address.

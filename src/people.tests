@@ -61,13 +61,3 @@ test "People warns while no product lead can sign in" with scenarios, test_tabs 
     expect tab.count(css(".alert")) == 0
   })
 }
-
-// Only an earlier release could save these, so a scene can't start from them.
-test "someone who was saved with another's name can keep it, and nobody else gets it" {
-  var db = State {}
-  db.names.put("first", "pat ")
-  db.names.put("second", "Pat")
-  give_name(edit db, each("first", "second"), "pat")
-  expect give_name(edit db, "third", "PAT") fails e
-    and e.message == "There's already someone called pat."
-}

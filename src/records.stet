@@ -1,54 +1,7 @@
 // The rows that the server saves. A form shows the message that follows each `where`.
-import calls
-import unicode
+import ../share/names { Name }
 import ../share/partners { Basis, Booking, Total }
 import ../share/units { Capacity, Crowd, Minutes, Rate, usual_minutes }
-
-pub type Name = Text
-  where not unicode.trim(it).is_empty() and it.char_count() <= 80,
-    "Enter a name of up to 80 characters."
-
-// Names that differ only by capitals, spaces or invisible characters read the same on a screen, so
-// they share a key. It's empty if the name has nothing else.
-pub fn name_key(name: Str) -> Text {
-  var visible = ""
-  for char in name.chars {
-    // This comes first, since a tab or a line break is a control character too.
-    if char.is_space() or char == blank_braille {
-      visible.push(' ')
-    } else if not is_invisible(char) {
-      visible.push_char(char)
-    }
-  }
-
-  unicode.name_key(unicode.words(visible).join(" "))
-}
-
-const blank_braille: Char = '\u{2800}'
-const object_replacement: Char = '\u{fffc}'
-
-fn is_invisible(char: Char) -> Bool {
-  unicode.is_default_ignorable(char)
-    or unicode.category(char) is :control | :format
-    or char == object_replacement
-}
-
-// Unicode's Bidi_Control characters. They're invisible, but can have "tap" drawn as "pat".
-pub fn sets_direction(char: Char) -> Bool {
-  char is '\u{61c}' | '\u{200e}' | '\u{200f}' | '\u{202a}'..='\u{202e}' | '\u{2066}'..='\u{2069}'
-}
-
-// Returns a new name as it's to be saved, so that it's drawn in the order that it's compared in.
-// Refuses one that would be drawn as nothing.
-pub fn legible_name(typed: Str) -> Text {
-  if name_key(typed).is_empty() { fail calls.invalid("Enter a name.", field: "name") }
-  var name = ""
-  for char in typed.chars {
-    if not sets_direction(char) { name.push_char(char) }
-  }
-
-  name
-}
 
 pub type Instructions = Text where it.char_count() <= 300, "Keep this to 300 characters."
 

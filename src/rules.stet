@@ -1,5 +1,6 @@
 // The tests that `State.rules` and `State.invariants` make of every change. Each is given the State
 // as it was before and after.
+import ../share/names { name_key, sets_direction }
 import ../share/roles { Role }
 import ./records { SavedMatch }
 import ./state { State }
@@ -9,8 +10,16 @@ import ./state { State }
 pub fn new_user_names_differ(before: State, after: State) -> Bool {
   after.names.all_new_values(
     before.names,
-    name => records.name_key(name),
+    name => name_key(name),
     key => after.names.count_by(it => it.name, key) == 1,
+  )
+}
+
+pub fn new_feature_names_differ(before: State, after: State) -> Bool {
+  after.features.all_new_values(
+    before.features,
+    feature => name_key(feature.name),
+    key => after.features.count_by(it => it.name, key) == 1,
   )
 }
 
@@ -21,8 +30,9 @@ pub fn new_names_are_legible(before: State, after: State) -> Bool {
     and after.matches.all_new_values(before.matches, it => it.name, name => is_legible(name))
 }
 
+// This checks what `names.legible_name` returns, so it mustn't call that.
 fn is_legible(name: Str) -> Bool {
-  not records.name_key(name).is_empty() and not name.chars.any(records.sets_direction)
+  not name_key(name).is_empty() and not name.chars.any(sets_direction)
 }
 
 // ## Features and the ranking
@@ -32,14 +42,6 @@ pub fn engineers_enter_features(before: State, after: State, role: Role) -> Bool
   after.features.all_changes(before.features, (_, _, feature) => {
     role.may(:engineering) or (feature is none and role is :product_lead)
   })
-}
-
-pub fn new_names_differ(before: State, after: State) -> Bool {
-  after.features.all_new_values(
-    before.features,
-    feature => records.name_key(feature.name),
-    key => after.features.count_by(it => it.name, key) == 1,
-  )
 }
 
 pub fn essentials_stay(before: State, after: State) -> Bool {

@@ -6,19 +6,16 @@ import server/store
 import ./catalog { Catalog }
 import ./records { Finish, Ranking, SavedBasis, SavedEntry, SavedFeature, SavedMatch, SavedTick }
 import ../share/dependencies { is_protected }
+import ../share/names { UserName, name_key }
 import ../share/partners { Basis, Booking, Schedule }
 import ../share/roles { Role }
 import ./rules
-
-// A form shows the message that follows each `where`.
-pub type UserName = Text
-  where not it.is_blank() and it.char_count() <= 100, "Enter a name of up to 100 characters."
 
 pub data NameIndexes { name: store.Index<Text> }
 
 // As with features, a rule keeps new names apart, since two that were saved earlier may be alike.
 pub NameIndexes is store.Indexes<Text, UserName> {
-  fn add_keys(edit self, _id: Text, name: UserName) { @name.add(records.name_key(name)) }
+  fn add_keys(edit self, _id: Text, name: UserName) { @name.add(name_key(name)) }
 }
 
 pub data FeatureIndexes { name: store.Index<Text>, need: store.Index<Text> }
@@ -27,7 +24,7 @@ pub FeatureIndexes is store.Indexes<Text, SavedFeature> {
   fn add_keys(edit self, _id: Text, feature: SavedFeature) {
     // A rule keeps new names apart. A unique index would stop the server from starting if two that
     // were saved earlier shared a key.
-    @name.add(records.name_key(feature.name))
+    @name.add(name_key(feature.name))
     for id in feature.needs { @need.add(id) }
   }
 }
@@ -233,7 +230,10 @@ pub State is saved_state.Stored {
       "no person, feature or match is given a name that's blank or sets its own direction",
       rules.new_names_are_legible(before, after),
     )
-    tx.guard_rule("no feature is given another's name", rules.new_names_differ(before, after))
+    tx.guard_rule(
+      "no feature is given another's name",
+      rules.new_feature_names_differ(before, after),
+    )
 
     role = roles.with_rank(tx.role)
     kept_ranking = tx.keeps_rule(

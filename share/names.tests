@@ -1,3 +1,9 @@
+// How names are compared. src/names.tests gives them to people, features and matches.
+
+test "a name can't be only spaces, even unusual ones" {
+  expect Name.of(each("", " ", "\u{a0}", "\u{3000}")) is none
+}
+
 // Every character that Unicode calls a space, and every one that it says isn't drawn.
 fn chars_where(is_wanted: fn(Char) -> Bool) -> List<Char> {
   var found = List<Char>()
