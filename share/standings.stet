@@ -9,6 +9,8 @@ pub type Fate =
   | goes_in_turn(cut: Size)
   | goes_early(cut: Size, along_with: Text)
 
+pub fn Fate.has_to_stay_on(self) -> Bool { self is :essential | :kept_for(_) }
+
 // `place` counts from 1. It's none for a feature that's essential or isn't ranked.
 pub data Standing { feature: Feature, place: Int?, fate: Fate }
 

@@ -2,9 +2,10 @@ import calls { Seen }
 import server/access_test { Customer }
 import server/scenarios { Reply, TestClient, anonymous, as_user, checkpoint }
 import server/two_worlds
+import ../share/forms { Details }
 import ./account
 import ./duty
-import ./features { Details }
+import ./features
 import ./main { play }
 import ./matches
 import ./people

@@ -2,20 +2,13 @@
 import calls { Edit, Seen }
 import server/backend { Tx, User }
 import ../share/dependencies { Feature }
-import ../share/names { Name, name_key, name_to_save }
-import ../share/units { Rate, max_features, max_needs }
+import ../share/forms { Details }
+import ../share/names { name_key, name_to_save }
+import ../share/units { max_features, max_needs }
 import ./access
 import ./history
-import ./records { Instructions, SavedFeature }
+import ./records { SavedFeature }
 import ./state { State }
-
-// What an engineer types.
-pub data Details { name: Name, rate: Rate, needs: List<Text> = [], instructions: Instructions = "" }
-
-fn Details.new(saved: SavedFeature) -> Details {
-  SavedFeature { name, rate, needs, instructions } = saved
-  Details { name, rate, needs, instructions }
-}
 
 export query list(_: User, db: State) -> List<Feature> { db.catalog().in_order() }
 
@@ -46,13 +39,13 @@ export mutation update(
 ) -> Details {
   access.permit(user, :engineering)
   saved = access.feature(db, id)
-  edited = checked(db, id, change.over(Details(saved)))
+  edited = checked(db, id, change.over(saved.details()))
   if edited != saved {
     db.features.put(id, edited)
     history.record(edit db, edit tx, "changed {saved.name}: {differences(db, saved, edited)}")
   }
 
-  Details(edited)
+  edited.details()
 }
 
 export mutation remove(user: User, edit db: State, edit tx: Tx, seen: Seen<Feature>) {
@@ -74,10 +67,9 @@ export mutation remove(user: User, edit db: State, edit tx: Tx, seen: Seen<Featu
 
 // Returns the row to save, or refuses details that don't agree with the other features.
 fn checked(db: State, id: Str, details: Details) -> SavedFeature {
-  Details { name, rate, needs, instructions } = details
-  saved_name = name_to_save(:feature, name, db.features.get(id)?.name, it => namesake(db, id, it))
-  check_needs(db, id, needs)
-  SavedFeature { name: saved_name, rate, needs, instructions }
+  name = name_to_save(:feature, details.name, db.features.get(id)?.name, it => namesake(db, id, it))
+  check_needs(db, id, details.needs)
+  SavedFeature(Details { ..details, name })
 }
 
 // Returns the name of any other feature that's called this, in its own spelling.

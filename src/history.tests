@@ -1,9 +1,10 @@
 import calls { Edit }
 import test_tabs { css }
 import server/scenarios { TestClient }
-import ./features { Details }
+import ../share/forms { Details, Fixture }
+import ./features
 import ./main { play, restart }
-import ./matches { Fixture }
+import ./matches
 import ./people
 import ./ranking
 import ./helpers/accounts { id_of, invited, signed_in }

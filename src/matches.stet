@@ -3,30 +3,17 @@ import calls { Edit, Seen }
 import time
 import server/backend { Tx, User }
 import ../share/dependencies { Feature }
-import ../share/names { Name, name_to_save }
+import ../share/forms { Fixture }
+import ../share/names { name_to_save }
 import ../share/overlaps { OtherTick }
 import ../share/partners { Basis, Neighbour }
-import ../share/units { Capacity, Crowd, Minutes, usual_minutes }
+import ../share/units { Crowd, usual_minutes }
 import ./access
 import ./account
 import ./catalog
 import ./history
 import ./records { SavedMatch }
 import ./state { State }
-
-// What an engineer types.
-pub data Fixture {
-  name: Name,
-  kickoff: Moment,
-  busy_minutes: Minutes = usual_minutes,
-  expected_crowd: Crowd,
-  capacity: Capacity,
-}
-
-fn Fixture.new(saved: SavedMatch) -> Fixture {
-  SavedMatch { name, kickoff, busy_minutes, expected_crowd, capacity, .. } = saved
-  Fixture { name, kickoff, busy_minutes, expected_crowd, capacity }
-}
 
 pub data Engineer { id: Text, name: Text }
 pub data Count { crowd: Crowd, at: Moment }
@@ -51,7 +38,7 @@ pub data Match {
 fn shown(db: State, user: User, id: Text, saved: SavedMatch) -> Match {
   Match {
     id,
-    fixture: Fixture(saved),
+    fixture: saved.fixture(),
     kept_crowd: db.kept_basis(id, saved)?.total.crowd(),
     count: saved.count.map(it => Count { crowd: it.crowd, at: it.at }),
     on_duty: saved.on_duty.map(it => Engineer { id: it, name: account.name_of(db, it) }),
@@ -154,10 +141,9 @@ export query one(user: User, db: State, id: Text) -> MatchDay {
 
 export mutation add(user: User, edit db: State, edit tx: Tx, fixture: Fixture) -> Text {
   access.permit(user, :engineering)
-  Fixture { kickoff, busy_minutes, expected_crowd, capacity, .. } = fixture
-  name = checked_name(fixture.name, own: none)
+  saved = SavedMatch(checked(fixture, own_name: none), on_duty: none, count: none)
   id = tx.new_id()
-  db.matches.insert(id, SavedMatch { name, kickoff, busy_minutes, expected_crowd, capacity })
+  db.matches.insert(id, saved)
   history.record(edit db, edit tx, "added the match, {figures(fixture)}", match_id: id)
   id
 }
@@ -170,28 +156,18 @@ export mutation update(
   change: Edit<Fixture>,
 ) -> Fixture {
   saved = access.match_to_edit(db, user, id)
-  var fixture = change.over(Fixture(saved))
-  fixture.name = checked_name(fixture.name, own: saved.name)
-  if fixture != Fixture(saved) {
-    Fixture { name, kickoff, busy_minutes, expected_crowd, capacity } = fixture
-    db.matches.put(id, SavedMatch {
-      ..saved,
-      name,
-      kickoff,
-      busy_minutes,
-      expected_crowd,
-      capacity,
-    })
-
-    deed = "changed the match: {differences(Fixture(saved), fixture)}"
-    history.record(edit db, edit tx, deed, match_id: id)
+  was = saved.fixture()
+  now = checked(change.over(was), own_name: saved.name)
+  if now != was {
+    db.matches.put(id, SavedMatch(now, on_duty: saved.on_duty, count: saved.count))
+    history.record(edit db, edit tx, "changed the match: {differences(was, now)}", match_id: id)
   }
 
-  fixture
+  now
 }
 
 export mutation delete(user: User, edit db: State, edit tx: Tx, id: Text, seen: Seen<Fixture>) {
-  seen.check_unchanged(Fixture(access.match_to_delete(db, user, id)))
+  seen.check_unchanged(access.match_to_delete(db, user, id).fixture())
   if db.ticks.count_under(id) > 0 {
     fail calls.invalid("Switch everything back on before you delete this match.")
   }
@@ -200,8 +176,10 @@ export mutation delete(user: User, edit db: State, edit tx: Tx, id: Text, seen: 
   db.matches.remove(id)
 }
 
-// Matches may share a name, so none has a namesake.
-fn checked_name(typed: Str, own: Text?) -> Name { name_to_save(:game, typed, own, _ => none) }
+// Returns it with the name to save. Matches may share a name, so none has a namesake.
+fn checked(typed: Fixture, own_name: Text?) -> Fixture {
+  Fixture { ..typed, name: name_to_save(:game, typed.name, own_name, _ => none) }
+}
 
 // The usual spell goes unsaid, as it does in the lines from before matches had one.
 fn figures(fixture: Fixture) -> Text {

@@ -2,9 +2,10 @@
 import calls { Edit }
 import test_tabs { BrowserTab, css }
 import server/scenarios { TestClient, anonymous, checkpoint }
+import ../share/forms { Fixture }
 import ./account
 import ./main { play_on }
-import ./matches { Fixture }
+import ./matches
 import ./people
 import ./reset
 import ./helpers/accounts { choose_password, signed_in }

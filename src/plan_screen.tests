@@ -1,7 +1,8 @@
 // These read a match's plan back from its screen. helpers/team.tests works out the figures.
 import test_tabs { css }
 import server/scenarios
-import ./features { Details }
+import ../share/forms { Details }
+import ./features
 import ./main { play }
 import ./helpers/accounts { invited }
 import ./helpers/deeds { deeds }

@@ -1,9 +1,8 @@
-// The rows that the server saves. A form shows the message that follows each `where`.
+// The rows that the server saves.
+import ../share/forms { Details, Fixture, Instructions }
 import ../share/names { Name }
 import ../share/partners { Basis, Booking, Total }
 import ../share/units { Capacity, Crowd, Minutes, Rate, usual_minutes }
-
-pub type Instructions = Text where it.char_count() <= 300, "Keep this to 300 characters."
 
 // What the engineers know about a feature. `needs` has other features' ids.
 pub data SavedFeature {
@@ -11,6 +10,18 @@ pub data SavedFeature {
   rate: Rate,
   needs: List<Text> = [],
   instructions: Instructions = "",
+}
+
+pub fn SavedFeature.new(details: Details) -> SavedFeature {
+  claim result.details() == details
+
+  Details { name, rate, needs, instructions } = details
+  SavedFeature { name, rate, needs, instructions }
+}
+
+pub fn SavedFeature.details(self) -> Details {
+  SavedFeature { name, rate, needs, instructions } = self
+  Details { name, rate, needs, instructions }
 }
 
 // What the product lead has decided, as features' ids. `order` starts with the one that fans could
@@ -28,10 +39,19 @@ pub data SavedMatch {
   busy_minutes: Minutes = usual_minutes,
 }
 
-pub fn SavedMatch.booking(self, id: Text) -> Booking {
-  SavedMatch { name, kickoff, busy_minutes, expected_crowd, capacity, .. } = self
-  Booking { id, name, kickoff, busy_minutes, expected_crowd, count: @count?.crowd, capacity }
+pub fn SavedMatch.new(fixture: Fixture, on_duty: Text?, count: SavedCount?) -> SavedMatch {
+  claim result.fixture() == fixture
+
+  Fixture { name, kickoff, busy_minutes, expected_crowd, capacity } = fixture
+  SavedMatch { name, kickoff, busy_minutes, expected_crowd, capacity, on_duty, count }
 }
+
+pub fn SavedMatch.fixture(self) -> Fixture {
+  SavedMatch { name, kickoff, busy_minutes, expected_crowd, capacity, on_duty: _, count: _ } = self
+  Fixture { name, kickoff, busy_minutes, expected_crowd, capacity }
+}
+
+pub fn SavedMatch.booking(self, id: Text) -> Booking { @fixture().booking(id, @count?.crowd) }
 
 pub data SavedCount { crowd: Crowd, at: Moment }
 

@@ -3,11 +3,12 @@
 import calls { Edit, Seen }
 import server/scenarios { TestClient }
 import ../share/dependencies { Feature }
+import ../share/forms { Fixture }
 import ../share/partners { Basis }
 import ./duty
 import ./features
 import ./main { play }
-import ./matches { Fixture }
+import ./matches
 import ./ranking
 import ./helpers/accounts { invited }
 import ./helpers/model { Action, Game, Item, MatchAction, Model, Person, PlainMatch, as_typed }

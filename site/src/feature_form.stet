@@ -4,17 +4,13 @@ import text_search
 import widgets/combobox { MultiSelect, Option }
 import widgets/dialog
 import ../../share/dependencies { Feature }
-import ../../src/features { Details }
+import ../../share/forms { Details }
+import ../../src/features
 import ./layout { Field }
-
-fn details_of(feature: Feature) -> Details {
-  Feature { name, rate, needs, instructions, .. } = feature
-  Details { name, rate, needs, instructions }
-}
 
 // `feature` is none for a new one.
 pub view FeatureDialog(feature: Feature?, all: [Feature], on.close) {
-  var draft = Draft.of(feature.map(details_of))
+  var draft = Draft.of(feature.map(it => Details(it)))
   live title = if feature is none { "New feature" } else { "Edit feature" }
 
   <dialog.Dialog aria-label={@title} on.close={on.close()}>

@@ -69,7 +69,7 @@ view FeaturesScreen() at "/features" in Shell {
 
 view Totals(all: [Standing]) {
   live total = all.sum(it => it.feature.rate)
-  live kept = all.filter(it => it.fate is :essential | :kept_for(_)).sum(it => it.feature.rate)
+  live kept = all.filter(it => it.fate.has_to_stay_on()).sum(it => it.feature.rate)
 
   <dl class="stats">
     <div><dt>"Load with everything on"</dt><dd>{locale.number(@total)}</dd></div>

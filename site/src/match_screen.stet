@@ -42,7 +42,7 @@ view MatchScreen(id: Text) at "/matches/{id}" in Shell {
 }
 
 view NeverCut(features: [Feature]) {
-  live kept = standings(features).filter(it => it.fate is :essential | :kept_for(_))
+  live kept = standings(features).filter(it => it.fate.has_to_stay_on())
 
   <section class="card stack never-cut">
     <h2>"Never cut"</h2>

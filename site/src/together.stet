@@ -1,20 +1,9 @@
 // Matches that are planned together. Each can have hundreds of partners, so a screen that lists
 // matches works those out from the list, and isn't sent them.
 import ../../share/partners { Basis, Booking, Schedule }
-import ../../src/matches { Fixture, Match }
+import ../../src/matches { Match }
 
-pub fn booking_of(game: Match) -> Booking {
-  Fixture { name, kickoff, busy_minutes, expected_crowd, capacity } = game.fixture
-  Booking {
-    id: game.id,
-    name,
-    kickoff,
-    busy_minutes,
-    expected_crowd,
-    count: game.count?.crowd,
-    capacity,
-  }
-}
+pub fn booking_of(game: Match) -> Booking { game.fixture.booking(game.id, game.count?.crowd) }
 
 pub fn schedule_of(open: [Match]) -> Schedule { Schedule(open.map(booking_of)) }
 

@@ -1,6 +1,6 @@
 // NOTES.md as a plain model, which works out all its answers without the server's code.
 // server_model.tests compares the two.
-import ../matches { Fixture }
+import ../../share/forms { Fixture }
 import ./team { fixture }
 
 // An engineer, an admin, the product lead and a viewer.

@@ -3,10 +3,11 @@ import calls { Edit, Seen }
 import time
 import server/scenarios { TestClient }
 import ../../share/dependencies { Feature }
+import ../../share/forms { Details, Fixture }
 import ../../share/units { Rate }
 import ../duty
-import ../features { Details }
-import ../matches { Fixture }
+import ../features
+import ../matches
 import ../ranking
 import ./accounts { invited }
 
@@ -44,11 +45,10 @@ pub fn Team.add(self, name: Str, rate: Rate, needs: List<Text> = []) {
 }
 
 pub fn Team.change(self, name: Str, make_edit: fn(edit Details)) {
-  Feature { id, rate, needs, instructions, .. } = @feature(name)
-  was = Details { name, rate, needs, instructions }
-  var now = copy was
+  feature = @feature(name)
+  var now = Details(feature)
   make_edit(edit now)
-  _ = @eve.send(Server.features.update(id, Edit.of(was, now)))
+  _ = @eve.send(Server.features.update(feature.id, Edit.of(Details(feature), now)))
 }
 
 pub fn Team.set_essential(self, name: Str, is_essential: Bool) {
