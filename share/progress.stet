@@ -1,6 +1,6 @@
 // How things stand with the switches that have really been thrown. `off` has their features' ids.
-import ./cuts { Cut, all_cuts, cut_position, is_cut }
-import ./dependencies { Feature, dependents_first, fallout, has_unique_ids, is_protected, rests_on }
+import ./cuts { Cut, is_cut }
+import ./dependencies { Feature, fallout }
 import ./plans { Demand, Plan, Planner, Step, fits, is_load, overload_crowd, rate_left, total_rate }
 import ./units { Capacity, Crowd }
 
@@ -85,49 +85,6 @@ fn found_by(searches: [(Text, List<Text>)], feature_id: Text) -> List<Text> {
   }
 
   searches.filter(((_, broken)) => broken.has(feature_id)).map(((id, _)) => id)
-}
-
-// Returns what should go back on, in the reverse of the order of cuts, which puts each feature
-// ahead of those that need it. Until full time, that's only what has become essential, or needed by
-// something essential, since it went off.
-pub fn to_restore(features: [Feature], off: [Text], is_finished: Bool) -> List<Feature> {
-  claim is_permutation(
-    result,
-    features.filter(it => off.has(it.id) and (is_finished or is_protected(features, it.id))),
-  )
-
-  // Work down the list. By the time that you reach a feature, all that it needs is back on, circles
-  // apart.
-  claim if has_unique_ids(features) {
-    every row in 0..result.size {
-      if fallout(features, result[row].id) returns _ {
-        every need in features {
-          if off.has(need.id) and rests_on(features, result[row], need) { result[..row].has(need) }
-        }
-      }
-    }
-  }
-
-  // What the plan cuts last comes back first.
-  spec all = all_cuts(features)
-  claim every row in 1..result.size {
-    cut_position(all, result[row - 1].id) >= cut_position(all, result[row].id)
-  }
-
-  ids = off.filter(id => is_finished or is_protected(features, id))
-  order = all_cuts(features)
-  going_off = dependents_first(features, ids).sorted_by(it => cut_position(order, it.id))
-  proof cuts.needs_go_last(features)
-  proof dependencies.protection_spreads(features)
-  prove every it in going_off { features.has(it) and ids.has(it.id) }
-  prove every it in features {
-    if ids.has(it.id) { going_off.has(it) }
-  }
-
-  spec forward = going_off
-  coming_back = going_off.reversed()
-  proof reversed_is_safe(features, off, forward, coming_back)
-  coming_back
 }
 
 // ## The duty desk agrees with the plan

@@ -1,49 +1,4 @@
-import ./samples { Drawn, Position, any_app, app_without_circles, feature }
-
-test "features come back in the reverse of the plan, so what fans value most is first" {
-  features = [
-    feature("chat"),
-    feature("reactions", needs: ["chat"]),
-    feature("polls"),
-    feature("video"),
-  ]
-  off: List<Text> = ["reactions", "video", "chat"]
-  expect to_restore(features, off, is_finished: true).map(it => it.id)
-    == ["video", "chat", "reactions"]
-  expect to_restore(features, off, is_finished: false).is_empty()
-}
-
-test "before full time, only what an essential feature needs comes back, from the bottom up" {
-  features = [
-    feature("scores", needs: ["feed"], is_essential: true),
-    feature("clock"),
-    feature("polls", needs: ["clock"]),
-    feature("feed", needs: ["clock"]),
-  ]
-  off = features.map(it => it.id)
-  expect to_restore(features, off, is_finished: false).map(it => it.id)
-    == ["clock", "feed", "scores"]
-}
-
-// The claims let off a circle by `rests_on`. This doesn't rely on that.
-test "with no circles, no switch on either list strands a feature" (drawn: [Drawn; 8]) {
-  features = app_without_circles(drawn)
-  var off = List<Text>()
-  for cut in all_cuts(features) {
-    for next in dependents_first(features, cut.ids) {
-      off.push(next.id)
-      expect stranded(features, off).is_empty()
-    }
-  }
-
-  // The screen works its list out again after each press.
-  while to_restore(features, off, is_finished: true).first() is some(next) {
-    off.retain(id => id != next.id)
-    expect stranded(features, off).is_empty()
-  }
-
-  expect off.is_empty()
-}
+import ./samples { Drawn, Position, any_app, feature }
 
 // Starts at the feature and walks down its needs, where `stranded` starts at each tick and goes up.
 fn plain_missing(features: [Feature], off: [Text], start: Feature) -> List<Text> {

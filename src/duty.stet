@@ -118,7 +118,7 @@ fn check_may_go_off(db: State, id: Text, feature_id: Text) {
 export mutation call_full_time(user: User, edit db: State, edit tx: Tx, id: Text) {
   saved = access.match_on_duty(db, user, id)
   if db.finishes.has(id) { return }
-  end_match(edit db, edit tx, id, db.finish(id, saved))
+  end_match(edit db, edit tx, id, db.plan_to_keep(id, saved))
 }
 
 // `kickoff` and `named` are what the question was about, since the screen may be stale.
@@ -140,7 +140,7 @@ export mutation call_full_time_for_all(
           and saved.kickoff == kickoff
           and saved.on_duty == user.id {
         db.finishes.row(id) is some(kept)
-          and if was.finish(id, saved) returns alone { identical(kept, alone) }
+          and if was.plan_to_keep(id, saved) returns alone { identical(kept, alone) }
       } else {
         db.finishes.row(id) == was.finishes.row(id)
       }
@@ -153,7 +153,7 @@ export mutation call_full_time_for_all(
 
   // Every plan is worked out before any match finishes, since that would shrink the others'.
   schedule = db.schedule()
-  finishes = due.map(((id, saved)) => (id, db.finish_by(schedule, id, saved)))
+  finishes = due.map(((id, saved)) => (id, db.plan_to_keep_with(schedule, id, saved)))
 
   // The store's rules about what's kept need to know this of each.
   spec planned = finishes

@@ -5,7 +5,7 @@ import server/backend { Tx, User }
 import ../share/dependencies { Feature }
 import ../share/forms { Fixture }
 import ../share/names { name_to_save }
-import ../share/overlaps { OtherTick }
+import ../share/restore { OtherTick }
 import ../share/partners { Basis, Neighbour }
 import ../share/units { Crowd, usual_minutes }
 import ./access

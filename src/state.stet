@@ -126,12 +126,12 @@ pub fn State.kept_basis(self, id: Text, saved: SavedMatch) -> Basis? {
 }
 
 // What full time would keep of an open match.
-pub fn State.finish(self, id: Text, saved: SavedMatch) -> Finish {
-  @finish_by(@schedule(), id, saved)
+pub fn State.plan_to_keep(self, id: Text, saved: SavedMatch) -> Finish {
+  @plan_to_keep_with(@schedule(), id, saved)
 }
 
 // The same, for a caller with several matches, since the schedule is slow to work out.
-pub fn State.finish_by(self, schedule: Schedule, id: Text, saved: SavedMatch) -> Finish {
+pub fn State.plan_to_keep_with(self, schedule: Schedule, id: Text, saved: SavedMatch) -> Finish {
   claim result.ranking == @ranking
   claim result.features.map((feature_id, feature) => (feature_id, feature)) == @features.entries()
   claim result.basis?.restored() == schedule.basis(saved.booking(id))

@@ -27,7 +27,7 @@ fn a_match() -> SavedMatch {
   SavedMatch { name: "A match", kickoff: Moment.epoch(), expected_crowd: 100, capacity: 100 }
 }
 
-fn finish_of(db: State, id: Str) -> Finish { db.finish(id, db.matches.get(id) else never) }
+fn finish_of(db: State, id: Str) -> Finish { db.plan_to_keep(id, db.matches.get(id) else never) }
 
 fn a_count(crowd: Int) -> records.SavedCount { records.SavedCount { crowd, at: Moment.epoch() } }
 

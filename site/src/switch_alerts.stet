@@ -1,7 +1,7 @@
 // What's wrong with the real switches, and needs someone's attention.
 import locale
 import ../../share/dependencies { names_of }
-import ../../share/overlaps { Comeback, comebacks, other_plans }
+import ../../share/restore { Comeback, comebacks, other_plans, to_restore }
 import ../../share/progress
 import ../../src/duty
 import ../../src/matches { MatchDay, Tick }
@@ -22,7 +22,7 @@ pub view SwitchAlerts(day: MatchDay) {
 view RestoreList(day: MatchDay) {
   live game = day.game
   live off = if @game.is_finished { @game.ticked_ids } else { ids_off(day) }
-  live listed = progress.to_restore(day.features_now, @off, @game.is_finished)
+  live listed = to_restore(day.features_now, @off, @game.is_finished)
   live planned = other_plans(day.features_now, day.neighbours)
   live rows = comebacks(day.features_now, @listed, day.other_ticks, @planned)
   live ready = @rows.filter(it => it.is_ready())

@@ -3,7 +3,9 @@
 import ../../share/partners { Basis, Booking, Schedule }
 import ../../src/matches { Match }
 
-pub fn booking_of(game: Match) -> Booking { game.fixture.booking(game.id, game.count?.crowd) }
+pub fn booking_of(game: Match) -> Booking {
+  (copy game.fixture).booking(game.id, game.count?.crowd)
+}
 
 pub fn schedule_of(open: [Match]) -> Schedule { Schedule(open.map(booking_of)) }
 
