@@ -3,6 +3,7 @@ import ./cuts { all_cuts, cut_position }
 import ./dependencies { Feature, dependents_first, fallout, has_unique_ids, is_protected, rests_on }
 import ./partners { Neighbour }
 import ./plans { Planner }
+import ./ticks { Tick }
 
 part proofs/restore
 
@@ -51,9 +52,6 @@ pub fn to_restore(features: [Feature], off: [Text], is_finished: Bool) -> List<F
 
 // ## Waiting for another match
 
-// A feature that another match has switched off. `is_finished` is about that match.
-pub data OtherTick { feature_id: Text, match_name: Text, is_finished: Bool }
-
 // The features that another match's plan switches off, apart from those in reserve.
 pub data OtherPlan { match_name: Text, ids: List<Text> }
 
@@ -74,21 +72,21 @@ pub fn other_plans(features: [Feature], neighbours: [Neighbour]) -> List<OtherPl
 }
 
 // A feature on the list for switching back on. `needed_off_by` is a match's name.
-pub data Comeback { feature: Feature, needed_off_by: Text?, waits_for: OtherTick? }
+pub data Comeback { feature: Feature, needed_off_by: Text?, waits_for: Tick? }
 
 pub fn Comeback.is_ready(self) -> Bool { @needed_off_by is none and @waits_for is none }
 
 // `broken` is what can't work while the tick stands.
-data Obstacle { tick: OtherTick, broken: List<Text>, is_counted_on: Bool }
+data Obstacle { tick: Tick, broken: List<Text>, is_counted_on: Bool }
 
 // Says which of the features that this match has `listed` have to wait for another match. One does
 // if it's in that match's plan, or if that match is counting on one of its needs being off. It also
 // waits for a need that only that match will switch on, unless they're in a circle, where each
-// would wait for good.
+// would wait for good. `others` has the other matches' ticks.
 pub fn comebacks(
   features: [Feature],
   listed: [Feature],
-  others: [OtherTick],
+  others: [Tick],
   planned: [OtherPlan],
 ) -> List<Comeback> {
   claim result.map(it => it.feature) == listed
@@ -101,7 +99,9 @@ pub fn comebacks(
   // What's ready needs nothing that a match which is still on has off, unless that has to stay on.
   claim every row in result {
     every tick in others {
-      if row.waits_for is none and tick.feature_id != row.feature.id and not tick.is_finished {
+      if row.waits_for is none
+          and tick.feature_id != row.feature.id
+          and not tick.is_match_finished {
         is_protected(features, tick.feature_id)
           or not fallout(features, tick.feature_id).has(row.feature.id)
       }
@@ -121,7 +121,7 @@ pub fn comebacks(
   obstacles = others.map(tick => Obstacle {
     tick,
     broken: fallout(features, tick.feature_id),
-    is_counted_on: not tick.is_finished and not is_protected(features, tick.feature_id),
+    is_counted_on: not tick.is_match_finished and not is_protected(features, tick.feature_id),
   })
 
   ids = listed.map(it => it.id)

@@ -56,8 +56,13 @@ fn ready(
   is_finished: Bool = true,
   have_they_finished: Bool = true,
 ) -> List<Text> {
-  others = theirs.map(feature_id => {
-    OtherTick { feature_id, match_name: "Cup tie", is_finished: have_they_finished }
+  others = theirs.map(feature_id => Tick {
+    feature_id,
+    person: "sam",
+    at: Moment.epoch(),
+    is_own: false,
+    match_name: "Cup tie",
+    is_match_finished: have_they_finished,
   })
 
   rows = comebacks(features, to_restore(features, ours, is_finished), others, [])

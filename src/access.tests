@@ -7,7 +7,7 @@ import ./account
 import ./duty
 import ./features
 import ./main { play }
-import ./matches
+import ./match_day
 import ./people
 import ./ranking
 import ./helpers/accounts { choose_password, invited, signed_in }
@@ -23,6 +23,7 @@ test "each route refuses the people that it should" with scenarios {
     :shared("/_calls/duty/*"),
     :shared("/_calls/features/*"),
     :shared("/_calls/history/*"),
+    :shared("/_calls/match_day/*"),
     :shared("/_calls/matches/*"),
     :shared("/_calls/ranking/*"),
   ])
@@ -65,7 +66,7 @@ test "nor does what a member does give their address away, to any other role" wi
         ["Derby", "Cup tie"].map(name => add_and_go_on_duty(ann, fixture(name, 5))) else never
       for id in [copy derby, copy cup] { ann.send(Server.duty.tick(id, polls, true)) }
 
-      ann_id = ann.send(Server.matches.one(cup)).game.on_duty?.id
+      ann_id = ann.send(Server.match_day.one(cup)).game.on_duty?.id
       others[1].send(Server.duty.start(cup, Seen.of(ann_id)))
       for other in others {
         expect other.send(Server.duty.count_crowd(derby, 5)) fails e and e.kind is :forbidden
@@ -91,7 +92,7 @@ fn ann_joins(admin: TestClient, mailbox: Str) -> Reply {
 const not_for_viewers = """
   /_calls/* except /_calls/account/* /_calls/reset/* /_calls/session /_calls/sign_out
   /_calls/history/latest /_calls/features/list /_calls/features/removable
-  /_calls/matches/list /_calls/matches/one
+  /_calls/matches/list /_calls/match_day/one
   """
 
 const not_for_leads = "{not_for_viewers} /_calls/ranking/* /_calls/features/remove"

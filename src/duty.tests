@@ -3,6 +3,7 @@ import calls { CallErrorKind }
 import tasks
 import server/scenarios
 import ./main { play }
+import ./match_day
 import ./matches
 import ./people
 import ./helpers/accounts { invited, signed_in }
@@ -64,9 +65,9 @@ test "a finished match keeps a demoted engineer's name, but not their powers" {
     id = team.start_match(60_000)
     team.tick(id, "Polls")
     team.eve.send(Server.duty.call_full_time(id))
-    eve_id = team.eve.send(Server.matches.one(id)).game.on_duty?.id else never
+    eve_id = team.eve.send(Server.match_day.one(id)).game.on_duty?.id else never
     signed_in("admin").send(Server.people.set_role(eve_id, :product_lead))
-    game = team.eve.send(Server.matches.one(id)).game
+    game = team.eve.send(Server.match_day.one(id)).game
     expect game.on_duty?.name == "eve" and not game.is_my_duty
     for call in [Server.duty.tick(id, team.id("Polls"), false), Server.duty.reopen(id)] {
       expect team.eve.send(call) fails e and e.message == "Only an engineer can do that."
@@ -84,7 +85,7 @@ test "a match can't be deleted from under the engineer on duty" {
     expect ed.send(deleting) fails e
       and e.message == "This match can't be deleted while eve is on duty for it."
 
-    ed.send(Server.duty.start(id, Seen.of(ed.send(Server.matches.one(id)).game.on_duty?.id)))
+    ed.send(Server.duty.start(id, Seen.of(ed.send(Server.match_day.one(id)).game.on_duty?.id)))
     ed.send(deleting)
   })
 }

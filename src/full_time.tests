@@ -5,6 +5,7 @@ import server/scenarios
 import ./duty
 import ./features
 import ./main { play, restart }
+import ./match_day
 import ./matches
 import ./helpers/deeds { deeds }
 import ./helpers/saturday { Saturday }
@@ -44,9 +45,9 @@ test "a finished match keeps its plan through later changes and a restart" {
     team.set_essential("Chat", true)
     team.pat.send(Server.features.remove(Seen.of(team.feature("Polls"))))
     restart()
-    expect team.pat.send(Server.matches.one(id)).features == as_it_was
+    expect team.pat.send(Server.match_day.one(id)).features == as_it_was
     team.eve.send(Server.duty.reopen(id))
-    expect team.pat.send(Server.matches.one(id)).features == team.features()
+    expect team.pat.send(Server.match_day.one(id)).features == team.features()
   })
 }
 
@@ -84,7 +85,7 @@ test "Reopen asks first, and cancelling keeps the plan from full time" {
 
     if each(true, false) { tab.click("Cancel") } else { tab.press("escape") }
     catch_up()
-    expect team.pat.send(Server.matches.one(id)).game.is_finished and deeds(team.pat) == lines
+    expect team.pat.send(Server.match_day.one(id)).game.is_finished and deeds(team.pat) == lines
     expect tab.texts(css(".step"))[0].contains("50,001")
 
     reopen(tab)
@@ -110,11 +111,11 @@ test "no single click on a finished match's screen loses its plan" {
     expect labels.has("Reopen")
     for label in labels {
       (id, tab) = at_full_time(team)
-      kept = team.pat.send(Server.matches.one(id)).features
+      kept = team.pat.send(Server.match_day.one(id)).features
       team.change("Polls", it => { it.instructions = "Before {label}" })
       tab.click(css("main button", text: label))
       catch_up()
-      day = team.pat.send(Server.matches.one(id))
+      day = team.pat.send(Server.match_day.one(id))
       expect day.game.is_finished and day.features == kept
       tab.close()
     }

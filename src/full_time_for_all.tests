@@ -5,7 +5,7 @@ import time
 import server/scenarios { anonymous }
 import ./duty
 import ./main { play }
-import ./matches
+import ./match_day
 import ./helpers/accounts { invited }
 import ./helpers/deeds { deeds }
 import ./helpers/kickoff { Kickoff }
@@ -20,11 +20,11 @@ test "each keeps the plan that it had just before, however the matches are named
     day = Kickoff()
     Kickoff { team, derby, cup, shield } = day
     team.eve.send(Server.duty.count_crowd(derby, 70_000))
-    plans = day.ids().map(id => team.pat.send(Server.matches.one(id)))
+    plans = day.ids().map(id => team.pat.send(Server.match_day.one(id)))
     calling = Server.duty.call_full_time_for_all(three_o_clock(), [shield, "gone", cup, derby, cup])
     for _ in 0..2 { team.eve.send(calling) }
     for was in plans {
-      now = team.pat.send(Server.matches.one(was.game.id))
+      now = team.pat.send(Server.match_day.one(was.game.id))
       expect now.game.is_finished and now.basis == was.basis and now.features == was.features
     }
 
@@ -75,7 +75,7 @@ test "a call that races with another change comes wholly before it, or wholly af
   play(() => {
     day = Kickoff()
     (eve, (sam, _)) = (day.team.eve, invited("sam", :engineer))
-    eve_id = eve.send(Server.matches.one(day.cup)).game.on_duty?.id
+    eve_id = eve.send(Server.match_day.one(day.cup)).game.on_duty?.id
     calling = Server.duty.call_full_time_for_all(three_o_clock(), day.ids())
 
     // Each rival, with what's kept if it comes first.

@@ -2,6 +2,7 @@ import test_tabs { css }
 import server/scenarios { anonymous }
 import ./duty
 import ./main { play, restart }
+import ./match_day
 import ./helpers/accounts { invited }
 import ./helpers/deeds { deeds }
 import ./helpers/team { Team, fixture }
@@ -16,7 +17,7 @@ test "only an engineer can add, change or delete a match, and a visitor can't se
     expect other.send(Server.matches.add(derby)) fails e and e.kind is :forbidden
     expect other.send(changing) fails e and e.kind is :forbidden
     expect other.send(Server.matches.delete(id, Seen.of(derby))) fails e and e.kind is :forbidden
-    expect anonymous().send(Server.matches.one(id)) fails e and e.kind is :signed_out
+    expect anonymous().send(Server.match_day.one(id)) fails e and e.kind is :signed_out
   })
 }
 
@@ -33,7 +34,7 @@ test "a match can't be changed or deleted from a screen that's behind" {
       and e.code == "changed_elsewhere"
 
     team.eve.send(Server.matches.delete(id, Seen.of(now)))
-    expect team.eve.send(Server.matches.one(id)) fails e and e.kind is :not_found
+    expect team.eve.send(Server.match_day.one(id)) fails e and e.kind is :not_found
   })
 }
 

@@ -5,6 +5,7 @@ import test_tabs { BrowserTab, css, wait }
 import server/scenarios { TestClient, checkpoint, start }
 import ../share/roles { Role }
 import ./main { play }
+import ./match_day
 import ./matches
 import ./people
 import ./state { State }
@@ -199,7 +200,7 @@ test "a feature's or a match's name can't be turned round, and is otherwise save
     expect team.order()[5..] == ["tahC", "Café", "Quiz 🎉", "צ'אט"]
 
     id = team.add_match("\u{202e}ybreD", 40_000)
-    expect team.pat.send(Server.matches.one(id)).game.fixture.name == "ybreD"
+    expect team.pat.send(Server.match_day.one(id)).game.fixture.name == "ybreD"
   })
 }
 
@@ -285,11 +286,11 @@ fn give(team: Team, route: Route, name: Str) -> Text {
       team.change("Polls", it => { it.name = name })
       team.order()[0]
     }
-    :add_match => team.pat.send(Server.matches.one(team.add_match(name, 1))).game.fixture.name
+    :add_match => team.pat.send(Server.match_day.one(team.add_match(name, 1))).game.fixture.name
     :rename_match => {
       id = team.add_match("Derby", 1)
       _ = team.eve.send(Server.matches.update(id, Edit.of(fixture("Derby", 1), fixture(name, 1))))
-      team.pat.send(Server.matches.one(id)).game.fixture.name
+      team.pat.send(Server.match_day.one(id)).game.fixture.name
     }
   }
 }

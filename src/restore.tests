@@ -345,7 +345,7 @@ test "two matches' lists get everything working, and spare the later one's cuts"
 
     // Each may have to wait for the other, but never for good.
     team.eve.send(Server.duty.call_full_time(cup))
-    while team.pat.send(Server.matches.list()).any(it => not it.ticked_ids.is_empty()) {
+    while team.pat.send(Server.matches.list()).any(it => it.own_tick_count > 0) {
       expect not (work_down(team, derby, edit off) + work_down(team, cup, edit off)).is_empty()
     }
 

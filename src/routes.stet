@@ -6,6 +6,7 @@ import ./account_mail
 import ./duty
 import ./features
 import ./history
+import ./match_day
 import ./matches
 import ./people
 import ./ranking
@@ -25,6 +26,7 @@ pub fn add(edit router: backend.Router) {
   duty.add_routes(edit router)
   features.add_routes(edit router)
   history.add_routes(edit router)
+  match_day.add_routes(edit router)
   matches.add_routes(edit router)
   people.add_routes(edit router)
   ranking.add_routes(edit router)

@@ -8,6 +8,7 @@ import ../share/partners { Basis }
 import ./duty
 import ./features
 import ./main { play }
+import ./match_day { MatchDay }
 import ./matches
 import ./ranking
 import ./helpers/accounts { invited }
@@ -83,7 +84,7 @@ fn World.expect_to_show(self, model: Model) {
   expect lineup(viewer.send(Server.features.list())) == model.lineup()
   expect viewer.send(Server.matches.list()).size == model.games.size
   for game, plain in model.games {
-    day = viewer.send(Server.matches.one(@match_ids[Int(game)]))
+    day = viewer.send(Server.match_day.one(@match_ids[Int(game)]))
     expect lineup(day.features) == (plain.kept else model.lineup())
     expect day.game.is_finished == (plain.kept is not none)
     expect day.game.on_duty?.name == plain.on_duty.map(it => Text(it.name))
@@ -91,27 +92,37 @@ fn World.expect_to_show(self, model: Model) {
     Basis { total, capacity, partners } = day.basis
     expect (total.fans, capacity, partners) == model.basis(game)
     expect day.game.kept_crowd == plain.kept.map(_ => plain.kept_basis.0)
-    if plain.kept is none {
-      expect day.counted_total == plain.count.map(_ => model.counted())
-      expect day.uncounted == model.uncounted(game)
+    @expect_ticks(model, game, day)
+    match day.stage {
+      :open(open) => {
+        expect plain.kept is none and open.ending_together.is_empty()
+        expect open.counted_total == plain.count.map(_ => model.counted())
+        expect open.uncounted == model.uncounted(game)
+      }
+      :finished(after) => {
+        expect plain.kept is not none and lineup(after.features_now) == model.lineup()
+        expect after.neighbours.map(it => (it.name, Int(it.crowd), Int(it.capacity)))
+          == model.neighbours(game)
+      }
     }
-
-    expect day.neighbours.map(it => (it.name, Int(it.crowd), Int(it.capacity)))
-      == model.neighbours(game)
-    expect day.game.ticked_ids.sorted() == plain.off.map(it => @id(it)).sorted()
-    all_off = Item.all.filter_map(item => {
-      owner = try model.owner(item)
-      (@id(item), if owner == game { none } else { some(Text(owner.name)) })
-    })
-
-    expect day.ticks.map(it => (it.feature_id, it.other_match)).sorted_by(it => it.0) == all_off
 
     // Whoever is on duty is asked, as nobody else is offered it.
     asker = plain.on_duty else Person.eve
-    offered = @people[Int(asker)].send(Server.matches.one(day.game.id)).ending_together
-    expect offered.map(it => it.name) == model.question(asker, game).map(it => Text(it.name))
-    expect day.ending_together.is_empty()
+    stage = @people[Int(asker)].send(Server.match_day.one(day.game.id)).stage
+    offered = if stage is :open(open) { open.ending_together.map(it => it.name) } else { [] }
+    expect offered == model.question(asker, game).map(it => Text(it.name))
   }
+}
+
+fn World.expect_ticks(self, model: Model, game: Game, day: MatchDay) {
+  all_off = Item.all.filter_map(item => {
+    owner = try model.owner(item)
+    (@id(item), owner == game, Text(owner.name), model.games[owner].kept is not none)
+  })
+
+  sent = day.ticks.map(it => (it.feature_id, it.is_own, it.match_name, it.is_match_finished))
+  expect sent.sorted_by(it => it.0) == all_off
+  expect day.game.own_tick_count == model.games[game].off.size
 }
 
 // Everyone who mayn't take an action tries it. Then one who may takes it, and that's the person

@@ -6,6 +6,7 @@ import server/scenarios
 import ./duty
 import ./features
 import ./main { play }
+import ./match_day
 import ./matches
 import ./ranking
 import ./helpers/accounts { invited }
@@ -62,7 +63,7 @@ test "of three matches' engineers who tick a feature off at once, or clear it, j
     })
 
     expect statuses.all(it => it == 200) and deeds(team.pat).size == line_count + 1
-    expect team.pat.send(Server.matches.list()).sum(it => it.ticked_ids.size)
+    expect team.pat.send(Server.matches.list()).sum(it => it.own_tick_count)
       == if is_off { 1 } else { 0 }
   })
 }
@@ -91,7 +92,7 @@ test "a tick that races with a change that would forbid it comes first, or is re
       expect were_saved[1] and not deeds(team.pat).has("eve switched off Polls")
     }
 
-    expect team.pat.send(Server.matches.list()).any(it => it.ticked_ids.size > 0) == were_saved[0]
+    expect team.pat.send(Server.matches.list()).any(it => it.own_tick_count > 0) == were_saved[0]
   })
 }
 
@@ -102,7 +103,7 @@ test "a tick and its line in the history are saved once, even if the server cras
     ticking = Server.duty.tick(team.start_match(60_000), team.id("Polls"), true)
     _ = simulate(() => team.eve.post_call(ticking))
     team.eve.send(ticking)
-    expect team.pat.send(Server.matches.list())[0].ticked_ids.size == 1
+    expect team.pat.send(Server.matches.list())[0].own_tick_count == 1
     expect deeds(team.pat)[..2] == ["eve switched off Polls", "eve went on duty"]
   })
 }
@@ -171,7 +172,7 @@ test "both desks go by all the ticks, and either engineer clears one in its own 
     lines = deeds(team.pat)
     sam_client.send(Server.duty.tick(cup, team.id("Polls"), true))
     expect deeds(team.pat) == lines
-      and team.pat.send(Server.matches.one(cup)).game.ticked_ids.is_empty()
+      and team.pat.send(Server.match_day.one(cup)).game.own_tick_count == 0
 
     tick_off(sam, ["Chat"])
     for tab in [copy eve, copy sam] {

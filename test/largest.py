@@ -82,16 +82,16 @@ def add_match(number, kickoff=None):
 def play_match(match_id, feature_ids):
     call("duty/start", id=match_id, seen=None)
     call("duty/count_crowd", id=match_id, crowd=BILLION)
-    assert len(call("matches/one", id=match_id)["uncounted"]) == 399
+    assert len(call("match_day/one", id=match_id)["stage"]["open"]["uncounted"]) == 399
     for feature_id in feature_ids:
         call("duty/tick", id=match_id, feature_id=feature_id, is_off=True)
     call("duty/call_full_time", id=match_id)
-    day = call("matches/one", id=match_id)
+    day = call("match_day/one", id=match_id)
     assert [feature["id"] for feature in day["features"]] == feature_ids
     assert len(day["ticks"]) == 200 and day["game"]["is_finished"]
     basis = day["basis"]
     assert basis["total"]["fans"] == 400 * BILLION and basis["capacity"] == BILLION - 399
-    assert len(basis["partners"]) == len(day["neighbours"]) == 399
+    assert len(basis["partners"]) == len(day["stage"]["finished"]["neighbours"]) == 399
 
     # The list mustn't grow with the square of the season, as it would if it named partners.
     listed = call("matches/list")
@@ -107,7 +107,7 @@ def finish_a_kickoff():
     call("duty/call_full_time_for_all", kickoff=kickoff, named=ids)
     assert sum(game["is_finished"] for game in call("matches/list")) == 401
     for match_id in [ids[0], ids[-1]]:
-        day = call("matches/one", id=match_id)
+        day = call("match_day/one", id=match_id)
         assert day["basis"]["total"]["fans"] == 400 * BILLION
         assert len(day["basis"]["partners"]) == 399 and len(day["features"]) == 200
 

@@ -2,12 +2,14 @@
 import ../../share/dependencies { Feature, dependents_first, names_of }
 import ../../share/plans { Plan, Step }
 import ../../share/progress
+import ../../share/ticks { earliest_tick, ids_off }
 import ../../src/duty
-import ../../src/matches { MatchDay }
-import ./duty_desk { ids_off }
-import ./switch_alerts { TickedBy }
+import ../../src/match_day { MatchDay }
+import ./ticked_by { TickedBy }
 
 pub view Checklist(day: MatchDay, plan: Plan) {
+  live off = ids_off(day.ticks)
+
   <section class="stack planned">
     <hgroup>
       if day.game.is_finished {
@@ -30,7 +32,7 @@ pub view Checklist(day: MatchDay, plan: Plan) {
       </p>
     }
     for at in 0..plan.cut_count {
-      <StepCard day={day} step={plan.steps[at]} number={at + 1}/>
+      <StepCard day={day} off={@off} step={plan.steps[at]} number={at + 1}/>
     }
   </section>
   if plan.cut_count < plan.steps.size {
@@ -39,7 +41,7 @@ pub view Checklist(day: MatchDay, plan: Plan) {
         <h2>"In reserve"</h2><p>"These stay on, unless more fans come than the plan is for."</p>
       </hgroup>
       for at in plan.cut_count..plan.steps.size {
-        <StepCard day={day} step={plan.steps[at]} number={at + 1}/>
+        <StepCard day={day} off={@off} step={plan.steps[at]} number={at + 1}/>
       }
     </section>
   }
@@ -54,11 +56,11 @@ view Ceiling(day: MatchDay, plan: Plan) {
   }
 }
 
-view StepCard(day: MatchDay, step: Step, number: Int) {
+view StepCard(day: MatchDay, off: [Text], step: Step, number: Int) {
   live saving = step.saving(day.basis.total.crowd())
-  live is_done = not day.game.is_finished and progress.is_done(step, ids_off(day))
+  live is_done = not day.game.is_finished and progress.is_done(step, off)
   live is_due =
-    not day.game.is_finished and not @is_done and (day.counted_total else 0) >= step.from_crowd
+    day.stage is :open(open) and not @is_done and (open.counted_total else 0) >= step.from_crowd
 
   <div class="step" class.done={@is_done} class.due={@is_due}>
     <div class="when">
@@ -85,7 +87,7 @@ view StepCard(day: MatchDay, step: Step, number: Int) {
 
 // The box shows a tick at once, and goes back if that can't be saved.
 view Switch(day: MatchDay, feature: Feature, step: Step) {
-  live tick = day.ticks.first_where(it => it.feature_id == feature.id)
+  live tick = earliest_tick(day.ticks, feature.id)
   live pending = Server.duty.tick.pending.last_where(
     call => call.args.id == day.game.id and call.args.feature_id == feature.id
   )?.args.is_off

@@ -4,29 +4,27 @@ import widgets/dialog
 import widgets/relative_time { RelativeTime }
 import ../../share/plans
 import ../../share/progress
+import ../../share/ticks { ids_off }
 import ../../src/duty
-import ../../src/matches { Match, MatchDay, MatchName }
+import ../../src/match_day { MatchDay, Stage, WhileOpen }
+import ../../src/matches { Match }
 import ./full_time_for_all { FullTimeForAll }
-
-pub fn ids_off(day: MatchDay) -> List<Text> { day.ticks.map(tick => tick.feature_id) }
 
 pub view DutyDesk(day: MatchDay, is_engineer: Bool) {
   <div class="card desk" role="group" aria-label="Match day">
     <div>
       <h2>"On duty"</h2>
       <p class="reading">{day.game.on_duty?.name else "Nobody yet"}</p>
-      if is_engineer {
-        <DutyButtons game={day.game} ending_together={day.ending_together}/>
-      }
+      if is_engineer { <DutyButtons game={day.game} stage={day.stage}/> }
     </div>
-    if not day.game.is_finished {
-      <CrowdNow day={day}/>
-      <LoadNow day={day}/>
+    if day.stage is :open(open) {
+      <CrowdNow day={day} open={open}/>
+      <LoadNow day={day} open={open}/>
     }
   </div>
 }
 
-view DutyButtons(game: Match, ending_together: [MatchName]) {
+view DutyButtons(game: Match, stage: Stage) {
   live decision = calls.deciding_on(game.on_duty?.id)
 
   <div class="row screen-only">
@@ -38,7 +36,20 @@ view DutyButtons(game: Match, ending_together: [MatchName]) {
         if game.on_duty is none { "Go on duty" } else { "Take over" }
       </button>
     } else {
-      if game.is_finished {
+      if stage is :open(open) {
+        <button
+          on.click={
+            detail =
+              "The plan is kept as it is now, and you'll get a list of what to switch back on."
+            if await dialog.confirm("Call full time?", detail, accept: "Call full time") {
+              await Server.duty.call_full_time(game.id)
+            }
+          }
+        >
+          "Full time"
+        </button>
+        <FullTimeForAll kickoff={game.fixture.kickoff} ending_together={open.ending_together}/>
+      } else {
         <button
           on.click={
             if await dialog.confirm(
@@ -53,26 +64,13 @@ view DutyButtons(game: Match, ending_together: [MatchName]) {
         >
           "Reopen"
         </button>
-      } else {
-        <button
-          on.click={
-            detail =
-              "The plan is kept as it is now, and you'll get a list of what to switch back on."
-            if await dialog.confirm("Call full time?", detail, accept: "Call full time") {
-              await Server.duty.call_full_time(game.id)
-            }
-          }
-        >
-          "Full time"
-        </button>
-        <FullTimeForAll kickoff={game.fixture.kickoff} ending_together={ending_together}/>
       }
       <button class="ghost" on.click={await Server.duty.step_down(game.id)}>"Go off duty"</button>
     }
   </div>
 }
 
-view CrowdNow(day: MatchDay) {
+view CrowdNow(day: MatchDay, open: WhileOpen) {
   game = day.game
 
   <div>
@@ -85,7 +83,7 @@ view CrowdNow(day: MatchDay) {
     <p class="reading">
       if game.count is some(count) { "{count.crowd.with_commas()} fans" } else { "Not counted" }
     </p>
-    if day.counted_total is some(total) and not day.basis.partners.is_empty() {
+    if open.counted_total is some(total) and not day.basis.partners.is_empty() {
       <small class="muted in-all">"{total.with_commas()} fans in all"</small>
     }
     if game.is_my_duty {
@@ -112,21 +110,22 @@ view CrowdNow(day: MatchDay) {
   </div>
 }
 
-view LoadNow(day: MatchDay) {
-  live demand = progress.demand_now(day.features, ids_off(day))
+view LoadNow(day: MatchDay, open: WhileOpen) {
+  live off = ids_off(day.ticks)
+  live demand = progress.demand_now(day.features, @off)
   live capacity = day.basis.capacity
 
   <div>
     <h2>"Load now"</h2>
-    if day.counted_total is some(total) {
+    if open.counted_total is some(total) {
       load = plans.load(@demand, total)
       <p class="reading" class.danger={load > @capacity}>
         "{plans.percent(load, @capacity).with_commas()}% of capacity"
       </p>
       <small class="muted">"An estimate of {load.with_commas()} req/s"</small>
-      if not day.uncounted.is_empty() {
+      if not open.uncounted.is_empty() {
         <small class="warning uncounted">
-          "Not counted yet, so left out: {day.uncounted.join(", ")}."
+          "Not counted yet, so left out: {open.uncounted.join(", ")}."
         </small>
       }
     } else {
@@ -137,12 +136,12 @@ view LoadNow(day: MatchDay) {
   <div>
     <h2>"Room for"</h2>
     <p class="reading">
-      if progress.room_for(day.features, ids_off(day), @capacity) is some(crowd) {
+      if progress.room_for(day.features, @off, @capacity) is some(crowd) {
         "{crowd.with_commas()} fans"
       } else {
         "Any crowd"
       }
     </p>
-    <small class="muted">"With {day.ticks.size.with_noun("feature", "features")} ticked off"</small>
+    <small class="muted">"With {@off.size.with_noun("feature", "features")} ticked off"</small>
   </div>
 }

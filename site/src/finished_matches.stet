@@ -41,11 +41,11 @@ pub view FinishedMatches(games: [Match]) {
 }
 
 pub view LeftOff(finished: [Match]) {
-  for game in finished if not game.ticked_ids.is_empty() {
+  for game in finished if game.own_tick_count > 0 {
     <p class="alert danger left-off">
       <span>
         <a href="/matches/{game.id}">{game.fixture.name}</a>
-        " has finished, with {game.ticked_ids.size.with_noun("feature", "features")} still off."
+        " has finished, with {game.own_tick_count.with_noun("feature", "features")} still off."
       </span>
     </p>
   }

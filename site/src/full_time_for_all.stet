@@ -1,7 +1,7 @@
 // Calling full time for a whole kick-off at once.
 import widgets/dialog
 import ../../src/duty
-import ../../src/matches { MatchName }
+import ../../src/match_day { MatchName }
 
 // The screen follows other people's changes while the question is open, so this keeps what was
 // asked.

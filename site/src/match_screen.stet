@@ -4,7 +4,7 @@ import ../../share/plans { Planner }
 import ../../share/standings { standings }
 import ../../src/account
 import ../../src/history { Entry }
-import ../../src/matches
+import ../../src/match_day
 import ./checklist { Checklist }
 import ./duty_desk { DutyDesk }
 import ./history_screen { EntryList }
@@ -15,7 +15,7 @@ import ./switch_alerts { SwitchAlerts }
 
 view MatchScreen(id: Text) at "/matches/{id}" in Shell {
   live me = await Server.account.me()
-  live day = await Server.matches.one(id)
+  live day = await Server.match_day.one(id)
   live log = await Server.history.latest(none, id)
   live planner = Planner(@day.features)
   live plan = @day.basis.plan(@planner)

@@ -106,7 +106,7 @@ view MatchCard(game: Match, basis: Basis, plan: Plan, has_features: Bool) {
         <span class="badge">"No features yet"</span>
       }
       <small class="end muted duty">
-        if not game.ticked_ids.is_empty() { "{game.ticked_ids.size} off · " }
+        if game.own_tick_count > 0 { "{game.own_tick_count} off · " }
         "{game.on_duty?.name else "Nobody"} on duty"
       </small>
     </div>

@@ -5,7 +5,8 @@ import locale
 import router
 import widgets/dialog
 import ../../share/plans { Plan }
-import ../../src/matches { Match, MatchDay }
+import ../../src/match_day { MatchDay }
+import ../../src/matches { Match }
 import ./match_form { MatchDialog }
 import ./together { PlannedWith }
 

@@ -1,30 +1,38 @@
 // What's wrong with the real switches, and needs someone's attention.
-import locale
-import ../../share/dependencies { names_of }
-import ../../share/restore { Comeback, comebacks, other_plans, to_restore }
+import ../../share/dependencies { Feature, names_of }
 import ../../share/progress
+import ../../share/restore { Comeback, comebacks, other_plans, to_restore }
+import ../../share/ticks { earliest_tick, ids_off }
 import ../../src/duty
-import ../../src/matches { MatchDay, Tick }
-import ./duty_desk { ids_off }
+import ../../src/match_day { MatchDay }
 import ./finished_matches { LeftOff }
+import ./ticked_by { TickedBy }
 
 pub view SwitchAlerts(day: MatchDay) {
-  for row in progress.stranded(day.features_now, ids_off(day)) key row.feature.id {
-    missing = names_of(day.features_now, row.missing).join(", ")
+  live features = if day.stage is :finished(after) { after.features_now } else { day.features }
+
+  for row in progress.stranded(@features, ids_off(day.ticks)) key row.feature.id {
+    missing = names_of(@features, row.missing).join(", ")
     <p class="alert danger stranded" role="alert">
       "{row.feature.name} is still on, but can't work without {missing}."
     </p>
   }
-  <RestoreList day={day}/>
-  <LeftOff finished={day.left_off}/>
+  <RestoreList day={day} features={@features}/>
+  if day.stage is :finished(after) { <LeftOff finished={after.left_off}/> }
 }
 
-view RestoreList(day: MatchDay) {
+// An open match answers for every switch, and a finished one just for those that it ticked off.
+view RestoreList(day: MatchDay, features: [Feature]) {
   live game = day.game
-  live off = if @game.is_finished { @game.ticked_ids } else { ids_off(day) }
-  live listed = to_restore(day.features_now, @off, @game.is_finished)
-  live planned = other_plans(day.features_now, day.neighbours)
-  live rows = comebacks(day.features_now, @listed, day.other_ticks, @planned)
+  live off = ids_off(day.ticks.filter(it => it.is_own or not @game.is_finished))
+  live listed = to_restore(features, @off, @game.is_finished)
+  live planned = if day.stage is :finished(after) {
+    other_plans(features, after.neighbours)
+  } else {
+    []
+  }
+
+  live rows = comebacks(features, @listed, day.ticks.filter(it => not it.is_own), @planned)
   live ready = @rows.filter(it => it.is_ready())
   live held = @rows.filter(it => not it.is_ready())
 
@@ -40,7 +48,7 @@ view RestoreList(day: MatchDay) {
           }
         </p>
       </hgroup>
-      <Comebacks day={day} rows={@ready}/>
+      <Comebacks day={day} features={features} rows={@ready}/>
     </div>
   }
   if not @held.is_empty() {
@@ -49,7 +57,7 @@ view RestoreList(day: MatchDay) {
         <h2>"Leave off for now"</h2>
         <p>"Switching these on would undo another match's cut, or they couldn't work yet."</p>
       </hgroup>
-      <Comebacks day={day} rows={@held}/>
+      <Comebacks day={day} features={features} rows={@held}/>
     </div>
   }
   if @rows.is_empty() and @game.is_finished {
@@ -58,7 +66,7 @@ view RestoreList(day: MatchDay) {
 }
 
 // A feature that should wait has a button too, since a tick records whatever someone has done.
-view Comebacks(day: MatchDay, rows: [Comeback]) {
+view Comebacks(day: MatchDay, features: [Feature], rows: [Comeback]) {
   <ul class="list">
     for row in rows key row.feature.id {
       feature = row.feature
@@ -71,11 +79,10 @@ view Comebacks(day: MatchDay, rows: [Comeback]) {
             <small class="warning">"{name} still needs it off"</small>
           }
           if row.waits_for is some(tick) {
-            need = names_of(day.features_now, [tick.feature_id]).join(", ")
+            need = names_of(features, [tick.feature_id]).join(", ")
             <small class="warning">"Needs {need}, which is ticked off for {tick.match_name}"</small>
           }
-          if day.ticks.first_where(it => it.feature_id == feature.id) is some(tick)
-              and tick.other_match is not none {
+          if earliest_tick(day.ticks, feature.id) is some(tick) and not tick.is_own {
             <TickedBy tick={tick}/>
           }
         </div>
@@ -91,11 +98,4 @@ view Comebacks(day: MatchDay, rows: [Comeback]) {
       </li>
     }
   </ul>
-}
-
-pub view TickedBy(tick: Tick) {
-  <small class="success ticked">
-    "{tick.person}, {locale.moment_time(tick.at)}"
-    if tick.other_match is some(name) { ", for {name}" }
-  </small>
 }
