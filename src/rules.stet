@@ -1,11 +1,15 @@
-// The tests that `State.rules` and `State.invariants` make of every change. Each is given the State
-// as it was before and after.
+// The tests that `State.rules` and `State.invariants` make of every change, in the same order and
+// under the same names. Each is given the State as it was before and after.
 import ../share/names { name_key, sets_direction }
 import ../share/roles { Role }
 import ./records { SavedMatch }
 import ./state { State }
 
 // ## Names
+
+pub fn admins_name_others(before: State, after: State, user_id: Text, role: Role) -> Bool {
+  role is :admin or after.names.all_changes(before.names, (id, _, _) => id == user_id)
+}
 
 pub fn new_user_names_differ(before: State, after: State) -> Bool {
   after.names.all_new_values(
@@ -37,6 +41,10 @@ fn is_legible(name: Str) -> Bool {
 
 // ## Features and the ranking
 
+pub fn product_leads_rank(before: State, after: State, role: Role) -> Bool {
+  role is :product_lead or after.ranking == before.ranking
+}
+
 // The product lead may remove a feature, but not add or edit one.
 pub fn engineers_enter_features(before: State, after: State, role: Role) -> Bool {
   after.features.all_changes(before.features, (_, _, feature) => {
@@ -58,23 +66,7 @@ pub fn features_in_use_stay(before: State, after: State) -> Bool {
   })
 }
 
-pub fn needs_exist(before: State, after: State) -> Bool {
-  after.features.all_changes(before.features, (id, _, feature) => match feature {
-    some(saved) => saved.needs.all(need => need != id and after.features.has(need))
-    none => after.features.count_by(it => it.need, id) == 0
-  })
-}
-
-pub fn ranked_exist(after: State) -> Bool {
-  (after.ranking.order + after.ranking.essential).all(id => after.features.has(id))
-}
-
-// Removing a feature only takes it from one place in the ranking.
-pub fn ranked_once(after: State) -> Bool {
-  Set.of(after.ranking.order).size == after.ranking.order.size
-}
-
-// ## Matches and their switches
+// ## Matches and duty
 
 pub fn engineers_change_matches(before: State, after: State, role: Role) -> Bool {
   after.matches.all_changes(before.matches, (_, _, _) => role.may(:engineering))
@@ -107,6 +99,8 @@ pub fn duty_counts(before: State, after: State, user_id: Text) -> Bool {
   })
 }
 
+// ## Ticks
+
 pub fn duty_ticks(before: State, after: State, user_id: Text, role: Role) -> Bool {
   after.ticks.all_changes(before.ticks, ((match_id, _), _, tick) => {
     made = tick else return true
@@ -138,6 +132,8 @@ pub fn protected_stay_on(before: State, after: State) -> Bool {
     tick is none or not before.protects(feature_id)
   })
 }
+
+// ## Full time
 
 pub fn duty_calls_time(before: State, after: State, user_id: Text, role: Role) -> Bool {
   after.finishes.all_changes(before.finishes, (id, _, _) => {
@@ -183,13 +179,6 @@ pub fn finished_stay(before: State, after: State) -> Bool {
 
 fn without_duty(saved: SavedMatch) -> SavedMatch { SavedMatch { ..saved, on_duty: none } }
 
-// This reads every tick, but there are only as many as there are switches off right now.
-pub fn ticked_exist(after: State) -> Bool {
-  after.ticks.all().keys().all(((match_id, feature_id)) => {
-    after.matches.has(match_id) and after.features.has(feature_id)
-  })
-}
-
 // ## The history
 
 pub fn history_is_honest(before: State, after: State, user_id: Text) -> Bool {
@@ -207,4 +196,29 @@ pub fn is_recorded(before: State, after: State, user_id: Text) -> Bool {
     and after.ticks.all_changes(before.ticks, (_, _, _) => false)
     and after.finishes.all_changes(before.finishes, (_, _, _) => false)
   is_unchanged or after.history.size() > before.history.size()
+}
+
+// ## Invariants
+
+pub fn needs_exist(before: State, after: State) -> Bool {
+  after.features.all_changes(before.features, (id, _, feature) => match feature {
+    some(saved) => saved.needs.all(need => need != id and after.features.has(need))
+    none => after.features.count_by(it => it.need, id) == 0
+  })
+}
+
+pub fn ranked_exist(after: State) -> Bool {
+  (after.ranking.order + after.ranking.essential).all(id => after.features.has(id))
+}
+
+// Removing a feature only takes it from one place in the ranking.
+pub fn ranked_once(after: State) -> Bool {
+  Set.of(after.ranking.order).size == after.ranking.order.size
+}
+
+// This reads every tick, but there are only as many as there are switches off right now.
+pub fn ticked_exist(after: State) -> Bool {
+  after.ticks.all().keys().all(((match_id, feature_id)) => {
+    after.matches.has(match_id) and after.features.has(feature_id)
+  })
 }

@@ -208,141 +208,150 @@ pub State is saved_state.Stored {
   keeps_jobs = true
   staff_role = Role.admin.rank()  // The lowest rank for an export that takes `Staff`.
 
-  // This runs after every change, whichever mutation or job made it. If a rule is broken,
-  // nothing is saved. A `proved require` shows that no change can break its rule.
+  // This runs after every change, whichever mutation or job made it. If a rule is broken, nothing
+  // is saved, and the log gets its sentence. A `proved require` shows that no change can break its
+  // rule. That line never runs, so the rule's result needs a name, which is its function's in
+  // rules.stet.
   fn rules(before: State, after: State, edit tx: saved_state.Tx) {
     // A new table won't compile until it's listed here. Give it rules too.
-    State { names, ranking, features: _, matches: _, ticks: _, finishes: _, history: _ } = after
+    State { names: _, ranking: _, features: _, matches: _, ticks: _, finishes: _, history: _ } =
+      after
+    role = roles.with_rank(tx.role)
 
-    only_own_name = names.all_changes(before.names, (member_id, _, _) => member_id == tx.user_id)
+    // Names
     tx.guard_rule(
       "only an admin can set someone else's name",
-      only_own_name or tx.role >= Role.admin.rank(),
+      rules.admins_name_others(before, after, tx.user_id, role),
     )
 
-    kept_names = tx.keeps_rule(
+    new_user_names_differ = tx.keeps_rule(
       "nobody is given someone else's name",
       rules.new_user_names_differ(before, after),
     )
-    proved require kept_names
+    proved require new_user_names_differ
 
-    tx.guard_rule(
-      "no person, feature or match is given a name that's blank or sets its own direction",
-      rules.new_names_are_legible(before, after),
-    )
     tx.guard_rule(
       "no feature is given another's name",
       rules.new_feature_names_differ(before, after),
     )
 
-    role = roles.with_rank(tx.role)
-    kept_ranking = tx.keeps_rule(
-      "only the product lead can change the ranking",
-      role is :product_lead or ranking == before.ranking,
+    tx.guard_rule(
+      "no person, feature or match is given a name that's blank or sets its own direction",
+      rules.new_names_are_legible(before, after),
     )
-    proved require kept_ranking
 
-    kept_features = tx.keeps_rule(
+    // Features and the ranking
+    product_leads_rank = tx.keeps_rule(
+      "only the product lead can change the ranking",
+      rules.product_leads_rank(before, after, role),
+    )
+    proved require product_leads_rank
+
+    engineers_enter_features = tx.keeps_rule(
       "only an engineer can enter a feature",
       rules.engineers_enter_features(before, after, role),
     )
-    proved require kept_features
+    proved require engineers_enter_features
 
-    kept_essentials =
+    essentials_stay =
       tx.keeps_rule("an essential feature isn't removed", rules.essentials_stay(before, after))
-    proved require kept_essentials
+    proved require essentials_stay
 
-    kept_features_in_use = tx.keeps_rule(
+    features_in_use_stay = tx.keeps_rule(
       "a feature isn't removed while it's needed or switched off",
       rules.features_in_use_stay(before, after),
     )
-    proved require kept_features_in_use
+    proved require features_in_use_stay
 
-    kept_matches_in_use = tx.keeps_rule(
-      "a match isn't deleted while it has a feature switched off",
-      rules.matches_in_use_stay(before, after),
-    )
-    proved require kept_matches_in_use
-
-    kept_matches = tx.keeps_rule(
+    // Matches and duty
+    engineers_change_matches = tx.keeps_rule(
       "only an engineer can change a match",
       rules.engineers_change_matches(before, after, role),
     )
-    proved require kept_matches
+    proved require engineers_change_matches
 
-    kept_duty = tx.keeps_rule(
+    matches_in_use_stay = tx.keeps_rule(
+      "a match isn't deleted while it has a feature switched off",
+      rules.matches_in_use_stay(before, after),
+    )
+    proved require matches_in_use_stay
+
+    duty_is_chosen = tx.keeps_rule(
       "nobody is put on duty by someone else",
       rules.duty_is_chosen(before, after, tx.user_id),
     )
-    proved require kept_duty
+    proved require duty_is_chosen
 
-    kept_cover = tx.keeps_rule(
+    duty_is_given_up = tx.keeps_rule(
       "someone else's duty only ends by a takeover, or by an admin relieving them",
       rules.duty_is_given_up(before, after, tx.user_id, role),
     )
-    proved require kept_cover
+    proved require duty_is_given_up
 
-    kept_count = tx.keeps_rule(
+    duty_counts = tx.keeps_rule(
       "only the engineer on duty counts the crowd",
       rules.duty_counts(before, after, tx.user_id),
     )
-    proved require kept_count
+    proved require duty_counts
 
-    kept_ticks = tx.keeps_rule(
+    // Ticks
+    duty_ticks = tx.keeps_rule(
       "only the engineer on duty ticks, in their own name",
       rules.duty_ticks(before, after, tx.user_id, role),
     )
-    proved require kept_ticks
+    proved require duty_ticks
 
-    kept_clearing = tx.keeps_rule(
+    duty_clears = tx.keeps_rule(
       "a tick is only cleared by the engineer on duty for an open match, or for one that has it off",
       rules.duty_clears(before, after, tx.user_id, role),
     )
-    proved require kept_clearing
+    proved require duty_clears
 
-    kept_switches = tx.keeps_rule(
+    one_tick_for_each_switch = tx.keeps_rule(
       "a feature only gets a tick while it has none, and loses all of them at once",
       rules.one_tick_for_each_switch(before, after),
     )
-    proved require kept_switches
+    proved require one_tick_for_each_switch
 
-    kept_protection = tx.keeps_rule(
+    protected_stay_on = tx.keeps_rule(
       "nothing that has to stay on is ticked off",
       rules.protected_stay_on(before, after),
     )
-    proved require kept_protection
+    proved require protected_stay_on
 
-    kept_whistle = tx.keeps_rule(
+    // Full time
+    duty_calls_time = tx.keeps_rule(
       "only the engineer on duty calls full time, or reopens a match",
       rules.duty_calls_time(before, after, tx.user_id, role),
     )
-    proved require kept_whistle
+    proved require duty_calls_time
 
-    kept_plan = tx.keeps_rule(
+    full_time_keeps_the_plan = tx.keeps_rule(
       "full time keeps the features and the ranking of that moment",
       rules.full_time_keeps_the_plan(before, after),
     )
-    proved require kept_plan
+    proved require full_time_keeps_the_plan
 
-    kept_basis = tx.keeps_rule(
+    full_time_keeps_the_basis = tx.keeps_rule(
       "full time keeps the plan's crowd, capacity and partners",
       rules.full_time_keeps_the_basis(before, after),
     )
-    proved require kept_basis
+    proved require full_time_keeps_the_basis
 
-    kept_finished =
+    finished_stay =
       tx.keeps_rule("a finished match stays as it was", rules.finished_stay(before, after))
-    proved require kept_finished
+    proved require finished_stay
 
-    kept_history = tx.keeps_rule(
+    // The history
+    history_is_honest = tx.keeps_rule(
       "the history is only added to, in one's own name",
       rules.history_is_honest(before, after, tx.user_id),
     )
-    proved require kept_history
+    proved require history_is_honest
 
-    kept_record =
+    is_recorded =
       tx.keeps_rule("every change is in the history", rules.is_recorded(before, after, tx.user_id))
-    proved require kept_record
+    proved require is_recorded
   }
 
   // These say how rows agree with one another. A release also tests them on the rows that it finds.
