@@ -1,13 +1,70 @@
 # Match Day Switch-Off Plan
 
-A web app for the team behind a live scores app. It works out which features to switch off, in an agreed order, as a match's crowd grows.
+This is a web app for the team behind a live scores app. When a match draws more fans than the servers can take, some features have to be switched off. The app works out which ones, in an order that was agreed beforehand, and the crowd at which each cut becomes necessary.
 
-- **Engineers** enter each feature's load and what it needs, and each match's expected crowd, its server capacity and how long it's busy for.
-- **The product lead** drags the features into order and marks a few as essential, and sees what that means for a coming match.
-- **Each match gets a plan:** what to switch off, the crowd at which each cut becomes necessary, and any shortfall.
-- **Matches that overlap are planned together,** for the busiest moment and the lowest capacity, and they share one tick for each real switch.
-- **The engineer on duty** enters the real crowd, sees which cuts are due, and ticks off the switches while the others watch. "Load now" goes by counts alone, and names any partner that hasn't been counted. After full time they get a list of what to switch back on, and what to leave off for another match.
-- **"Full time for all"** finishes every match at one kick-off that the engineer is on duty for, and each keeps the plan that it had just before.
+Engineers enter each feature's load and the other features that it needs. A product lead ranks the features by what fans could best do without, and marks a few as essential. On the day, the engineer on duty counts the crowd and ticks off each switch. The app only records a switch, so someone still has to throw the real one.
+
+## Your first plan
+You need Stet, and Node 22.15 or later. Start an empty server from this folder, and it will keep its data in data/.
+
+    ADMIN_EMAIL=you@example.com ADMIN_PASSWORD=choose-a-password stet run
+
+1. **Invite the team.** Open http://127.0.0.1:8080, and sign in with that address and password. On People, click "Invite someone", and invite eve, at eve@example.com, as an engineer. Then invite pat, at pat@example.com, as a product lead.
+2. **Accept the invitations.** The terminal prints each one in place of mailing it. Open each link, and choose a password of at least 8 characters. To change from one person to another below, sign out from the menu with your name on it.
+3. **Enter the features.** Sign in as eve, and on Features, click "Add a feature" for each of these. A load is in requests a second. Under "Needs", choose the feature from the list.
+
+   | Name | Load per 1,000 fans | Needs |
+   |-|-|-|
+   | Polls | 4 | |
+   | Feed | 2 | |
+   | Chat | 8.5 | |
+   | Reactions | 2.5 | Chat |
+   | Scores | 3 | Feed |
+
+4. **Rank them.** Sign in as pat, and on Ranking, click "Rank" beside Polls, Feed, Chat and Reactions, in that order. Then click "Mark essential" beside Scores.
+5. **Add a match.** Sign in as eve, and on Matches, click "Add a match". Call it Derby, and give it any kick-off, an expected crowd of 70,000 and a server capacity of 1,000.
+6. **Read its plan.** The load is 1,400 req/s with everything on, and 350 after the plan. The screen says "Switch off 3 features and the load fits, with 650 req/s to spare."
+
+   | Cut | Switch off | Saves |
+   |-|-|-|
+   | From 50,001 fans | Polls | 280 req/s |
+   | From 62,501 fans | Reactions, and then Chat | 770 req/s |
+
+   Feed is ranked second, but it stays on because Scores needs it. Reactions goes with Chat because it can't work alone. From 200,001 fans there's nothing left to cut.
+7. **Tick off the first switch.** Click "Go on duty", enter 55,000 as the latest count, and click "Update". "Load now" is 110% of capacity, and the first cut is "Due now". Tick the box beside Polls. The load falls to 88%, and there's room for 62,500 fans.
+
+When the match is over, "Full time" keeps its plan and lists what to switch back on. Matches that overlap are called partners. They're planned together, for their busiest moment and their lowest capacity, and they share one tick for each switch. "Full time for all" finishes all of an engineer's matches at one kick-off. NOTES.md has the rules, and says who may do what.
+
+## What's proved, and what's tested
+
+    stet prove --thorough
+    stet test --thorough --scripts
+
+**These are proved of the calculations,** for any input on which they return an answer:
+- A plan never cuts an essential feature or anything that one needs, and never leaves a feature on without what it needs.
+- A plan follows the ranking, and stops as soon as the load fits. Each cut's crowd is the smallest that doesn't fit without it, and a shortfall is the least extra capacity that would do.
+- While a match is busy, its cuts make the load of all the busy open matches fit each of their capacities, or it reports a shortfall. That holds for up to a billion fans in all.
+- Working down the plan, or the list for switching back on, never leaves a feature on without one that it directly needs from that list, unless the two need each other in a circle.
+- A feature gets a warning exactly when it's on and something that it needs is ticked off.
+- "Load now" adds up the features that aren't ticked off, and "Room for" is the largest crowd that fits with those.
+
+**These are proved of every change that this server saves:**
+- Only a product lead changes the ranking or what's essential. Only an engineer or an admin adds or edits a feature or a match.
+- Only the engineer on duty counts a match's crowd, ticks off a switch for it, calls its full time or reopens it. Nobody ticks off a feature that's essential at the time, or needed by one that is.
+- A feature isn't removed while it's essential, needed or switched off.
+- Full time keeps the features, ranking, crowd and capacity of that moment, and they don't change while the match is finished. "Full time for all" keeps the same for each match as "Full time" would have.
+- Every change to a feature, the ranking, a match or a switch adds a line to the history under its maker's account, and no line is ever edited or removed.
+- Nobody is given a name that compares equal to another person's, though two that were saved alike can stay so.
+
+**These are checked as each change is saved:** whatever is needed, ranked or ticked exists, no feature is given another's name, and no new name is blank or sets the direction of its text.
+
+**The rest is only tested,** by examples and against plain models:
+- The proofs don't show that each calculation is given the right values and always returns, or that the screens show its answer. That includes the chart, "Due now", "Leave off for now" and the history's words.
+- A server that refused everything would keep the rules about changes, so it's the tests that show that it accepts what's allowed, and saves what was asked for.
+- It's tested that visitors see nothing, that only admins see email addresses, that changes to roles are in the history, and that names are compared as NOTES.md says.
+- So are people acting at once, stale screens, lost replies, crashes, and stores that earlier builds wrote.
+
+The proofs take Stet's store at its word, and say nothing of rows that another release saved. The claims share two one-line helpers with the planner, so its plans are also compared with a plain planner's, which uses neither.
 
 ## Limits
 - Fans who linger after full time aren't counted: a finished match's crowd counts for no other. A match that has been counted counts until its full time, however long ago it kicked off, so remember to call it.
@@ -21,105 +78,8 @@ A web app for the team behind a live scores app. It works out which features to 
 - Names are compared without their capitals, extra spaces and invisible characters. Other look-alikes, such as letters from other alphabets, count as different.
 - Names that were saved under looser rules stay as they are, even if they're blank, alike or turned round. A feature or an open match can be renamed.
 - Each finished match keeps its own copy of the features. "Full time for all" is tested with 400 matches and 200 features. A click that would need more than 256 MiB, as 1,000 such matches do, is refused and finishes none.
-
-## Starting it
-
-    ADMIN_EMAIL=you@example.com ADMIN_PASSWORD=choose-a-password stet run --watch
-
-Sign in at http://127.0.0.1:8081, and invite a product lead and some engineers from People. `stet run` prints each invitation in place of mailing it, and needs Node 22.15 or later. The server also starts with no settings, but nobody can sign in until it has an admin.
-
-Each person needs a name of their own, since the history goes by it.
-
-An admin can't change the ranking, but does choose who the product leads are, and can demote or disable any other admin. The history shows each of those changes to everyone. NOTES.md has who may do what, and the rules.
-
-## What's proved, and what's tested
-
-    stet prove --thorough
-    stet test --thorough --scripts
-
-**Proved of every plan** that the planner returns, whatever the features and their needs:
-- No essential feature is cut, and nor is anything that one needs, however indirectly.
-- After each cut, nothing is left on without all that it needs.
-- Each cut is for the first feature in the ranking that can still go, and takes only that and what depends on it.
-- No cut is made once the load fits, and none is held back while it doesn't.
-- A cut's crowd is the smallest that doesn't fit without it, and the cut is in the plan exactly from that crowd.
-- Its loads add up the features that are on, and are rounded up. A cut saves what its own features cost, to within a request a second.
-- The shortfall is the least extra capacity with which the load would fit. There is one exactly from the crowd at which nothing is left to cut.
-- "Switch off 3 features" counts the features of the cuts that are made, each once.
-
-**Proved of matches that are planned together.** A match is open until its full time, and its crowd is the expected one, or its latest count if that's larger.
-- For as long as a match is busy, its cuts make the load of all the busy open matches fit each of their capacities, or a shortfall is reported. That's for totals up to a billion fans.
-- Its total is the sum of those crowds at its busiest moment. Once it's counted, the sum of all the open matches' counts is used if that's larger. A total over a billion counts as a billion.
-- Its partners are just the open matches that overlap it, and, once it's counted, the other counted ones. They're named in order of kick-off, and its capacity is the lowest of theirs and its own.
-- With no partners, its total and its capacity are just its own.
-- The server plans with each open match once, and with no finished one.
-- A finished match's total, capacity and partners don't depend on any other match.
-
-**Proved of "Full time for all",** when the server accepts it:
-- It finishes a match exactly when the request names it, it's still open, it still has that kick-off, and the caller is on duty for it.
-- Each keeps exactly what "Full time" would have kept for it at that moment.
-- No other match's kept plan changes, and nor do any match's figures or ticks.
-
-It's only tested that a crash finishes all of them or none, that the question names the right matches and the page sends just those, and that each log gets its line.
-
-**Proved of match day's lists and figures:**
-- The features that the server sends as off are those that any match has ticked, each once, whichever match is asked for. That it's the earliest tick that shows is only tested.
-- Each cut lists just its own features. Working down the plan never leaves a feature on without one that it needs, unless the two are in a circle.
-- After full time, the list for switching back on has each of the match's ticked-off features, once. Before then, it has just the ticked-off ones that are essential, or needed by one that is.
-- That list is in the reverse of the order of cuts, and each feature comes after what it directly needs, unless the two are in a circle. That it also comes after what it needs through a feature that's still on is only tested.
-- A feature on that list is given a reason to wait only in the two cases below. That a reason then puts it under "Leave off for now", and that nothing waits for good, is only tested.
-  - An open match that's counted, or that overlaps this one, has it among its cuts, and not just in reserve. The first such match is named.
-  - Another match has ticked off something that it needs. That it always gets this reason is proved if that match is open, and a plan may cut what it ticked off. Otherwise that's only tested.
-- A feature is warned of exactly when it isn't ticked off, but needs one that is, however indirectly. The warning names at least one feature, and only ones that are ticked off and needed. That they're just the nearest ones is only tested.
-- "Load now" adds up the features that aren't ticked off, and "Room for" is the largest crowd that fits with those. With the first cuts ticked off, there's room for one fan fewer than the next cut's crowd. With the whole plan ticked off, the load at its crowd is what it promised.
-- The total for "Load now" adds up the open matches' counts. The list of those that it leaves out has just the partners with no count, in order of kick-off. That the desk shows that list whenever it gives a figure is only tested.
-
-**Proved of the ranking:**
-- A move puts a feature just before the chosen one, or else last. It's there once, and the others keep their order.
-- The server's list has each saved feature once, with its load and its needs. They're in the order of the ranking, with any that aren't ranked last.
-
-**Proved of every change that the server can save:**
-- Nobody is given a name that compares equal to another account's, though two that were saved alike can stay so. That the comparison ignores capitals, spaces and invisible characters is only tested, on every character that Unicode has assigned.
-- Only a product lead's account changes the ranking or what's essential, and nobody removes an essential feature. Engineers can still affect what's cut, by changing a feature's needs or its name.
-- Only an engineer or an admin adds or edits a feature, or changes a match.
-- A feature isn't removed while it's needed or switched off, and a match isn't deleted while it has a tick of its own, or while someone else is on duty for it.
-- Nobody is put on duty by someone else, and only an admin takes someone else off duty without taking over.
-- Only the engineer on duty counts the crowd, ticks off a switch, calls full time or reopens a match.
-- A tick is only cleared by an engineer who is on duty for an open match, or for one that has ticked that feature off.
-- A feature only gets a tick while it has none, and loses all of its ticks at once.
-- Nobody ticks off a feature that's essential at the time, or needed by one that is, however indirectly. An earlier tick stays.
-- What's kept at full time is the features and the ranking of that moment, in the same order, and the crowd, capacity and partners that it was planned for.
-- While a match is finished, its figures and all that was kept stay the same, and nothing more is ticked off for it.
-- Each change to a feature, the ranking, a match, a switch or someone else's name adds a line to the history under its maker's account, and nothing there is edited or removed. That covers a new invitation and a withdrawal. What the line says, and whose log it's in, is only tested.
-
-**Where the proofs stop:**
-- They're about calls that return. The search through needs is proved to end, but that the planner never overflows or panics is only tested, up to the largest input.
-- They cover the calculations. That each is given the right values, and that its answer is saved or shown, is only tested. That includes copying a match's saved figures, choosing the ticks for each list, and which matches the cards and the ranking screen plan with.
-- A match's cuts are proved to be enough. That they're no more than it needs depends on the planner being given just its total and capacity, which is only tested.
-- "Oldest first" is only tested, both for features that aren't ranked and for matches with the same kick-off.
-- "Switch off 3 features" and the safe orders for switching suppose that no two features share an id, which is proved of the server's list.
-- The claims share two one-line helpers with the code, `is_cut` and `needs_any`. Generated plans are also compared with a plain planner that uses neither.
-- A server that refused everything would keep the rules about changes. That it accepts what's allowed, and saves what was asked for, is only tested, by examples and against a plain model.
-- Those rules take the store's library at its word, and say nothing of rows that another release saved.
 - A finished match's plan is worked out afresh from what was kept, so a change to the planner would change it.
-
-**Checked on every change:** whatever is needed, ranked or ticked exists, no feature needs itself, is ranked twice or is given another's name, no person, feature or match is given a name that's blank or sets the direction of its text, and only an admin sets someone else's name.
-
-**Only tested:**
-- All that the screens show, including "Due now", "Never cut", the chart, the percentages, the notes on the ranking and the words in the history.
-- That saving a feature never drops a need that its form shows, by drawn typing, keys and clicks. That only its box changes a tick, by clicking all over the checklist.
-- That visitors see nothing, and only admins see email addresses. Two scenes are each played with two different addresses, and what outsiders are sent has to be the same. Everyone who is signed in may read every plan, so no table is private.
-- That a change of role, a disabling, an enabling or a repeated invitation adds its line, and that nothing else does. The store's rules can't see those, so generated steps are compared with a plain list of accounts.
-- That someone who is disabled or demoted comes off duty.
-- That data from before matches had partners opens, with its finished plans still alone. src/before_partners/ is a store that the build of that time wrote. So is src/odd_names/, whose names would now be refused, and are kept.
-- What happens with stale screens, people acting at once, lost replies and crashes.
-
-## Finding your way around
-- share/ is the planner, which the page and the server both use. Read dependencies, cuts, plans, partners, progress and overlaps, in that order. share/proofs/ has their lemmas.
-- src/ is the server. state.stet and rules.stet have the saved data and its rules, and access.stet has who may do what. Its .tests files also drive the page, saturday.tests has matches that overlap, kickoff.tests and kickoff_screen.tests have "Full time for all", model.tests is the plain model, and roster.tests has the one for accounts.
-- site/ is the page, which starts in site/src/app.stet.
-
-The page uses Stet's look, data tables, sortable list, MultiSelect, dialogs, menus and toasts. It leaves tree_view, since a feature can need several others, and tabs and tooltips, since the engineer on duty should see everything without switching or hovering. It leaves shortcuts, since a tick should be deliberate. The plan and the history are lists and not data tables, as their order mustn't change. Stet has no chart, so that's drawn in SVG.
+- An admin can't change the ranking, but does choose the product leads, and can demote or disable any other admin. Everyone can see those changes in the history.
 
 ## Putting it online
 Stet's pages are experimental. After a change to the saved types, run `stet accept` and commit what it writes.
@@ -128,5 +88,10 @@ For a hosting service, run `stet release --verify --target x86_64-linux-gnu` and
 - HOST=0.0.0.0 serves other machines, and PORT is 8080 by default. HOSTS lists the names that people call it by, separated by commas, such as notes.example.com or a router's nas.lan or nas.fritz.box. The server refuses any other, apart from an address or a local name such as localhost.
 - STET_BEHIND_PROXY=https says that a proxy in front of it handles TLS. With no proxy, as on a local network, set it to `none`. Passwords and cookies then travel unencrypted.
 - DATA is the folder that it saves in, which has to be on a disk that lasts. After the first start, set DATA_THERE=1, so that it won't start empty if that disk is missing. Back it up with `out/backup --from FOLDER --to NEW_FOLDER`, and never with cp.
-- ADMIN_EMAIL and ADMIN_PASSWORD add an admin, who is called "Admin", or else the first free one of "Admin 2", "Admin 3" and so on. Use an address that's yours, since its mail can reset the password. If no admin can sign in, a new address adds another.
+- Nobody can sign in until there's an admin. ADMIN_EMAIL and ADMIN_PASSWORD add one, who is called "Admin", or else the first free one of "Admin 2", "Admin 3" and so on. Use an address that's yours, since its mail can reset the password. If no admin can sign in, a new address adds another.
 - SMTP is the mail relay's HOST:PORT, and SMTP_LOGIN is user:password@HOST if it needs a login. MAIL_FROM is the sender's address, and SITE_URL is where a mail's links lead.
+
+## Working on it
+AGENTS.md says where the code and the tests are. `stet run --watch` rebuilds the app as you edit it, and serves it at http://127.0.0.1:8081.
+
+The page uses Stet's look, data tables, sortable list, MultiSelect, dialogs, menus and toasts. It leaves tree_view, since a feature can need several others, and tabs and tooltips, since the engineer on duty should see everything without switching or hovering. It leaves shortcuts, since a tick should be deliberate. The plan and the history are lists and not data tables, as their order mustn't change. Stet has no chart, so that's drawn in SVG.
