@@ -46,7 +46,7 @@ fn World.send(self, model: Model, person: Person, action: Action) {
   }
 }
 
-fn change(client: TestClient, id: Text, was: Fixture, now: Fixture) {
+fn update_match(client: TestClient, id: Text, was: Fixture, now: Fixture) {
   _ = client.send(Server.matches.update(id, Edit.of(was, now)))
 }
 
@@ -61,8 +61,8 @@ fn World.send_for_match(self, client: TestClient, model: Model, game: Game, deed
     :step_down => client.send(Server.duty.step_down(id))
     :count(turnout) => client.send(Server.duty.count_crowd(id, turnout.fans))
     :forecast(turnout) =>
-      change(client, id, shown, Fixture { ..shown, expected_crowd: turnout.fans })
-    :move(slot) => change(client, id, shown, as_typed(game, PlainMatch { ..plain, slot }))
+      update_match(client, id, shown, Fixture { ..shown, expected_crowd: turnout.fans })
+    :move(slot) => update_match(client, id, shown, as_typed(game, PlainMatch { ..plain, slot }))
     :flip(item) => client.send(Server.duty.tick(id, @id(item), model.owner(item) is none))
     :tick_again(item) => client.send(Server.duty.tick(id, @id(item), true))
     :whistle if plain.kept is none => client.send(Server.duty.call_full_time(id))
